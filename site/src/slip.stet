@@ -1,0 +1,70 @@
+// The ways to read a tapped rhythm, if the person who tapped it may have slipped once.
+import ./fit { Gap }
+import ./rhythm { Rhythm }
+
+// Nobody knows just where in a gap a missed tap belonged, so each eighth of the gap is tried. Gaps
+// are measured in eighths of a millisecond, so that nothing has to be rounded.
+pub const slots = 8
+
+pub type Slip =
+  | clean
+  | extra(tap: Int)              // The tap at this position wasn't a note of the call.
+  | missed(gap: Int, slot: Int)  // A note in this gap wasn't tapped.
+  | missed_first
+  | missed_last
+
+pub fn is_possible(slip: Slip, taps: Int) -> Bool {
+  match slip {
+    :clean => false
+    :extra(tap) => 0 <= tap < taps
+    :missed(gap, slot) => 0 <= gap < taps - 1 and 0 <= slot < slots
+    :missed_first | :missed_last => true
+  }
+}
+
+// Every slip that could have been made in this many taps. Where two explain the taps equally well,
+// the earlier is the one that's reported.
+pub fn all(taps: Int) -> List<Slip> {
+  require 2 <= taps <= 100
+
+  extras = List.filled_by(taps, tap => Slip.extra(tap))
+  misses = List.filled_by((taps - 1) * slots, at => Slip.missed(at / slots, at % slots))
+  extras + misses + [:missed_last, :missed_first]
+}
+
+// The gaps that would have been tapped, but for the slip.
+pub fn mended(tapped: Rhythm, slip: Slip) -> List<Gap?> {
+  require slip == :clean or is_possible(slip, tapped.size())
+
+  size = match slip {
+    :clean => tapped.size() - 1
+    :extra(_) => tapped.size() - 2
+    else => tapped.size()
+  }
+
+  List.filled_by(size, at => mended_gap(tapped, slip, at))
+}
+
+fn mended_gap(tapped: Rhythm, slip: Slip, at: Int) -> Gap? {
+  match slip {
+    :clean => exactly(tapped.gap(at))
+    :extra(tap) => {
+      if at + 1 == tap { return exactly(tapped.gap(at) + tapped.gap(tap)) }
+      exactly(tapped.gap(if at < tap { at } else { at + 1 }))
+    }
+    :missed(gap, slot) => {
+      if at == gap { return part_of(tapped.gap(gap), slot) }
+      if at == gap + 1 { return part_of(tapped.gap(gap), slots - 1 - slot) }
+      exactly(tapped.gap(if at < gap { at } else { at - 1 }))
+    }
+    :missed_first => if at == 0 { none } else { exactly(tapped.gap(at - 1)) }
+    :missed_last => if at == tapped.size() - 1 { none } else { exactly(tapped.gap(at)) }
+  }
+}
+
+fn exactly(length: Int) -> Gap { Gap { least: length * slots, most: length * slots } }
+
+// The part of a gap that comes before a moment in this slot.
+fn part_of(length: Int, slot: Int) -> Gap {
+  Gap { least: length * slot, most: length * (slot + 1) }
+}
