@@ -34,7 +34,7 @@ test "a whole call in fewer notes is stretched over the pattern" {
 }
 
 test "a gap in doubt counts against a pattern only as far as it must" {
-  known: List<Length> = [100, 300]
+  known: List<Known> = [100, 300]
   sure = Gap { least: 100, most: 100 }
   expect best_fit([some(sure), none], known).score() == 100
   expect best_fit([some(sure), some(Gap { least: 50, most: 400 })], known).score() == 100

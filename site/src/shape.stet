@@ -1,5 +1,5 @@
 // The shape score, which says how much a tapped rhythm is like a caller's.
-import ./fit { Fit, Length, Percent }
+import ./fit { Fit, Known, Percent }
 import ./rhythm { Rhythm }
 import ./slip { Slip }
 
@@ -13,6 +13,14 @@ pub const slip_cost = 8
 pub data Comparison { score: Percent, slip: Slip, fit: Fit }
 
 pub fn compare(tapped: Rhythm, pattern: Rhythm) -> Comparison {
+  claim never panics
+  claim result.slip == :clean or slip.is_possible(result.slip, tapped.size())
+  claim result == read_as(tapped, result.slip, lengths(pattern))
+  claim result.score >= read_as(tapped, :clean, lengths(pattern)).score
+  claim every supposed in slip.all(tapped.size()) {
+    result.score >= read_as(tapped, supposed, lengths(pattern)).score
+  }
+
   known = lengths(pattern)
   var best = read_as(tapped, :clean, known)
   for supposed in slip.all(tapped.size()) {
@@ -23,11 +31,11 @@ pub fn compare(tapped: Rhythm, pattern: Rhythm) -> Comparison {
   best
 }
 
-pub fn lengths(pattern: Rhythm) -> List<Length> {
-  List.filled_by(pattern.size() - 1, at => Length(pattern.gap(at)))
+pub fn lengths(pattern: Rhythm) -> List<Known> {
+  List.filled_by(pattern.size() - 1, at => Known(pattern.gap(at)))
 }
 
-pub fn read_as(tapped: Rhythm, supposed: Slip, known: [Length]) -> Comparison {
+pub fn read_as(tapped: Rhythm, supposed: Slip, known: [Known]) -> Comparison {
   found = fit.best_fit(slip.mended(tapped, supposed), known)
   score = if supposed == :clean { found.score() } else { less_slip_cost(found.score()) }
   Comparison { score, slip: supposed, fit: found }

@@ -1,6 +1,6 @@
 // The ways to read a tapped rhythm, if the person who tapped it may have slipped once.
 import ./fit { Gap }
-import ./rhythm { Rhythm }
+import ./rhythm { Rhythm, most_taps }
 
 // Nobody knows just where in a gap a missed tap belonged, so each eighth of the gap is tried. Gaps
 // are measured in eighths of a millisecond, so that nothing has to be rounded.
@@ -25,16 +25,31 @@ pub fn is_possible(slip: Slip, taps: Int) -> Bool {
 // Every slip that could have been made in this many taps. Where two explain the taps equally well,
 // the earlier is the one that's reported.
 pub fn all(taps: Int) -> List<Slip> {
-  require 2 <= taps <= 100
+  require 0 < taps <= most_taps
+  claim never panics
+  claim every slip: Slip { result.has(slip) == is_possible(slip, taps) }
 
   extras = List.filled_by(taps, tap => Slip.extra(tap))
   misses = List.filled_by((taps - 1) * slots, at => Slip.missed(at / slots, at % slots))
-  extras + misses + [:missed_last, :missed_first]
+  slips = extras + misses + [:missed_last, :missed_first]
+
+  prove every tap in 0..taps { slips[tap] == :extra(tap) }
+  prove slips[slips.size - 2] == :missed_last and slips[slips.size - 1] == :missed_first
+  prove every tap in 0..taps { slips.has(:extra(tap)) } by { prove slips[tap] == :extra(tap) }
+  prove every gap in 0..taps - 1 {
+    every slot in 0..slots { slips.has(:missed(gap, slot)) }
+  } by {
+    prove slips[taps + gap * slots + slot] == :missed(gap, slot)
+  }
+
+  slips
 }
 
 // The gaps that would have been tapped, but for the slip.
 pub fn mended(tapped: Rhythm, slip: Slip) -> List<Gap?> {
   require slip == :clean or is_possible(slip, tapped.size())
+  claim never panics
+  claim 0 < result.size <= most_taps
 
   size = match slip {
     :clean => tapped.size() - 1
@@ -45,7 +60,7 @@ pub fn mended(tapped: Rhythm, slip: Slip) -> List<Gap?> {
   List.filled_by(size, at => mended_gap(tapped, slip, at))
 }
 
-fn mended_gap(tapped: Rhythm, slip: Slip, at: Int) -> Gap? {
+pub fn mended_gap(tapped: Rhythm, slip: Slip, at: Int) -> Gap? {
   match slip {
     :clean => exactly(tapped.gap(at))
     :extra(tap) => {

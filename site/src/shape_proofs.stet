@@ -1,0 +1,103 @@
+// The brief's rules for the shape score, proved for every rhythm and every pattern.
+import ./fit_proofs { allows, allows_each, best_fit_grows, copy_fits_perfectly }
+import ./rhythm { Rhythm }
+import ./shape { close_score, compare, lengths, read_as, slip_cost }
+import ./slip { Slip, is_possible, mended, mended_gap, slots }
+
+// Every gap in `a` is q/p times the same gap in `b`.
+spec fn is_same_rhythm(a: Rhythm, p: Int, b: Rhythm, q: Int) -> Bool {
+  p > 0 and q > 0 and a.taps.size == b.taps.size and every at in 0..a.taps.size - 1 {
+    (a.taps[at + 1] - a.taps[at]) * p == (b.taps[at + 1] - b.taps[at]) * q
+  }
+}
+
+// Tapping the same rhythm uniformly faster or slower leaves its shape score unchanged.
+pub proof fn tempo_never_matters(a: Rhythm, p: Int, b: Rhythm, q: Int, pattern: Rhythm) {
+  require is_same_rhythm(a, p, b, q)
+  claim compare(a, pattern).score == compare(b, pattern).score
+
+  reading_ignores_tempo(a, p, b, q, pattern, compare(b, pattern).slip)
+  reading_ignores_tempo(b, q, a, p, pattern, compare(a, pattern).slip)
+}
+
+proof fn reading_ignores_tempo(
+  a: Rhythm,
+  p: Int,
+  b: Rhythm,
+  q: Int,
+  pattern: Rhythm,
+  supposed: Slip,
+) {
+  require is_same_rhythm(a, p, b, q) and (supposed == :clean or is_possible(supposed, a.size()))
+  claim read_as(a, supposed, lengths(pattern)).score >= read_as(b, supposed, lengths(pattern)).score
+
+  (ours, theirs) = (mended(a, supposed), mended(b, supposed))
+  prove every at in 0..ours.size { allows(ours[at], p, theirs[at], q) } by {
+    gap_ignores_tempo(a, p, b, q, supposed, at)
+  }
+
+  best_fit_grows(ours, p, theirs, q, lengths(pattern))
+}
+
+proof fn gap_ignores_tempo(a: Rhythm, p: Int, b: Rhythm, q: Int, supposed: Slip, at: Int) {
+  require is_same_rhythm(a, p, b, q) and (supposed == :clean or is_possible(supposed, a.size()))
+  require 0 <= at < mended(a, supposed).size
+  claim allows(mended_gap(a, supposed, at), p, mended_gap(b, supposed, at), q)
+
+  if supposed is :missed(gap, slot) {
+    prove a.gap(gap) * p == b.gap(gap) * q
+    prove every part in 0..=slots { a.gap(gap) * part * p == b.gap(gap) * part * q }
+  }
+}
+
+// `slipped` has one tap fewer than `meant`, or one more, and is otherwise the same.
+pub spec fn differs_by_one_tap(slipped: Rhythm, meant: Rhythm, at: Int) -> Bool {
+  (0 <= at < meant.taps.size and slipped.taps == meant.taps.without(at))
+    or (0 <= at < slipped.taps.size and meant.taps == slipped.taps.without(at))
+}
+
+// The score of the taps just as they are, with no slip supposed.
+pub spec fn plain_score(tapped: Rhythm, pattern: Rhythm) -> Int {
+  read_as(tapped, :clean, lengths(pattern)).score
+}
+
+// One missed or extra tap costs at most 8 points, and never takes a caller out of the close
+// matches.
+pub proof fn one_slip_is_forgiven(slipped: Rhythm, meant: Rhythm, at: Int, pattern: Rhythm) {
+  require differs_by_one_tap(slipped, meant, at)
+  claim compare(slipped, pattern).score >= plain_score(meant, pattern) - 8
+  claim if plain_score(meant, pattern) >= close_score {
+    compare(slipped, pattern).score >= close_score
+  }
+
+  made = slip_made(slipped, meant, at)
+  mending_allows_what_was_meant(slipped, meant, at)
+  best_fit_grows(mended(slipped, made), 1, mended(meant, :clean), 1, lengths(pattern))
+  prove compare(slipped, pattern).score >= read_as(slipped, made, lengths(pattern)).score
+}
+
+spec fn slip_made(slipped: Rhythm, meant: Rhythm, at: Int) -> Slip {
+  require differs_by_one_tap(slipped, meant, at)
+
+  if slipped.size() > meant.size() { return :extra(at) }
+  if at == 0 { return :missed_first }
+  if at == slipped.size() { return :missed_last }
+  :missed(at - 1, meant.gap(at - 1) * slots / slipped.gap(at - 1))
+}
+
+proof fn mending_allows_what_was_meant(slipped: Rhythm, meant: Rhythm, at: Int) {
+  require differs_by_one_tap(slipped, meant, at)
+
+  spec made = slip_made(slipped, meant, at)
+  claim is_possible(made, slipped.size())
+  claim allows_each(mended(slipped, made), 1, mended(meant, :clean), 1)
+}
+
+// A caller's own rhythm scores 100 at any tempo, so the rules above aren't kept by refusing
+// everyone.
+pub proof fn own_rhythm_scores_100(tapped: Rhythm, p: Int, pattern: Rhythm, q: Int) {
+  require is_same_rhythm(tapped, p, pattern, q)
+  claim plain_score(tapped, pattern) == 100 and compare(tapped, pattern).score == 100
+
+  copy_fits_perfectly(mended(tapped, :clean), p, lengths(pattern), q * slots)
+}
