@@ -1,0 +1,40 @@
+import ./clues { Question }
+import ./shape
+
+test "each sample has its own id, and answers every question" {
+  expect Set.of(all.map(caller => caller.id)).size == all.size
+  for caller in all {
+    expect Question.all.all(question => not caller.clues_for(question).is_empty())
+  }
+}
+
+test "a sample tapped unevenly is still close, with any one tap missed or doubled" {
+  for caller in all {
+    // Each gap is up to a tenth too long or too short, at four fifths of the tempo.
+    wobbles = [108, 95, 101, 90, 104, 110, 97]
+    gaps = caller.pattern.gaps()
+    meant = Rhythm.from_gaps(List.filled_by(gaps.size, i => gaps[i] * wobbles[i % 7] / 80))
+    for at in 0..meant.size() {
+      var missed = meant.taps, doubled = meant.taps
+      _ = missed.remove(at)
+      doubled.insert(at + 1, meant.taps[at] + 60)
+      expect shape.compare(Rhythm { taps: missed }, caller.pattern).score >= 80
+      expect shape.compare(Rhythm { taps: doubled }, caller.pattern).score >= 80
+    }
+  }
+}
+
+fn close_to(id: Str) -> List<Text> {
+  tapped = (all.first_where(caller => caller.id == id) else panic("no such sample")).pattern
+  all
+    .filter(caller => shape.compare(tapped, caller.pattern).score >= shape.close_score)
+    .map(caller => caller.id)
+}
+
+test "a sample is close to its own family, and to no other" {
+  expect close_to("gibbon") == ["gibbon", "helmeted-hornbill", "plaintive-cuckoo", "woodpecker"]
+  expect close_to("argus") == ["argus", "rhinoceros-hornbill", "tokay", "blue-eared-barbet"]
+  expect close_to("horned-frog") == ["muntjac", "horned-frog", "scops-owl", "trogon", "pitta"]
+  expect close_to("orangutan") == ["orangutan", "langur"]
+  expect close_to("tree-frog") == ["tree-frog"]
+}
