@@ -1,0 +1,18 @@
+import ./caller { Caller }
+import ./clues { Clue }
+import ./fit { Fit, Percent }
+import ./ranking { Candidate }
+import ./rhythm { Rhythm }
+import ./shape { Comparison }
+
+pub fn steady_caller(name: Text, clues: List<Clue>) -> Caller {
+  Caller { id: name, name, clues, pattern: Rhythm.from_gaps([500, 500, 500, 500]) }
+}
+
+// A candidate with whatever shape score a test needs.
+pub fn scoring(score: Percent, name: Text, clues: List<Clue>) -> Candidate {
+  fit = Fit { spacing: score, acceleration: score, count: 100, alignment: :stretched }
+  Candidate { caller: steady_caller(name, clues), shape: Comparison { score, slip: :clean, fit } }
+}
+
+pub fn names(candidates: [Candidate]) -> List<Text> { candidates.map(it => it.caller.name) }
