@@ -1,0 +1,51 @@
+// Turns presses of the pad into a rhythm. A take is one attempt at tapping it, and ends with a
+// pause.
+import ./rhythm { Rhythm, Time, most_taps }
+
+// Presses that are closer than this, in milliseconds, are two fingers landing together.
+const shortest_gap = 30
+
+const least_patience = 5000
+const most_patience = 15_000
+
+pub type Recording {
+  // The latest take that had enough taps, so a stray press never wipes out a rhythm.
+  pub readonly rhythm: Rhythm? = none,
+  // The taps of the take that's under way, if there is one.
+  pub readonly taps: List<Time> = [],
+  // Whether the last take ended before it had enough taps.
+  pub readonly was_too_short: Bool = false,
+  began_at: Int = 0,
+}
+
+pub fn Recording.new(rhythm: Rhythm? = none) -> Recording { Recording { rhythm } }
+
+pub fn Recording.is_under_way(self) -> Bool { not @taps.is_empty() }
+
+pub fn Recording.is_full(self) -> Bool { @taps.size >= most_taps }
+
+// How long a pause ends the take, in milliseconds. It grows with a slow call, so that the double
+// gap which a missed tap leaves doesn't cut the call in two.
+pub fn Recording.patience(self) -> Int {
+  var longest = 0
+  for i in 1..@taps.size { longest = max(longest, @taps[i] - @taps[i - 1]) }
+  (longest * 3).clamp(least_patience, most_patience)
+}
+
+// `now` is in milliseconds, on any steady clock.
+pub fn Recording.tap(edit self, now: Int) {
+  if @taps.last() is some(last) {
+    gap = now - @began_at - last
+    if gap > @patience() { @finish() } else if gap < shortest_gap or @is_full() { return }
+  }
+
+  if not @is_under_way() { (@began_at, @was_too_short) = (now, false) }
+  @taps.push(now - @began_at)
+  if Rhythm.from_times(@taps) is some(rhythm) { @rhythm = rhythm }
+}
+
+pub fn Recording.finish(edit self) {
+  if not @is_under_way() { return }
+  @was_too_short = @taps.size < rhythm.fewest_taps
+  @taps.clear()
+}
