@@ -1,0 +1,79 @@
+// Where the marks go when rhythms are drawn. Each position is a percentage of the drawing's width.
+import ./fit
+import ./rhythm { Rhythm, Time }
+import ./shape { Comparison }
+
+pub type Role = note | extra | missed
+pub data Mark { x: F64, role: Role = :note }
+
+// A line from one of her taps to the note that it was taken for.
+pub data Link { from: F64, to: F64 }
+
+pub data Diagram { yours: List<Mark>, theirs: List<Mark>, links: List<Link> }
+
+// Spreads taps over the whole width.
+pub fn spread(times: [Time]) -> List<Mark> {
+  first = times.first() else return []
+  length = max(1, times[times.size - 1] - first)
+  times.map(time => Mark { x: 100.0 * F64(time - first) / F64(length) })
+}
+
+// Draws both rhythms at one tempo, lined up in the way that earned the score.
+pub fn side_by_side(tapped: Rhythm, pattern: Rhythm, comparison: Comparison) -> Diagram {
+  yours = with_slip(tapped, pattern, comparison)
+  theirs = spread(pattern.taps)
+  meant = yours.filter(mark => mark.role != :extra)
+
+  is_note_for_note = comparison.fit.alignment == :from_start or meant.size == theirs.size
+  shared = if is_note_for_note { min(meant.size, theirs.size) } else { 0 }
+  (your_end, their_end) = if is_note_for_note {
+    (meant[shared - 1].x, theirs[shared - 1].x)
+  } else {
+    (meant[meant.size - 1].x, 100.0)
+  }
+
+  lined_up = moved(yours, meant[0].x, their_end / (your_end - meant[0].x))
+  left = min(0.0, lined_up[0].x)
+  zoom = 100.0 / (max(100.0, lined_up[lined_up.size - 1].x) - left)
+  linked(moved(lined_up, left, zoom), moved(theirs, left, zoom), shared)
+}
+
+fn moved(marks: [Mark], origin: F64, zoom: F64) -> List<Mark> {
+  marks.map(mark => Mark { ..mark, x: (mark.x - origin) * zoom })
+}
+
+fn linked(take yours: List<Mark>, take theirs: List<Mark>, shared: Int) -> Diagram {
+  meant = yours.filter(mark => mark.role != :extra)
+  links = List.filled_by(shared, i => Link { from: meant[i].x, to: theirs[i].x })
+  Diagram { yours, theirs, links }
+}
+
+// Her taps, with an extra one marked, or a missed one put where the pattern would have had it.
+fn with_slip(tapped: Rhythm, pattern: Rhythm, comparison: Comparison) -> List<Mark> {
+  var marks = spread(tapped.taps)
+  expected = expected_gaps(tapped.size(), pattern, comparison)
+  last = expected.size - 1
+
+  match comparison.slip {
+    :clean => {}
+    :extra(tap) => marks[tap].role = :extra
+    :missed(gap, _) => {
+      share = expected[gap] / (expected[gap] + expected[gap + 1])
+      marks.insert(gap + 1, missed_at(marks[gap].x + (marks[gap + 1].x - marks[gap].x) * share))
+    }
+    :missed_first => marks.insert(0, missed_at(-100.0 * expected[0] / expected[1..].sum()))
+    :missed_last => marks.push(missed_at(100.0 + 100.0 * expected[last] / expected[..last].sum()))
+  }
+
+  marks
+}
+
+fn missed_at(x: F64) -> Mark { Mark { x, role: :missed } }
+
+// The pattern's gap for each of hers. Past the pattern's end, its last gap goes on.
+fn expected_gaps(count: Int, pattern: Rhythm, comparison: Comparison) -> List<F64> {
+  known = pattern.gaps()
+  List.filled_by(count, at => {
+    F64(known[min(fit.source(at, count, known.size, comparison.fit.alignment), known.size - 1)])
+  })
+}
