@@ -1,0 +1,47 @@
+// The trainee's screen, with the pad on one side and the callers on the other.
+import icons { Icon }
+import ./pad { Pad }
+import ./session
+
+pub view Identify() {
+  <div class="identify">
+    <section class="post" aria-label="What you heard">
+      <Pad
+        id="pad"
+        recording={session.recording}
+        hour={session.answers.clue_for(:hour) else :dawn}
+        on.tap={session.tap(value)}
+        on.pause={session.finish_take()}
+      />
+      if session.tapped is not none { <PadButtons/> }
+    </section>
+    <section class="findings" aria-label="Who it might be">
+      for candidate in session.likely key candidate.caller.id {
+        <h3>{candidate.caller.name}</h3>
+      }
+    </section>
+  </div>
+}
+
+view PadButtons() {
+  <div class="row pad-buttons">
+    <button
+      class="ghost"
+      on.click={
+        session.clear_taps()
+        Window.focus("pad")
+      }
+    >
+      <Icon name={icons.rotate_ccw}/>"Tap again"
+    </button>
+    <button
+      class="end"
+      on.click={
+        session.start_over()
+        Window.focus("pad")
+      }
+    >
+      <Icon name={icons.plus}/>"New call"
+    </button>
+  </div>
+}

@@ -1,0 +1,80 @@
+@property --sky-top { syntax: "<color>"; inherits: false; initial-value: #000 }
+@property --sky-low { syntax: "<color>"; inherits: false; initial-value: #000 }
+
+.pad {
+  position: relative;
+  display: grid;
+  grid-template-rows: 1fr auto;
+  justify-content: stretch;
+  justify-items: stretch;
+  width: 100%;
+  height: var(--pad-height, 19rem);
+  padding: 0;
+  overflow: hidden;
+  border-radius: 1.25rem;
+  background:
+    url(/forest.svg) bottom / cover no-repeat,
+    linear-gradient(var(--sky-top) 12%, var(--sky-low) 68%);
+  box-shadow: 0 12px 30px -16px #08211b;
+  color: #fff;
+  cursor: pointer;
+  touch-action: none;
+  user-select: none;
+  -webkit-user-select: none;
+  -webkit-tap-highlight-color: transparent;
+  transition: --sky-top 0.8s, --sky-low 0.8s;
+}
+
+.pad > * { pointer-events: none }
+.pad:focus-visible { outline-offset: 3px }
+
+.dawn { --sky-top: #1d4a5c; --sky-low: #f2b672 }
+.day { --sky-top: #15607f; --sky-low: #a9dcc9 }
+.dusk { --sky-top: #33285a; --sky-low: #ea7f55 }
+.night { --sky-top: #060d24; --sky-low: #2c5674 }
+
+.words {
+  display: grid;
+  align-content: start;
+  align-self: start;
+  gap: 0.15rem;
+  padding: 1.5rem 1rem 0;
+  text-align: center;
+  text-shadow: 0 1px 8px #0006;
+}
+
+.words strong { font: 600 1.9rem / 1.15 var(--font-heading) }
+
+.taps {
+  min-height: 3rem;
+  padding: 0 1.25rem 1rem;
+  color: #ffc65c;
+}
+
+.ripple {
+  position: absolute;
+  width: 20rem;
+  aspect-ratio: 1;
+  border: 3px solid #ffe2a8;
+  border-radius: 50%;
+  background: radial-gradient(transparent 35%, #ffe2a855);
+  opacity: 0;
+  translate: -50% -50%;
+  animation: spread 0.9s ease-out;
+}
+
+/* The fuse burns down to show how long a pause will end the take. */
+.fuse {
+  position: absolute;
+  inset: auto 0 0;
+  height: 4px;
+  background: #ffc65c;
+  animation: burn linear forwards;
+}
+
+@keyframes spread { from { opacity: 1; scale: 0.08 } }
+@keyframes burn { to { scale: 0 1 } }
+
+@media (prefers-reduced-motion: reduce) {
+  .ripple, .fuse { display: none }
+}

@@ -1,0 +1,94 @@
+// The pad that a rhythm is tapped on, by a finger, a mouse, Space or Enter.
+import ./clues { Clue }
+import ./recording { Recording }
+import ./rhythm { fewest_taps, most_taps }
+import ./strip { Strip }
+
+// A ring that spreads from a press. Its place is in percent of the pad.
+data Ripple { key id: Int, x: F64, y: F64 }
+
+const most_ripples = 6
+
+// The sky behind the forest is that of `hour`. `on.tap` is sent the time in milliseconds.
+pub view Pad(id: HtmlName, recording: Recording, hour: Clue, on.tap: Int, on.pause) {
+  var ripples: List<Ripple> = []
+  var presses = 0
+
+  task wait_for_pause {
+    run while recording.is_under_way()
+    restart on @presses
+
+    await sleep(Duration.from_ms(recording.patience()))
+    await on.pause()
+  }
+
+  // The event's own time is used, since a slow phone may run the handler late.
+  fn press(time_stamp: F64, x: F64 = 50.0, y: F64 = 40.0) {
+    @presses += 1
+    @ripples.push(Ripple { id: @presses, x, y })
+    if @ripples.size > most_ripples { _ = @ripples.remove(0) }
+    on.tap(time_stamp.round().to_int() else panic("an event has a time"))
+  }
+
+  fn press_at(event: PointerEvent) {
+    if event.button != 0 { return }
+    press(event.time_stamp, x: percent(event.x, event.width), y: percent(event.y, event.height))
+  }
+
+  fn press_key(event: KeyEvent) {
+    if event.key != " " and event.key != "Enter" { return }
+    event.prevent_default()
+    if not event.repeat { press(event.time_stamp) }
+  }
+
+  // A screen reader's press is a click with no pointer behind it, which has a count of 0.
+  <button
+    type="button"
+    id={id}
+    class="plain pad {hour.name}"
+    aria-label="Tap the rhythm"
+    aria-describedby="{id}-status"
+    autofocus
+    on.pointerdown={press_at(event)}
+    on.keydown={press_key(event)}
+    on.click={if event.click_count == 0 { press(event.time_stamp) }}
+  >
+    for ripple in @ripples {
+      <span class="ripple" style.left="{ripple.x}%" style.top="{ripple.y}%"></span>
+    }
+    <span class="words" id="{id}-status">
+      (title, hint) = words(recording)
+      <strong>{title}</strong>
+      <span>{hint}</span>
+    </span>
+    <span class="taps">
+      if recording.is_under_way() {
+        <Strip times={recording.taps} label="Your taps so far"/>
+      } else if recording.rhythm is some(rhythm) {
+        <Strip times={rhythm.taps} label="Your taps"/>
+      }
+    </span>
+    if recording.is_under_way() {
+      <span class="fuse" key={@presses} style.animation-duration="{recording.patience()}ms"></span>
+    }
+  </button>
+}
+
+fn percent(part: F64, whole: F64) -> F64 { 100.0 * part / max(whole, 1.0) }
+
+fn words(recording: Recording) -> (Text, Text) {
+  count = recording.taps.size
+  if recording.is_full() {
+    return ("{most_taps} taps", "That's as many as the key can use.")
+  }
+
+  if count >= fewest_taps { return ("{count} taps", "Keep going until the call ends.") }
+  if count > 0 { return (count.with_noun("tap", "taps"), "Keep going…") }
+
+  match recording.rhythm {
+    some(rhythm) => ("{rhythm.size()} taps", "Tap here to try it again.")
+    none if recording.was_too_short =>
+      ("Tap the call here", "It takes at least {fewest_taps} taps.")
+    none => ("Tap the call here", "One tap for each note, at any speed.")
+  }
+}

@@ -1,0 +1,70 @@
+import test_tabs { BrowserTab, css, open_tab, wait }
+import ./fingers { tap_out }
+
+with test_tabs
+
+fn says(tab: BrowserTab) -> List<Text> { tab.texts(css(".pad .words > *")) }
+
+test "the pad counts taps, and draws each where it fell" {
+  tab = open_tab("/")
+  tap_out(tab, [500, 300, 200])
+  expect says(tab) == ["4 taps", "Keep going until the call ends."]
+  places = [2, 3, 4, 5].map(n => tab.attribute(css(".pad circle:nth-child({n})"), "cx") else "")
+  expect places == ["0.0%", "50.0%", "80.0%", "100.0%"]
+}
+
+test "Space and Enter each tap once, however long they're held" {
+  tab = open_tab("/")
+  expect tab.is_focused("Tap the rhythm")
+  tab.press("space")
+  wait(300ms)
+  tab.key_down("enter")
+  wait(300ms)
+  tab.key_repeat("enter")
+  wait(300ms)
+  tab.key_up("enter")
+  tab.key_down("space")
+  wait(300ms)
+  tab.key_up("space")
+  tab.press("a")
+  expect says(tab)[0] == "3 taps"
+}
+
+test "a press counts once, when it lands" {
+  tab = open_tab("/")
+  tab.point_at("Tap the rhythm", 50, 50)
+  tab.pointer_down()
+  expect says(tab)[0] == "1 tap"
+  wait(200ms)
+  tab.pointer_up()
+  expect says(tab)[0] == "1 tap"
+}
+
+test "a pause ends the take, and the next tap starts another" {
+  tab = open_tab("/")
+  tap_out(tab, [400, 400, 400])
+  wait(5100ms)
+  expect says(tab) == ["4 taps", "Tap here to try it again."]
+  tap_out(tab, [400])
+  expect says(tab) == ["2 taps", "Keep going…"]
+
+  // That take is too short to count, so the earlier one stands.
+  wait(5100ms)
+  expect says(tab) == ["4 taps", "Tap here to try it again."]
+}
+
+test "someone who stops after two taps is told that it takes three" {
+  tab = open_tab("/")
+  tap_out(tab, [400])
+  wait(5100ms)
+  expect says(tab) == ["Tap the call here", "It takes at least 3 taps."]
+}
+
+test "Tap again starts a new take at once" {
+  tab = open_tab("/")
+  tap_out(tab, [400, 400, 400])
+  tab.click("Tap again")
+  expect tab.is_focused("Tap the rhythm") and tab.count(css(".pad circle")) == 0
+  tap_out(tab, [200, 200])
+  expect says(tab)[0] == "3 taps"
+}

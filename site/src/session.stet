@@ -1,0 +1,30 @@
+// The call that's being identified: what was tapped, what was answered, and who that points to.
+import ./clues { Answers }
+import ./ranking { Candidate }
+import ./recording { Recording }
+import ./samples
+
+pub var recording = Recording()
+pub var answers = Answers()
+
+pub live tapped = @recording.rhythm
+pub live heard = @answers.clues
+
+pub live candidates: List<Candidate> = match @tapped {
+  some(rhythm) => ranking.compare_all(rhythm, samples.all)
+  none => []
+}
+
+pub live likely = ranking.likely(@candidates, @heard)
+
+pub fn tap(now: Int) { @recording.tap(now) }
+
+pub fn finish_take() { @recording.finish() }
+
+// Clears the taps, and keeps the answers, which are about the same call.
+pub fn clear_taps() { @recording = Recording() }
+
+pub fn start_over() {
+  @recording = Recording()
+  @answers = Answers()
+}
