@@ -17,6 +17,7 @@
 }
 
 body { background: var(--paper) }
+h2 { font-family: var(--font-heading) }
 
 .page {
   max-width: 76rem;

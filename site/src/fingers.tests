@@ -1,4 +1,4 @@
-import test_tabs { BrowserTab, wait }
+import test_tabs { BrowserTab, css, wait }
 
 // Taps the pad once, and then again after each of these gaps in milliseconds.
 pub fn tap_out(tab: BrowserTab, gaps: [Int]) {
@@ -8,3 +8,10 @@ pub fn tap_out(tab: BrowserTab, gaps: [Int]) {
     tab.click("Tap the rhythm")
   }
 }
+
+// The sample gibbon's rhythm, at half its length.
+pub const gibbon: List<Int> = [550, 500, 430, 350, 280, 215, 165, 130, 105, 90]
+
+pub fn likely_names(tab: BrowserTab) -> List<Text> { tab.texts(css(".likely .name")) }
+
+pub fn headline(tab: BrowserTab) -> Text { tab.texts(css(".verdict h2")).join("") }

@@ -5,7 +5,7 @@
   grid-template-columns: minmax(0, 1fr);
 }
 
-.post, .findings {
+.post {
   display: grid;
   grid-template-columns: minmax(0, 1fr);
   gap: 0.9rem;

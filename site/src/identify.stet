@@ -1,5 +1,6 @@
 // The trainee's screen, with the pad on one side and the callers on the other.
 import icons { Icon }
+import ./findings { Findings }
 import ./pad { Pad }
 import ./session
 
@@ -15,11 +16,7 @@ pub view Identify() {
       />
       if session.tapped is not none { <PadButtons/> }
     </section>
-    <section class="findings" aria-label="Who it might be">
-      for candidate in session.likely key candidate.caller.id {
-        <h3>{candidate.caller.name}</h3>
-      }
-    </section>
+    if session.tapped is some(tapped) { <Findings tapped={tapped}/> }
   </div>
 }
 

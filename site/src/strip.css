@@ -13,7 +13,23 @@ circle {
   transition: cx 0.15s, r 0.25s;
 }
 
+circle.missed { fill: var(--leaf); stroke: currentColor; stroke-width: 1.5; stroke-dasharray: 3 2.2 }
+circle.extra { fill: var(--muted-foreground); r: 3px }
 circle.sounding { r: 9px; transition-duration: 0s }
+
+.pair {
+  display: grid;
+  grid-template: 28px 28px / 2.1rem minmax(0, 1fr);
+  grid-auto-flow: column;
+  align-items: center;
+  font-size: 0.78rem;
+  font-weight: 600;
+}
+
+.pair svg { grid-row: span 2; height: 56px }
+.yours { color: var(--yours) }
+.theirs { color: var(--theirs) }
+.thread { stroke: var(--muted-foreground); opacity: 0.45 }
 
 @media (prefers-reduced-motion: reduce) {
   circle { transition: none }

@@ -1,0 +1,115 @@
+// The likely callers, and below them the rest of the key.
+import icons { Icon }
+import ./asking
+import ./diagram
+import ./name_tag { NameTag }
+import ./ranking { Candidate }
+import ./rhythm { Rhythm }
+import ./session
+import ./strip { Pair }
+import ./wording
+
+pub view Findings(tapped: Rhythm) {
+  live verdict = wording.verdict(session.candidates, session.heard)
+  live ruled_out = ranking.ruled_out(session.candidates, session.heard)
+  live distant = ranking.distant(session.candidates)
+
+  <section class="findings" aria-label="Who it might be">
+    // A screen reader is told the verdict after the take, so that it doesn't talk over the call.
+    <hgroup class="verdict" role="status" aria-busy={session.recording.is_under_way()}>
+      <h2>{@verdict.headline}</h2>
+      <p>{@verdict.detail}</p>
+    </hgroup>
+    <ol class="likely">
+      for candidate in session.likely key candidate.caller.id {
+        <Likely candidate={candidate} tapped={tapped}/>
+      }
+    </ol>
+    if not @ruled_out.is_empty() {
+      <details class="ruled-out" open>
+        <summary>"Ruled out by your answers ({@ruled_out.size})"</summary>
+        <Others candidates={@ruled_out} tapped={tapped}/>
+      </details>
+    }
+    if not @distant.is_empty() {
+      <details class="distant" open={@distant.size == session.candidates.size}>
+        <summary>"A different rhythm ({@distant.size})"</summary>
+        <Others candidates={@distant} tapped={tapped}/>
+      </details>
+    }
+  </section>
+}
+
+view Likely(candidate: Candidate, tapped: Rhythm) {
+  live rank = candidate.rank(session.candidates, session.heard)
+  live is_tied =
+    session.likely.count(it => it.points(session.heard) == candidate.points(session.heard)) > 1
+
+  <li class="panel" class.first={@rank == 1}>
+    <span class="rank">
+      if @is_tied { "Joint {@rank}" } else { "No. {@rank}" }
+    </span>
+    <Comparison candidate={candidate} tapped={tapped}/>
+    <Workings candidate={candidate} tapped={tapped}/>
+    <ListenFor candidate={candidate}/>
+  </li>
+}
+
+view Others(candidates: [Candidate], tapped: Rhythm) {
+  <ul>
+    for candidate in candidates key candidate.caller.id {
+      <li class="other">
+        <Comparison candidate={candidate} tapped={tapped}/>
+        if candidate.is_close() {
+          <p class="reason">{wording.conflict_note(candidate, session.heard)}</p>
+        }
+      </li>
+    }
+  </ul>
+}
+
+view Comparison(candidate: Candidate, tapped: Rhythm) {
+  caller = candidate.caller
+
+  <div class="heading">
+    <NameTag caller={caller}/>
+    <p class="score"><b>{candidate.shape.score}</b>" shape"</p>
+  </div>
+  <Pair
+    drawn={diagram.side_by_side(tapped, caller.pattern, candidate.shape)}
+    label="Your {tapped.size()} taps beside the {caller.pattern.size()} notes of the {caller.name}"
+  />
+}
+
+// What went into the score and the rank.
+view Workings(candidate: Candidate, tapped: Rhythm) {
+  notes = candidate.caller.pattern.size()
+
+  <ul class="workings">
+    <li>"Spacing {candidate.shape.fit.spacing}"</li>
+    <li>"Acceleration {candidate.shape.fit.acceleration}"</li>
+    if notes != tapped.size() { <li>"{notes} notes to your {tapped.size()}"</li> }
+    if wording.slip_note(candidate.shape.slip) is some(note) { <li class="caveat">{note}</li> }
+    if candidate.is_out_of_hours(session.heard) {
+      <li class="caveat">{wording.hour_note(candidate)}</li>
+    }
+  </ul>
+}
+
+view ListenFor(candidate: Candidate) {
+  caller = candidate.caller
+  contrast = asking.contrast(candidate, session.likely, session.answers)
+
+  if contrast is none and caller.tip.is_blank() { return }
+
+  <div class="listen">
+    <h3><Icon name={icons.ear}/>"Listen for next"</h3>
+    if contrast is some(found) { <p class="contrast">{wording.contrast_note(found)}</p> }
+    if not caller.tip.is_blank() {
+      <p class="tip">
+        {caller.tip}
+        if not caller.guide.is_blank() { <cite>" – {caller.guide}"</cite> }
+      </p>
+    }
+  </div>
+}

@@ -1,0 +1,105 @@
+import test_tabs { BrowserTab, css, open_tab }
+import ./fingers { gibbon, headline, likely_names, tap_out }
+
+with test_tabs
+
+const first_card = ".likely > li:first-child"
+
+// Where each dot in one row of the first card is drawn.
+fn dots(tab: BrowserTab, row: Str) -> List<Text> {
+  circles = "{first_card} g.{row} circle"
+  List.filled_by(
+    tab.count(css(circles)),
+    i => tab.attribute(css("{circles}:nth-of-type({i + 1})"), "cx") else "",
+  )
+}
+
+test "a call tapped at twice its speed is found, and its family follows" {
+  tab = open_tab("/")
+  tap_out(tab, gibbon)
+  expect headline(tab) == "The Bornean gibbon leads"
+  expect tab.texts(css(".verdict p")) == ["3 other callers fit as well."]
+  expect likely_names(tab).size == 4 and likely_names(tab)[0] == "Bornean gibbon"
+  expect tab.texts(css("{first_card} .score b")) == ["100"]
+  expect tab.texts(css("{first_card} .workings li")) == ["Spacing 100", "Acceleration 100"]
+  expect tab.is_visible("A different rhythm (15)")
+}
+
+test "every score is the same when the same uneven taps come three times as slowly" {
+  uneven: List<Int> = [210, 540, 190, 600, 220, 570, 200]
+  tab = open_tab("/")
+  tap_out(tab, uneven)
+  quick = tab.texts(css(".likely > li"))
+  tab.click("Tap again")
+  tap_out(tab, uneven.map(gap => gap * 3))
+  expect quick.size == 4 and tab.texts(css(".likely > li")) == quick
+}
+
+test "callers that tie are all shown, at the same rank" {
+  tab = open_tab("/")
+  tap_out(tab, [400, 400, 400, 400, 400, 400])
+  expect headline(tab) == "2 callers tie for first"
+  expect tab.texts(css(".verdict p")) == ["Bornean horned frog and Reddish scops owl."]
+  expect likely_names(tab) == [
+    "Bornean horned frog",
+    "Reddish scops owl",
+    "Red muntjac",
+    "Diard's trogon",
+    "Black-crowned pitta",
+  ]
+  expect tab.texts(css(".rank")) == ["Joint 1", "Joint 1", "Joint 3", "Joint 3", "Joint 3"]
+  expect tab.texts(css(".likely .score b")) == ["100", "100", "92", "92", "92"]
+}
+
+test "a missed tap keeps the caller, and is drawn as a ring where it belonged" {
+  tab = open_tab("/")
+
+  // The tree frog's gaps are 200, 200, 900, 200, 200, 900, 200 and 200. Its fourth note is missed.
+  tap_out(tab, [200, 200, 1100, 200, 900, 200, 200])
+  expect headline(tab) == "Probably the File-eared tree frog"
+  expect tab.texts(css("{first_card} .score b")) == ["92"]
+  expect tab.texts(css("{first_card} .workings li"))[2..]
+    == ["9 notes to your 8", "Allowing for one missed tap"]
+  expect dots(tab, "theirs")
+    == ["0.0%", "6.7%", "13.3%", "43.3%", "50.0%", "56.7%", "86.7%", "93.3%", "100.0%"]
+  expect tab.attribute(css("{first_card} g.yours .missed"), "cx") == "43.3%"
+}
+
+test "an extra tap keeps the caller, and is drawn in her row alone" {
+  tab = open_tab("/")
+  tap_out(tab, [200, 200, 450, 450, 200, 200, 900, 200, 200])
+  expect likely_names(tab)[0] == "File-eared tree frog"
+  expect tab.texts(css("{first_card} .caveat")) == ["Allowing for one extra tap"]
+  expect dots(tab, "yours")[2..5] == ["13.3%", "28.3%", "43.3%"]
+  expect tab.attribute(css("{first_card} g.yours .extra"), "cx") == "28.3%"
+  expect tab.count(css("{first_card} .thread")) == 9
+}
+
+test "spacing and acceleration are each shown for what they are" {
+  tab = open_tab("/")
+
+  // Against a steady call, one pair of neighbors in five is 30 beyond the wobble, and so are all
+  // three pairs across the halves. That takes 4.8 and 24 points.
+  tap_out(tab, [550, 550, 550, 450, 450, 450])
+  frog = css(".likely > li", showing: "Bornean horned frog")
+  expect tab.has_text(frog, "Spacing 96") and tab.has_text(frog, "Acceleration 76")
+  expect likely_names(tab)[0] == "Bornean horned frog" and tab.texts(css(".score b"))[0] == "86"
+}
+
+test "each likely caller says what to listen for next" {
+  tab = open_tab("/")
+  tap_out(tab, [400, 400, 400, 400, 400, 400])
+  expect tab.texts(css(".contrast"))[..2] == [
+    "Unlike the Reddish scops owl, it stays on one note.",
+    "Unlike the Bornean horned frog, it falls in pitch.",
+  ]
+  expect tab.has_text(css("{first_card} .tip"), "Others join in just before rain.")
+}
+
+test "a rhythm that's in nobody's voice says so, and shows the whole key" {
+  tab = open_tab("/")
+  tap_out(tab, [100, 2000, 1900, 90, 100, 700, 60, 3000, 500, 80, 1500])
+  expect headline(tab) == "Nothing in the key has that rhythm"
+  expect likely_names(tab).is_empty() and tab.texts(css(".distant .name")).size == 19
+  expect tab.is_visible("Tokay gecko")
+}

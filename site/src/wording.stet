@@ -1,0 +1,91 @@
+// The sentences in which the key explains itself.
+import ./asking { Contrast }
+import ./clues { Clue }
+import ./ranking { Candidate }
+import ./slip { Slip }
+
+pub data Verdict { headline: Text, detail: Text }
+
+pub fn verdict(candidates: [Candidate], heard: [Clue]) -> Verdict {
+  leaders = ranking.leaders(candidates, heard).map(it => it.caller.name)
+  leader = leaders.first() else return no_match(candidates)
+  others = ranking.likely(candidates, heard).size - leaders.size
+
+  if leaders.size > 1 {
+    return Verdict {
+      headline: "{leaders.size} callers tie for first",
+      detail: "{listed(leaders, "and")}.",
+    }
+  }
+
+  if others == 0 {
+    return Verdict {
+      headline: "Probably the {leader}",
+      detail: "It's the only caller in the key that fits.",
+    }
+  }
+
+  Verdict {
+    headline: "The {leader} leads",
+    detail: "{others.with_noun("other caller fits", "other callers fit")} as well.",
+  }
+}
+
+fn no_match(candidates: [Candidate]) -> Verdict {
+  if candidates.is_empty() {
+    return Verdict {
+      headline: "The key is empty",
+      detail: "A senior guide can add callers under The key.",
+    }
+  }
+
+  if candidates.any(it => it.is_close()) {
+    return Verdict {
+      headline: "No caller fits all of that",
+      detail: "The rhythm is in the key. Change an answer that you're unsure of.",
+    }
+  }
+
+  Verdict {
+    headline: "Nothing in the key has that rhythm",
+    detail: "Try tapping it again, or ask a senior guide to add it.",
+  }
+}
+
+pub table slip_note(slip: Slip) -> Str? {
+  :clean    => none
+  :extra(_) => "Allowing for one extra tap"
+  else      => "Allowing for one missed tap"
+}
+
+pub fn contrast_note(contrast: Contrast) -> Text {
+  "Unlike the {contrast.rival}, it {phrases(contrast.clues, "or")}."
+}
+
+// Says what the caller does in place of each thing that was heard.
+pub fn conflict_note(candidate: Candidate, heard: [Clue]) -> Text {
+  instead =
+    candidate.conflicts(heard).map(clue => phrases(candidate.caller.clues_for(clue.question), "or"))
+  "It {instead.join(", and ")}."
+}
+
+pub fn hour_note(candidate: Candidate) -> Text {
+  "Ranked lower, since it usually {phrases(candidate.caller.clues_for(:hour), "or")}"
+}
+
+// Joins clues without saying their verb twice, as in "calls at dawn or by day".
+fn phrases(clues: [Clue], word: Str) -> Text {
+  var parts = List<Text>()
+  for i, clue in clues {
+    parts.push(
+      if i == 0 { clue.phrase } else { clue.phrase.strip_prefix("calls ") else clue.phrase }
+    )
+  }
+
+  listed(parts, word)
+}
+
+pub fn listed(items: [Text], word: Str) -> Text {
+  last = items.last() else return ""
+  if items.size == 1 { last } else { "{items[..items.size - 1].join(", ")} {word} {last}" }
+}

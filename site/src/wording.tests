@@ -1,0 +1,26 @@
+import ./helpers { scoring }
+
+const field: List<Candidate> = [
+  scoring(90, "frog", [:level, :ground, :dusk, :night]),
+  scoring(90, "owl", [:falling, :seesaw, :midstory, :canopy, :night]),
+  scoring(40, "gibbon", [:rising]),
+]
+
+test "the verdict names everyone who ties, and a lone leader otherwise" {
+  expect verdict(field, [])
+    == Verdict { headline: "2 callers tie for first", detail: "frog and owl." }
+  expect verdict(field, [:dusk])
+    == Verdict { headline: "The frog leads", detail: "1 other caller fits as well." }
+  expect verdict(field, [:falling]).headline == "Probably the owl"
+}
+
+test "the verdict says why there's no match" {
+  expect verdict(field, [:rising]).headline == "No caller fits all of that"
+  expect verdict(field[2..], []).headline == "Nothing in the key has that rhythm"
+  expect verdict([], []).headline == "The key is empty"
+}
+
+test "a caller that's ruled out says what it does instead, and leaves out the hour" {
+  expect conflict_note(field[1], [:level, :ground, :dawn])
+    == "It falls in pitch or goes up and down, and calls from partway up or from the canopy."
+}
