@@ -17,6 +17,11 @@
   .identify { grid-template-columns: minmax(0, 5fr) minmax(0, 6fr) }
 }
 
+/* The question stays in sight beside a long list, if there's room for all of it. */
+@media (width >= 58rem) and (height >= 50rem) {
+  .post { position: sticky; top: 1rem }
+}
+
 @media (width < 58rem) {
   .post { --pad-height: 15rem }
 }

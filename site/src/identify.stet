@@ -2,6 +2,7 @@
 import icons { Icon }
 import ./findings { Findings }
 import ./pad { Pad }
+import ./questions { Questions }
 import ./session
 
 pub view Identify() {
@@ -14,7 +15,8 @@ pub view Identify() {
         on.tap={session.tap(value)}
         on.pause={session.finish_take()}
       />
-      if session.tapped is not none { <PadButtons/> }
+      if session.has_begun { <PadButtons/> }
+      if session.tapped is not none { <Questions/> }
     </section>
     if session.tapped is some(tapped) { <Findings tapped={tapped}/> }
   </div>

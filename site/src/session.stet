@@ -1,5 +1,6 @@
 // The call that's being identified: what was tapped, what was answered, and who that points to.
-import ./clues { Answers }
+import ./asking
+import ./clues { Answers, Clue, Question }
 import ./ranking { Candidate }
 import ./recording { Recording }
 import ./samples
@@ -9,6 +10,7 @@ pub var answers = Answers()
 
 pub live tapped = @recording.rhythm
 pub live heard = @answers.clues
+pub live has_begun = @tapped is not none or @answers != Answers()
 
 pub live candidates: List<Candidate> = match @tapped {
   some(rhythm) => ranking.compare_all(rhythm, samples.all)
@@ -16,10 +18,24 @@ pub live candidates: List<Candidate> = match @tapped {
 }
 
 pub live likely = ranking.likely(@candidates, @heard)
+pub live question = asking.next_question(@likely, @answers)
 
 pub fn tap(now: Int) { @recording.tap(now) }
 
 pub fn finish_take() { @recording.finish() }
+
+// Turning to the questions means that she's done tapping.
+pub fn answer(clue: Clue) {
+  @recording.finish()
+  @answers.give(clue)
+}
+
+pub fn skip(asked: Question) {
+  @recording.finish()
+  @answers.skip(asked)
+}
+
+pub fn forget(asked: Question) { @answers.forget(asked) }
 
 // Clears the taps, and keeps the answers, which are about the same call.
 pub fn clear_taps() { @recording = Recording() }

@@ -1,0 +1,108 @@
+import test_tabs { BrowserTab, css, open_blank_tab, open_tab }
+import ./fingers { gibbon, headline, likely_names, tap_out }
+
+with test_tabs
+
+const steady: List<Int> = [400, 400, 400, 400, 400, 400]
+
+fn asked(tab: BrowserTab) -> Text { tab.texts(css(".ask h2")).join("") }
+
+fn after_tapping(gaps: [Int]) -> BrowserTab {
+  tab = open_tab("/")
+  tap_out(tab, gaps)
+  tab
+}
+
+test "one answer finds the gibbon, and the others say why they're out" {
+  tab = after_tapping(gibbon)
+  expect asked(tab) == "Did the pitch rise or fall?"
+  expect tab.is_visible("To separate 4 likely callers")
+  tab.click("It rose")
+  expect headline(tab) == "Probably the Bornean gibbon" and asked(tab) == "No more questions"
+  expect tab.value("Tune") == "rising"
+  expect tab.texts(css(".reason")).sorted()
+    == ["It falls in pitch.", "It stays on one note.", "It stays on one note."]
+}
+
+test "the next question depends on who is left" {
+  tab = after_tapping(steady)
+  tab.click("It stayed level")
+  expect likely_names(tab) == ["Bornean horned frog", "Red muntjac"]
+  expect asked(tab) == "How high was the voice?"
+  tab.click("Deep")
+  expect headline(tab) == "Probably the Red muntjac"
+}
+
+test "an unusual hour lowers a caller, and removes nobody" {
+  tab = after_tapping(steady)
+  tab.type("Hour", "dawn")
+  expect likely_names(tab) == [
+    "Red muntjac",
+    "Diard's trogon",
+    "Black-crowned pitta",
+    "Bornean horned frog",
+    "Reddish scops owl",
+  ]
+  expect tab.texts(css(".rank")) == ["Joint 1", "Joint 1", "Joint 1", "Joint 4", "Joint 4"]
+  expect tab.texts(css(".likely .score b")) == ["92", "92", "92", "100", "100"]
+  expect tab.is_visible("Ranked lower, since it usually calls at dusk or at night")
+}
+
+test "someone who's sure of nothing is asked each question once, and keeps every caller" {
+  tab = after_tapping(steady)
+  var prompts = Set<Text>()
+  for _ in 0..5 {
+    prompts.add(asked(tab))
+    tab.click("I'm not sure")
+  }
+
+  expect prompts.size == 5 and asked(tab) == "No more questions"
+  expect likely_names(tab).size == 5 and tab.value("Place") == "unsure"
+}
+
+test "a wrong answer can be changed or taken back" {
+  tab = after_tapping(gibbon)
+  tab.click("Up and down")
+  expect headline(tab) == "No caller fits all of that"
+  tab.type("Tune", "falling")
+  expect likely_names(tab) == ["Plaintive cuckoo"]
+  tab.type("Tune", "")
+  expect likely_names(tab).size == 4 and asked(tab) == "Did the pitch rise or fall?"
+}
+
+test "a double click answers one question" {
+  tab = after_tapping(steady)
+  tab.double_click("It stayed level")
+  expect tab.value("Tune") == "level" and tab.value("Pitch") == ""
+  tab.double_click("I'm not sure")
+  expect tab.value("Pitch") == "unsure" and tab.value("Place") == ""
+}
+
+test "Tap again keeps the answers, and New call clears them" {
+  tab = after_tapping(gibbon)
+  tab.click("It rose")
+  tab.click("Tap again")
+  tap_out(tab, steady)
+  expect likely_names(tab) == ["Black-crowned pitta"]
+  tab.click("New call")
+  tap_out(tab, steady)
+  expect likely_names(tab).size == 5 and tab.value("Tune") == ""
+}
+
+test "a tap after an answer doesn't lengthen the call" {
+  tab = after_tapping(gibbon)
+  tab.click("It rose")
+  tap_out(tab, [300])
+  expect tab.is_visible("2 taps") and tab.texts(css(".likely .score b")) == ["100"]
+}
+
+test "the hour that it is now is pointed out, by the device's own clock" {
+  (zone, offset) = each(("Asia/Kuching", 8), ("America/Lima", -5))
+  tab = open_blank_tab()
+  tab.set_time_zone(zone)
+  tab.visit("/")
+  tap_out(tab, steady)
+  for label in ["Tune", "Pitch", "Height", "Place"] { tab.type(label, "unsure") }
+  expected = clues.clue_for_hour((Clock.now().ms() / 3_600_000 + offset) % 24)
+  expect tab.attribute(css(".choice", showing: "now"), "aria-label") == expected.label
+}
