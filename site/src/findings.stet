@@ -3,9 +3,11 @@ import icons { Icon }
 import ./asking
 import ./diagram
 import ./name_tag { NameTag }
+import ./play_button { PlayButton }
 import ./ranking { Candidate }
 import ./rhythm { Rhythm }
 import ./session
+import ./speaker
 import ./strip { Pair }
 import ./wording
 
@@ -74,10 +76,12 @@ view Comparison(candidate: Candidate, tapped: Rhythm) {
   <div class="heading">
     <NameTag caller={caller}/>
     <p class="score"><b>{candidate.shape.score}</b>" shape"</p>
+    <PlayButton caller={caller}/>
   </div>
   <Pair
     drawn={diagram.side_by_side(tapped, caller.pattern, candidate.shape)}
     label="Your {tapped.size()} taps beside the {caller.pattern.size()} notes of the {caller.name}"
+    sounding={speaker.sounding_note(caller.id)}
   />
 }
 
