@@ -29,25 +29,16 @@ view Ask(question: Question) {
     </legend>
     <div class="choices">
       for clue in question.clues() {
-        <button
-          class="plain choice"
-          aria-label={clue.label}
-          on.click={if is_single(event) { session.answer(clue) }}
-        >
+        <button class="plain choice" aria-label={clue.label} on.click={session.answer(clue)}>
           <Icon name={picture(clue)}/>
           {clue.label}
           if clue == @hour_now { <span class="now">"now"</span> }
         </button>
       }
     </div>
-    <button class="link" on.click={if is_single(event) { session.skip(question) }}>
-      "I'm not sure"
-    </button>
+    <button class="link" on.click={session.skip(question)}>"I'm not sure"</button>
   </fieldset>
 }
-
-// The second half of a double click would land on the next question, unread.
-fn is_single(click: PointerEvent) -> Bool { click.click_count <= 1 }
 
 fn local_hour() -> Int {
   (Clock.now().ms() / 60_000 + Window.utc_offset_minutes()).floor_div(60).floor_mod(24)
