@@ -1,0 +1,31 @@
+import ./helpers { steady_caller }
+
+test "a caller is replaced in its place, or added at the end" {
+  var key = Key { callers: [steady_caller("a", []), steady_caller("b", [])] }
+  arrivals = [steady_caller("c", []), steady_caller("a", [:dawn]), steady_caller("b", [])]
+  expect key.missing(arrivals) == [arrivals[0]] and key.differing(arrivals) == [arrivals[1]]
+  key.put_all(arrivals)
+  expect key.callers == [arrivals[1], arrivals[2], arrivals[0]]
+}
+
+test "restoring doesn't overwrite a newer version" {
+  var key = Key { callers: [steady_caller("a", [:dawn])] }
+  key.restore([steady_caller("a", []), steady_caller("b", [])])
+  expect key.callers == [steady_caller("a", [:dawn]), steady_caller("b", [])]
+}
+
+test "the key reads back from its file" {
+  expect json.try_decode<Key>(json.encode(of_samples())) == of_samples()
+}
+
+fn file_of(entries: Str) -> Key? { json.try_decode<Key>(`{"callers":[` + entries + "]}") }
+
+test "a file that breaks the key's rules isn't read" {
+  good = `{"id":"a","name":"A","pattern":{"taps":[0,100,200,300]}}`
+  expect file_of(good) is not none
+  expect file_of("{good},{good}") is none
+  expect file_of(good.replace(",300", "")) is none
+  expect file_of(good.replace("200", "100")) is none
+  expect file_of(good.replace(`"A"`, `" "`)) is none
+  expect json.try_decode<Key>(`{}`) is none
+}
