@@ -1,14 +1,58 @@
+import icons { Icon }
+import widgets/tabs
+import widgets/toasts
 import ./identify { Identify }
+import ./key_screen { KeyScreen }
+import ./library
+import ./speaker
+
+table Screen | label: Str | icon: icons.Drawing {
+  identify   | "Identify" | icons.ear
+  key        | "The key"  | icons.book_open
+}
+
+var screen = Screen.identify
 
 view Page() {
   <div class="page">
-    <header class="masthead">
-      <img src="/icon.svg" alt="" width="44" height="44"/>
-      <hgroup>
-        <h1>"What Was That Call"</h1>
-        <p>"A key to the voices of Borneo's forest"</p>
-      </hgroup>
-    </header>
-    <main><Identify/></main>
+    <Masthead/>
+    <main>
+      if library.is_unreadable {
+        <p class="alert warning" role="alert">
+          "The key that was saved on this device couldn't be read, so these are the samples."
+        </p>
+      }
+      <tabs.Panel id="screens">
+        match @screen {
+          :identify => <Identify/>
+          :key => <KeyScreen/>
+        }
+      </tabs.Panel>
+    </main>
+    <toasts.ToastList/>
   </div>
+}
+
+view Masthead() {
+  <header class="masthead">
+    <img src="/icon.svg" alt="" width="44" height="44"/>
+    <hgroup>
+      <h1>"What Was That Call"</h1>
+      <p>"A key to the voices of Borneo's forest"</p>
+    </hgroup>
+    <tabs.Tabs
+      id="screens"
+      aria-label="Screens"
+      items={Screen.all}
+      selected={@screen}
+      on.select={show(value)}
+    >
+      view label(tab) { <Icon name={tab.icon}/>{tab.label} }
+    </tabs.Tabs>
+  </header>
+}
+
+fn show(chosen: Screen) {
+  speaker.stop()
+  @screen = chosen
 }

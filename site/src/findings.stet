@@ -93,6 +93,7 @@ view Workings(candidate: Candidate, tapped: Rhythm) {
     <li>"Spacing {candidate.shape.fit.spacing}"</li>
     <li>"Acceleration {candidate.shape.fit.acceleration}"</li>
     if notes != tapped.size() { <li>"{notes} notes to your {tapped.size()}"</li> }
+    if candidate.caller.is_sample { <li>"Made-up sample"</li> }
     if wording.slip_note(candidate.shape.slip) is some(note) { <li class="caveat">{note}</li> }
     if candidate.is_out_of_hours(session.heard) {
       <li class="caveat">{wording.hour_note(candidate)}</li>

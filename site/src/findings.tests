@@ -21,7 +21,8 @@ test "a call tapped at twice its speed is found, and its family follows" {
   expect tab.texts(css(".verdict p")) == ["3 other callers fit as well."]
   expect likely_names(tab).size == 4 and likely_names(tab)[0] == "Bornean gibbon"
   expect tab.texts(css("{first_card} .score b")) == ["100"]
-  expect tab.texts(css("{first_card} .workings li")) == ["Spacing 100", "Acceleration 100"]
+  expect tab.texts(css("{first_card} .workings li"))
+    == ["Spacing 100", "Acceleration 100", "Made-up sample"]
   expect tab.is_visible("A different rhythm (15)")
 }
 
@@ -59,7 +60,7 @@ test "a missed tap keeps the caller, and is drawn as a ring where it belonged" {
   expect headline(tab) == "Probably the File-eared tree frog"
   expect tab.texts(css("{first_card} .score b")) == ["92"]
   expect tab.texts(css("{first_card} .workings li"))[2..]
-    == ["9 notes to your 8", "Allowing for one missed tap"]
+    == ["9 notes to your 8", "Made-up sample", "Allowing for one missed tap"]
   expect dots(tab, "theirs")
     == ["0.0%", "6.7%", "13.3%", "43.3%", "50.0%", "56.7%", "86.7%", "93.3%", "100.0%"]
   expect tab.attribute(css("{first_card} g.yours .missed"), "cx") == "43.3%"

@@ -4,6 +4,7 @@
   gap: 0.65rem;
   min-width: 0;
   overflow-wrap: anywhere;
+  white-space: normal;
 }
 
 .kind {
@@ -17,4 +18,4 @@
 }
 
 .name { display: block; font: 600 var(--name-size, 1.05rem) / 1.2 var(--font-heading) }
-i { display: block; color: var(--muted-foreground); font-size: 0.82rem; line-height: 1.3 }
+i { display: block; color: var(--muted-foreground); font-size: 0.82rem; font-weight: 400; line-height: 1.3 }

@@ -1,9 +1,9 @@
 // The call that's being identified: what was tapped, what was answered, and who that points to.
 import ./asking
 import ./clues { Answers, Clue, Question }
+import ./library
 import ./ranking { Candidate }
 import ./recording { Recording }
-import ./samples
 
 pub var recording = Recording()
 pub var answers = Answers()
@@ -13,7 +13,7 @@ pub live heard = @answers.clues
 pub live has_begun = @tapped is not none or @answers != Answers()
 
 pub live candidates: List<Candidate> = match @tapped {
-  some(rhythm) => ranking.compare_all(rhythm, samples.all)
+  some(rhythm) => ranking.compare_all(rhythm, library.callers)
   none => []
 }
 

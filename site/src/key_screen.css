@@ -1,0 +1,24 @@
+.key { display: grid; grid-template-columns: minmax(0, 1fr); gap: 1rem }
+.key hgroup { flex: 1 1 20rem }
+.key h2 { font-size: 1.75rem }
+
+.pattern {
+  display: grid;
+  grid-template-columns: auto minmax(0, 1fr);
+  align-items: center;
+  gap: 0.4rem;
+  width: 100%;
+  padding-right: 0.5rem;
+  color: var(--theirs);
+}
+
+.fact { display: block; font-size: 0.85rem; line-height: 1.35; white-space: pre-line }
+.buttons { display: flex; justify-content: end }
+
+.callers {
+  padding: 0.25rem 1rem;
+  border: 1px solid var(--rule);
+  border-radius: 1rem;
+  background: var(--leaf);
+  --background: var(--leaf);
+}
