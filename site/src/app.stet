@@ -1,6 +1,8 @@
 import icons { Icon }
+import widgets/dialog
 import widgets/tabs
 import widgets/toasts
+import ./editor { Editor }
 import ./identify { Identify }
 import ./key_screen { KeyScreen }
 import ./library
@@ -29,6 +31,8 @@ view Page() {
         }
       </tabs.Panel>
     </main>
+    <Editor/>
+    <dialog.ConfirmDialog/>
     <toasts.ToastList/>
   </div>
 }

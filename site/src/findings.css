@@ -7,6 +7,7 @@
 ol, ul { margin: 0; padding: 0; list-style: none }
 li, p { margin: 0 }
 .likely:empty { display: none }
+.add { justify-self: start }
 
 .verdict { overflow-wrap: anywhere }
 .verdict h2 { font-size: 1.75rem; line-height: 1.15 }

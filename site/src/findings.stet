@@ -1,7 +1,9 @@
 // The likely callers, and below them the rest of the key.
 import icons { Icon }
 import ./asking
+import ./caller { fewest_notes }
 import ./diagram
+import ./editor
 import ./name_tag { NameTag }
 import ./play_button { PlayButton }
 import ./ranking { Candidate }
@@ -22,6 +24,11 @@ pub view Findings(tapped: Rhythm) {
       <h2>{@verdict.headline}</h2>
       <p>{@verdict.detail}</p>
     </hgroup>
+    if session.likely.is_empty() and tapped.size() >= fewest_notes {
+      <button class="add" on.click={editor.add(rhythm: tapped, heard: session.heard)}>
+        <Icon name={icons.plus}/>"Add this call to the key"
+      </button>
+    }
     <ol class="likely">
       for candidate in session.likely key candidate.caller.id {
         <Likely candidate={candidate} tapped={tapped}/>

@@ -1,4 +1,4 @@
-import test_tabs { BrowserTab, css, wait }
+import test_tabs { BrowserTab, css, open_tab, wait }
 
 // Taps the pad once, and then again after each of these gaps in milliseconds.
 pub fn tap_out(tab: BrowserTab, gaps: [Int]) {
@@ -15,3 +15,9 @@ pub const gibbon: List<Int> = [550, 500, 430, 350, 280, 215, 165, 130, 105, 90]
 pub fn likely_names(tab: BrowserTab) -> List<Text> { tab.texts(css(".likely .name")) }
 
 pub fn headline(tab: BrowserTab) -> Text { tab.texts(css(".verdict h2")).join("") }
+
+pub fn open_key() -> BrowserTab {
+  tab = open_tab("/")
+  tab.click("The key")
+  tab
+}

@@ -16,9 +16,14 @@
 .buttons { display: flex; justify-content: end }
 
 .callers {
+  margin: 0;
   padding: 0.25rem 1rem;
   border: 1px solid var(--rule);
   border-radius: 1rem;
   background: var(--leaf);
-  --background: var(--leaf);
+  --row-background: var(--leaf);
+}
+
+@media (width >= 58rem) {
+  .callers :global(td) { padding-block: 0.5rem }
 }

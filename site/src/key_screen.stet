@@ -4,6 +4,7 @@ import icons { Icon }
 import extra/data_table
 import ./caller { Caller }
 import ./clues { Question }
+import ./editor
 import ./library
 import ./name_tag { NameTag }
 import ./play_button { PlayButton }
@@ -47,6 +48,9 @@ pub view KeyScreen() {
         <h2>"{library.callers.size.with_noun("caller", "callers")} in the key"</h2>
         <p>"Senior guides enter the patterns here. They're kept on this device."</p>
       </hgroup>
+      <button class="primary" on.click={editor.add()}>
+        <Icon name={icons.plus}/>"Add a caller"
+      </button>
     </header>
     <Callers/>
     <SampleButtons/>
@@ -55,9 +59,9 @@ pub view KeyScreen() {
 
 view Callers() {
   live columns = [
-    data_table.column("name", "Caller", width: 250, also_shows: ["species"]),
-    data_table.column("rhythm", "Rhythm", sortable: false, width: 270, has_data: false),
-    data_table.column("sound", "Pitch", sortable: false),
+    data_table.column("name", "Caller", width: 245, also_shows: ["species"]),
+    data_table.column("rhythm", "Rhythm", sortable: false, width: 265, has_data: false),
+    data_table.column("sound", "Pitch", sortable: false, width: 125),
     data_table.column("place", "Place", sortable: false),
     data_table.column("hour", "Hour", sortable: false, width: 105),
     data_table.column("source", "Entered by", width: 115),
@@ -99,6 +103,9 @@ view Pattern(caller: Caller) {
 
 view Buttons(caller: Caller) {
   <div class="buttons">
+    <button class="ghost icon" aria-label="Edit {caller.name}" on.click={editor.change(caller)}>
+      <Icon name={icons.pencil}/>
+    </button>
     <button
       class="ghost icon"
       aria-label="Remove {caller.name}"

@@ -1,13 +1,7 @@
-import test_tabs { BrowserTab, css, open_tab }
-import ./fingers { gibbon, headline, likely_names, tap_out }
+import test_tabs { css, open_tab }
+import ./fingers { gibbon, headline, likely_names, open_key, tap_out }
 
 with test_tabs
-
-fn open_key() -> BrowserTab {
-  tab = open_tab("/")
-  tab.click("The key")
-  tab
-}
 
 test "a caller's row shows its rhythm and what's known of it" {
   tab = open_key()

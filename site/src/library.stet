@@ -11,6 +11,12 @@ pub live callers = @saved.value.callers
 pub live is_unreadable = @saved.is_unreadable
 pub live missing_samples = @saved.value.missing(samples.all)
 
+// Returns false if the browser wouldn't save it.
+pub fn put(caller: Caller) -> Bool {
+  @saved.change(it => it.put(caller))
+  not @saved.has_failed
+}
+
 pub action remove(leaving: List<Caller>, notice: Text) {
   overlap if running
 

@@ -14,7 +14,7 @@
   border-radius: 1.25rem;
   background:
     url(/forest.svg) bottom / cover no-repeat,
-    linear-gradient(var(--sky-top) 12%, var(--sky-low) 68%);
+    linear-gradient(var(--sky-top) 18%, var(--sky-low) 70%);
   box-shadow: 0 12px 30px -16px #08211b;
   color: #fff;
   cursor: pointer;
@@ -38,7 +38,7 @@
   align-content: start;
   align-self: start;
   gap: 0.15rem;
-  padding: 1.5rem 1rem 0;
+  padding: calc(var(--pad-height, 19rem) / 6 - 1.6rem) 1rem 0;
   text-align: center;
   text-shadow: 0 1px 8px #0006;
 }
@@ -49,6 +49,7 @@
   min-height: 3rem;
   padding: 0 1.25rem 1rem;
   color: #ffc65c;
+  --leaf: #08211b;
 }
 
 .ripple {

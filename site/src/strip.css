@@ -10,6 +10,7 @@ svg {
 
 circle {
   fill: currentColor;
+  stroke: var(--leaf);
   transition: cx 0.15s, r 0.25s;
 }
 

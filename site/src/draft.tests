@@ -1,0 +1,40 @@
+import ./helpers { steady_caller }
+import ./rhythm { Rhythm }
+import ./samples
+
+fn with_notes(count: Int, name: Text) -> Draft {
+  Draft {
+    id: "new",
+    name,
+    recording: Recording(rhythm: Rhythm.from_gaps(List.filled(count - 1, 300))),
+  }
+}
+
+test "a draft can be saved exactly when it has no problem" {
+  (count, name) = (each(3, 4, 30, 31), each("", " \u{a0}", "Owl"))
+  draft = with_notes(count, name)
+  is_good = 4 <= count <= 30 and name == "Owl"
+  expect (draft.finished() is not none) == is_good and (draft.problem() is none) == is_good
+}
+
+test "a caller comes back from a draft as it was, but as the guide's own" {
+  for caller in samples.all {
+    expect of(caller).finished() == Caller { ..caller, is_sample: false }
+  }
+}
+
+test "a lookalike has a close rhythm, and no answer but the hour rules it out" {
+  var draft = with_notes(5, "Owl")
+  draft.tick(:level, true)
+  draft.tick(:night, true)
+  others = [
+    steady_caller("by day", [:level, :day]),
+    steady_caller("rising", [:rising]),
+    steady_caller("new", []),
+    Caller { ..steady_caller("in pairs", []), pattern: Rhythm.from_gaps([100, 900, 100, 900]) },
+  ]
+
+  expect draft.lookalikes(others) == ["by day"]
+  draft.tick(:level, false)
+  expect draft.lookalikes(others) == ["by day", "rising"]
+}

@@ -1,0 +1,28 @@
+/* It hangs from the top, so that a warning which appears can't move the pad under a finger. */
+.editor {
+  width: 60rem;
+  max-width: calc(100vw - 1.5rem);
+  margin-top: clamp(0.75rem, 50vh - 22rem, 6rem);
+  background: var(--leaf);
+}
+
+form { max-width: none }
+h2 { font-size: 1.5rem; overflow-wrap: anywhere }
+
+.halves { display: grid; grid-template-columns: minmax(0, 1fr); gap: 1rem 2rem; align-items: start }
+.half { display: grid; grid-template-columns: minmax(0, 1fr); gap: 0.7rem; --pad-height: 13.5rem }
+.half p { margin: 0; font-size: 0.88rem }
+
+.playback { flex-wrap: nowrap; align-items: end }
+.playback label, .playback select { min-width: 0 }
+
+.ticks { display: grid; grid-template-columns: 3.7rem minmax(0, 1fr); align-items: baseline; font-size: 0.88rem }
+.ticks div { display: flex; flex-wrap: wrap; gap: 0.3rem 0.9rem }
+.ticks label { gap: 0.35rem; font-size: inherit; font-weight: 400 }
+
+footer { flex-wrap: wrap; align-items: center }
+.problem { flex: 1 1 16rem; margin: 0 }
+
+@media (width >= 50rem) {
+  .halves { grid-template-columns: minmax(0, 4fr) minmax(0, 3fr) }
+}

@@ -1,0 +1,166 @@
+// The dialog in which a senior guide enters a caller, or changes one.
+import page
+import widgets/dialog
+import widgets/toasts
+import ./caller { Caller, Kind, Voice }
+import ./clues { Clue, Question }
+import ./draft { Draft }
+import ./library
+import ./pad { Pad }
+import ./play_button { PlayButton }
+import ./recording { Recording }
+import ./rhythm { Rhythm }
+import ./speaker
+import ./wording
+
+// `original` is the draft as it was when the dialog opened.
+data Opening { original: Draft, is_new: Bool }
+
+var opening: Opening? = none
+
+pub fn add(rhythm: Rhythm? = none, heard: List<Clue> = []) {
+  original = Draft { id: page.uuid(), recording: Recording(rhythm: rhythm), clues: heard }
+  @opening = Opening { original, is_new: true }
+}
+
+pub fn change(caller: Caller) {
+  @opening = Opening { original: draft.of(caller), is_new: false }
+}
+
+fn close() {
+  speaker.stop()
+  @opening = none
+}
+
+pub view Editor() {
+  if @opening is some(opened) {
+    <Form key={opened.original.id} original={opened.original} is_new={opened.is_new}/>
+  }
+}
+
+view Form(original: Draft, is_new: Bool) {
+  var entry = original
+  var has_tried_saving = false
+  live title = if is_new { "Add a caller" } else { "Edit {original.name}" }
+
+  fn save() {
+    @has_tried_saving = true
+    caller = @entry.finished() else return
+    if is_new or original.finished() != caller {
+      if not library.put(caller) { return }
+      toasts.show("Saved {caller.name}", kind: :success)
+    }
+
+    close()
+  }
+
+  action cancel() {
+    skip if running
+
+    if @entry == original
+        or await dialog.confirm(
+          "Discard your changes?",
+          accept: "Discard",
+          decline: "Keep editing",
+          is_destructive: true,
+        ) {
+      close()
+    }
+  }
+
+  <dialog.Dialog class="editor" aria-label={@title} on.close={cancel()}>
+    <form on.submit={save()}>
+      <h2>{@title}</h2>
+      <div class="halves">
+        <Sound entry={edit @entry}/>
+        <Facts entry={edit @entry}/>
+      </div>
+      <footer>
+        if @has_tried_saving and @entry.problem() is some(problem) {
+          <p class="danger problem" role="alert">{problem}</p>
+        }
+        <button type="button" on.click={cancel()}>"Cancel"</button>
+        <button class="primary">"Save"</button>
+      </footer>
+    </form>
+  </dialog.Dialog>
+}
+
+view Sound(edit entry: Draft) {
+  <div class="half">
+    <Pad
+      id="pattern-pad"
+      recording={@entry.recording}
+      hour={@entry.clues.first_where(clue => clue.question == :hour) else :dawn}
+      on.tap={@entry.recording.tap(value)}
+      on.pause={@entry.recording.finish()}
+    />
+    <div class="row playback">
+      <label>
+        "Played as"
+        <select value={edit @entry.voice}>
+          for voice in Voice.all { <option value={voice.name}>{voice.label}</option> }
+        </select>
+      </label>
+      if @entry.preview() is some(preview) { <PlayButton caller={preview}/> }
+      if @entry.recording.rhythm is not none {
+        <button
+          type="button"
+          class="end"
+          on.click={
+            @entry.recording = Recording()
+            Window.focus("pattern-pad")
+          }
+        >
+          "Clear the taps"
+        </button>
+      }
+    </div>
+    <p class="muted">
+      "Tick every answer that a trainee might give. If you tick none for a question, any answer fits."
+    </p>
+    for question in Question.all { <Ticks question={question} entry={edit @entry}/> }
+  </div>
+}
+
+view Ticks(question: Question, edit entry: Draft) {
+  <div class="ticks" role="group" aria-label={question.label}>
+    <b>{question.label}</b>
+    <div>
+      for clue in question.clues() {
+        <label>
+          <input
+            type="checkbox"
+            checked={@entry.clues.has(clue)}
+            on.change={@entry.tick(clue, checked)}
+          />
+          {clue.label}
+        </label>
+      }
+    </div>
+  </div>
+}
+
+view Facts(edit entry: Draft) {
+  // Only the rhythm and the clues are read, so typing doesn't compare the whole key again.
+  live heard = Draft { id: @entry.id, recording: @entry.recording, clues: @entry.clues }
+  live lookalikes = @heard.lookalikes(library.callers)
+
+  <div class="half">
+    <label>"Name" <input maxlength="80" value={edit @entry.name}/></label>
+    <label>"Scientific name" <input maxlength="80" value={edit @entry.species}/></label>
+    <label>
+      "Kind of animal"
+      <select value={edit @entry.kind}>
+        for kind in Kind.all { <option value={kind.name}>{kind.label}</option> }
+      </select>
+    </label>
+    <label>"What to listen for next" <textarea rows="3" value={edit @entry.tip}></textarea></label>
+    <label>"Your name" <input maxlength="80" value={edit @entry.guide}/></label>
+    if not @lookalikes.is_empty() {
+      <p class="alert warning lookalikes">
+        "A trainee could take this for the {wording.listed(@lookalikes, "or")}. Tick what sets it apart, or say what to listen for."
+      </p>
+    }
+  </div>
+}

@@ -1,0 +1,109 @@
+import test_tabs { BrowserTab, css, open_tab, role, wait }
+import ./fingers { headline, likely_names, open_key, tap_out }
+
+with test_tabs
+
+const odd: List<Int> = [150, 1400, 700, 150, 150, 1400]
+
+fn is_editing(tab: BrowserTab) -> Bool { tab.count(css("dialog.editor")) == 1 }
+
+test "a guide enters a caller, and a trainee finds it after a reload" {
+  tab = open_key()
+  tab.click("Add a caller")
+  tap_out(tab, odd)
+  tab.type("Name", " Bay owl ")
+  tab.type("Scientific name", "Phodilus badius")
+  tab.type("Kind of animal", "frog")
+  tab.type("What to listen for next", "It sounds like a flute.")
+  tab.type("Your name", "Jumiah")
+  tab.click("It fell")
+  tab.click("Night")
+  tab.click("Save")
+  expect not is_editing(tab) and tab.is_visible("20 callers in the key")
+
+  tab.reload()
+  tap_out(tab, odd.map(gap => gap * 2))
+  expect headline(tab) == "Probably the Bay owl"
+  expect tab.texts(css(".likely i")) == ["Phodilus badius"]
+  expect tab.attribute(css(".likely .kind"), "aria-label") == "Frog"
+  expect tab.texts(css(".tip")) == ["It sounds like a flute. – Jumiah"]
+  tab.type("Tune", "rising")
+  expect tab.texts(css(".reason")) == ["It falls in pitch."]
+}
+
+test "a form that's half filled says what it still needs" {
+  tab = open_key()
+  tab.click("Add a caller")
+  tab.click("Save")
+  expect tab.has_text(css(".problem"), "Tap a rhythm of 4 to 30 notes.")
+  tap_out(tab, [300, 300])
+  expect tab.has_text(css(".problem"), "Tap a rhythm of 4 to 30 notes.")
+  tab.click("Clear the taps")
+  tap_out(tab, odd)
+  tab.click("Save")
+  expect tab.texts(css(".problem")) == ["Give the caller a name."] and is_editing(tab)
+}
+
+test "work isn't thrown away without asking" {
+  tab = open_key()
+  tab.click("Add a caller")
+  tab.press("escape")
+  expect not is_editing(tab)
+
+  tab.click("Add a caller")
+  tab.type("Name", "Bay owl")
+  tab.press("escape")
+  tab.click("Keep editing")
+  expect tab.value("Name") == "Bay owl"
+  tab.click("Cancel")
+  tab.click("Discard")
+  expect not is_editing(tab) and tab.is_visible("19 callers in the key")
+}
+
+test "a sample that's changed is the guide's own, and one that's only opened is still a sample" {
+  tab = open_key()
+  tab.click("Edit Bornean orangutan")
+  tab.click("Save")
+  tab.click("Edit Bornean gibbon")
+  expect tab.is_checked("It rose") and not tab.is_checked("It fell")
+
+  // A stray press on the pad doesn't replace the pattern.
+  tab.click("Tap the rhythm")
+  tab.type("Name", "Wak-wak")
+  tab.click("Save")
+  tab.click("Remove the samples")
+  expect tab.texts(css(".name")) == ["Wak-wak"] and tab.count(css("circle.note")) == 11
+}
+
+test "a guide is warned of a caller that hers could be taken for" {
+  tab = open_key()
+  tab.click("Add a caller")
+  tap_out(tab, [200, 200, 900, 200, 200, 900, 200, 200])
+  expect tab.has_text(css(".lookalikes"), "File-eared tree frog")
+  tab.click("Shrill")
+  expect tab.count(css(".lookalikes")) == 0
+}
+
+test "a call that isn't in the key can be added from where it was tapped" {
+  tab = open_tab("/")
+  tap_out(tab, odd)
+  tab.type("Hour", "night")
+  tab.click("Add this call to the key")
+  expect tab.is_checked(role(:checkbox, "Night"))
+  tab.type("Name", "Bay owl")
+  tab.click("Save")
+  expect likely_names(tab) == ["Bay owl"]
+}
+
+test "the form stays open if the browser can't save" {
+  tab = open_key()
+  tab.click("Edit Bornean gibbon")
+  tab.type("Name", "Wak-wak")
+  tab.set_storage_full(true)
+  tab.click("Save")
+  expect is_editing(tab) and not tab.is_visible("Saved Wak-wak")
+  tab.set_storage_full(false)
+  wait(1s)
+  tab.click("Save")
+  expect not is_editing(tab) and tab.is_visible("Saved Wak-wak")
+}
