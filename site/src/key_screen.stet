@@ -1,6 +1,7 @@
 // The senior guides' screen, which lists every caller in the key.
 import fields
 import icons { Icon }
+import uploads
 import extra/data_table
 import ./caller { Caller }
 import ./clues { Question }
@@ -46,8 +47,17 @@ pub view KeyScreen() {
     <header class="row">
       <hgroup>
         <h2>"{library.callers.size.with_noun("caller", "callers")} in the key"</h2>
-        <p>"Senior guides enter the patterns here. They're kept on this device."</p>
+        <p>
+          "Senior guides enter the patterns here. They're kept on this device, and shared as a file."
+        </p>
       </hgroup>
+      <button on.click={library.download()}><Icon name={icons.download}/>"Save a copy"</button>
+      <uploads.FileButton
+        accept=".json,application/json"
+        on.files={for file in value { library.merge(file) }}
+      >
+        <Icon name={icons.upload}/>"Load a key"
+      </uploads.FileButton>
       <button class="primary" on.click={editor.add()}>
         <Icon name={icons.plus}/>"Add a caller"
       </button>

@@ -1,9 +1,13 @@
 // The key as it's saved in this browser, and the changes that guides make to it.
+import browser
+import json
 import storage
+import widgets/dialog
 import widgets/toasts
 import ./caller { Caller }
-import ./key
+import ./key { Key }
 import ./samples
+import ./wording
 
 live saved = storage.slot("key", key.of_samples(), area: :unsent)
 
@@ -26,3 +30,33 @@ pub action remove(leaving: List<Caller>, notice: Text) {
 }
 
 pub fn restore_samples() { @saved.change(it => it.restore(samples.all)) }
+
+pub fn download() {
+  Files.download(File([json.encode(@saved.value)], "call-key.json"))
+}
+
+// Adds the callers from another guide's file. It asks before it replaces any, and removes none.
+pub action merge(file: File) {
+  queue if running
+
+  text = await Files.read_text(file) else ""
+  theirs = json.try_decode<Key>(text)
+    else return toasts.show("That file isn't a key, so nothing was changed.", kind: :error)
+
+  differing = @saved.value.differing(theirs.callers)
+  replacing = if await wants_to_replace(differing) { differing } else { [] }
+  adding = @saved.value.missing(theirs.callers)
+  @saved.change(it => it.put_all(adding + replacing))
+  if @saved.has_failed { return }
+  toasts.show("Added {adding.size.with_noun("caller", "callers")}, and replaced {replacing.size}")
+}
+
+fn wants_to_replace(differing: [Caller]) -> Bool {
+  if differing.is_empty() { return false }
+  await dialog.confirm(
+    "Replace {differing.size.with_noun("caller", "callers")}?",
+    detail: "The file has another version of the {wording.listed(differing.map(it => it.name), "and")}.",
+    accept: "Use the file's",
+    decline: "Keep mine",
+  )
+}

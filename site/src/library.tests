@@ -1,0 +1,55 @@
+import test_tabs { BrowserTab, css, open_tab }
+import ./fingers { open_key }
+
+with test_tabs
+
+fn load(tab: BrowserTab, contents: [u8]) {
+  tab.add_file("key.json", "application/json", contents)
+  tab.type(css("input[type=file]"), "key.json")
+}
+
+fn other_device() -> BrowserTab {
+  tab = open_tab("/", browser: "phone")
+  tab.click("The key")
+  tab
+}
+
+// The file of a guide who has renamed the gibbon and removed the tokay.
+fn guides_file() -> List<u8> {
+  tab = open_key()
+  tab.click("Edit Bornean gibbon")
+  tab.type("Name", "Wak-wak")
+  tab.click("Save")
+  tab.click("Remove Tokay gecko")
+  tab.click("Save a copy")
+  tab.downloads()[0].body
+}
+
+test "a key goes from one device to another, and loading it twice changes nothing" {
+  (file, tab) = (guides_file(), other_device())
+  tab.click("Remove the samples")
+  load(tab, file)
+  expect tab.is_visible("Added 18 callers, and replaced 0") and tab.is_visible("Wak-wak")
+  load(tab, file)
+  expect tab.is_visible("Added 0 callers, and replaced 0")
+    and tab.is_visible("18 callers in the key")
+}
+
+test "loading asks before it replaces a caller, and never removes one" {
+  replaces = each(true, false)
+  (file, tab) = (guides_file(), other_device())
+  tab.click("Remove Great argus")
+  load(tab, file)
+  expect tab.is_visible("The file has another version of the Wak-wak.")
+  tab.click(if replaces { "Use the file's" } else { "Keep mine" })
+  expect tab.is_visible("Added 1 caller, and replaced {if replaces { 1 } else { 0 }}")
+  expect tab.is_visible("Wak-wak") == replaces and tab.is_visible("Bornean gibbon") != replaces
+  expect tab.is_visible("19 callers in the key") and tab.is_visible("Tokay gecko")
+}
+
+test "a file that isn't a key changes nothing" {
+  tab = open_key()
+  load(tab, each("", `{"birds":[]}`, `{"callers":[{"id":"a"}]}`))
+  expect tab.is_visible("That file isn't a key, so nothing was changed.")
+  expect tab.is_visible("19 callers in the key")
+}
