@@ -4,6 +4,7 @@ import ./findings { Findings }
 import ./pad { Pad }
 import ./questions { Questions }
 import ./session
+import ./welcome { Welcome }
 
 pub view Identify() {
   <div class="identify">
@@ -18,7 +19,7 @@ pub view Identify() {
       if session.has_begun { <PadButtons/> }
       if session.tapped is not none { <Questions/> }
     </section>
-    if session.tapped is some(tapped) { <Findings tapped={tapped}/> }
+    if session.tapped is some(tapped) { <Findings tapped={tapped}/> } else { <Welcome/> }
   </div>
 }
 

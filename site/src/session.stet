@@ -4,6 +4,10 @@ import ./clues { Answers, Clue, Question }
 import ./library
 import ./ranking { Candidate }
 import ./recording { Recording }
+import ./rhythm { Rhythm }
+
+// Someone's attempt at the gibbon. It's quick and uneven, and the fifth note is missed.
+const example = Rhythm.from_gaps([560, 520, 410, 630, 205, 170, 125, 110, 90])
 
 pub var recording = Recording()
 pub var answers = Answers()
@@ -43,4 +47,9 @@ pub fn clear_taps() { @recording = Recording() }
 pub fn start_over() {
   @recording = Recording()
   @answers = Answers()
+}
+
+pub fn show_example() {
+  start_over()
+  @recording = Recording(rhythm: example)
 }

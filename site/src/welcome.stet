@@ -1,0 +1,59 @@
+// What's shown beside the pad until a rhythm has been tapped.
+import icons { Icon }
+import ./library
+import ./name_tag { NameTag }
+import ./play_button { PlayButton }
+import ./session
+import ./speaker
+import ./strip { Strip }
+
+const most_shapes = 4
+
+pub view Welcome() {
+  <section class="welcome">
+    <hgroup>
+      <h2>"Heard something that you can't see?"</h2>
+      <p>"Most of the forest's animals stay hidden, but each has a rhythm of its own."</p>
+    </hgroup>
+    <ol class="steps">
+      <li>
+        <b>"Tap its rhythm."</b>
+        " Use a finger or the space bar. The speed doesn't matter, and one slip is forgiven."
+      </li>
+      <li><b>"Answer a question or two"</b>" about pitch, place and hour."</li>
+      <li><b>"See who it might be,"</b>" and what to listen for next."</li>
+    </ol>
+    <div class="row">
+      <button
+        on.click={
+          session.show_example()
+          Window.focus("pad")
+        }
+      >
+        <Icon name={icons.eye}/>"Show me an example"
+      </button>
+    </div>
+    if not library.callers.is_empty() { <Shapes/> }
+  </section>
+}
+
+// A few callers from across the key. The samples are in families, so these all differ.
+view Shapes() {
+  live count = min(most_shapes, library.callers.size)
+  live shown = List.filled_by(@count, i => library.callers[i * library.callers.size / @count])
+
+  <div class="panel shapes">
+    <h3>"Play one, and tap along"</h3>
+    for caller in @shown {
+      <div class="shape">
+        <NameTag caller={caller}/>
+        <Strip
+          times={caller.pattern.taps}
+          label="{caller.pattern.size()} notes"
+          sounding={speaker.sounding_note(caller.id)}
+        />
+        <PlayButton caller={caller} on.play={Window.focus("pad")}/>
+      </div>
+    }
+  </div>
+}

@@ -1,0 +1,21 @@
+import test_tabs { css, open_tab }
+import ./fingers { headline }
+
+with test_tabs
+
+test "the example finds the gibbon, missed tap and all, and New call goes back" {
+  tab = open_tab("/")
+  tab.click("Show me an example")
+  expect headline(tab) == "The Bornean gibbon leads"
+  expect tab.texts(css(".first .caveat")) == ["Allowing for one missed tap"]
+  tab.click("New call")
+  expect tab.is_visible("Heard something that you can't see?")
+}
+
+test "one caller of each shape can be played, and the keys are then on the pad" {
+  tab = open_tab("/")
+  expect tab.texts(css(".shape .name"))
+    == ["Bornean gibbon", "Great argus", "Bornean horned frog", "Maroon langur"]
+  tab.click("Play Great argus")
+  expect tab.is_visible("Stop Great argus") and tab.is_focused("Tap the rhythm")
+}
