@@ -2,6 +2,7 @@
 import icons { Icon }
 import ./findings { Findings }
 import ./pad { Pad }
+import ./practice { Practice }
 import ./questions { Questions }
 import ./session
 import ./welcome { Welcome }
@@ -12,11 +13,12 @@ pub view Identify() {
       <Pad
         id="pad"
         recording={session.recording}
-        hour={session.answers.clue_for(:hour) else :dawn}
+        hour={session.sky}
         on.tap={session.tap(value)}
         on.pause={session.finish_take()}
       />
       if session.has_begun { <PadButtons/> }
+      if session.puzzle is some(puzzle) { <Practice puzzle={puzzle}/> }
       if session.tapped is not none { <Questions/> }
     </section>
     if session.tapped is some(tapped) { <Findings tapped={tapped}/> } else { <Welcome/> }

@@ -2,19 +2,22 @@
 import ./asking
 import ./clues { Answers, Clue, Question }
 import ./library
+import ./mystery { Mystery }
 import ./ranking { Candidate }
 import ./recording { Recording }
 import ./rhythm { Rhythm }
+import ./speaker
 
 // Someone's attempt at the gibbon. It's quick and uneven, and the fifth note is missed.
 const example = Rhythm.from_gaps([560, 520, 410, 630, 205, 170, 125, 110, 90])
 
 pub var recording = Recording()
 pub var answers = Answers()
+pub var puzzle: Mystery? = none
 
 pub live tapped = @recording.rhythm
 pub live heard = @answers.clues
-pub live has_begun = @tapped is not none or @answers != Answers()
+pub live has_begun = @tapped is not none or @answers != Answers() or @puzzle is not none
 
 pub live candidates: List<Candidate> = match @tapped {
   some(rhythm) => ranking.compare_all(rhythm, library.callers)
@@ -47,9 +50,27 @@ pub fn clear_taps() { @recording = Recording() }
 pub fn start_over() {
   @recording = Recording()
   @answers = Answers()
+  @puzzle = none
+  speaker.stop()
 }
 
 pub fn show_example() {
   start_over()
   @recording = Recording(rhythm: example)
+}
+
+pub fn set_mystery(chosen: Mystery?) {
+  start_over()
+  @puzzle = chosen
+}
+
+pub fn reveal_mystery() {
+  @recording.finish()
+  if edit @puzzle is some(current) { current.is_revealed = true }
+}
+
+// The hour whose sky is drawn behind the pad.
+pub live sky: Clue = {
+  scene = @puzzle?.scene else []
+  (@heard + scene).first_where(clue => clue.question == :hour) else :dawn
 }

@@ -3,6 +3,7 @@ import icons { Icon }
 import ./library
 import ./name_tag { NameTag }
 import ./play_button { PlayButton }
+import ./practice
 import ./session
 import ./speaker
 import ./strip { Strip }
@@ -24,6 +25,11 @@ pub view Welcome() {
       <li><b>"See who it might be,"</b>" and what to listen for next."</li>
     </ol>
     <div class="row">
+      if not library.callers.is_empty() {
+        <button class="primary" on.click={practice.begin()}>
+          <Icon name={icons.audio_lines}/>"Play me a mystery call"
+        </button>
+      }
       <button
         on.click={
           session.show_example()

@@ -1,0 +1,50 @@
+import test_tabs { BrowserTab, css, open_tab, wait }
+import ./fingers { gibbon, open_key, tap_out }
+
+with test_tabs
+
+fn card(tab: BrowserTab) -> List<Text> { tab.texts(css(".practice h2, .practice p")) }
+
+// A key whose only caller is a changed gibbon, so that the mystery is known.
+fn with_one_caller() -> BrowserTab {
+  tab = open_key()
+  tab.click("Edit Bornean gibbon")
+  tab.click("By water")
+  tab.click("Save")
+  tab.click("Remove the samples")
+  tab.click("Identify")
+  tab
+}
+
+test "a mystery call sets the scene, flashes with its notes, and doesn't give itself away" {
+  tab = with_one_caller()
+  tab.click("Play me a mystery call")
+  expect card(tab) == ["Mystery call", "Dawn · Deep forest · The canopy"]
+  expect tab.is_focused("Tap the rhythm")
+  wait(300ms)
+  expect tab.count(css(".beacon.lit")) == 1 and tab.count(css(".sounding")) == 0
+  tap_out(tab, gibbon)
+  tab.click("Who was it?")
+  expect card(tab) == ["It was the Bornean gibbon", "You got it!"]
+}
+
+test "a wrong answer is owned up to, and the next mystery starts afresh" {
+  tab = with_one_caller()
+  tab.click("Play me a mystery call")
+  tap_out(tab, gibbon)
+  tab.type("Tune", "falling")
+  tab.click("Who was it?")
+  expect card(tab)[1] == "You had the rhythm, but an answer ruled it out."
+  wait(1s)
+  tab.click("Another")
+  expect card(tab)[0] == "Mystery call" and tab.is_visible("Tap the call here")
+}
+
+test "New call leaves the mystery" {
+  tab = open_tab("/")
+  tab.click("Play me a mystery call")
+  tab.click("Who was it?")
+  expect card(tab)[1] == "Play it again, and try tapping along."
+  tab.click("New call")
+  expect card(tab).is_empty()
+}
