@@ -16,7 +16,7 @@
   --theirs: light-dark(#1c6b52, #74cfa8);
 }
 
-body { background: var(--paper) }
+html, body { background: var(--paper) }
 h2 { font-family: var(--font-heading) }
 
 .page {

@@ -1,5 +1,5 @@
 import test_tabs { BrowserTab, css, open_tab, role, wait }
-import ./fingers { headline, likely_names, open_key, tap_out }
+import ./fingers { headline, likely_names, open_key, set_answer, tap_out }
 
 with test_tabs
 
@@ -27,7 +27,7 @@ test "a guide enters a caller, and a trainee finds it after a reload" {
   expect tab.texts(css(".likely i")) == ["Phodilus badius"]
   expect tab.attribute(css(".likely .kind"), "aria-label") == "Frog"
   expect tab.texts(css(".tip")) == ["It sounds like a flute. – Jumiah"]
-  tab.type("Tune", "rising")
+  set_answer(tab, "Tune", "rising")
   expect tab.texts(css(".reason")) == ["It falls in pitch."]
 }
 
@@ -87,7 +87,7 @@ test "a guide is warned of a caller that hers could be taken for" {
 test "a call that isn't in the key can be added from where it was tapped" {
   tab = open_tab("/")
   tap_out(tab, odd)
-  tab.type("Hour", "night")
+  set_answer(tab, "Hour", "night")
   tab.click("Add this call to the key")
   expect tab.is_checked(role(:checkbox, "Night"))
   tab.type("Name", "Bay owl")

@@ -73,6 +73,7 @@ li, p { margin: 0 }
 .contrast { font-weight: 600 }
 cite { color: var(--muted-foreground) }
 
+.findings details { margin: 0; border-color: var(--rule) }
 .other { display: grid; grid-template-columns: minmax(0, 1fr); gap: 0.3rem; padding: 0.8rem 0 }
 .other + .other { border-top: 1px solid var(--rule) }
 .other .score b { font-size: 1.2rem }

@@ -21,3 +21,9 @@ pub fn open_key() -> BrowserTab {
   tab.click("The key")
   tab
 }
+
+// Gives or changes an answer in the list of all the questions, which starts out folded.
+pub fn set_answer(tab: BrowserTab, question: Str, answer: Str) {
+  if not tab.is_visible(css(".answers")) { tab.click(css(".questions summary")) }
+  tab.type(question, answer)
+}

@@ -19,7 +19,7 @@
 
 /* The question stays in sight beside a long list, if there's room for all of it. */
 @media (width >= 58rem) and (height >= 50rem) {
-  .post:not(:has(.practice)) { position: sticky; top: 1rem }
+  .post:not(.practicing) { position: sticky; top: 1rem }
 }
 
 @media (width < 58rem) {

@@ -5,11 +5,11 @@ import ./pad { Pad }
 import ./practice { Practice }
 import ./questions { Questions }
 import ./session
-import ./welcome { Welcome }
+import ./welcome { Shapes, Welcome }
 
 pub view Identify() {
   <div class="identify">
-    <section class="post" aria-label="What you heard">
+    <section class="post" class.practicing={session.puzzle is not none} aria-label="What you heard">
       <Pad
         id="pad"
         recording={session.recording}
@@ -21,7 +21,7 @@ pub view Identify() {
       if session.puzzle is some(puzzle) { <Practice puzzle={puzzle}/> }
       if session.tapped is not none { <Questions/> }
     </section>
-    if session.tapped is some(tapped) { <Findings tapped={tapped}/> } else { <Welcome/> }
+    if session.tapped is some(tapped) { <Findings tapped={tapped}/> } else { <Welcome/> <Shapes/> }
   </div>
 }
 

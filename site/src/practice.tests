@@ -1,5 +1,5 @@
 import test_tabs { BrowserTab, css, open_tab, wait }
-import ./fingers { gibbon, open_key, tap_out }
+import ./fingers { gibbon, open_key, set_answer, tap_out }
 
 with test_tabs
 
@@ -32,7 +32,7 @@ test "a wrong answer is owned up to, and the next mystery starts afresh" {
   tab = with_one_caller()
   tab.click("Play me a mystery call")
   tap_out(tab, gibbon)
-  tab.type("Tune", "falling")
+  set_answer(tab, "Tune", "falling")
   tab.click("Who was it?")
   expect card(tab)[1] == "You had the rhythm, but an answer ruled it out."
   wait(1s)

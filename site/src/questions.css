@@ -53,9 +53,12 @@
   display: grid;
   grid-template-columns: repeat(auto-fill, minmax(8.2rem, 1fr));
   gap: 0.5rem;
-  padding-top: 0.8rem;
-  border-top: 1px solid var(--rule);
+  margin-top: 0.6rem;
 }
+
+details { margin: 0; padding: 0.6rem 0 0; border: 0; border-top: 1px solid var(--rule) }
+summary { padding: 0; font-size: 0.9rem }
+summary b { color: var(--yours) }
 
 .answers label { gap: 0.1rem; color: var(--muted-foreground); font-size: 0.75rem }
 .answers select { width: 100%; min-width: 0; border-color: var(--rule); font-size: 0.85rem }

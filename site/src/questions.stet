@@ -13,9 +13,18 @@ pub view Questions() {
         <NothingToAsk/>
       }
     </div>
-    <div class="answers">
-      for question in Question.all { <Answer question={question}/> }
-    </div>
+    <details>
+      <summary>
+        if session.heard.is_empty() {
+          "All five questions"
+        } else {
+          <span>"Your answers: " <b>{session.heard.map(clue => clue.label).join(" · ")}</b></span>
+        }
+      </summary>
+      <div class="answers">
+        for question in Question.all { <Answer question={question}/> }
+      </div>
+    </details>
   </section>
 }
 

@@ -1,11 +1,13 @@
 import test_tabs { BrowserTab, css, open_blank_tab, open_tab }
-import ./fingers { gibbon, headline, likely_names, tap_out }
+import ./fingers { gibbon, headline, likely_names, set_answer, tap_out }
 
 with test_tabs
 
 const steady: List<Int> = [400, 400, 400, 400, 400, 400]
 
 fn asked(tab: BrowserTab) -> Text { tab.texts(css(".ask h2")).join("") }
+
+fn answers(tab: BrowserTab) -> Text { tab.texts(css(".questions summary")).join("") }
 
 fn after_tapping(gaps: [Int]) -> BrowserTab {
   tab = open_tab("/")
@@ -19,7 +21,7 @@ test "one answer finds the gibbon, and the others say why they're out" {
   expect tab.is_visible("To separate 4 likely callers")
   tab.click("It rose")
   expect headline(tab) == "Probably the Bornean gibbon" and asked(tab) == "No more questions"
-  expect tab.value("Tune") == "rising"
+  expect answers(tab) == "Your answers: It rose"
   expect tab.texts(css(".reason")).sorted()
     == ["It falls in pitch.", "It stays on one note.", "It stays on one note."]
 }
@@ -35,7 +37,7 @@ test "the next question depends on who is left" {
 
 test "an unusual hour lowers a caller, and removes nobody" {
   tab = after_tapping(steady)
-  tab.type("Hour", "dawn")
+  set_answer(tab, "Hour", "dawn")
   expect likely_names(tab) == [
     "Red muntjac",
     "Diard's trogon",
@@ -57,6 +59,7 @@ test "someone who's sure of nothing is asked each question once, and keeps every
   }
 
   expect prompts.size == 5 and asked(tab) == "No more questions"
+  tab.click("All five questions")
   expect likely_names(tab).size == 5 and tab.value("Place") == "unsure"
 }
 
@@ -64,15 +67,17 @@ test "a wrong answer can be changed or taken back" {
   tab = after_tapping(gibbon)
   tab.click("Up and down")
   expect headline(tab) == "No caller fits all of that"
-  tab.type("Tune", "falling")
+  set_answer(tab, "Tune", "falling")
   expect likely_names(tab) == ["Plaintive cuckoo"]
-  tab.type("Tune", "")
+  set_answer(tab, "Tune", "")
   expect likely_names(tab).size == 4 and asked(tab) == "Did the pitch rise or fall?"
 }
 
 test "a double click answers one question" {
   tab = after_tapping(steady)
   tab.double_click("It stayed level")
+  expect answers(tab) == "Your answers: It stayed level"
+  tab.click(css(".questions summary"))
   expect tab.value("Tune") == "level" and tab.value("Pitch") == ""
   tab.double_click("I'm not sure")
   expect tab.value("Pitch") == "unsure" and tab.value("Place") == ""
@@ -86,7 +91,7 @@ test "Tap again keeps the answers, and New call clears them" {
   expect likely_names(tab) == ["Black-crowned pitta"]
   tab.click("New call")
   tap_out(tab, steady)
-  expect likely_names(tab).size == 5 and tab.value("Tune") == ""
+  expect likely_names(tab).size == 5 and answers(tab) == "All five questions"
 }
 
 test "a tap after an answer doesn't lengthen the call" {
@@ -102,7 +107,7 @@ test "the hour that it is now is pointed out, by the device's own clock" {
   tab.set_time_zone(zone)
   tab.visit("/")
   tap_out(tab, steady)
-  for label in ["Tune", "Pitch", "Height", "Place"] { tab.type(label, "unsure") }
+  for label in ["Tune", "Pitch", "Height", "Place"] { set_answer(tab, label, "unsure") }
   expected = clues.clue_for_hour((Clock.now().ms() / 3_600_000 + offset) % 24)
   expect tab.attribute(css(".choice", showing: "now"), "aria-label") == expected.label
 }

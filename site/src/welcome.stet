@@ -39,19 +39,20 @@ pub view Welcome() {
         <Icon name={icons.eye}/>"Show me an example"
       </button>
     </div>
-    if not library.callers.is_empty() { <Shapes/> }
   </section>
 }
 
 // A few callers from across the key. The samples are in families, so these all differ.
-view Shapes() {
+pub view Shapes() {
   live count = min(most_shapes, library.callers.size)
   live shown = List.filled_by(@count, i => library.callers[i * library.callers.size / @count])
 
-  <div class="panel shapes">
-    <h3>"Play one, and tap along"</h3>
+  if @count == 0 { return }
+
+  <section class="shapes">
+    <h3>"Or play one of these, and tap along"</h3>
     for caller in @shown {
-      <div class="shape">
+      <div class="panel shape">
         <NameTag caller={caller}/>
         <Strip
           times={caller.pattern.taps}
@@ -61,5 +62,5 @@ view Shapes() {
         <PlayButton caller={caller} on.play={Window.focus("pad")}/>
       </div>
     }
-  </div>
+  </section>
 }
