@@ -65,18 +65,22 @@ fn share(candidate: Candidate, question: Question) -> Int {
 // Telling two front runners apart is worth much more than telling two long shots apart.
 fn weight(candidate: Candidate, heard: [Clue]) -> Int { max(1, candidate.points(heard) - 65) }
 
-// Things that are true of a caller and not of its rival, all on one question.
-pub data Contrast { rival: Text, clues: List<Clue> }
+// Things that are true of a caller and not of its rival, all on one question. If the two have
+// another answer to that question in common, these are only true sometimes.
+pub data Contrast { rival: Text, clues: List<Clue>, is_sometimes: Bool = false }
 
 // What would tell this caller from the best of the others. It may be something that the listener
 // was unsure of, since she can listen for that next time.
 pub fn contrast(candidate: Candidate, likely: [Candidate], answers: Answers) -> Contrast? {
   rival = try likely.first_where(it => it.caller.id != candidate.caller.id)
   unanswered = Question.all.filter(question => answers.clue_for(question) is none)
+  var found = List<Contrast>()
   for question in unanswered {
-    clues = candidate.caller.clues_for(question).filter(clue => not rival.caller.suits(clue))
-    if not clues.is_empty() { return Contrast { rival: rival.caller.name, clues } }
+    own = candidate.caller.clues_for(question)
+    clues = own.filter(clue => not rival.caller.suits(clue))
+    if clues.is_empty() { continue }
+    found.push(Contrast { rival: rival.caller.name, clues, is_sometimes: clues.size < own.size })
   }
 
-  none
+  found.first_where(it => not it.is_sometimes) else found.first()
 }

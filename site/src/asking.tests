@@ -60,3 +60,12 @@ test "a question is asked exactly when some answer would divide the likely calle
   would_divide = Clue.all.any(clue => 0 < field.count(it => it.caller.suits(clue)) < field.size)
   expect (next_question(field, Answers()) is not none) == would_divide
 }
+
+test "a difference that always holds is preferred to one that only sometimes does" {
+  pair = [scoring(90, "a", [:river, :edge, :dawn]), scoring(90, "b", [:edge, :night])]
+  var answers = Answers()
+  expect contrast(pair[0], pair, answers) == Contrast { rival: "b", clues: [:dawn] }
+  answers.give(:dawn)
+  expect contrast(pair[0], pair, answers)
+    == Contrast { rival: "b", clues: [:river], is_sometimes: true }
+}

@@ -59,7 +59,8 @@ pub table slip_note(slip: Slip) -> Str? {
 }
 
 pub fn contrast_note(contrast: Contrast) -> Text {
-  "Unlike the {contrast.rival}, it {phrases(contrast.clues, "or")}."
+  it_does = if contrast.is_sometimes { "it sometimes" } else { "it" }
+  "Unlike the {contrast.rival}, {it_does} {phrases(contrast.clues, "or")}."
 }
 
 // Says what the caller does in place of each thing that was heard.

@@ -24,3 +24,8 @@ test "a caller that's ruled out says what it does instead, and leaves out the ho
   expect conflict_note(field[1], [:level, :ground, :dawn])
     == "It falls in pitch or goes up and down, and calls from partway up or from the canopy."
 }
+
+test "a contrast says when it's only true sometimes" {
+  found = Contrast { rival: "owl", clues: [:river], is_sometimes: true }
+  expect contrast_note(found) == "Unlike the owl, it sometimes calls by water."
+}
