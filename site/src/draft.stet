@@ -19,7 +19,17 @@ pub data Draft {
 
 pub fn of(caller: Caller) -> Draft {
   Caller { id, pattern, clues, name, species, kind, voice, tip, guide, .. } = caller
-  Draft { id, recording: Recording(rhythm: pattern), clues, name, species, kind, voice, tip, guide }
+  Draft {
+    id,
+    recording: Recording(rhythm: copy pattern),
+    clues,
+    name,
+    species,
+    kind,
+    voice,
+    tip,
+    guide,
+  }
 }
 
 pub fn Draft.tick(edit self, clue: Clue, is_ticked: Bool) {

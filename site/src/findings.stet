@@ -25,7 +25,7 @@ pub view Findings(tapped: Rhythm) {
       <p>{@verdict.detail}</p>
     </hgroup>
     if session.likely.is_empty() and tapped.size() >= fewest_notes {
-      <button class="add" on.click={editor.add(rhythm: tapped, heard: session.heard)}>
+      <button class="add" on.click={editor.add(rhythm: copy tapped, heard: session.heard)}>
         <Icon name={icons.plus}/>"Add this call to the key"
       </button>
     }

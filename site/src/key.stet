@@ -6,6 +6,7 @@ import ./samples
 
 pub type Key { pub readonly callers: List<Caller> }
   // No two callers have the same id.
+  // allow(slow-guard): a forest has hundreds of callers, and a key is only read as it's loaded.
   claim every later in 0..@callers.size {
     every earlier in 0..later { @callers[earlier].id != @callers[later].id }
   }

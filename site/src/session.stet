@@ -71,6 +71,6 @@ pub fn reveal_mystery() {
 
 // The hour whose sky is drawn behind the pad.
 pub live sky: Clue = {
-  scene = @puzzle?.scene else []
-  (@heard + scene).first_where(clue => clue.question == :hour) else :dawn
+  scene_hour = @puzzle?.scene.first_where(clue => clue.question == :hour)
+  @answers.clue_for(:hour) else scene_hour else :dawn
 }

@@ -11,8 +11,11 @@ svg {
 circle {
   fill: currentColor;
   stroke: var(--leaf);
-  transition: cx 0.15s, r 0.25s;
+  transition: r 0.25s;
 }
+
+/* Only a lone strip's dots slide. A long list's would be too slow to keep up with the taps. */
+.strip circle:not(.sounding) { transition: cx 0.15s, r 0.25s }
 
 circle.missed { fill: var(--leaf); stroke: currentColor; stroke-width: 1.5; stroke-dasharray: 3 2.2 }
 circle.extra { fill: var(--muted-foreground); r: 3px }
@@ -33,5 +36,5 @@ circle.sounding { r: 9px; transition-duration: 0s }
 .thread { stroke: var(--muted-foreground); opacity: 0.45 }
 
 @media (prefers-reduced-motion: reduce) {
-  circle { transition: none }
+  circle, .strip circle:not(.sounding) { transition: none }
 }
