@@ -16,7 +16,7 @@ table Screen | label: Str | icon: icons.Drawing {
 var screen = Screen.identify
 
 view Page() {
-  <div class="page">
+  <div class="page" on.keydown={if @screen == :identify { identify.catch_space(event) }}>
     <Masthead/>
     <main>
       if library.is_unreadable {

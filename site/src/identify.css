@@ -2,6 +2,7 @@
   display: grid;
   gap: 1.5rem 2.5rem;
   align-items: start;
+  outline: none;
   grid-template-columns: minmax(0, 1fr);
 }
 

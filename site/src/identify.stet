@@ -8,7 +8,7 @@ import ./session
 import ./welcome { Shapes, Welcome }
 
 pub view Identify() {
-  <div class="identify">
+  <div class="identify" tabindex="-1" on.keydown={catch_space(event)}>
     <section class="post" class.practicing={session.puzzle is not none} aria-label="What you heard">
       <Pad
         id="pad"
@@ -23,6 +23,14 @@ pub view Identify() {
     </section>
     if session.tapped is some(tapped) { <Findings tapped={tapped}/> } else { <Welcome/> <Shapes/> }
   </div>
+}
+
+// Until there are callers to scroll through, Space is a tap unless a control has the focus.
+pub fn catch_space(event: KeyEvent) {
+  if event.key != " " or not event.target_is_self or session.tapped is not none { return }
+  event.prevent_default()
+  session.tap(pad.milliseconds(event.time_stamp))
+  Window.focus("pad")
 }
 
 view PadButtons() {

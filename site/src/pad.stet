@@ -16,7 +16,7 @@ pub view Pad(id: HtmlName, recording: Recording, hour: Clue, on.tap: Int, on.pau
 
   task wait_for_pause {
     run while recording.is_under_way()
-    restart on @presses
+    restart on recording.taps
 
     await sleep(Duration.from_ms(recording.patience()))
     await on.pause()
@@ -27,7 +27,7 @@ pub view Pad(id: HtmlName, recording: Recording, hour: Clue, on.tap: Int, on.pau
     @presses += 1
     @ripples.push(Ripple { id: @presses, x, y })
     if @ripples.size > most_ripples { _ = @ripples.remove(0) }
-    on.tap(time_stamp.round().to_int() else panic("an event has a time"))
+    on.tap(milliseconds(time_stamp))
   }
 
   fn press_at(event: PointerEvent) {
@@ -69,9 +69,17 @@ pub view Pad(id: HtmlName, recording: Recording, hour: Clue, on.tap: Int, on.pau
       }
     </span>
     if recording.is_under_way() {
-      <span class="fuse" key={@presses} style.animation-duration="{recording.patience()}ms"></span>
+      <span
+        class="fuse"
+        key={recording.taps.size}
+        style.animation-duration="{recording.patience()}ms"
+      ></span>
     }
   </button>
+}
+
+pub fn milliseconds(time_stamp: F64) -> Int {
+  time_stamp.round().to_int() else panic("an event has a time")
 }
 
 fn percent(part: F64, whole: F64) -> F64 { 100.0 * part / max(whole, 1.0) }

@@ -68,3 +68,21 @@ test "Tap again starts a new take at once" {
   tap_out(tab, [200, 200])
   expect says(tab)[0] == "3 taps"
 }
+
+test "Space still taps after a click on the page's words" {
+  tab = open_tab("/")
+  tab.click(css(each("h1", ".welcome h2")))
+  expect not tab.is_focused("Tap the rhythm")
+  for _ in 0..4 {
+    tab.press("space")
+    wait(300ms)
+  }
+
+  expect says(tab)[0] == "4 taps"
+}
+
+test "Space presses any other button that has the focus" {
+  tab = open_tab("/")
+  tab.press_in("Show me an example", "space")
+  expect says(tab) == ["10 taps", "Tap here to try it again."]
+}
