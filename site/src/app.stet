@@ -1,4 +1,5 @@
 import icons { Icon }
+import site
 import widgets/dialog
 import widgets/tabs
 import widgets/toasts
@@ -7,6 +8,9 @@ import ./identify { Identify }
 import ./key_screen { KeyScreen }
 import ./library
 import ./speaker
+
+// There's no signal in the forest, so the page keeps a copy of itself.
+const config = site.Config { offline: site.Offline { files: ["forest.svg", "icon.svg"] } }
 
 table Screen | label: Str | icon: icons.Drawing {
   identify   | "Identify" | icons.ear
