@@ -25,7 +25,6 @@ proof fn quotient_grows(a: Int, b: Int, c: Int, d: Int) {
   claim a / b <= c / d
 
   prove a / b * b * d <= a * d
-  prove a / b * d <= c
 }
 
 proof fn balance_grows(a: Length, b: Length, p: Int, c: Length, d: Length, q: Int) {
@@ -33,8 +32,7 @@ proof fn balance_grows(a: Length, b: Length, p: Int, c: Length, d: Length, q: In
   require a * p <= c * q and d * q <= b * p
   claim balance(a, b) <= balance(c, d)
 
-  prove (a * p) * (d * q) <= (c * q) * (b * p)
-  prove (a * d) * (p * q) <= (c * b) * (p * q)
+  // The tempos cancel, which leaves a / b <= c / d.
   prove a * d <= c * b
 
   quotient_grows(1000 * a, a + b, 1000 * c, c + d)
@@ -48,13 +46,6 @@ proof fn error_shrinks(a: Gap?, b: Gap?, p: Int, c: Gap?, d: Gap?, q: Int, expec
     balance_grows(wide_a.least, wide_b.most, p, narrow_c.least, narrow_d.most, q)
     balance_grows(narrow_c.most, narrow_d.least, q, wide_a.most, wide_b.least, p)
   }
-}
-
-proof fn sum_grows(low: [Thousandths], high: [Thousandths]) {
-  require low.size == high.size and every at in 0..low.size { low[at] <= high[at] }
-  claim low.sum() <= high.sum()
-
-  if low.size > 0 { sum_grows(low[..low.size - 1], high[..high.size - 1]) }
 }
 
 proof fn likeness_grows(wide: [Gap?], p: Int, narrow: [Gap?], q: Int, known: [Known], apart: Int) {
@@ -74,8 +65,6 @@ proof fn likeness_grows(wide: [Gap?], p: Int, narrow: [Gap?], q: Int, known: [Kn
       balance(known[at], known[next]),
     )
   }
-
-  sum_grows(fewer, more)
 }
 
 proof fn fit_grows(

@@ -65,6 +65,4 @@ pub proof fn one_slip_removes_nobody(
   claim any listed in likely(compare_all(slipped, key), heard) { listed.caller == key[which] }
 
   one_slip_is_forgiven(slipped, meant, at, key[which].pattern)
-  all = compare_all(slipped, key)
-  prove likely(all, heard).has(all[which])
 }

@@ -44,10 +44,7 @@ proof fn gap_ignores_tempo(a: Rhythm, p: Int, b: Rhythm, q: Int, supposed: Slip,
   require 0 <= at < mended(a, supposed).size
   claim allows(mended_gap(a, supposed, at), p, mended_gap(b, supposed, at), q)
 
-  if supposed is :missed(gap, slot) {
-    prove a.gap(gap) * p == b.gap(gap) * q
-    prove every part in 0..=slots { a.gap(gap) * part * p == b.gap(gap) * part * q }
-  }
+  if supposed is :missed(gap, slot) { prove a.gap(gap) * p == b.gap(gap) * q }
 }
 
 // `slipped` has one tap fewer than `meant`, or one more, and is otherwise the same.
@@ -76,6 +73,8 @@ pub proof fn one_slip_is_forgiven(slipped: Rhythm, meant: Rhythm, at: Int, patte
   prove compare(slipped, pattern).score >= read_as(slipped, made, lengths(pattern)).score
 }
 
+// The slip that was really made. It's among those that are tried, so the best does at least as
+// well.
 spec fn slip_made(slipped: Rhythm, meant: Rhythm, at: Int) -> Slip {
   require differs_by_one_tap(slipped, meant, at)
 

@@ -33,8 +33,7 @@ pub fn all(taps: Int) -> List<Slip> {
   misses = List.filled_by((taps - 1) * slots, at => Slip.missed(at / slots, at % slots))
   slips = extras + misses + [:missed_last, :missed_first]
 
-  prove every tap in 0..taps { slips[tap] == :extra(tap) }
-  prove slips[slips.size - 2] == :missed_last and slips[slips.size - 1] == :missed_first
+  // These steps show the prover where each slip is in the list.
   prove every tap in 0..taps { slips.has(:extra(tap)) } by { prove slips[tap] == :extra(tap) }
   prove every gap in 0..taps - 1 {
     every slot in 0..slots { slips.has(:missed(gap, slot)) }
