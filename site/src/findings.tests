@@ -104,3 +104,12 @@ test "a rhythm that's in nobody's voice says so, and shows the whole key" {
   expect likely_names(tab).is_empty() and tab.texts(css(".distant .name")).size == 19
   expect tab.is_visible("Tokay gecko")
 }
+
+test "each row is drawn from its own rhythm, and a thread joins each tap to its note" {
+  tab = open_tab("/")
+  tap_out(tab, [550, 550, 550, 450, 450, 450])
+  expect dots(tab, "yours") == ["0.0%", "18.3%", "36.7%", "55.0%", "70.0%", "85.0%", "100.0%"]
+  expect dots(tab, "theirs") == ["0.0%", "16.7%", "33.3%", "50.0%", "66.7%", "83.3%", "100.0%"]
+  thread = css("{first_card} .thread:nth-child(4)")
+  expect tab.attribute(thread, "x1") == "55.0%" and tab.attribute(thread, "x2") == "50.0%"
+}

@@ -86,3 +86,9 @@ test "Space presses any other button that has the focus" {
   tab.press_in("Show me an example", "space")
   expect says(tab) == ["10 taps", "Tap here to try it again."]
 }
+
+test "a right click isn't a tap" {
+  tab = open_tab("/")
+  tab.right_click("Tap the rhythm")
+  expect says(tab)[0] == "Tap the call here"
+}

@@ -21,7 +21,7 @@ test "one answer finds the gibbon, and the others say why they're out" {
   expect tab.is_visible("To separate 4 likely callers")
   tab.click("It rose")
   expect headline(tab) == "Probably the Bornean gibbon" and asked(tab) == "No more questions"
-  expect answers(tab) == "Your answers: It rose"
+  expect answers(tab) == "Your answers: It rose" and tab.is_visible("Ruled out by your answers (3)")
   expect tab.texts(css(".reason")).sorted()
     == ["It falls in pitch.", "It stays on one note.", "It stays on one note."]
 }
@@ -110,4 +110,11 @@ test "the hour that it is now is pointed out, by the device's own clock" {
   for label in ["Tune", "Pitch", "Height", "Place"] { set_answer(tab, label, "unsure") }
   expected = clues.clue_for_hour((Clock.now().ms() / 3_600_000 + offset) % 24)
   expect tab.attribute(css(".choice", showing: "now"), "aria-label") == expected.label
+}
+
+test "the sky behind the pad is that of the hour that's given" {
+  tab = after_tapping(steady)
+  expect tab.count(css(".pad.dawn")) == 1
+  set_answer(tab, "Hour", "night")
+  expect tab.count(css(".pad.night")) == 1
 }
