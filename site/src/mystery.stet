@@ -25,7 +25,7 @@ pub fn pick(callers: [Caller], last: Mystery?, seed: Int) -> Mystery? {
 // How the trainee's taps and answers placed the caller that it really was.
 pub fn Mystery.outcome(self, candidates: [Candidate], heard: [Clue]) -> Text {
   found = candidates.first_where(it => it.caller.id == @caller.id)
-    else return "Play it again, and try tapping along."
+    else return "Play it again, and try tapping it back."
 
   if not found.is_close() {
     return "Your taps scored {found.shape.score} for it, which isn't close."

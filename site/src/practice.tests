@@ -44,7 +44,7 @@ test "New call leaves the mystery" {
   tab = open_tab("/")
   tab.click("Play me a mystery call")
   tab.click("Who was it?")
-  expect card(tab)[1] == "Play it again, and try tapping along."
+  expect card(tab)[1] == "Play it again, and try tapping it back."
   tab.click("New call")
   expect card(tab).is_empty()
 }

@@ -50,7 +50,7 @@ pub view Shapes() {
   if @count == 0 { return }
 
   <section class="shapes">
-    <h3>"Or play one of these, and tap along"</h3>
+    <h3>"Or play one of these, and tap it back"</h3>
     for caller in @shown {
       <div class="panel shape">
         <NameTag caller={caller}/>
