@@ -37,7 +37,11 @@
 }
 
 .choice :global(svg) { width: 1.7rem; height: 1.7rem; color: var(--theirs) }
-.choice:hover { border-color: var(--theirs) }
+
+/* A touch screen would leave the next question's button lit, as if it had been chosen. */
+@media (hover: hover) {
+  .choice:hover { border-color: var(--theirs) }
+}
 
 .now {
   position: absolute;

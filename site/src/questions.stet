@@ -41,7 +41,8 @@ view Ask(question: Question) {
         <button class="plain choice" aria-label={clue.label} on.click={session.answer(clue)}>
           <Icon name={picture(clue)}/>
           {clue.label}
-          if clue == @hour_now { <span class="now">"now"</span> }
+          // A mystery call has an hour of its own.
+          if clue == @hour_now and session.puzzle is none { <span class="now">"now"</span> }
         </button>
       }
     </div>

@@ -118,3 +118,11 @@ test "the sky behind the pad is that of the hour that's given" {
   set_answer(tab, "Hour", "night")
   expect tab.count(css(".pad.night")) == 1
 }
+
+test "the real hour isn't pointed out in a mystery call's scene" {
+  tab = open_tab("/")
+  tab.click("Play me a mystery call")
+  tap_out(tab, steady)
+  tab.click("It fell")
+  expect asked(tab) == "When did you hear it?" and not tab.is_visible("now")
+}
