@@ -27,7 +27,7 @@ A caller is **likely** if it scores 70 or more and no answer about pitch or plac
 These are proved for every rhythm of 3 to 40 taps and every key, in site/src/shape_proofs.stet, ranking_proofs.stet, ranking.stet and asking.stet.
 
 - **Tapping the same rhythm uniformly faster or slower leaves its shape score exactly the same.** A caller's own rhythm scores 100 at any tempo.
-- **One missed or extra tap never eliminates a candidate by itself.** If a caller is likely on the taps just as they were meant, it's still likely with any one left out or added anywhere, and its score is at most 8 lower. A caller that already needed one slip forgiven can drop below 70 with a second.
+- **One missed or extra tap never eliminates a candidate by itself.** If a caller is likely with no slip allowed for, it's still likely with any one tap left out or added anywhere, and scores at most 8 less than it did with no slip allowed for. A caller that already needed one slip forgiven can drop below 70 with a second, and then moves down to the rest of the key.
 - **Tied candidates are all listed,** at the same rank. The list holds every likely caller, best first, and everyone who shares first place is a leader.
 - **An unusual hour only lowers a match's rank.** The same callers are likely whatever hour is given, and giving it never lifts one for which it's unusual.
 - **The question that's asked is the best of those still open,** by the measure above, and is never one that all the likely callers would answer alike. That the measure picks sensibly is only tested.
