@@ -37,7 +37,7 @@ The rest is only tested: that different rhythms get low scores, which answers su
 
 ## Choices that the brief left open
 
-- A pause of five seconds ends a take, or up to fifteen once a call has shown itself to be slow. So a slower call has to be tapped faster than life. Presses within 30 ms of each other count as one, and times are rounded to the millisecond.
+- A pause of ten seconds ends a take, or up to fifteen once a call has shown itself to be slow. That leaves room for a missed tap between two gaps of under five seconds, so a slower call should be tapped faster than life. Tap again starts a new take at once. Presses within 30 ms of each other count as one, and times are rounded to the millisecond.
 - A take of fewer than three taps is dropped, and leaves the last rhythm alone. Tapping again keeps the answers, and New call clears them.
 - A pattern has 4 to 30 notes, so that it can still be tapped with a slip. A shorter call is entered twice over.
 - If a guide ticks no answer to a question, every answer suits that caller.

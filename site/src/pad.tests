@@ -1,5 +1,5 @@
 import test_tabs { BrowserTab, css, open_tab, wait }
-import ./fingers { tap_out }
+import ./fingers { headline, likely_names, tap_out }
 
 with test_tabs
 
@@ -43,20 +43,20 @@ test "a press counts once, when it lands" {
 test "a pause ends the take, and the next tap starts another" {
   tab = open_tab("/")
   tap_out(tab, [400, 400, 400])
-  wait(5100ms)
+  wait(10_100ms)
   expect says(tab) == ["4 taps", "Tap here to try it again."]
   tap_out(tab, [400])
   expect says(tab) == ["2 taps", "Keep going…"]
 
   // That take is too short to count, so the earlier one stands.
-  wait(5100ms)
+  wait(10_100ms)
   expect says(tab) == ["4 taps", "Tap here to try it again."]
 }
 
 test "someone who stops after two taps is told that it takes three" {
   tab = open_tab("/")
   tap_out(tab, [400])
-  wait(5100ms)
+  wait(10_100ms)
   expect says(tab) == ["Tap the call here", "It takes at least 3 taps."]
 }
 
@@ -91,4 +91,19 @@ test "a right click isn't a tap" {
   tab = open_tab("/")
   tab.right_click("Tap the rhythm")
   expect says(tab)[0] == "Tap the call here"
+}
+
+test "a slow call is still found when its second tap is missed" {
+  tab = open_tab("/")
+  tap_out(tab, [2875, 2750, 875, 875, 875, 875])
+  expect headline(tab) == "The Empress cicada leads"
+  tab.click("Tap again")
+  tap_out(tab, [5625, 875, 875, 875, 875])
+  expect says(tab)[0] == "6 taps" and likely_names(tab).has("Empress cicada")
+}
+
+test "the pad's own timer waits out a missed tap between two gaps of almost five seconds" {
+  tab = open_tab("/")
+  tap_out(tab, [100, 100, 4999 + 4999, 100])
+  expect says(tab)[0] == "5 taps"
 }

@@ -5,7 +5,9 @@ import ./rhythm { Rhythm, Time, most_taps }
 // Presses that are closer than this, in milliseconds, are two fingers landing together.
 const shortest_gap = 30
 
-const least_patience = 5000
+// A call may have gaps of up to five seconds. A missed tap joins two of them, and it can come
+// before the call has shown that it's slow, so the pad always waits that long.
+const least_patience = 2 * 5000
 const most_patience = 15_000
 
 pub type Recording {
@@ -24,8 +26,7 @@ pub fn Recording.is_under_way(self) -> Bool { not @taps.is_empty() }
 
 pub fn Recording.is_full(self) -> Bool { @taps.size >= most_taps }
 
-// How long a pause ends the take, in milliseconds. It grows with a slow call, so that the double
-// gap which a missed tap leaves doesn't cut the call in two.
+// How long a pause ends the take, in milliseconds. It grows with a slow call.
 pub fn Recording.patience(self) -> Int {
   var longest = 0
   for i in 1..@taps.size { longest = max(longest, @taps[i] - @taps[i - 1]) }

@@ -14,12 +14,23 @@ test "two fingers that land together are one tap" {
 }
 
 test "a long pause starts a new take" {
-  expect tapped_at([0, 400, 600, 5601, 5701, 6001]).rhythm == Rhythm.from_gaps([100, 300])
-  expect tapped_at([0, 400, 600, 5600]).rhythm == Rhythm.from_gaps([400, 200, 5000])
+  expect tapped_at([0, 400, 600, 10_601, 10_701, 11_001]).rhythm == Rhythm.from_gaps([100, 300])
+  expect tapped_at([0, 400, 600, 10_600]).rhythm == Rhythm.from_gaps([400, 200, 10_000])
+}
+
+test "the pause that ends a take is three times its longest gap, from ten seconds to fifteen" {
+  expect tapped_at([0, 4000, 4100]).patience() == 12_000
+  expect tapped_at([0, 100, 6100]).patience() == 15_000
+  expect tapped_at([0]).patience() == 10_000
 }
 
 test "a missed tap doesn't cut a slow call in two" {
   expect tapped_at([0, 4000, 12_000, 16_000]).rhythm == Rhythm.from_gaps([4000, 8000, 4000])
+}
+
+test "a tap can be missed before a call has shown that it's slow" {
+  expect tapped_at([0, 5625, 6500, 7375]).rhythm == Rhythm.from_gaps([5625, 875, 875])
+  expect tapped_at([0, 945, 1890, 7455]).rhythm == Rhythm.from_gaps([945, 945, 5565])
 }
 
 test "stray presses leave the last rhythm alone" {
@@ -29,10 +40,10 @@ test "stray presses leave the last rhythm alone" {
 }
 
 test "the longest and slowest take stops at forty taps" {
-  var times: List<Int> = [0, 5000]
+  var times: List<Int> = [0, 10_000]
   for _ in 0..38 { times.push(times[times.size - 1] + 15_000) }
-  recording = tapped_at(times + [575_100])
-  expect recording.is_full() and recording.rhythm?.length() == 575_000
+  recording = tapped_at(times + [580_100])
+  expect recording.is_full() and recording.rhythm?.length() == 580_000
 }
 
 test "no presses can break it, even on a clock that goes back" (steps: List<i16>) {
