@@ -10,6 +10,9 @@ const shortest_gap = 30
 const least_patience = 2 * 5000
 const most_patience = 15_000
 
+// The time of a press in milliseconds, on any steady clock. The range is thirty thousand years.
+pub type Press = Int where -1_000_000_000_000_000 <= it <= 1_000_000_000_000_000
+
 pub type Recording {
   // The latest take that had enough taps, so a stray press never wipes out a rhythm.
   pub readonly rhythm: Rhythm? = none,
@@ -17,8 +20,12 @@ pub type Recording {
   pub readonly taps: List<Time> = [],
   // Whether the last take ended before it had enough taps.
   pub readonly was_too_short: Bool = false,
-  began_at: Int = 0,
+  pub readonly began_at: Press = 0,
 }
+  // From a take's third tap on, the rhythm is that take's, and never an earlier one's.
+  claim @taps.size < 3 or (@rhythm is some(latest) and latest.taps == @taps)
+  claim @taps.size <= most_taps and every i in 1..@taps.size { @taps[i - 1] < @taps[i] }
+  claim every i, time in @taps { time <= i * most_patience }
 
 pub fn Recording.new(rhythm: Rhythm? = none) -> Recording { Recording { rhythm } }
 
@@ -28,13 +35,17 @@ pub fn Recording.is_full(self) -> Bool { @taps.size >= most_taps }
 
 // How long a pause ends the take, in milliseconds. It grows with a slow call.
 pub fn Recording.patience(self) -> Int {
+  claim never panics
+  claim 10_000 <= result <= 15_000
+
   var longest = 0
   for i in 1..@taps.size { longest = max(longest, @taps[i] - @taps[i - 1]) }
   (longest * 3).clamp(least_patience, most_patience)
 }
 
-// `now` is in milliseconds, on any steady clock.
-pub fn Recording.tap(edit self, now: Int) {
+pub fn Recording.tap(edit self, now: Press) {
+  claim never panics
+
   if @taps.last() is some(last) {
     gap = now - @began_at - last
     if gap > @patience() { @finish() } else if gap < shortest_gap or @is_full() { return }
@@ -46,6 +57,8 @@ pub fn Recording.tap(edit self, now: Int) {
 }
 
 pub fn Recording.finish(edit self) {
+  claim not @is_under_way() and @rhythm == old @rhythm
+
   if not @is_under_way() { return }
   @was_too_short = @taps.size < rhythm.fewest_taps
   @taps.clear()

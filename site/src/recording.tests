@@ -1,3 +1,6 @@
+import ./samples
+import ./shape
+
 fn tapped_at(times: [Int]) -> Recording {
   var recording = Recording()
   for time in times { recording.tap(time) }
@@ -52,5 +55,30 @@ test "no presses can break it, even on a clock that goes back" (steps: List<i16>
     now += step
     recording.tap(now)
     expect recording.taps.size < 3 or recording.rhythm?.taps == recording.taps
+  }
+}
+
+fn score_of(presses: [Int], pattern: Rhythm) -> Int {
+  shape.compare(tapped_at(presses).rhythm else panic("that made no rhythm"), pattern).score
+}
+
+test "a sample tapped as slowly as the pad allows loses at most 8 points to any one slip" {
+  for caller in samples.all {
+    longest = caller.pattern.gaps().max() else panic("a pattern has gaps")
+    meant = caller.pattern.taps.map(time => time * 4998 / longest)
+    for at in 0..meant.size {
+      var missed = copy meant
+      _ = missed.remove(at)
+      expect score_of(missed, caller.pattern) >= 92
+      for late_by in [10, 100] {
+        expect score_of((meant + [meant[at] + late_by]).sorted(), caller.pattern) >= 92
+      }
+    }
+
+    // A stray press before the call or after it may be in the same take, or in one of its own.
+    for away in [9000, 16_000] {
+      expect score_of([-away] + meant, caller.pattern) >= 92
+      expect score_of(meant + [meant[meant.size - 1] + away], caller.pattern) >= 92
+    }
   }
 }

@@ -1,11 +1,11 @@
 // The brief's rules for the shape score, proved for every rhythm and every pattern.
 import ./fit_proofs { allows, allows_each, best_fit_grows, copy_fits_perfectly }
-import ./rhythm { Rhythm }
+import ./rhythm { Rhythm, Time }
 import ./shape { close_score, compare, lengths, read_as, slip_cost }
 import ./slip { Slip, is_possible, mended, mended_gap, slots }
 
 // Every gap in `a` is q/p times the same gap in `b`.
-spec fn is_same_rhythm(a: Rhythm, p: Int, b: Rhythm, q: Int) -> Bool {
+pub spec fn is_same_rhythm(a: Rhythm, p: Int, b: Rhythm, q: Int) -> Bool {
   p > 0 and q > 0 and a.taps.size == b.taps.size and every at in 0..a.taps.size - 1 {
     (a.taps[at + 1] - a.taps[at]) * p == (b.taps[at + 1] - b.taps[at]) * q
   }
@@ -49,8 +49,13 @@ proof fn gap_ignores_tempo(a: Rhythm, p: Int, b: Rhythm, q: Int, supposed: Slip,
 
 // `slipped` has one tap fewer than `meant`, or one more, and is otherwise the same.
 pub spec fn differs_by_one_tap(slipped: Rhythm, meant: Rhythm, at: Int) -> Bool {
-  (0 <= at < meant.taps.size and slipped.taps == meant.taps.without(at))
-    or (0 <= at < slipped.taps.size and meant.taps == slipped.taps.without(at))
+  (0 <= at < meant.taps.size and has_same_gaps(slipped.taps, meant.taps.without(at)))
+    or (0 <= at < slipped.taps.size and has_same_gaps(meant.taps, slipped.taps.without(at)))
+}
+
+// The pad counts from a take's first tap, so a slip there moves all the other times.
+spec fn has_same_gaps(a: [Time], b: [Time]) -> Bool {
+  a.size == b.size and every i in 0..a.size { a[i] - a[0] == b[i] - b[0] }
 }
 
 // The score of the taps just as they are, with no slip supposed.

@@ -1,0 +1,122 @@
+// Carries the brief's rules about tempo and about a slip back to the presses of the pad.
+import ./recording { Press, Recording }
+import ./rhythm { Rhythm }
+import ./shape { compare }
+import ./shape_proofs { differs_by_one_tap, one_slip_is_forgiven, plain_score, tempo_never_matters }
+
+// The pad as it is after these presses.
+pub spec fn after(pad: Recording, presses: [Press]) -> Recording {
+  last = presses.last() else return pad
+  pressed(after(pad, presses[..presses.size - 1]), last)
+}
+
+fn pressed(pad: Recording, now: Press) -> Recording {
+  claim never panics
+
+  var next = pad
+  next.tap(now)
+  next
+}
+
+// No take is under way, or she has paused for long enough to end it.
+pub spec fn is_ready(pad: Recording, now: Press) -> Bool {
+  last = pad.taps.last() else return true
+  now - pad.began_at - last > pad.patience()
+}
+
+spec fn has_gaps_up_to(presses: [Press], longest: Int) -> Bool {
+  every i in 1..presses.size { 30 <= presses[i] - presses[i - 1] <= longest }
+}
+
+spec fn is_timed_as(taps: [rhythm.Time], presses: [Press]) -> Bool {
+  taps.size == presses.size and every i in 0..taps.size { taps[i] == presses[i] - presses[0] }
+}
+
+// Up to forty presses that are 30 ms to ten seconds apart all go into one take, as they were timed.
+pub proof fn take_is_whole(pad: Recording, presses: [Press]) {
+  require 1 <= presses.size <= 40 and has_gaps_up_to(presses, 10_000) and is_ready(pad, presses[0])
+  claim is_timed_as(after(pad, presses).taps, presses)
+  claim after(pad, presses).began_at == presses[0]
+
+  if presses.size > 1 { take_is_whole(pad, presses[..presses.size - 1]) }
+}
+
+// The same presses, uniformly faster or slower, give every pattern the same score.
+pub proof fn tempo_never_matters_on_the_pad(
+  pad: Recording,
+  a: [Press],
+  p: Int,
+  b: [Press],
+  q: Int,
+  pattern: Rhythm,
+) {
+  require 3 <= a.size <= 40 and a.size == b.size and is_ready(pad, a[0]) and is_ready(pad, b[0])
+  require has_gaps_up_to(a, 10_000) and has_gaps_up_to(b, 10_000)
+  require p > 0
+    and q > 0
+    and every i in 1..a.size { (a[i] - a[i - 1]) * p == (b[i] - b[i - 1]) * q }
+  claim (after(pad, a).rhythm, after(pad, b).rhythm) is (some(ours), some(theirs))
+    and compare(ours, pattern).score == compare(theirs, pattern).score
+
+  take_is_whole(pad, a)
+  take_is_whole(pad, b)
+  if (after(pad, a).rhythm, after(pad, b).rhythm) is (some(ours), some(theirs)) {
+    tempo_never_matters(ours, p, theirs, q, pattern)
+  }
+}
+
+// A call that leaves the pad room for a slip: a tap fewer, a tap more, or two gaps joined.
+pub spec fn is_call(meant: [Press]) -> Bool {
+  4 <= meant.size <= 39 and has_gaps_up_to(meant, 4999)
+}
+
+// `slipped` is `meant` with the press at `at` left out, or added. Of two presses that are within 30
+// ms of each other, the extra one is the second.
+pub spec fn has_one_slip(slipped: [Press], meant: [Press], at: Int) -> Bool {
+  if slipped.size < meant.size { return 0 <= at < meant.size and slipped == meant.without(at) }
+  0 <= at < slipped.size
+    and meant == slipped.without(at)
+    and (at == 0 or slipped[at - 1] <= slipped[at])
+    and (at == meant.size or slipped[at] + 30 <= slipped[at + 1])
+}
+
+// One slip of the finger is at most one slip in the rhythm that the pad makes of it.
+pub proof fn pad_adds_no_slip(pad: Recording, slipped: [Press], meant: [Press], at: Int) {
+  require is_call(meant) and has_one_slip(slipped, meant, at)
+  require is_ready(pad, meant[0]) and is_ready(pad, slipped[0])
+  claim (after(pad, slipped).rhythm, after(pad, meant).rhythm) is (some(heard), some(clean))
+    and (heard.taps == clean.taps or differs_by_one_tap(heard, clean, at))
+
+  take_is_whole(pad, meant)
+  if slipped.size < meant.size {
+    take_is_whole(pad, slipped)
+  } else if at == meant.size {
+    prove slipped[..at] == meant
+  } else if at > 0 and slipped[at] - slipped[at - 1] < 30 {
+    take_is_whole(pad, slipped[..at])
+    second_finger_is_ignored(pad, slipped, at)
+  } else if at == 0 and slipped[1] - slipped[0] > 10_000 {
+    first_press_comes_first(pad, slipped)
+    take_is_whole(pad, slipped[..1])
+    take_is_whole(after(pad, slipped[..1]), meant)
+  } else {
+    take_is_whole(pad, slipped)
+  }
+}
+
+proof fn second_finger_is_ignored(pad: Recording, presses: [Press], at: Int) {
+  require 0 < at < presses.size
+  require pressed(after(pad, presses[..at]), presses[at]) == after(pad, presses[..at])
+  claim after(pad, presses) == after(pad, presses.without(at))
+
+  if at < presses.size - 1 {
+    second_finger_is_ignored(pad, presses[..presses.size - 1], at)
+  }
+}
+
+proof fn first_press_comes_first(pad: Recording, presses: [Press]) {
+  require presses.size > 0
+  claim after(pad, presses) == after(after(pad, presses[..1]), presses[1..])
+
+  if presses.size > 1 { first_press_comes_first(pad, presses[..presses.size - 1]) }
+}
