@@ -1,7 +1,6 @@
-import json
 import test_tabs { css, open_blank_tab, open_tab, wait }
 import ./caller { Caller }
-import ./fingers { gibbon, headline, tap_out }
+import ./fingers { gibbon, headline, key_text, tap_out }
 import ./rhythm { Rhythm }
 
 with test_tabs
@@ -44,7 +43,7 @@ test "the longest take is compared with a key of a hundred long patterns" {
   })
 
   tab = open_tab("/")
-  tab.store(:unsent, "key", `{"callers":` + json.encode(callers) + "}")
+  tab.store(:unsent, "key", key_text(callers))
   tap_out(tab, List.filled(38, 200))
   expect tab.is_visible("39 taps")
   wait(200ms)

@@ -51,5 +51,7 @@ pub fn Caller.clues_for(self, question: Question) -> List<Clue> {
 
 // If the guide left a question blank, every answer to it suits.
 pub fn Caller.suits(self, clue: Clue) -> Bool {
+  claim result == (@clues.has(clue) or @clues_for(clue.question).is_empty())
+
   @clues.has(clue) or not @clues.any(other => other.question == clue.question)
 }

@@ -58,18 +58,32 @@ pub fn Answers.clue_for(self, question: Question) -> Clue? {
 
 // Whether the listener has yet to answer this question, or to say that she can't.
 pub fn Answers.is_open(self, question: Question) -> Bool {
+  claim result == (not @unsure.has(question) and every clue in @clues { clue.question != question })
+
   @clue_for(question) is none and not @unsure.has(question)
 }
 
+// Whatever was said about the other questions is the same in both.
+pub spec fn agree_apart_from(question: Question, a: Answers, b: Answers) -> Bool {
+  (every clue: Clue {
+    clue.question == question or a.clues.has(clue) == b.clues.has(clue)
+  })
+    and (every other: Question {
+      other == question or a.unsure.has(other) == b.unsure.has(other)
+    })
+}
+
 pub fn Answers.give(edit self, clue: Clue) {
-  claim @clues.has(clue)
+  claim @clues.has(clue) and not @unsure.has(clue.question)
+  claim agree_apart_from(clue.question, self, old self)
 
   @forget(clue.question)
   @clues.push(clue)
 }
 
 pub fn Answers.skip(edit self, question: Question) {
-  claim not @is_open(question)
+  claim not @is_open(question) and @clue_for(question) is none
+  claim agree_apart_from(question, self, old self)
 
   @forget(question)
   @unsure.push(question)
@@ -77,6 +91,7 @@ pub fn Answers.skip(edit self, question: Question) {
 
 pub fn Answers.forget(edit self, question: Question) {
   claim @is_open(question)
+  claim agree_apart_from(question, self, old self)
 
   @clues.retain(clue => clue.question != question)
   @unsure.retain(other => other != question)

@@ -1,4 +1,6 @@
+import json
 import test_tabs { BrowserTab, css, open_tab, wait }
+import ./caller { Caller }
 
 // Taps the pad once, and then again after each of these gaps in milliseconds.
 pub fn tap_out(tab: BrowserTab, gaps: [Int]) {
@@ -21,6 +23,9 @@ pub fn open_key() -> BrowserTab {
   tab.click("The key")
   tab
 }
+
+// What a key with these callers looks like when it's saved, or in a file.
+pub fn key_text(callers: List<Caller>) -> Text { `{"callers":` + json.encode(callers) + "}" }
 
 // Gives or changes an answer in the list of all the questions, which starts out folded.
 pub fn set_answer(tab: BrowserTab, question: Str, answer: Str) {

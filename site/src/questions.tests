@@ -1,5 +1,7 @@
 import test_tabs { BrowserTab, css, open_blank_tab, open_tab }
-import ./fingers { gibbon, headline, likely_names, set_answer, tap_out }
+import ./caller { Caller }
+import ./fingers { gibbon, headline, key_text, likely_names, set_answer, tap_out }
+import ./rhythm { Rhythm }
 
 with test_tabs
 
@@ -48,6 +50,36 @@ test "an unusual hour lowers a caller, and removes nobody" {
   expect tab.texts(css(".rank")) == ["Joint 1", "Joint 1", "Joint 1", "Joint 4", "Joint 4"]
   expect tab.texts(css(".likely .score b")) == ["92", "92", "92", "100", "100"]
   expect tab.is_visible("Ranked lower, since it usually calls at dusk or at night")
+}
+
+test "the hour can come first, and be changed or taken back after other answers" {
+  tab = after_tapping(steady)
+  set_answer(tab, "Hour", "dawn")
+  set_answer(tab, "Tune", "level")
+  expect likely_names(tab) == ["Red muntjac", "Bornean horned frog"]
+  set_answer(tab, "Hour", "night")
+  expect likely_names(tab) == ["Bornean horned frog", "Red muntjac"]
+  set_answer(tab, "Hour", "dawn")
+  set_answer(tab, "Hour", each("", "unsure"))
+  expect likely_names(tab) == ["Bornean horned frog", "Red muntjac"]
+  expect answers(tab) == "Your answers: It stayed level"
+}
+
+test "100 at an unusual hour ties with 85 at a usual one" {
+  rough = Rhythm.from_gaps([555, 555, 555, 450, 450, 450])
+  callers: List<Caller> = [
+    Caller { id: "a", name: "Owl", pattern: Rhythm.from_gaps(steady), clues: [:night] },
+    Caller { id: "b", name: "Pitta", pattern: rough, clues: [:dawn] },
+  ]
+
+  tab = open_tab("/")
+  tab.store(:unsent, "key", key_text(callers))
+  tap_out(tab, steady)
+  expect tab.texts(css(".rank")) == ["No. 1", "No. 2"]
+  tab.click("Dawn")
+  expect tab.texts(css(".likely .score b")) == ["100", "85"]
+  expect tab.texts(css(".rank")) == ["Joint 1", "Joint 1"]
+  expect headline(tab) == "2 callers tie for first"
 }
 
 test "someone who's sure of nothing is asked each question once, and keeps every caller" {

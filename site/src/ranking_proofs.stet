@@ -1,7 +1,7 @@
 // The brief's rules for the list of likely callers, proved for every key and all answers.
 import ./caller { Caller }
 import ./clues { Clue }
-import ./ranking { Candidate, compare_all, distant, likely, ruled_out }
+import ./ranking { Candidate, compare_all, distant, leaders, likely, ruled_out }
 import ./rhythm { Rhythm }
 import ./shape_proofs { differs_by_one_tap, one_slip_is_forgiven, plain_score }
 
@@ -13,41 +13,69 @@ pub proof fn nobody_is_lost(all: [Candidate], heard: [Clue], one: Candidate) {
   ) == 1
 }
 
-// A caller that ties with a likely one, and that no answer rules out, is listed at the same rank.
+// A close caller that ties with a likely one, and that no answer rules out, is listed at the same
+// rank. The tie may be between a higher score at an unusual hour and a lower one at a usual hour.
 pub proof fn ties_are_all_shown(all: [Candidate], heard: [Clue], a: Candidate, b: Candidate) {
   require likely(all, heard).has(a) and all.has(b) and b.conflicts(heard).is_empty()
-  require a.shape.score == b.shape.score and a.is_out_of_hours(heard) == b.is_out_of_hours(heard)
+  require b.shape.score >= 70 and standing(a, heard) == standing(b, heard)
   claim likely(all, heard).has(b)
   claim a.rank(all, heard) == b.rank(all, heard)
+  claim leaders(all, heard).has(a) == leaders(all, heard).has(b)
 }
 
-// Whatever hour is given, the same callers are likely.
-pub proof fn hour_removes_nobody(
+// Callers that don't tie never share a rank.
+pub proof fn better_ranks_higher(all: [Candidate], heard: [Clue], a: Candidate, b: Candidate) {
+  require likely(all, heard).has(a) and standing(a, heard) > standing(b, heard)
+  claim a.rank(all, heard) < b.rank(all, heard)
+}
+
+// What the README says that callers are ranked by.
+pub spec fn standing(one: Candidate, heard: [Clue]) -> Int {
+  one.shape.score - if is_unusual(one, heard) { 15 } else { 0 }
+}
+
+// The two have the same answers about pitch and place, in any order, and any hour or none.
+spec fn differ_only_in_hour(a: [Clue], b: [Clue]) -> Bool {
+  every clue: Clue { clue.question == :hour or a.has(clue) == b.has(clue) }
+}
+
+spec fn is_unusual(one: Candidate, heard: [Clue]) -> Bool {
+  any clue in heard { clue.question == :hour and not one.caller.suits(clue) }
+}
+
+// Whatever hour is given, and whenever it's given, the same callers are likely.
+pub proof fn hour_removes_nobody(all: [Candidate], before: [Clue], now: [Clue], one: Candidate) {
+  require differ_only_in_hour(before, now)
+  claim likely(all, now).has(one) == likely(all, before).has(one)
+  claim ruled_out(all, now).has(one) == ruled_out(all, before).has(one)
+}
+
+// Giving the hour, changing it or taking it back never lifts a caller for which it becomes unusual,
+// nor lowers one for which it becomes usual.
+pub proof fn hour_only_lowers(all: [Candidate], usual: [Clue], unusual: [Clue], one: Candidate) {
+  require differ_only_in_hour(usual, unusual)
+  require not is_unusual(one, usual) and is_unusual(one, unusual)
+  claim one.rank(all, unusual) >= one.rank(all, usual)
+  claim one.points(usual) == one.shape.score and one.points(unusual) == one.shape.score - 15
+}
+
+// A caller for which the hour is usual ranks at least as well as it does with no hour.
+pub proof fn usual_hour_never_lowers(
   all: [Candidate],
   heard: [Clue],
   with_hour: [Clue],
-  hour: Clue,
   one: Candidate,
 ) {
-  require hour.question == :hour and with_hour == heard + [hour]
-  claim likely(all, with_hour).has(one) == likely(all, heard).has(one)
-}
-
-// Giving the hour never lifts a caller for which it's unusual, nor lowers one for which it's usual.
-pub proof fn hour_only_lowers(
-  all: [Candidate],
-  heard: [Clue],
-  with_hour: [Clue],
-  hour: Clue,
-  one: Candidate,
-) {
-  require hour.question == :hour and with_hour == heard + [hour]
+  require differ_only_in_hour(heard, with_hour) and not is_unusual(one, with_hour)
   require every clue in heard { clue.question != :hour }
-  claim if one.caller.suits(hour) {
-    one.rank(all, with_hour) <= one.rank(all, heard)
-  } else {
-    one.rank(all, with_hour) >= one.rank(all, heard) and one.points(with_hour) < one.points(heard)
-  }
+  claim one.rank(all, with_hour) <= one.rank(all, heard)
+}
+
+// The order in which the answers were given makes no difference to anyone's place.
+pub proof fn order_never_matters(all: [Candidate], a: [Clue], b: [Clue], one: Candidate) {
+  require every clue: Clue { a.has(clue) == b.has(clue) }
+  claim likely(all, a).has(one) == likely(all, b).has(one)
+  claim one.rank(all, a) == one.rank(all, b)
 }
 
 // If a caller is likely on the taps as they were meant, it's still likely with one missed or added.
