@@ -5,6 +5,7 @@ import ./caller { fewest_notes }
 import ./diagram
 import ./editor
 import ./name_tag { NameTag }
+import ./outlook { Place }
 import ./play_button { PlayButton }
 import ./ranking { Candidate }
 import ./rhythm { Rhythm }
@@ -15,8 +16,8 @@ import ./wording
 
 pub view Findings(tapped: Rhythm) {
   live verdict = wording.verdict(session.candidates, session.heard)
-  live ruled_out = ranking.ruled_out(session.candidates, session.heard)
-  live distant = ranking.distant(session.candidates)
+  live ruled_out = session.shown.ruled_out
+  live distant = session.shown.distant
 
   <section class="findings" aria-label="Who it might be">
     // A screen reader is told the verdict after the take, so that it doesn't talk over the call.
@@ -30,8 +31,8 @@ pub view Findings(tapped: Rhythm) {
       </button>
     }
     <ol class="likely">
-      for candidate in session.likely key candidate.caller.id {
-        <Likely candidate={candidate} tapped={tapped}/>
+      for place in session.shown.places key place.candidate.caller.id {
+        <Likely place={place} tapped={tapped}/>
       }
     </ol>
     if not @ruled_out.is_empty() {
@@ -49,14 +50,12 @@ pub view Findings(tapped: Rhythm) {
   </section>
 }
 
-view Likely(candidate: Candidate, tapped: Rhythm) {
-  live rank = candidate.rank(session.candidates, session.heard)
-  live is_tied =
-    session.likely.count(it => it.points(session.heard) == candidate.points(session.heard)) > 1
+view Likely(place: Place, tapped: Rhythm) {
+  Place { candidate, rank, is_tied } = place
 
-  <li class="panel" class.first={@rank == 1}>
+  <li class="panel" class.first={rank == 1}>
     <span class="rank">
-      if @is_tied { "Joint {@rank}" } else { "No. {@rank}" }
+      if is_tied { "Joint {rank}" } else { "No. {rank}" }
     </span>
     <Comparison candidate={candidate} tapped={tapped}/>
     <Workings candidate={candidate} tapped={tapped}/>

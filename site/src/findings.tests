@@ -1,5 +1,5 @@
 import test_tabs { BrowserTab, css, open_tab }
-import ./fingers { gibbon, headline, likely_names, tap_out }
+import ./fingers { gibbon, headline, likely_names, open_key, set_answer, tap_out }
 
 with test_tabs
 
@@ -112,4 +112,28 @@ test "each row is drawn from its own rhythm, and a thread joins each tap to its 
   expect dots(tab, "theirs") == ["0.0%", "16.7%", "33.3%", "50.0%", "66.7%", "83.3%", "100.0%"]
   thread = css("{first_card} .thread:nth-child(4)")
   expect tab.attribute(thread, "x1") == "55.0%" and tab.attribute(thread, "x2") == "50.0%"
+}
+
+// The sizes of the three lists, and the question.
+fn summary(tab: BrowserTab) -> (Int, Int, Int, Text) {
+  (
+    tab.count(css(".likely > li")),
+    tab.count(css(".ruled-out .other")),
+    tab.count(css(".distant .other")),
+    tab.texts(css(".ask h2")).join(""),
+  )
+}
+
+test "the lists and the question follow the latest take, the answers and another tab's key" {
+  (tab, guide) = (open_tab("/"), open_key())
+  tap_out(tab, gibbon)
+  expect summary(tab) == (4, 0, 15, "Did the pitch rise or fall?")
+  set_answer(tab, "Tune", "level")
+  expect summary(tab).1 == 2 and likely_names(tab).has("Helmeted hornbill")
+  tap_out(tab, [400, 400, 400, 400, 400, 400])
+  expect summary(tab) == (2, 3, 14, "How high was the voice?")
+  guide.click("Remove Red muntjac")
+  expect summary(tab) == (1, 3, 14, "No more questions")
+  guide.click("Undo")
+  expect likely_names(tab) == ["Bornean horned frog", "Red muntjac"]
 }

@@ -11,7 +11,8 @@ import ./wording
 
 live saved = storage.slot("key", key.of_samples(), area: :unsent)
 
-pub live callers = @saved.value.callers
+pub live whole_key = @saved.value
+pub live callers = @whole_key.callers
 pub live is_unreadable = @saved.is_unreadable
 pub live missing_samples = @saved.value.missing(samples.all)
 

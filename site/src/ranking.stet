@@ -44,6 +44,8 @@ pub fn Candidate.points(self, heard: [Clue]) -> Int {
 
 // Callers with the same points share a rank, as in 1, 1, 3.
 pub fn Candidate.rank(self, among: [Candidate], heard: [Clue]) -> Int {
+  claim result == 1 + likely(among, heard).count(other => other.points(heard) > @points(heard))
+
   1 + among.count(other => other.is_likely(heard) and other.points(heard) > @points(heard))
 }
 
@@ -57,6 +59,7 @@ pub fn likely(candidates: [Candidate], heard: [Clue]) -> List<Candidate> {
 
 // All those that share first place.
 pub fn leaders(candidates: [Candidate], heard: [Clue]) -> List<Candidate> {
+  claim every one in result { candidates.has(one) }
   claim every one in candidates {
     result.has(one)
       == (one.is_likely(heard) and every other in candidates {

@@ -1,9 +1,8 @@
 // The call that's being identified: what was tapped, what was answered, and who that points to.
-import ./asking
 import ./clues { Answers, Clue, Question }
 import ./library
 import ./mystery { Mystery }
-import ./ranking { Candidate }
+import ./outlook { Matches, Outlook }
 import ./recording { Recording }
 import ./rhythm { Rhythm }
 import ./speaker
@@ -19,13 +18,18 @@ pub live tapped = @recording.rhythm
 pub live heard = @answers.clues
 pub live has_begun = @tapped is not none or @answers != Answers() or @puzzle is not none
 
-pub live candidates: List<Candidate> = match @tapped {
-  some(rhythm) => ranking.compare_all(rhythm, library.callers)
-  none => []
-}
+live matches = Matches(@tapped, library.whole_key)
+pub live shown = Outlook(@matches, @answers)
+pub live candidates = @matches.candidates
+pub live likely = @shown.places.map(place => place.candidate)
+pub live question = @shown.question
 
-pub live likely = ranking.likely(@candidates, @heard)
-pub live question = asking.next_question(@likely, @answers)
+// What's shown is always about the latest rhythm, all the answers and the whole key.
+tested claim @shown.matches.tapped == @recording.rhythm and @shown.answers == @answers
+
+tested claim if @recording.rhythm is not none {
+  @shown.matches.candidates.map(it => it.caller) == library.callers
+}
 
 pub fn tap(now: Int) { @recording.tap(now) }
 

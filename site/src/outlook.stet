@@ -1,0 +1,68 @@
+// All that the page lists and asks about a call. Other files can't build these records, so the
+// lists and the question can't be about different taps, answers or callers.
+import ./asking
+import ./clues { Answers, Question }
+import ./key { Key }
+import ./ranking { Candidate }
+import ./rhythm { Rhythm }
+import ./shape
+
+// A rhythm compared with the key. That's the slow part, so it's kept while the answers change.
+pub type Matches { pub readonly tapped: Rhythm?, pub readonly candidates: List<Candidate> }
+  claim every one in @candidates {
+    @tapped is some(rhythm) and one.shape == shape.compare(rhythm, one.caller.pattern)
+  }
+
+pub fn Matches.new(tapped: Rhythm?, key: Key) -> Matches {
+  claim result.tapped == tapped
+  claim if tapped is not none { result.candidates.map(it => it.caller) == key.callers }
+
+  rhythm = tapped else return Matches { tapped, candidates: [] }
+  Matches { tapped, candidates: ranking.compare_all(rhythm, key.callers) }
+}
+
+// A likely caller's place in the list.
+pub data Place { candidate: Candidate, rank: Int, is_tied: Bool }
+
+pub type Outlook {
+  pub readonly matches: Matches,
+  pub readonly answers: Answers,
+  pub readonly places: List<Place>,
+  pub readonly ruled_out: List<Candidate>,
+  pub readonly distant: List<Candidate>,
+  pub readonly question: Question?,
+}
+  claim @places.map(it => it.candidate) == ranking.likely(@matches.candidates, @answers.clues)
+  claim @ruled_out == ranking.ruled_out(@matches.candidates, @answers.clues)
+  claim @distant == ranking.distant(@matches.candidates)
+  claim @question
+    == asking.next_question(ranking.likely(@matches.candidates, @answers.clues), @answers)
+  claim every place in @places {
+    place.rank == place.candidate.rank(@matches.candidates, @answers.clues)
+  }
+  // A place is marked as tied exactly when another has the same rank.
+  claim every place in @places {
+    place.is_tied == (@places.count(other => other.rank == place.rank) > 1)
+  }
+
+pub fn Outlook.new(matches: Matches, answers: Answers) -> Outlook {
+  claim result.matches == matches and result.answers == answers
+
+  (all, heard) = (matches.candidates, answers.clues)
+  likely = ranking.likely(all, heard)
+  ranks = likely.map(it => it.rank(all, heard))
+  places = List.filled_by(likely.size, at => Place {
+    candidate: likely[at],
+    rank: ranks[at],
+    is_tied: ranks.count(rank => rank == ranks[at]) > 1,
+  })
+
+  Outlook {
+    matches,
+    answers,
+    places,
+    ruled_out: ranking.ruled_out(all, heard),
+    distant: ranking.distant(all),
+    question: asking.next_question(likely, answers),
+  }
+}
