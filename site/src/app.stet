@@ -5,12 +5,32 @@ import widgets/tabs
 import widgets/toasts
 import ./editor { Editor }
 import ./identify { Identify }
+import ./key
 import ./key_screen { KeyScreen }
 import ./library
 import ./speaker
 
 // There's no signal in the forest, so the page keeps a copy of itself.
 const config = site.Config { offline: site.Offline { files: ["forest.svg", "icon.svg"] } }
+
+// Loading a file replaces only the entries that a guide was asked about, and said yes to.
+claim before key.Key.merge(_, _, given_up) {
+  given_up.is_empty()
+    or any library.wants_to_replace(asked, _) returned agreed { agreed and asked == given_up }
+}
+
+// Only these write to storage. Apart from a yes, only Save and the two Removes can lose an entry.
+claim never uses Storage.set except [
+  library.put,
+  library.remove,
+  library.remove_samples,
+  library.restore,
+  library.save_merged,
+]
+
+claim never uses key.Key.put except [library.put]
+claim never uses key.Key.remove except [library.remove]
+claim never uses key.Key.remove_samples except [library.remove_samples]
 
 table Screen | label: Str | icon: icons.Drawing {
   identify   | "Identify" | icons.ear

@@ -10,12 +10,16 @@ pub type Key { pub readonly callers: List<Caller> }
   claim every later in 0..@callers.size {
     every earlier in 0..later { @callers[earlier].id != @callers[later].id }
   }
+  // Only these can lose an entry, and each says which.
+  claim every method except [put, remove, remove_samples, merge] {
+    every caller in old @callers { @callers.has(caller) }
+  }
 
 pub Key is Json
 
 pub fn of_samples() -> Key {
   var key = Key { callers: [] }
-  key.put_all(samples.all)
+  key.restore(samples.all)
   key
 }
 
@@ -32,17 +36,61 @@ pub fn Key.put(edit self, caller: Caller) {
   }
 }
 
-pub fn Key.put_all(edit self, callers: [Caller]) {
-  for caller in callers { @put(caller) }
+// Puts back callers that were removed, but never over one that has been entered since.
+pub fn Key.restore(edit self, callers: [Caller]) {
+  claim every caller in callers { @find(caller.id) is not none }
+
+  for caller in callers {
+    if @find(caller.id) is none { @callers.push(caller) }
+  }
 }
 
-// Puts back callers that were removed, but never over one that has been entered since.
-pub fn Key.restore(edit self, callers: [Caller]) { @put_all(@missing(callers)) }
+// These two return what they removed, for Undo.
+pub fn Key.remove(edit self, id: Str) -> List<Caller> {
+  claim @callers == old @callers.filter(caller => caller.id != id)
+  claim result == old @callers.filter(caller => caller.id == id)
 
-pub fn Key.remove(edit self, ids: [Text]) {
-  claim @callers == old @callers.filter(caller => not ids.has(caller.id))
+  removed = @callers.filter(caller => caller.id == id)
+  @callers.retain(caller => caller.id != id)
+  removed
+}
 
-  @callers.retain(caller => not ids.has(caller.id))
+pub fn Key.remove_samples(edit self) -> List<Caller> {
+  claim @callers == old @callers.filter(caller => not caller.is_sample)
+  claim result == old @callers.filter(caller => caller.is_sample)
+
+  removed = @callers.filter(caller => caller.is_sample)
+  @callers.retain(caller => not caller.is_sample)
+  removed
+}
+
+pub data Merged { added: Int, replaced: Int }
+
+// Takes in another guide's key. `given_up` has the entries of ours that may be replaced, just as
+// they were when the guide was asked, so one that has changed since then is kept.
+pub fn Key.merge(edit self, theirs: Key, given_up: [Caller]) -> Merged {
+  // No caller is removed, and no entry is lost unless it was given up.
+  claim every ours in old @callers {
+    @find(ours.id) is not none and (@callers.has(ours) or given_up.has(ours))
+  }
+
+  // Each of theirs comes in, unless we have a version that wasn't given up. Nothing else does.
+  claim every caller in theirs.callers {
+    @callers.has(caller)
+      or any ours in old @callers { ours.id == caller.id and not given_up.has(ours) }
+  }
+
+  claim every caller in @callers { (old @callers).has(caller) or theirs.callers.has(caller) }
+
+  merged = Merged {
+    added: @missing(theirs.callers).size,
+    replaced: @differing(theirs).count(ours => given_up.has(ours)),
+  }
+
+  kept =
+    @callers.map(ours => if given_up.has(ours) { theirs.find(ours.id) else ours } else { ours })
+  @callers = kept + @missing(theirs.callers)
+  merged
 }
 
 // Those of these callers that the key doesn't have in any version.
@@ -50,7 +98,7 @@ pub fn Key.missing(self, callers: [Caller]) -> List<Caller> {
   callers.filter(caller => @find(caller.id) is none)
 }
 
-// Those of these callers that the key has a different version of.
-pub fn Key.differing(self, callers: [Caller]) -> List<Caller> {
-  callers.filter(caller => @find(caller.id) is some(ours) and ours != caller)
+// Those of our callers that the other key has a different version of.
+pub fn Key.differing(self, theirs: Key) -> List<Caller> {
+  @callers.filter(ours => theirs.find(ours.id) is some(caller) and caller != ours)
 }

@@ -3,8 +3,9 @@ import ./helpers { steady_caller }
 test "a caller is replaced in its place, or added at the end" {
   var key = Key { callers: [steady_caller("a", []), steady_caller("b", [])] }
   arrivals = [steady_caller("c", []), steady_caller("a", [:dawn]), steady_caller("b", [])]
-  expect key.missing(arrivals) == [arrivals[0]] and key.differing(arrivals) == [arrivals[1]]
-  key.put_all(arrivals)
+  expect key.missing(arrivals) == [arrivals[0]]
+    and key.differing(Key { callers: arrivals }) == [key.callers[0]]
+  for caller in arrivals { key.put(caller) }
   expect key.callers == [arrivals[1], arrivals[2], arrivals[0]]
 }
 

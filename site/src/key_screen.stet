@@ -116,29 +116,16 @@ view Buttons(caller: Caller) {
     <button class="ghost icon" aria-label="Edit {caller.name}" on.click={editor.change(caller)}>
       <Icon name={icons.pencil}/>
     </button>
-    <button
-      class="ghost icon"
-      aria-label="Remove {caller.name}"
-      on.click={library.remove([caller], "Removed {caller.name}")}
-    >
+    <button class="ghost icon" aria-label="Remove {caller.name}" on.click={library.remove(caller)}>
       <Icon name={icons.trash_2}/>
     </button>
   </div>
 }
 
 view SampleButtons() {
-  live samples = library.callers.filter(caller => caller.is_sample)
-
   <div class="row">
-    if not @samples.is_empty() {
-      <button
-        on.click={library.remove(
-          @samples,
-          "Removed {@samples.size.with_noun("sample", "samples")}",
-        )}
-      >
-        "Remove the samples"
-      </button>
+    if library.callers.any(caller => caller.is_sample) {
+      <button on.click={library.remove_samples()}>"Remove the samples"</button>
     }
     if not library.missing_samples.is_empty() {
       <button on.click={library.restore_samples()}>"Bring back the samples"</button>

@@ -5,7 +5,7 @@ import storage
 import widgets/dialog
 import widgets/toasts
 import ./caller { Caller }
-import ./key { Key }
+import ./key { Key, Merged }
 import ./samples
 import ./wording
 
@@ -22,15 +22,24 @@ pub fn put(caller: Caller) -> Bool {
   not @saved.has_failed
 }
 
-pub action remove(leaving: List<Caller>, notice: Text) {
-  overlap if running
-
-  ids = leaving.map(caller => caller.id)
-  @saved.change(it => it.remove(ids))
-  if await toasts.show_with_button(notice, "Undo") { @saved.change(it => it.restore(leaving)) }
+pub fn remove(caller: Caller) {
+  offer_undo(@saved.change(it => it.remove(caller.id)), "Removed {caller.name}")
 }
 
-pub fn restore_samples() { @saved.change(it => it.restore(samples.all)) }
+pub fn remove_samples() {
+  removed = @saved.change(it => it.remove_samples())
+  offer_undo(removed, "Removed {removed.size.with_noun("sample", "samples")}")
+}
+
+action offer_undo(removed: List<Caller>, notice: Text) {
+  overlap if running
+
+  if await toasts.show_with_button(notice, "Undo") { restore(removed) }
+}
+
+pub fn restore_samples() { restore(samples.all) }
+
+fn restore(returning: List<Caller>) { @saved.change(it => it.restore(returning)) }
 
 pub fn download() {
   Files.download(File([json.encode(@saved.value)], "call-key.json"))
@@ -40,23 +49,33 @@ pub fn download() {
 pub action merge(file: File) {
   queue if running
 
+  claim never uses Storage.set except [save_merged]
+
   text = await Files.read_text(file) else ""
   theirs = json.try_decode<Key>(text)
     else return toasts.show("That file isn't a key, so nothing was changed.", kind: :error)
 
-  differing = @saved.value.differing(theirs.callers)
-  replacing = if await wants_to_replace(differing) { differing } else { [] }
-  adding = @saved.value.missing(theirs.callers)
-  @saved.change(it => it.put_all(adding + replacing))
+  @saved.read_again()
+  differing = @saved.value.differing(theirs)
+  given_up = if await wants_to_replace(differing, theirs) { differing } else { [] }
+  Merged { added, replaced } = save_merged(theirs, given_up)
   if @saved.has_failed { return }
-  toasts.show("Added {adding.size.with_noun("caller", "callers")}, and replaced {replacing.size}")
+  toasts.show("Added {added.with_noun("caller", "callers")}, and replaced {replaced}")
 }
 
-fn wants_to_replace(differing: [Caller]) -> Bool {
+// The merge is made on the newest saved key, which another tab may have changed meanwhile.
+fn save_merged(theirs: Key, given_up: List<Caller>) -> Merged {
+  @saved.change(it => it.merge(theirs, given_up))
+}
+
+fn wants_to_replace(differing: [Caller], theirs: Key) -> Bool {
+  claim if result { dialog.confirm returned true }
+
   if differing.is_empty() { return false }
+  names = differing.filter_map(ours => theirs.find(ours.id)).map(caller => caller.name)
   await dialog.confirm(
     "Replace {differing.size.with_noun("caller", "callers")}?",
-    detail: "The file has another version of the {wording.listed(differing.map(it => it.name), "and")}.",
+    detail: "The file has another version of the {wording.listed(names, "and")}.",
     accept: "Use the file's",
     decline: "Keep mine",
   )

@@ -1,5 +1,8 @@
 import test_tabs { BrowserTab, css, open_tab }
-import ./fingers { open_key }
+import ./caller { Caller }
+import ./fingers { key_text, open_key }
+import ./helpers { steady_caller }
+import ./samples
 
 with test_tabs
 
@@ -52,4 +55,47 @@ test "a file that isn't a key changes nothing" {
   load(tab, each("", `{"birds":[]}`, `{"callers":[{"id":"a"}]}`))
   expect tab.is_visible("That file isn't a key, so nothing was changed.")
   expect tab.is_visible("19 callers in the key")
+}
+
+fn saved_names(tab: BrowserTab) -> List<Text> {
+  found = json.try_decode<Key>(tab.stored(:unsent, "key") else "") else panic("no key is saved")
+  found.callers.map(caller => caller.name)
+}
+
+fn named(id: Text, name: Text) -> Caller { Caller { ..steady_caller(name, []), id } }
+
+test "a yes doesn't cover a version that another tab saved while the question was open" {
+  tab = open_key()
+  tab.store(:unsent, "key", key_text([named("a", "Our owl"), named("b", "Our frog")]))
+  load(tab, key_text([named("a", "Their owl"), named("b", "Their frog")]))
+  newer = key_text([named("a", "Our newer owl"), named("b", "Our frog")])
+  tab.store(:unsent, "key", newer, is_heard: each(true, false))
+  tab.click("Use the file's")
+  expect saved_names(tab) == ["Our newer owl", "Their frog"]
+  expect tab.is_visible("Added 0 callers, and replaced 1")
+}
+
+test "a file doesn't replace an entry that this tab hasn't heard of yet" {
+  tab = open_key()
+  tab.store(:unsent, "key", key_text([named("a", "Our owl")]), is_heard: false)
+  load(tab, key_text([named("a", "Their owl"), named("b", "Their frog")]))
+  expect tab.is_visible("Replace 1 caller?")
+  tab.click("Keep mine")
+  expect saved_names(tab) == ["Our owl", "Their frog"]
+}
+
+test "Escape isn't a yes" {
+  tab = open_key()
+  tab.store(:unsent, "key", key_text([named("a", "Our owl")]))
+  load(tab, key_text([named("a", "Their owl")]))
+  tab.press("escape")
+  expect saved_names(tab) == ["Our owl"] and tab.is_visible("Added 0 callers, and replaced 0")
+}
+
+test "Remove the samples leaves one that was changed in a tab that this one hasn't heard from" {
+  tab = open_key()
+  changed = key_text([named("gibbon", "Wak-wak")] + samples.all[1..])
+  tab.store(:unsent, "key", changed, is_heard: false)
+  tab.click("Remove the samples")
+  expect saved_names(tab) == ["Wak-wak"] and tab.is_visible("Removed 18 samples")
 }
