@@ -9,6 +9,7 @@ import ./key
 import ./key_screen { KeyScreen }
 import ./library
 import ./speaker
+import ./unreadable { UnreadableWarning }
 
 // There's no signal in the forest, so the page keeps a copy of itself.
 const config = site.Config { offline: site.Offline { files: ["forest.svg", "icon.svg"] } }
@@ -19,6 +20,9 @@ claim before key.Key.merge(_, _, given_up) {
     or any library.wants_to_replace(asked, _) returned agreed { agreed and asked == given_up }
 }
 
+// A key that couldn't be read is discarded only after a yes.
+claim before unreadable.discard(_) { dialog.confirm returned true }
+
 // Only these write to storage. Apart from a yes, only Save and the two Removes can lose an entry.
 claim never uses Storage.set except [
   library.put,
@@ -26,6 +30,7 @@ claim never uses Storage.set except [
   library.remove_samples,
   library.restore,
   library.save_merged,
+  unreadable.discard,
 ]
 
 claim never uses key.Key.put except [library.put]
@@ -43,11 +48,7 @@ view Page() {
   <div class="page" on.keydown={if @screen == :identify { identify.catch_space(event) }}>
     <Masthead/>
     <main>
-      if library.is_unreadable {
-        <p class="alert warning" role="alert">
-          "The key that was saved on this device couldn't be read, so these are the samples."
-        </p>
-      }
+      <UnreadableWarning/>
       <tabs.Panel id="screens">
         match @screen {
           :identify => <Identify/>

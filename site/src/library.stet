@@ -9,7 +9,9 @@ import ./key { Key, Merged }
 import ./samples
 import ./wording
 
-live saved = storage.slot("key", key.of_samples(), area: :unsent)
+pub const storage_name = "key"
+
+live saved = storage.slot(storage_name, key.of_samples(), area: :unsent)
 
 pub live whole_key = @saved.value
 pub live callers = @whole_key.callers
