@@ -52,6 +52,20 @@ test "the longest take is compared with a key of a hundred long patterns" {
   expect headline(tab) == "6 callers tie for first"
 }
 
+// test/offline.py tries the built site's real service worker.
+test "with no signal, the page opens, names a caller and saves a change to the key" {
+  tab = open_tab("/")
+  tab.set_network(:offline)
+  tab.reload()
+  tap_out(tab, gibbon)
+  expect headline(tab) == "The Bornean gibbon leads"
+  tab.click("The key")
+  tab.click("Remove Tokay gecko")
+  tab.reload()
+  tab.click("The key")
+  expect tab.is_visible("18 callers in the key")
+}
+
 test "random presses never break the page" {
   set_time_limit(120s)
   tab = open_tab("/")
