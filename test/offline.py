@@ -109,6 +109,9 @@ def use_at_the_lodge(browser):
 
 
 def use_in_the_forest(browser):
+    # These clicks have no pointer behind them, like a screen reader's, which no page test can make.
+    browser.click("Tap the rhythm")
+    browser.expect_text("1 tap")
     browser.click("Show me an example")
     browser.expect_text("The Bornean gibbon leads")
     browser.click("It rose")

@@ -107,3 +107,26 @@ test "the form stays open if the browser can't save" {
   tab.click("Save")
   expect not is_editing(tab) and tab.is_visible("Saved Wak-wak")
 }
+
+test "two guides who each add a caller at the same time both keep theirs" {
+  tabs = [open_key(), open_key()]
+  for tab in tabs {
+    tab.click("Add a caller")
+    tap_out(tab, odd)
+  }
+
+  for i, tab in tabs {
+    tab.type("Name", "Owl {i}")
+    tab.click("Save")
+  }
+
+  for tab in tabs { expect tab.is_visible("Owl 0") and tab.is_visible("Owl 1") }
+}
+
+test "a pause ends a guide's take too" {
+  tab = open_key()
+  tab.click("Add a caller")
+  tap_out(tab, odd)
+  wait(10_100ms)
+  expect tab.is_visible("Tap here to try it again.")
+}

@@ -1,5 +1,6 @@
 import test_tabs { BrowserTab, css, open_tab }
-import ./fingers { gibbon, headline, likely_names, open_key, set_answer, tap_out }
+import ./fingers { gibbon, headline, key_text, likely_names, open_key, set_answer, tap_out }
+import ./helpers { steady_caller }
 
 with test_tabs
 
@@ -136,4 +137,19 @@ test "the lists and the question follow the latest take, the answers and another
   expect summary(tab) == (1, 3, 14, "No more questions")
   guide.click("Undo")
   expect likely_names(tab) == ["Bornean horned frog", "Red muntjac"]
+}
+
+test "no list is cut short, even when thirty callers tie" {
+  names: List<Text> = List.filled_by(30, i => "Frog {i}")
+  tab = open_tab("/")
+  tab.store(:unsent, "key", key_text(names.map(name => steady_caller(name, [:level]))))
+  tap_out(tab, [500, 500, 500, 500])
+  expect likely_names(tab) == names and tab.count(css(".likely > .first")) == 30
+  expect tab.texts(css(".rank")) == List.filled(30, "Joint 1")
+  expect headline(tab) == "30 callers tie for first"
+  expect tab.texts(css(".verdict p")) == ["{names[..29].join(", ")} and Frog 29."]
+  set_answer(tab, "Tune", "rising")
+  expect tab.texts(css(".ruled-out .name")) == names
+  tap_out(tab, [100, 2000, 100, 2000, 100, 2000])
+  expect tab.texts(css(".distant .name")) == names
 }

@@ -84,6 +84,31 @@ test "a file doesn't replace an entry that this tab hasn't heard of yet" {
   expect saved_names(tab) == ["Our owl", "Their frog"]
 }
 
+test "a file that isn't text changes nothing" {
+  tab = open_key()
+  load(tab, [0xff, 0xd8, 0xff])
+  expect tab.is_visible("That file isn't a key, so nothing was changed.")
+}
+
+test "a file that there's no room for isn't said to have been added, and costs no entry" {
+  tab = open_key()
+  tab.store(:unsent, "key", key_text([named("a", "Our owl")]))
+  tab.set_storage_full(true)
+  load(tab, key_text([named("b", "Their frog")]))
+  expect tab.has_text(css("body"), "couldn't be saved")
+  expect not tab.is_visible("Added 1 caller, and replaced 0") and saved_names(tab) == ["Our owl"]
+}
+
+test "Undo brings back the entry that was removed, even if this tab had drawn an older one" {
+  tab = open_key()
+  tab.store(:unsent, "key", key_text([named("a", "Our owl")]))
+  tab.store(:unsent, "key", key_text([named("a", "Our newer owl")]), is_heard: false)
+  tab.click("Remove Our owl")
+  expect saved_names(tab).is_empty()
+  tab.click("Undo")
+  expect saved_names(tab) == ["Our newer owl"]
+}
+
 test "Escape isn't a yes" {
   tab = open_key()
   tab.store(:unsent, "key", key_text([named("a", "Our owl")]))

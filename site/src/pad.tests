@@ -107,3 +107,15 @@ test "the pad's own timer waits out a missed tap between two gaps of almost five
   tap_out(tab, [100, 100, 4999 + 4999, 100])
   expect says(tab)[0] == "5 taps"
 }
+
+test "the pad's own timer waits longer for a call that has shown itself to be slow" {
+  tab = open_tab("/")
+  tap_out(tab, [5000, 14_900])
+  expect says(tab) == ["3 taps", "Keep going until the call ends."]
+  wait(15_100ms)
+  expect says(tab) == ["3 taps", "Tap here to try it again."]
+}
+
+test "a press's time is rounded to the millisecond" {
+  expect [1231.4, 1231.6].map(time => milliseconds(time)) == [1231, 1232]
+}

@@ -133,6 +133,13 @@ test "a tap after an answer doesn't lengthen the call" {
   expect tab.is_visible("2 taps") and tab.texts(css(".likely .score b")) == ["100"]
 }
 
+test "nor does a tap after a question that's skipped" {
+  tab = after_tapping(gibbon)
+  tab.click("I'm not sure")
+  tap_out(tab, [300])
+  expect tab.is_visible("2 taps") and tab.texts(css(".likely .score b"))[0] == "100"
+}
+
 test "the hour that it is now is pointed out, by the device's own clock" {
   (zone, offset) = each(("Asia/Kuching", 8), ("America/Lima", -5))
   tab = open_blank_tab()
