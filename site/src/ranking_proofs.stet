@@ -57,6 +57,8 @@ pub proof fn hour_only_lowers(all: [Candidate], usual: [Clue], unusual: [Clue], 
   require not is_unusual(one, usual) and is_unusual(one, unusual)
   claim one.rank(all, unusual) >= one.rank(all, usual)
   claim one.points(usual) == one.shape.score and one.points(unusual) == one.shape.score - 15
+
+  rank_follows_those_ahead(all, usual, unusual, one)
 }
 
 // A caller for which the hour is usual ranks at least as well as it does with no hour.
@@ -69,6 +71,8 @@ pub proof fn usual_hour_never_lowers(
   require differ_only_in_hour(heard, with_hour) and not is_unusual(one, with_hour)
   require every clue in heard { clue.question != :hour }
   claim one.rank(all, with_hour) <= one.rank(all, heard)
+
+  rank_follows_those_ahead(all, with_hour, heard, one)
 }
 
 // The order in which the answers were given makes no difference to anyone's place.
@@ -76,6 +80,22 @@ pub proof fn order_never_matters(all: [Candidate], a: [Clue], b: [Clue], one: Ca
   require every clue: Clue { a.has(clue) == b.has(clue) }
   claim likely(all, a).has(one) == likely(all, b).has(one)
   claim one.rank(all, a) == one.rank(all, b)
+
+  hour_removes_nobody(all, a, b, one)
+  rank_follows_those_ahead(all, a, b, one)
+  rank_follows_those_ahead(all, b, a, one)
+}
+
+// A caller's rank is no better with `b` if all those that were ahead of it with `a` still are.
+proof fn rank_follows_those_ahead(all: [Candidate], a: [Clue], b: [Clue], one: Candidate) {
+  require differ_only_in_hour(a, b)
+  require every other in all {
+    other.points(a) <= one.points(a) or other.points(b) > one.points(b)
+  }
+
+  claim one.rank(all, a) <= one.rank(all, b)
+
+  prove every other in all { other.is_likely(a) == other.is_likely(b) }
 }
 
 // If a caller is likely on the taps as they were meant, it's still likely with one missed or added.
