@@ -34,7 +34,6 @@ pub proof fn whole_key_is_sorted_out(tapped: Rhythm, key: Key, answers: Answers,
   claim shown.places.size + shown.ruled_out.size + shown.distant.size == key.callers.size
 
   one = shown.matches.candidates[which]
-  prove one.caller == caller and one.shape == compare(tapped, caller.pattern)
   candidate_is_sorted_out(shown, one)
   sizes_add_up(shown.matches.candidates, answers.clues)
 }

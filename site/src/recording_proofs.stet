@@ -89,15 +89,18 @@ pub proof fn pad_adds_no_slip(pad: Recording, slipped: [Press], meant: [Press], 
 
   take_is_whole(pad, meant)
   if slipped.size < meant.size {
+    // A missed press joins two gaps, and the pad waits that long.
     take_is_whole(pad, slipped)
   } else if at == meant.size {
+    // A press after the call is ignored, or joins the take, or starts one that's too short to
+    // count.
     prove slipped[..at] == meant
   } else if at > 0 and slipped[at] - slipped[at - 1] < 30 {
     take_is_whole(pad, slipped[..at])
     second_finger_is_ignored(pad, slipped, at)
   } else if at == 0 and slipped[1] - slipped[0] > 10_000 {
+    // A press long before the call may be a take of its own.
     first_press_comes_first(pad, slipped)
-    take_is_whole(pad, slipped[..1])
     take_is_whole(after(pad, slipped[..1]), meant)
   } else {
     take_is_whole(pad, slipped)
