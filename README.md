@@ -13,7 +13,7 @@ It's written in Stet, whose pages are experimental, and has only been tried in C
 
     stet run --watch    # serves it on this machine
     stet prove          # proves the claims
-    stet test           # runs the tests, some of them in Chromium
+    stet test --scripts # runs the tests, some of them in Chromium, and one with Python
     stet release        # writes the site to site/dist
 
 ## How it matches
@@ -24,16 +24,39 @@ A caller is **likely** if it scores 70 or more and no answer about pitch or plac
 
 ## The rules, and what's proved
 
-These are proved for every rhythm of 3 to 40 taps and every key, in site/src/shape_proofs.stet, ranking_proofs.stet, ranking.stet and asking.stet.
+### Finding a caller
 
-- **Tapping the same rhythm uniformly faster or slower leaves its shape score exactly the same.** A caller's own rhythm scores 100 at any tempo.
-- **One missed or extra tap never eliminates a candidate by itself.** If a caller is likely with no slip allowed for, it's still likely with any one tap left out or added anywhere, and scores at most 8 less than it did with no slip allowed for. A caller that already needed one slip forgiven can drop below 70 with a second, and then moves down to the rest of the key.
-- **Tied candidates are all listed,** at the same rank. The list holds every likely caller, best first, and everyone who shares first place is a leader.
-- **An unusual hour only lowers a match's rank.** The same callers are likely whatever hour is given, and giving it never lifts one for which it's unusual.
-- **The question that's asked is the best of those still open,** by the measure above, and is never one that all the likely callers would answer alike. That the measure picks sensibly is only tested.
-- **Every caller is likely, ruled out or of a different rhythm,** and only one of those.
+These are proved for every key and all answers.
 
-The rest is only tested: that different rhythms get low scores, which answers suit a caller, turning presses into a rhythm, all that's drawn and written on the page, the editor, saving, and files. Tests check which notes an imitation has and when they light up, but nobody has listened to it. Opening without a signal was tried once by hand. The scoring was tuned on simulated tapping, and not on people's.
+- **Tapping the same rhythm uniformly faster or slower leaves its shape score exactly the same.** That's proved from the presses of the pad, for 3 to 40 of them that are 30 ms to ten seconds apart at both speeds. The times are whole milliseconds, so rounding them can move a score. A caller's own rhythm scores 100 at any tempo.
+- **One missed or extra tap never eliminates a candidate by itself.** If a caller is likely with no slip allowed for, it's still listed as likely with any one press left out or added, even before the call or after it. That's proved from the presses to the list, for calls of 4 to 39 taps with gaps from 30 ms to under five seconds. For any rhythm, the slip costs at most 8 points. It stops in these places:
+  - A slip in a slower call may end the take early. Three taps less one make no rhythm, and a 41st tap is ignored.
+  - An extra press less than 30 ms *before* a tap is taken for that tap, which then counts as a little early.
+  - A caller that already needed one slip forgiven can drop below 70 with a second, and then moves down to the rest of the key.
+- **Tied candidates are all listed,** at the same rank, and marked as joint. That includes a tie between 100 at an unusual hour and 85 at a usual one. Callers that don't tie never share a rank. The list is best first, and everyone who shares first place is a leader.
+- **An unusual hour only lowers a match's rank.** The same callers are likely whatever hour is given. Giving it, changing it or taking it back never lifts a caller for which it becomes unusual. The order of the answers changes no rank, and one answer never disturbs another.
+- **Every caller in the key is likely, ruled out or of a different rhythm,** just as "How it matches" says, and is listed once.
+- **The question that's asked is the best of those still open,** by the measure above, and is never one that all the likely callers would answer alike. The measure itself is only tested.
+- **The lists, the ranks and the question all come from one rhythm, one set of answers and a whole key.** From a take's third tap on, the pad's rhythm is that take's. That the page passes in the current three is only tested, after every event of every page test.
+
+### A guide's entries
+
+- **Loading a file removes no caller, and replaces only those that a guide said yes to,** in the version that the page had when it asked. Every other caller in the file is added, unless the key has its own version.
+- **Save changes one entry, Remove takes one, and Remove the samples takes only samples.** Undo and Bring back the samples overwrite nothing. No two callers have the same id.
+- **A saved key that couldn't be read is discarded only after a yes.** That it's set aside, warned about and offered as a file is only tested.
+
+The first two are proved of the key's own operations. The compiler also checks that only six small functions write to storage. That the five in library.stet just call those operations is only tested, as is the wording of each question. The claims about a yes rest on Stet's experimental model of a page. A browser has no lock on its storage, so if two tabs save within a few milliseconds, one change can be lost. If two tabs edit the same caller, the later Save wins.
+
+### Only tested
+
+- That different rhythms get low scores. The scoring was tuned on simulated tapping, and not on people's.
+- Turning a touch or a key into a press, and the timer that ends a take.
+- All that's drawn and written on the page, including the verdict and what to listen for next.
+- The editor, mystery calls, saving, and the format of files.
+- Opening without a signal. test/offline.py opens the built site in Chromium, stops the server, restarts the browser and uses the page again.
+- Which notes an imitation has and when they light up. Nobody has listened to it.
+
+The size of a rhythm and the ids in a key are checked at run time as a key is read. Most proofs are about calls that return, but a press of the pad and the scoring are proved never to panic.
 
 ## Choices that the brief left open
 
@@ -43,9 +66,10 @@ The rest is only tested: that different rhythms get low scores, which answers su
 - If a guide ticks no answer to a question, every answer suits that caller.
 - A sample that's been changed is the guide's own, and Remove the samples leaves it.
 - Loading a file adds its callers, asks before replacing any, and removes none. Anyone with the device can change the key.
+- If the saved key can't be read, the page uses the samples and keeps the old text. A warning stays, with a button that saves the text as a file, until a guide discards it.
 
 ## The code
 
-It's all in site/src. The rules have no vars or views: rhythm, fit, slip and shape score a rhythm, and ranking and asking use the scores. The state is in session, library and speaker, and the views start at app.stet.
+It's all in site/src. The rules have no vars or views: recording turns presses into a rhythm, fit, slip and shape score it, ranking and asking use the scores, and outlook gathers what the page lists. The longer proofs are in the files that end in _proofs, and the claims about the whole page are in app.stet. The state is in session, library and speaker, and the views start at app.stet.
 
 The page uses Stet's look, icons, tabs, dialog, toasts, uploads and data_table. It leaves widgets/shortcuts, since its only key is a tap on the pad, which needs the press's own time and has no use for a palette.
