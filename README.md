@@ -36,7 +36,7 @@ These are proved for every key and all answers.
 - **Tied candidates are all listed,** at the same rank, and marked as joint. That includes a tie between 100 at an unusual hour and 85 at a usual one. Callers that don't tie never share a rank. The list is best first, and everyone who shares first place is a leader.
 - **An unusual hour only lowers a match's rank.** The same callers are likely whatever hour is given. Giving it, changing it or taking it back never lifts a caller for which it becomes unusual. The order of the answers changes no rank, and one answer never disturbs another.
 - **Every caller in the key is likely, ruled out or of a different rhythm,** just as "How it matches" says, and is listed once.
-- **The question that's asked is the best of those still open,** by the measure above, and is never one that all the likely callers would answer alike. The measure itself is only tested.
+- **The question that's asked is the best of those still open,** by the measure above, and is never one that all the likely callers would answer alike. One is asked for as long as an open question could tell two of them apart. That the measure picks sensibly is only tested.
 - **The lists, the ranks and the question all come from one rhythm, one set of answers and a whole key.** From a take's third tap on, the pad's rhythm is that take's. That the page passes in the current three is only tested, after every event of every page test.
 
 ### A guide's entries

@@ -24,6 +24,13 @@ pub fn next_question(likely: [Candidate], answers: Answers) -> Question? {
     any clue in asked.clues() { divides(clue, likely) }
   }
 
+  // She's always asked something while an open question could tell two of them apart.
+  claim if result is none {
+    every question in Question.all {
+      not answers.is_open(question) or every clue in question.clues() { not divides(clue, likely) }
+    }
+  }
+
   open = Question.all.filter(question => answers.is_open(question))
   best = try open.max_by(question => separation(question, likely, answers.clues))
   if separation(best, likely, answers.clues) > 0 { best } else { none }
@@ -37,13 +44,13 @@ spec fn divides(clue: Clue, likely: [Candidate]) -> Bool {
 // How much an answer can be expected to settle. For each answer, that's how likely it is to be
 // given, times the weight of the callers that it would count against.
 pub fn separation(question: Question, likely: [Candidate], heard: [Clue]) -> Int {
-  claim result == 0 or any clue in question.clues() { divides(clue, likely) }
+  claim result >= 0 and (result > 0) == any clue in question.clues() { divides(clue, likely) }
 
   question.clues().sum(clue => support(clue, likely, heard) * opposition(clue, likely, heard))
 }
 
 fn support(clue: Clue, likely: [Candidate], heard: [Clue]) -> Int {
-  claim result == 0 or any one in likely { one.caller.suits(clue) }
+  claim result >= 0 and (result > 0) == any one in likely { one.caller.suits(clue) }
 
   likely.sum(it => if it.caller.suits(clue) {
     weight(it, heard) * share(it, clue.question)
@@ -53,7 +60,7 @@ fn support(clue: Clue, likely: [Candidate], heard: [Clue]) -> Int {
 }
 
 fn opposition(clue: Clue, likely: [Candidate], heard: [Clue]) -> Int {
-  claim result == 0 or any one in likely { not one.caller.suits(clue) }
+  claim result >= 0 and (result > 0) == any one in likely { not one.caller.suits(clue) }
 
   likely.sum(it => if it.caller.suits(clue) { 0 } else { weight(it, heard) })
 }
