@@ -124,3 +124,26 @@ test "Remove the samples leaves one that was changed in a tab that this one hasn
   tab.click("Remove the samples")
   expect saved_names(tab) == ["Wak-wak"] and tab.is_visible("Removed 18 samples")
 }
+
+test "a file's made-up sample doesn't replace the entry that a guide made of it" {
+  tab = open_key()
+  tab.store(:unsent, "key", key_text([named("gibbon", "Wak-wak"), named("a", "Our owl")]))
+  load(tab, key_text([samples.all[0], named("a", "Their owl")]))
+  is_about_one = tab.is_visible("Replace 1 caller?")
+  tab.click("Use the file's")
+  expect saved_names(tab) == ["Wak-wak", "Their owl"] and is_about_one
+}
+
+test "Undo brings back a guide's entry, even if the sample that she made it from is back" {
+  tab = open_key()
+  tab.store(:unsent, "key", key_text([named("gibbon", "Wak-wak")]))
+  tab.click("Remove Wak-wak")
+  if each(true, false) {
+    tab.click("Bring back the samples")
+  } else {
+    load(tab, key_text(samples.all))
+  }
+
+  tab.click("Undo")
+  expect saved_names(tab) == ["Wak-wak"] + samples.all[1..].map(caller => Text(caller.name))
+}
