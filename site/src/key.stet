@@ -14,6 +14,12 @@ pub type Key { pub readonly callers: List<Caller> }
   claim every method except [put, remove, remove_samples, merge] {
     every caller in old @callers { @callers.has(caller) }
   }
+  // A made-up sample never takes the place of a guide's own entry, unless she puts it there.
+  claim every method except [put] {
+    every ours in old @callers {
+      ours.is_sample or every caller in @callers { caller.id != ours.id or not caller.is_sample }
+    }
+  }
 
 pub Key is Json
 
@@ -39,6 +45,12 @@ pub fn Key.put(edit self, caller: Caller) {
 // Puts back callers that were removed, but never over one that has been entered since.
 pub fn Key.restore(edit self, callers: [Caller]) {
   claim every caller in callers { @find(caller.id) is not none }
+  claim every caller in @callers { (old @callers).has(caller) or callers.has(caller) }
+
+  // No sample keeps a guide's own entry from coming back.
+  claim every own in callers {
+    own.is_sample or any caller in @callers { caller.id == own.id and not caller.is_sample }
+  }
 
   for caller in callers {
     if @find(caller.id) is none { @callers.push(caller) }
