@@ -23,7 +23,7 @@ claim before key.Key.merge(_, _, given_up) {
 // A key that couldn't be read is discarded only after a yes.
 claim before unreadable.discard(_) { dialog.confirm returned true }
 
-// Only these write to storage. Apart from a yes, only Save and the two Removes can lose an entry.
+// Only these write to storage. Apart from a yes, only Save and Remove can lose a guide's own entry.
 claim never uses Storage.set except [
   library.put,
   library.remove,

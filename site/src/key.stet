@@ -10,9 +10,9 @@ pub type Key { pub readonly callers: List<Caller> }
   claim every later in 0..@callers.size {
     every earlier in 0..later { @callers[earlier].id != @callers[later].id }
   }
-  // Only these can lose an entry, and each says which.
-  claim every method except [put, remove, remove_samples, merge] {
-    every caller in old @callers { @callers.has(caller) }
+  // Only these can lose a guide's own entry, and each says which.
+  claim every method except [put, remove, merge] {
+    every caller in old @callers { caller.is_sample or @callers.has(caller) }
   }
   // A made-up sample never takes the place of a guide's own entry, unless she puts it there.
   claim every method except [put] {
@@ -42,10 +42,19 @@ pub fn Key.put(edit self, caller: Caller) {
   }
 }
 
-// Puts back callers that were removed, but never over one that has been entered since.
+// A guide's own entry counts for more than the made-up sample that has the same id.
+fn outranks(one: Caller, other: Caller) -> Bool { not one.is_sample and other.is_sample }
+
+// Puts back callers that were removed, but never over one that a guide has entered since.
 pub fn Key.restore(edit self, callers: [Caller]) {
   claim every caller in callers { @find(caller.id) is not none }
   claim every caller in @callers { (old @callers).has(caller) or callers.has(caller) }
+
+  // All that can be lost is a sample, to a guide's own version of it.
+  claim every ours in old @callers {
+    @callers.has(ours)
+      or (ours.is_sample and any own in callers { own.id == ours.id and not own.is_sample })
+  }
 
   // No sample keeps a guide's own entry from coming back.
   claim every own in callers {
@@ -53,7 +62,10 @@ pub fn Key.restore(edit self, callers: [Caller]) {
   }
 
   for caller in callers {
-    if @find(caller.id) is none { @callers.push(caller) }
+    match @callers.find_where(other => other.id == caller.id) {
+      some(at) => if outranks(caller, @callers[at]) { @callers[at] = caller }
+      none => @callers.push(caller)
+    }
   }
 }
 
@@ -86,10 +98,12 @@ pub fn Key.merge(edit self, theirs: Key, given_up: [Caller]) -> Merged {
     @find(ours.id) is not none and (@callers.has(ours) or given_up.has(ours))
   }
 
-  // Each of theirs comes in, unless we have a version that wasn't given up. Nothing else does.
+  // Each of theirs comes in, unless we have a version that wasn't given up, or a guide's own
+  // version of a sample. Nothing else does.
   claim every caller in theirs.callers {
-    @callers.has(caller)
-      or any ours in old @callers { ours.id == caller.id and not given_up.has(ours) }
+    @callers.has(caller) or any ours in old @callers {
+      ours.id == caller.id and (not given_up.has(ours) or (caller.is_sample and not ours.is_sample))
+    }
   }
 
   claim every caller in @callers { (old @callers).has(caller) or theirs.callers.has(caller) }
@@ -99,8 +113,12 @@ pub fn Key.merge(edit self, theirs: Key, given_up: [Caller]) -> Merged {
     replaced: @differing(theirs).count(ours => given_up.has(ours)),
   }
 
-  kept =
-    @callers.map(ours => if given_up.has(ours) { theirs.find(ours.id) else ours } else { ours })
+  kept = @callers.map(ours => if given_up.has(ours) {
+    theirs.replacement_for(ours) else ours
+  } else {
+    ours
+  })
+
   @callers = kept + @missing(theirs.callers)
   merged
 }
@@ -110,7 +128,13 @@ pub fn Key.missing(self, callers: [Caller]) -> List<Caller> {
   callers.filter(caller => @find(caller.id) is none)
 }
 
-// Those of our callers that the other key has a different version of.
+// Those of our callers that the other key has a replacement for.
 pub fn Key.differing(self, theirs: Key) -> List<Caller> {
-  @callers.filter(ours => theirs.find(ours.id) is some(caller) and caller != ours)
+  @callers.filter(ours => theirs.replacement_for(ours) is not none)
+}
+
+// This key's version of another's entry, if it's different and may take that entry's place.
+fn Key.replacement_for(self, entry: Caller) -> Caller? {
+  version = try @find(entry.id)
+  if version == entry or outranks(entry, version) { none } else { version }
 }
