@@ -147,3 +147,10 @@ test "Undo brings back a guide's entry, even if the sample that she made it from
   tab.click("Undo")
   expect saved_names(tab) == ["Wak-wak"] + samples.all[1..].map(caller => Text(caller.name))
 }
+
+test "the question names the entry that she'd lose, when the file calls it something else" {
+  tab = open_key()
+  tab.store(:unsent, "key", key_text([named("a", "Bay owl")]))
+  load(tab, key_text([named("a", "Frogmouth")]))
+  expect tab.has_text(css("dialog"), "Bay owl")
+}
