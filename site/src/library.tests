@@ -154,3 +154,23 @@ test "the question names the entry that she'd lose, when the file calls it somet
   load(tab, key_text([named("a", "Frogmouth")]))
   expect tab.has_text(css("dialog"), "Bay owl")
 }
+
+// What a file may have of one of our callers.
+fn versions_of(ours: Caller) -> List<List<Caller>> {
+  [[], [ours], [Caller { ..ours, tip: "A new tip" }], [Caller { ..ours, name: "Another name" }]]
+}
+
+test "the question names exactly the entries that a yes replaces" {
+  set_time_limit(120s)
+  (owl, frog) = (named("a", "Bay owl"), named("b", "Rock frog"))
+  file = versions_of(owl)[each(0..4)] + versions_of(frog)[each(0..4)]
+  tab = open_key()
+  tab.store(:unsent, "key", key_text([owl, frog]))
+  load(tab, key_text(file))
+  question = tab.texts(css("dialog")).join("")
+  if not question.is_empty() { tab.click("Use the file's") }
+  for ours in [owl, frog] {
+    is_kept = (tab.stored(:unsent, "key") else "").contains(json.encode(ours))
+    expect question.contains(ours.name) == not is_kept
+  }
+}
