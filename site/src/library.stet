@@ -74,7 +74,7 @@ fn wants_to_replace(differing: [Caller], theirs: Key) -> Bool {
   claim if result { dialog.confirm returned true }
 
   if differing.is_empty() { return false }
-  names = differing.filter_map(ours => theirs.find(ours.id)).map(caller => caller.name)
+  names = differing.map(ours => wording.both_names(ours, theirs.find(ours.id)))
   await dialog.confirm(
     "Replace {differing.size.with_noun("caller", "callers")}?",
     detail: "The file has another version of the {wording.listed(names, "and")}.",

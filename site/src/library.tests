@@ -43,7 +43,9 @@ test "loading asks before it replaces a caller, and never removes one" {
   (file, tab) = (guides_file(), other_device())
   tab.click("Remove Great argus")
   load(tab, file)
-  expect tab.is_visible("The file has another version of the Wak-wak.")
+  expect tab.is_visible(
+    "The file has another version of the Bornean gibbon (which it calls Wak-wak)."
+  )
   tab.click(if replaces { "Use the file's" } else { "Keep mine" })
   expect tab.is_visible("Added 1 caller, and replaced {if replaces { 1 } else { 0 }}")
   expect tab.is_visible("Wak-wak") == replaces and tab.is_visible("Bornean gibbon") != replaces

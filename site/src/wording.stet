@@ -1,5 +1,6 @@
 // The sentences in which the key explains itself.
 import ./asking { Contrast }
+import ./caller { Caller }
 import ./clues { Clue }
 import ./ranking { Candidate }
 import ./slip { Slip }
@@ -72,6 +73,15 @@ pub fn conflict_note(candidate: Candidate, heard: [Clue]) -> Text {
 
 pub fn hour_note(candidate: Candidate) -> Text {
   "Ranked lower, since it usually {phrases(candidate.caller.clues_for(:hour), "or")}"
+}
+
+// A guide's name for a caller, and a file's name for it if that's different.
+pub fn both_names(ours: Caller, theirs: Caller?) -> Text {
+  if theirs is some(version) and version.name != ours.name {
+    return "{ours.name} (which it calls {version.name})"
+  }
+
+  ours.name
 }
 
 // Joins clues without saying their verb twice, as in "calls at dawn or by day".
