@@ -130,3 +130,18 @@ test "a pause ends a guide's take too" {
   wait(10_100ms)
   expect tab.is_visible("Tap here to try it again.")
 }
+
+fn rename_gibbon(tab: BrowserTab, name: Str) {
+  tab.click("Edit Bornean gibbon")
+  tab.type("Name", name)
+  tab.click("Save")
+}
+
+test "Save doesn't write over what another tab saved while the form was open" {
+  (tab, other) = (open_key(), open_key())
+  tab.click("Edit Bornean gibbon")
+  rename_gibbon(other, "Wak-wak")
+  tab.type("Your name", "Jumiah")
+  tab.click("Save")
+  expect other.texts(css(".name")).has("Wak-wak") and is_editing(tab)
+}
