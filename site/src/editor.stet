@@ -13,18 +13,18 @@ import ./rhythm { Rhythm }
 import ./speaker
 import ./wording
 
-// `original` is the draft as it was when the dialog opened.
-data Opening { original: Draft, is_new: Bool }
+// The draft as it was when the dialog opened, and the key's entry that it was made from, if any.
+data Opening { original: Draft, source: Caller? }
 
 var opening: Opening? = none
 
 pub fn add(rhythm: Rhythm? = none, heard: List<Clue> = []) {
   original = Draft { id: page.uuid(), recording: Recording(rhythm: rhythm), clues: heard }
-  @opening = Opening { original, is_new: true }
+  @opening = Opening { original, source: none }
 }
 
 pub fn change(caller: Caller) {
-  @opening = Opening { original: draft.of(caller), is_new: false }
+  @opening = Opening { original: draft.of(caller), source: caller }
 }
 
 fn close() {
@@ -34,20 +34,20 @@ fn close() {
 
 pub view Editor() {
   if @opening is some(opened) {
-    <Form key={opened.original.id} original={opened.original} is_new={opened.is_new}/>
+    <Form key={opened.original.id} original={opened.original} source={opened.source}/>
   }
 }
 
-view Form(original: Draft, is_new: Bool) {
+view Form(original: Draft, source: Caller?) {
   var entry = original
   var has_tried_saving = false
-  live title = if is_new { "Add a caller" } else { "Edit {original.name}" }
+  live title = if source is none { "Add a caller" } else { "Edit {original.name}" }
 
   fn save() {
     @has_tried_saving = true
     caller = @entry.finished() else return
-    if is_new or original.finished() != caller {
-      if not library.put(caller) { return }
+    if source is none or original.finished() != caller {
+      if not library.put(caller, source) { return }
       toasts.show("Saved {caller.name}", kind: :success)
     }
 

@@ -32,8 +32,9 @@ pub fn of_samples() -> Key {
 pub fn Key.find(self, id: Str) -> Caller? { @callers.first_where(caller => caller.id == id) }
 
 // Adds a caller, or replaces the one that has its id.
-pub fn Key.put(edit self, caller: Caller) {
+pub fn Key.put(edit self, caller: Caller, given_up: Caller?) {
   claim @callers.has(caller)
+  claim every other in old @callers { other == given_up or @callers.has(other) }
   claim every other in old @callers { other.id == caller.id or @callers.has(other) }
 
   match @callers.find_where(other => other.id == caller.id) {

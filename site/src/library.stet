@@ -19,8 +19,8 @@ pub live is_unreadable = @saved.is_unreadable
 pub live missing_samples = @saved.value.missing(samples.all)
 
 // Returns false if the browser wouldn't save it.
-pub fn put(caller: Caller) -> Bool {
-  @saved.change(it => it.put(caller))
+pub fn put(caller: Caller, opened: Caller?) -> Bool {
+  @saved.change(it => it.put(caller, opened))
   not @saved.has_failed
 }
 
