@@ -25,7 +25,7 @@ claim before unreadable.discard(_) { dialog.confirm returned true }
 
 // Only these write to storage. Apart from a yes, only Save and Remove can lose a guide's own entry.
 claim never uses Storage.set except [
-  library.put,
+  library.save_entry,
   library.remove,
   library.remove_samples,
   library.restore,
@@ -33,7 +33,7 @@ claim never uses Storage.set except [
   unreadable.discard,
 ]
 
-claim never uses key.Key.put except [library.put]
+claim never uses key.Key.put except [library.save_entry]
 claim never uses key.Key.remove except [library.remove]
 claim never uses key.Key.remove_samples except [library.remove_samples]
 

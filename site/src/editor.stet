@@ -47,7 +47,7 @@ view Form(original: Draft, source: Caller?) {
     @has_tried_saving = true
     caller = @entry.finished() else return
     if source is none or original.finished() != caller {
-      if not library.put(caller, source) { return }
+      if not await library.put(caller, source) { return }
       toasts.show("Saved {caller.name}", kind: :success)
     }
 
@@ -69,7 +69,7 @@ view Form(original: Draft, source: Caller?) {
   }
 
   <dialog.Dialog class="editor" aria-label={@title} on.close={cancel()}>
-    <form on.submit={save()}>
+    <form on.submit={await save()}>
       <h2>{@title}</h2>
       <div class="halves">
         <Sound entry={edit @entry}/>

@@ -144,4 +144,24 @@ test "Save doesn't write over what another tab saved while the form was open" {
   tab.type("Your name", "Jumiah")
   tab.click("Save")
   expect other.texts(css(".name")).has("Wak-wak") and is_editing(tab)
+  expect tab.is_visible("The Wak-wak has been changed since you opened it, perhaps in another tab.")
+  tab.click("Keep editing")
+  expect other.texts(css(".name")).has("Wak-wak") and tab.value("Your name") == "Jumiah"
+}
+
+test "a yes replaces the newer version, but not one that's saved while the question is open" {
+  (tab, other) = (open_key(), open_key())
+  tab.click("Edit Bornean gibbon")
+  rename_gibbon(other, "Wak-wak")
+  tab.type("Name", "Kelawat")
+  tab.click("Save")
+  other.click("Edit Wak-wak")
+  other.type("Name", "Owa")
+  other.click("Save")
+  tab.click("Replace it")
+  expect other.is_visible("Owa") and tab.has_text(css("body"), "The Owa has been changed")
+  wait(1s)
+  tab.click("Replace it")
+  expect other.is_visible("Kelawat") and other.is_visible("19 callers in the key")
+  expect not is_editing(tab)
 }

@@ -31,16 +31,29 @@ pub fn of_samples() -> Key {
 
 pub fn Key.find(self, id: Str) -> Caller? { @callers.first_where(caller => caller.id == id) }
 
-// Adds a caller, or replaces the one that has its id.
-pub fn Key.put(edit self, caller: Caller, given_up: Caller?) {
-  claim @callers.has(caller)
+// Adds a caller, or puts it in place of `given_up`. If the key has some other version of it,
+// nothing changes, and that version is returned.
+pub fn Key.put(edit self, caller: Caller, given_up: Caller?) -> Caller? {
+  claim match result {
+    none => @callers.has(caller)
+    some(other) => {
+      identical(self, old self)
+        and @callers.has(other)
+        and other.id == caller.id
+        and other != given_up
+    }
+  }
+
   claim every other in old @callers { other == given_up or @callers.has(other) }
   claim every other in old @callers { other.id == caller.id or @callers.has(other) }
 
   match @callers.find_where(other => other.id == caller.id) {
+    some(at) if @callers[at] != given_up and @callers[at] != caller => return @callers[at]
     some(at) => @callers[at] = caller
     none => @callers.push(caller)
   }
+
+  none
 }
 
 // A guide's own entry counts for more than the made-up sample that has the same id.

@@ -5,7 +5,7 @@ test "a caller is replaced in its place, or added at the end" {
   arrivals = [steady_caller("c", []), steady_caller("a", [:dawn]), steady_caller("b", [])]
   expect key.missing(arrivals) == [arrivals[0]]
     and key.differing(Key { callers: arrivals }) == [key.callers[0]]
-  for caller in arrivals { key.put(caller, key.find(caller.id)) }
+  for caller in arrivals { expect key.put(caller, key.find(caller.id)) is none }
   expect key.callers == [arrivals[1], arrivals[2], arrivals[0]]
 }
 

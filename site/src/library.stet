@@ -18,10 +18,30 @@ pub live callers = @whole_key.callers
 pub live is_unreadable = @saved.is_unreadable
 pub live missing_samples = @saved.value.missing(samples.all)
 
-// Returns false if the browser wouldn't save it.
+// Saves a caller that was made from `opened`, and asks before it replaces any other version.
+// Returns false if the guide said no, or if the browser wouldn't save it.
 pub fn put(caller: Caller, opened: Caller?) -> Bool {
-  @saved.change(it => it.put(caller, opened))
+  var in_the_way = save_entry(caller, opened)
+  while in_the_way is some(newer) {
+    if not await wants_to_overwrite(newer) { return false }
+    in_the_way = save_entry(caller, newer)
+  }
+
   not @saved.has_failed
+}
+
+fn save_entry(caller: Caller, given_up: Caller?) -> Caller? {
+  @saved.change(it => it.put(caller, given_up))
+}
+
+fn wants_to_overwrite(newer: Caller) -> Bool {
+  await dialog.confirm(
+    "Replace the newer version?",
+    detail: "The {newer.name} has been changed since you opened it, perhaps in another tab.",
+    accept: "Replace it",
+    decline: "Keep editing",
+    is_destructive: true,
+  )
 }
 
 pub fn remove(caller: Caller) {
