@@ -165,3 +165,19 @@ test "a yes replaces the newer version, but not one that's saved while the quest
   expect other.is_visible("Kelawat") and other.is_visible("19 callers in the key")
   expect not is_editing(tab)
 }
+
+test "changes that couldn't be saved, and were then discarded, don't replace the entry later" {
+  tab = open_key()
+  rename_gibbon(tab, "Wak-wak")
+  tab.click("Edit Wak-wak")
+  tab.type("Name", "A mistake")
+  tab.set_storage_full(true)
+  tab.click("Save")
+  tab.click("Cancel")
+  tab.click("Discard")
+  tab.set_storage_full(false)
+  tab.click("Remove Tokay gecko")
+  tab.reload()
+  tab.click("The key")
+  expect tab.texts(css(".name")).has("Wak-wak")
+}
