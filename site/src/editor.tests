@@ -1,5 +1,6 @@
 import test_tabs { BrowserTab, css, open_tab, role, wait }
-import ./fingers { headline, likely_names, open_key, set_answer, tap_out }
+import ./fingers { headline, key_text, likely_names, open_key, set_answer, tap_out }
+import ./samples
 
 with test_tabs
 
@@ -180,4 +181,30 @@ test "changes that couldn't be saved, and were then discarded, don't replace the
   tab.reload()
   tab.click("The key")
   expect tab.texts(css(".name")).has("Wak-wak")
+}
+
+fn as_file(tab: BrowserTab) -> Text {
+  tab.click("Save a copy")
+  (tab.downloads().last() else panic("no file was offered")).text()
+}
+
+test "a Save that fails says so, and leaves the key as it was, whatever it held" {
+  set_time_limit(120s)
+  tab = open_key()
+  stored = each(none, some(key_text(samples.all[..3])), some("not a key"))
+  tab.store(:unsent, "key", stored)
+  tab.set_storage_full(true)
+
+  // This change can't be saved either, but she meant it, so the page goes on showing it.
+  if each(false, true) { tab.click("Remove Helmeted hornbill") }
+  before = as_file(tab)
+
+  tab.click(each("Add a caller", "Edit Bornean gibbon"))
+  tap_out(tab, [300, 300, 300])
+  tab.type("Name", "Bay owl")
+  tab.click("Save")
+  expect is_editing(tab) and tab.has_text(css("body"), "couldn't be saved")
+  tab.click("Cancel")
+  tab.click("Discard")
+  expect as_file(tab) == before and tab.stored(:unsent, "key") == stored
 }
