@@ -41,13 +41,16 @@ pub view Editor() {
 view Form(original: Draft, source: Caller?) {
   var entry = original
   var has_tried_saving = false
+  var has_failed = false
   live title = if source is none { "Add a caller" } else { "Edit {original.name}" }
 
   fn save() {
     @has_tried_saving = true
     caller = @entry.finished() else return
     if source is none or original.finished() != caller {
-      if not await library.put(caller, source) { return }
+      attempt = await library.put(caller, source)
+      @has_failed = attempt == :failed
+      if attempt != :done { return }
       toasts.show("Saved {caller.name}", kind: :success)
     }
 
@@ -78,6 +81,8 @@ view Form(original: Draft, source: Caller?) {
       <footer>
         if @has_tried_saving and @entry.problem() is some(problem) {
           <p class="danger problem" role="alert">{problem}</p>
+        } else if @has_failed {
+          <p class="danger problem" role="alert">"It couldn't be saved. The device may be full."</p>
         }
         <button type="button" on.click={cancel()}>"Cancel"</button>
         <button class="primary">"Save"</button>

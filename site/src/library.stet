@@ -18,20 +18,28 @@ pub live callers = @whole_key.callers
 pub live is_unreadable = @saved.is_unreadable
 pub live missing_samples = @saved.value.missing(samples.all)
 
-// Saves a caller that was made from `opened`, and asks before it replaces any other version.
-// Returns false if the guide said no, or if the browser wouldn't save it.
-pub fn put(caller: Caller, opened: Caller?) -> Bool {
-  var in_the_way = save_entry(caller, opened)
-  while in_the_way is some(newer) {
-    if not await wants_to_overwrite(newer) { return false }
-    in_the_way = save_entry(caller, newer)
+pub type Attempt = done | failed | blocked_by(Caller)
+
+// Saves a caller that was made from `opened`. Any other version blocks it, unless the guide agrees
+// to replace that.
+pub fn put(caller: Caller, opened: Caller?) -> Attempt {
+  var attempt = save_entry(caller, opened)
+  while attempt is :blocked_by(newer) {
+    if not await wants_to_overwrite(newer) { break }
+    attempt = save_entry(caller, newer)
   }
 
-  not @saved.has_failed
+  attempt
 }
 
-fn save_entry(caller: Caller, given_up: Caller?) -> Caller? {
-  @saved.change(it => it.put(caller, given_up))
+fn save_entry(caller: Caller, given_up: Caller?) -> Attempt {
+  (before, in_the_way) = @saved.change(it => (copy it, it.put(caller, given_up)))
+  if in_the_way is some(newer) { return :blocked_by(newer) }
+  if not @saved.has_failed { return :done }
+
+  // The slot would keep the change, and save it with the next, even if the guide discards it.
+  @saved.set(before)
+  :failed
 }
 
 fn wants_to_overwrite(newer: Caller) -> Bool {
