@@ -208,3 +208,11 @@ test "a Save that fails says so, and leaves the key as it was, whatever it held"
   tab.click("Discard")
   expect as_file(tab) == before and tab.stored(:unsent, "key") == stored
 }
+
+test "the browser asks before a reload takes a caller that hasn't been saved" {
+  tab = open_key()
+  tab.click("Add a caller")
+  tap_out(tab, odd)
+  tab.reload()
+  expect tab.browser_messages() == ["Leave site?"]
+}
