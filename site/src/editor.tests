@@ -216,3 +216,38 @@ test "the browser asks before a reload takes a caller that hasn't been saved" {
   tab.reload()
   expect tab.browser_messages() == ["Leave site?"]
 }
+
+table Ending | asks: Bool {
+  left_open  | true
+  kept       | true
+  not_saved  | true
+  saved      | false
+  discarded  | false
+}
+
+test "leaving the page asks exactly when there's a change that would be lost" {
+  set_time_limit(120s)
+  tab = open_key()
+  tab.click("Edit Bornean gibbon")
+  tab.reload()
+  expect tab.browser_messages().is_empty()
+
+  tab.click("The key")
+  tab.click("Edit Bornean gibbon")
+  match each(0..3) {
+    0 => tap_out(tab, odd)
+    1 => tab.click("Night")
+    else => tab.type("What to listen for next", "A flute")
+  }
+
+  ending = each(Ending.all)
+  tab.set_storage_full(ending == :not_saved)
+  if ending is :saved | :not_saved { tab.click("Save") }
+  if ending is :kept | :discarded {
+    tab.click("Cancel")
+    tab.click(if ending == :kept { "Keep editing" } else { "Discard" })
+  }
+
+  tab.reload()
+  expect tab.browser_messages().has("Leave site?") == ending.asks
+}
