@@ -1,5 +1,6 @@
 // The dialog in which a senior guide enters a caller, or changes one.
 import page
+import router
 import widgets/dialog
 import widgets/toasts
 import ./caller { Caller, Kind, Voice }
@@ -43,6 +44,12 @@ view Form(original: Draft, source: Caller?) {
   var has_tried_saving = false
   var has_failed = false
   live title = if source is none { "Add a caller" } else { "Edit {original.name}" }
+
+  task guard_changes {
+    run while @entry != original
+
+    await router.ask_before_leaving("Leave without saving this caller?")
+  }
 
   fn save() {
     @has_tried_saving = true
