@@ -251,3 +251,13 @@ test "leaving the page asks exactly when there's a change that would be lost" {
   tab.reload()
   expect tab.browser_messages().has("Leave site?") == ending.asks
 }
+
+test "a sample is still a sample after a box is ticked and unticked" {
+  tab = open_key()
+  tab.click("Edit Bornean gibbon")
+  tab.click("Night")
+  tab.click("Night")
+  tab.click("Save")
+  tab.click("Remove the samples")
+  expect tab.texts(css(".name")).is_empty()
+}
