@@ -38,3 +38,15 @@ test "a lookalike has a close rhythm, and no answer but the hour rules it out" {
   draft.tick(:level, false)
   expect draft.lookalikes(others) == ["by day", "rising"]
 }
+
+test "a draft has changed exactly when other boxes are ticked, in whatever order the key had them" (
+  clues: List<Clue>,
+  ticks: List<(Clue, Bool)>,
+) {
+  original = of(steady_caller("Owl", clues))
+  var draft = copy original
+  for (clue, is_ticked) in ticks { draft.tick(clue, is_ticked) }
+  expect (draft == original) == Clue.all.all(clue => draft.clues.has(clue) == clues.has(clue))
+  for clue in Clue.all { draft.tick(clue, clues.has(clue)) }
+  expect draft == original
+}
