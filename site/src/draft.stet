@@ -22,7 +22,8 @@ pub fn of(caller: Caller) -> Draft {
   Draft {
     id,
     recording: Recording(rhythm: copy pattern),
-    clues,
+    // `tick` keeps this order, so a tick that's taken back isn't a change.
+    clues: Clue.all.filter(clue => clues.has(clue)),
     name,
     species,
     kind,

@@ -19,7 +19,8 @@ test "a draft can be saved exactly when it has no problem" {
 
 test "a caller comes back from a draft as it was, but as the guide's own" {
   for caller in samples.all {
-    expect of(caller).finished() == Caller { ..caller, is_sample: false }
+    clues = caller.clues.sorted_by(clue => Int(clue))
+    expect of(caller).finished() == Caller { ..caller, clues, is_sample: false }
   }
 }
 
