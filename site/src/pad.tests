@@ -119,3 +119,9 @@ test "the pad's own timer waits longer for a call that has shown itself to be sl
 test "a press's time is rounded to the millisecond" {
   expect [1231.4, 1231.6].map(time => milliseconds(time)) == [1231, 1232]
 }
+
+test "a call that goes on past forty taps isn't replaced by its own end" {
+  tab = open_tab("/")
+  tap_out(tab, List.filled(45, 2500))
+  expect says(tab) == ["40 taps", "That's as many as the key can use."]
+}
