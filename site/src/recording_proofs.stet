@@ -32,10 +32,11 @@ spec fn is_timed_as(taps: [rhythm.Time], presses: [Press]) -> Bool {
   taps.size == presses.size and every i in 0..taps.size { taps[i] == presses[i] - presses[0] }
 }
 
-// Up to forty presses that are 30 ms to ten seconds apart all go into one take, as they were timed.
+// However many presses come 30 ms to ten seconds apart, they make one take, which has the first
+// forty of them as they were timed.
 pub proof fn take_is_whole(pad: Recording, presses: [Press]) {
-  require 1 <= presses.size <= 40 and has_gaps_up_to(presses, 10_000) and is_ready(pad, presses[0])
-  claim is_timed_as(after(pad, presses).taps, presses)
+  require presses.size > 0 and has_gaps_up_to(presses, 10_000) and is_ready(pad, presses[0])
+  claim is_timed_as(after(pad, presses).taps, presses[..min(presses.size, 40)])
   claim after(pad, presses).began_at == presses[0]
 
   if presses.size > 1 { take_is_whole(pad, presses[..presses.size - 1]) }
