@@ -16,7 +16,7 @@ pub view Pad(id: HtmlName, recording: Recording, hour: Clue, on.tap: Int, on.pau
 
   task wait_for_pause {
     run while recording.is_under_way()
-    restart on recording.taps
+    restart on recording.pressed_at
 
     await sleep(Duration.from_ms(recording.patience()))
     await on.pause()
@@ -71,7 +71,7 @@ pub view Pad(id: HtmlName, recording: Recording, hour: Clue, on.tap: Int, on.pau
     if recording.is_under_way() {
       <span
         class="fuse"
-        key={recording.taps.size}
+        key={recording.pressed_at}
         style.animation-duration="{recording.patience()}ms"
       ></span>
     }

@@ -124,4 +124,6 @@ test "a call that goes on past forty taps isn't replaced by its own end" {
   tab = open_tab("/")
   tap_out(tab, List.filled(45, 2500))
   expect says(tab) == ["40 taps", "That's as many as the key can use."]
+  wait(10_100ms)
+  expect says(tab) == ["40 taps", "Tap here to try it again."]
 }

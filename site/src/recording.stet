@@ -21,11 +21,14 @@ pub type Recording {
   // Whether the last take ended before it had enough taps.
   pub readonly was_too_short: Bool = false,
   pub readonly began_at: Press = 0,
+  // The pause is counted from here. Once the take is full, it's later than the last tap.
+  pub readonly pressed_at: Press = 0,
 }
   // From a take's third tap on, the rhythm is that take's, and never an earlier one's.
   claim @taps.size < 3 or (@rhythm is some(latest) and latest.taps == @taps)
   claim @taps.size <= most_taps and every i in 1..@taps.size { @taps[i - 1] < @taps[i] }
   claim every i, time in @taps { time <= i * most_patience }
+  claim if 0 < @taps.size < most_taps { @pressed_at == @began_at + @taps[@taps.size - 1] }
 
 pub fn Recording.new(rhythm: Rhythm? = none) -> Recording { Recording { rhythm } }
 
@@ -46,12 +49,18 @@ pub fn Recording.patience(self) -> Int {
 pub fn Recording.tap(edit self, now: Press) {
   claim never panics
 
-  if @taps.last() is some(last) {
-    gap = now - @began_at - last
-    if gap > @patience() { @finish() } else if gap < shortest_gap or @is_full() { return }
+  if @is_under_way() {
+    gap = now - @pressed_at
+    if gap > @patience() { @finish() } else if gap < shortest_gap { return }
+  }
+
+  if @is_full() {
+    @pressed_at = now
+    return
   }
 
   if not @is_under_way() { (@began_at, @was_too_short) = (now, false) }
+  @pressed_at = now
   @taps.push(now - @began_at)
   if Rhythm.from_times(@taps) is some(rhythm) { @rhythm = rhythm }
 }

@@ -20,8 +20,7 @@ fn pressed(pad: Recording, now: Press) -> Recording {
 
 // No take is under way, or she has paused for long enough to end it.
 pub spec fn is_ready(pad: Recording, now: Press) -> Bool {
-  last = pad.taps.last() else return true
-  now - pad.began_at - last > pad.patience()
+  pad.taps.is_empty() or now - pad.pressed_at > pad.patience()
 }
 
 spec fn has_gaps_up_to(presses: [Press], longest: Int) -> Bool {
@@ -38,6 +37,7 @@ pub proof fn take_is_whole(pad: Recording, presses: [Press]) {
   require presses.size > 0 and has_gaps_up_to(presses, 10_000) and is_ready(pad, presses[0])
   claim is_timed_as(after(pad, presses).taps, presses[..min(presses.size, 40)])
   claim after(pad, presses).began_at == presses[0]
+  claim after(pad, presses).pressed_at == presses[presses.size - 1]
 
   if presses.size > 1 { take_is_whole(pad, presses[..presses.size - 1]) }
 }
