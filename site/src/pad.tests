@@ -1,5 +1,5 @@
 import test_tabs { BrowserTab, css, open_tab, wait }
-import ./fingers { headline, likely_names, tap_out }
+import ./fingers { gibbon, headline, likely_names, tap_out }
 
 with test_tabs
 
@@ -126,4 +126,24 @@ test "a call that goes on past forty taps isn't replaced by its own end" {
   expect says(tab) == ["40 taps", "That's as many as the key can use."]
   wait(10_100ms)
   expect says(tab) == ["40 taps", "Tap here to try it again."]
+}
+
+test "a call that's played and then tapped back isn't joined to the take before it" {
+  tab = open_tab("/")
+  tap_out(tab, gibbon)
+  tab.click("Play Bornean gibbon")
+  wait(6500ms)
+  tap_out(tab, gibbon)
+  expect headline(tab) == "The Bornean gibbon leads"
+}
+
+test "a stray press before a visit to the key doesn't cost the next take its first tap" {
+  tab = open_tab("/")
+  tab.click("Tap the rhythm")
+  tab.click("The key")
+  wait(60s)
+  tab.click("Identify")
+  wait(9800ms)
+  tap_out(tab, gibbon)
+  expect says(tab)[0] == "11 taps"
 }
