@@ -1,5 +1,5 @@
 import test_tabs { BrowserTab, css, open_tab, wait }
-import ./fingers { gibbon, headline, likely_names, tap_out }
+import ./fingers { gibbon, headline, likely_names, open_key, set_answer, tap_out }
 
 with test_tabs
 
@@ -146,4 +146,45 @@ test "a stray press before a visit to the key doesn't cost the next take its fir
   wait(9800ms)
   tap_out(tab, gibbon)
   expect says(tab)[0] == "11 taps"
+}
+
+fn is_taking(tab: BrowserTab, pad: Str) -> Bool { tab.has_text(css("#{pad}"), "Keep going") }
+
+test "turning to a control ends the take, but a finger that misses the pad doesn't" {
+  tab = open_tab("/")
+  tab.click("Tap the rhythm")
+  tab.click(css("h1"))
+  expect is_taking(tab, "pad")
+  tab.click("Play Great argus")
+  expect not is_taking(tab, "pad")
+
+  tap_out(tab, gibbon)
+  set_answer(tab, "Tune", "seesaw")
+  tap_out(tab, gibbon)
+  expect is_taking(tab, "pad")
+  match each(0..5) {
+    0 => tab.click("Play Bornean gibbon")
+    1 => set_answer(tab, "Tune", each("rising", "unsure", ""))
+    2 => tab.click("Tap again")
+    3 => for control in ["The key", "Identify"] { tab.click(control) }
+    else => for control in ["Add this call to the key", "Cancel"] { tab.click(control) }
+  }
+
+  expect not is_taking(tab, "pad")
+}
+
+test "turning to a control in the editor ends a guide's take" {
+  tab = open_key()
+  tab.click("Add a caller")
+  tap_out(tab, [300, 300, 300])
+  tab.click(css("dialog h2"))
+  expect is_taking(tab, "pattern-pad")
+  match each(0..4) {
+    0 => tab.click("Play this call")
+    1 => tab.click("Night")
+    2 => tab.type("Played as", "hoot")
+    else => tab.type("Name", "Bay owl")
+  }
+
+  expect not is_taking(tab, "pattern-pad")
 }
