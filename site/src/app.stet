@@ -8,6 +8,7 @@ import ./identify { Identify }
 import ./key
 import ./key_screen { KeyScreen }
 import ./library
+import ./session
 import ./speaker
 import ./unreadable { UnreadableWarning }
 
@@ -82,6 +83,7 @@ view Masthead() {
 }
 
 fn show(chosen: Screen) {
+  session.finish_take()
   speaker.stop()
   @screen = chosen
 }

@@ -79,7 +79,7 @@ view Form(original: Draft, source: Caller?) {
   }
 
   <dialog.Dialog class="editor" aria-label={@title} on.close={cancel()}>
-    <form on.submit={await save()}>
+    <form on.submit={await save()} on.input={@entry.recording.finish()}>
       <h2>{@title}</h2>
       <div class="halves">
         <Sound entry={edit @entry}/>
@@ -114,7 +114,9 @@ view Sound(edit entry: Draft) {
           for voice in Voice.all { <option value={voice.name}>{voice.label}</option> }
         </select>
       </label>
-      if @entry.preview() is some(preview) { <PlayButton caller={preview}/> }
+      if @entry.preview() is some(preview) {
+        <PlayButton caller={preview} on.play={@entry.recording.finish()}/>
+      }
       if @entry.recording.rhythm is not none {
         <button
           type="button"

@@ -26,7 +26,10 @@ pub view Findings(tapped: Rhythm) {
       <p>{@verdict.detail}</p>
     </hgroup>
     if session.likely.is_empty() and tapped.size() >= fewest_notes {
-      <button class="add" on.click={editor.add(rhythm: copy tapped, heard: session.heard)}>
+      <button class="add" on.click={
+        session.finish_take()
+        editor.add(rhythm: copy tapped, heard: session.heard)
+      }>
         <Icon name={icons.plus}/>"Add this call to the key"
       </button>
     }
@@ -82,7 +85,7 @@ view Comparison(candidate: Candidate, tapped: Rhythm) {
   <div class="heading">
     <NameTag caller={caller}/>
     <p class="score"><b>{candidate.shape.score}</b>" shape"</p>
-    <PlayButton caller={caller}/>
+    <PlayButton caller={caller} on.play={session.finish_take()}/>
   </div>
   <Pair
     drawn={diagram.side_by_side(tapped, caller.pattern, candidate.shape)}

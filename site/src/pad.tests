@@ -179,7 +179,8 @@ test "turning to a control in the editor ends a guide's take" {
   tap_out(tab, [300, 300, 300])
   tab.click(css("dialog h2"))
   expect is_taking(tab, "pattern-pad")
-  match each(0..4) {
+  control = each(0..4)
+  match control {
     0 => tab.click("Play this call")
     1 => tab.click("Night")
     2 => tab.type("Played as", "hoot")
@@ -187,4 +188,6 @@ test "turning to a control in the editor ends a guide's take" {
   }
 
   expect not is_taking(tab, "pattern-pad")
+  expect tab.is_checked("Night") == (control == 1)
+  expect tab.value("Played as") == if control == 2 { "hoot" } else { "whistle" }
 }

@@ -33,9 +33,10 @@ tested claim if @recording.rhythm is not none {
 
 pub fn tap(now: Int) { @recording.tap(now) }
 
+// Turning to another control means that she's done tapping. A click on nothing doesn't, since that
+// may be a finger that missed the pad.
 pub fn finish_take() { @recording.finish() }
 
-// Turning to the questions means that she's done tapping.
 pub fn answer(clue: Clue) {
   @recording.finish()
   @answers.give(clue)
@@ -46,7 +47,10 @@ pub fn skip(asked: Question) {
   @answers.skip(asked)
 }
 
-pub fn forget(asked: Question) { @answers.forget(asked) }
+pub fn forget(asked: Question) {
+  @recording.finish()
+  @answers.forget(asked)
+}
 
 // Clears the taps, and keeps the answers, which are about the same call.
 pub fn clear_taps() { @recording = Recording() }

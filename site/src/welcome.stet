@@ -59,7 +59,10 @@ pub view Shapes() {
           label="{caller.pattern.size()} notes"
           sounding={speaker.sounding_note(caller.id)}
         />
-        <PlayButton caller={caller} on.play={Window.focus("pad")}/>
+        <PlayButton caller={caller} on.play={
+          session.finish_take()
+          Window.focus("pad")
+        }/>
       </div>
     }
   </section>
