@@ -1,4 +1,4 @@
-import test_tabs { BrowserTab, css, open_blank_tab, open_tab }
+import test_tabs { BrowserTab, css, open_blank_tab, open_tab, wait }
 import ./caller { Caller }
 import ./fingers { gibbon, headline, key_text, likely_names, set_answer, tap_out }
 import ./rhythm { Rhythm }
@@ -164,4 +164,21 @@ test "the real hour isn't pointed out in a mystery call's scene" {
   tap_out(tab, steady)
   tab.click("It fell")
   expect asked(tab) == "When did you hear it?" and not tab.is_visible("now")
+}
+
+// The page's clock starts just after nine in the morning.
+fn asked_the_hour() -> BrowserTab {
+  tab = after_tapping(steady)
+  for label in ["Tune", "Pitch", "Height", "Place"] { set_answer(tab, label, "unsure") }
+  tab
+}
+
+fn marked_now(tab: BrowserTab) -> Text? {
+  tab.attribute(css(".choice", showing: "now"), "aria-label")
+}
+
+test "a page that's left open doesn't go on calling the morning now" {
+  tab = asked_the_hour()
+  wait(12h)
+  expect marked_now(tab) == "Night"
 }
