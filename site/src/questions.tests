@@ -182,3 +182,17 @@ test "a page that's left open doesn't go on calling the morning now" {
   wait(12h)
   expect marked_now(tab) == "Night"
 }
+
+test "the mark follows the clock through a whole day" {
+  tab = asked_the_hour()
+  wait(30m)
+  var marks = List<Text?>()
+  for _ in 0..24 {
+    marks.push(marked_now(tab))
+    wait(1h)
+  }
+
+  // These are at half past each hour, from 9:30.
+  spells = [("Daytime", 8), ("Dusk", 2), ("Night", 10), ("Dawn", 3), ("Daytime", 1)]
+  expect marks == spells.flat_map(((label, hours)) => List.filled(hours, some(Text(label))))
+}
