@@ -31,6 +31,13 @@ pub view Questions() {
 view Ask(question: Question) {
   var hour_now = clues.clue_for_hour(local_hour())
 
+  task follow_clock {
+    loop {
+      await sleep(1m)
+      @hour_now = clues.clue_for_hour(local_hour())
+    }
+  }
+
   <fieldset class="ask">
     <legend>
       <small>"To separate {session.likely.size} likely callers"</small>
