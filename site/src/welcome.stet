@@ -20,6 +20,7 @@ pub view Welcome() {
       <li>
         <b>"Tap its rhythm."</b>
         " Use a finger or the space bar. The speed doesn't matter, and one slip is forgiven."
+        " If its notes are five seconds apart or more, tap it faster than life."
       </li>
       <li><b>"Answer a question or two"</b>" about pitch, place and hour."</li>
       <li><b>"See who it might be,"</b>" and what to listen for next."</li>
@@ -59,10 +60,13 @@ pub view Shapes() {
           label="{caller.pattern.size()} notes"
           sounding={speaker.sounding_note(caller.id)}
         />
-        <PlayButton caller={caller} on.play={
-          session.finish_take()
-          Window.focus("pad")
-        }/>
+        <PlayButton
+          caller={caller}
+          on.play={
+            session.finish_take()
+            Window.focus("pad")
+          }
+        />
       </div>
     }
   </section>
