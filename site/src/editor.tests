@@ -218,6 +218,7 @@ test "the browser asks before a reload takes a caller that hasn't been saved" {
 }
 
 table Ending | asks: Bool {
+  untouched  | false
   left_open  | true
   kept       | true
   not_saved  | true
@@ -229,18 +230,15 @@ test "leaving the page asks exactly when there's a change that would be lost" {
   set_time_limit(120s)
   tab = open_key()
   tab.click("Edit Bornean gibbon")
-  tab.reload()
-  expect tab.browser_messages().is_empty()
-
-  tab.click("The key")
-  tab.click("Edit Bornean gibbon")
-  match each(0..3) {
-    0 => tap_out(tab, odd)
-    1 => tab.click("Night")
-    else => tab.type("What to listen for next", "A flute")
+  ending = each(Ending.all)
+  if ending != :untouched {
+    match each(0..3) {
+      0 => tap_out(tab, [300, 300, 300])
+      1 => tab.click("Night")
+      else => tab.type("What to listen for next", "Hm")
+    }
   }
 
-  ending = each(Ending.all)
   tab.set_storage_full(ending == :not_saved)
   if ending is :saved | :not_saved { tab.click("Save") }
   if ending is :kept | :discarded {

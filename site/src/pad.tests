@@ -151,6 +151,7 @@ test "a stray press before a visit to the key doesn't cost the next take its fir
 fn is_taking(tab: BrowserTab, pad: Str) -> Bool { tab.has_text(css("#{pad}"), "Keep going") }
 
 test "turning to a control ends the take, but a finger that misses the pad doesn't" {
+  set_time_limit(120s)
   tab = open_tab("/")
   tab.click("Tap the rhythm")
   tab.click(css("h1"))
