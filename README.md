@@ -16,6 +16,17 @@ It's written in Stet, whose pages are experimental, and has only been tried in C
     stet test --scripts # runs the tests, some of them in Chromium, and one with Python
     stet release        # writes the site to site/dist
 
+## Questions for the owner
+
+The brief says that one missed or extra tap never eliminates a candidate. The first three are cases in which it can.
+
+1. **Should a pause end a take at all?** It does after ten seconds, or up to fifteen in a slow call, and no length suits everyone. With notes five seconds apart or more, one missed tap can cut the call in two: at eight seconds, five of the samples can drop off their own list. The first screen says to tap such a call faster than life. Yet someone who retaps within ten seconds, touching nothing else, has both takes joined, and a screen reader's verdict waits that long. A Done button would cure the first and the last, at the price of a press after every call.
+2. **Should two presses within 30 ms count as one tap?** They do, so that two fingers can tap together. An extra press just *before* a tap then makes that tap up to 29 ms early. No sample is lost by that at its own speed, but the Indian cuckoo can be at three times its speed. Counting every press would keep the rule, and would make two-fingered tapping useless.
+3. **Is it enough that the true rhythm survives one slip?** A caller that's listed only because a slip was supposed can drop below 70 with a real one, and moves down to the rest of the key. Any cutoff has such an edge, so the alternative is to rank the whole key with none.
+4. **Should a changed sample still be marked as made up?** Any change, even to its tip, makes it the guide's own, though its rhythm may still be invented. The alternative is to keep the mark until it's been retapped.
+5. **Should a file's replacements be chosen one by one?** One yes takes them all, with no Undo, and the page can't tell which version is newer. A file also brings back any samples that it has.
+6. **Should unsaved work outlast the tab?** The browser asks before it leaves a changed form, but a phone may discard a tab without asking. A trainee's taps and answers never outlast a reload.
+
 ## How it matches
 
 The **shape score,** from 0 to 100, is the mean of *spacing* (each gap against the next) and *acceleration* (each gap against the one half a call later), less something if the numbers of notes differ. The taps are also read as if any one were extra, or one were missed, which costs up to 8 points. The best reading counts.
@@ -30,9 +41,10 @@ These are proved for every key and all answers.
 
 - **Tapping the same rhythm uniformly faster or slower leaves its shape score exactly the same.** That's proved from the presses of the pad, for 3 to 40 of them that are 30 ms to ten seconds apart at both speeds. The times are whole milliseconds, so rounding them can move a score. A caller's own rhythm scores 100 at any tempo.
 - **One missed or extra tap never eliminates a candidate by itself.** If a caller is likely with no slip allowed for, it's still listed as likely with any one press left out or added, even before the call or after it. That's proved from the presses to the list, for calls of 4 to 39 taps with gaps from 30 ms to under five seconds. For any rhythm, the slip costs at most 8 points. It stops in these places:
-  - A slip in a slower call may end the take early. Three taps less one make no rhythm, and a 41st tap is ignored.
+  - A slip in a slower call may end the take early. Three taps less one make no rhythm, and taps after the fortieth are ignored.
   - An extra press less than 30 ms *before* a tap is taken for that tap, which then counts as a little early.
   - A caller that already needed one slip forgiven can drop below 70 with a second, and then moves down to the rest of the key.
+- **However long she goes on tapping,** presses that are 30 ms to ten seconds apart make one take, which keeps the first forty.
 - **Tied candidates are all listed,** at the same rank, and marked as joint. That includes a tie between 100 at an unusual hour and 85 at a usual one. Callers that don't tie never share a rank. The list is best first, and everyone who shares first place is a leader.
 - **An unusual hour only lowers a match's rank.** The same callers are likely whatever hour is given. Giving it, changing it or taking it back never lifts a caller for which it becomes unusual. The order of the answers changes no rank, and one answer never disturbs another.
 - **Every caller in the key is likely, ruled out or of a different rhythm,** just as "How it matches" says, and is listed once.
@@ -42,17 +54,19 @@ These are proved for every key and all answers.
 ### A guide's entries
 
 - **Loading a file removes no caller, and replaces only those that a guide said yes to,** in the version that the page had when it asked. Every other caller in the file is added, unless the key has its own version.
-- **Save changes one entry, Remove takes one, and Remove the samples takes only samples.** Undo and Bring back the samples overwrite nothing. No two callers have the same id.
+- **Save loses no entry but the one version that it's told to replace.** That this is the version the guide opened, or a newer one that she said yes to, is only tested.
+- **Remove takes one entry, and Remove the samples takes only samples.** Undo and Bring back the samples overwrite no guide's entry. No two callers have the same id.
+- **No file or Undo puts a made-up sample in place of a guide's own entry,** and no sample keeps Undo from bringing hers back.
 - **A saved key that couldn't be read is discarded only after a yes.** That it's set aside, warned about and offered as a file is only tested.
 
-The first two are proved of the key's own operations. The compiler also checks that only six small functions write to storage. That the five in library.stet just call those operations is only tested, as is the wording of each question. The claims about a yes rest on Stet's experimental model of a page. A browser has no lock on its storage, so if two tabs save within a few milliseconds, one change can be lost. If two tabs edit the same caller, the later Save wins.
+The first four are proved of the key's own operations. The compiler also checks that only six small functions write to storage. That the five in library.stet just call those operations is only tested, as are the wording of each question and that a failed Save leaves the key as it was. The claims about a yes rest on Stet's experimental model of a page. A browser has no lock on its storage, so if two tabs save within a few milliseconds, one change can be lost.
 
 ### Only tested
 
 - That different rhythms get low scores. The scoring was tuned on simulated tapping, and not on people's.
-- Turning a touch or a key into a press, and the timer that ends a take.
+- Turning a touch or a key into a press, and the timer and the controls that end a take.
 - All that's drawn and written on the page, including the verdict and what to listen for next.
-- The editor, mystery calls, saving, and the format of files.
+- The editor and its questions before work is lost, mystery calls, saving, and the format of files.
 - Opening without a signal. test/offline.py opens the built site in Chromium, stops the server, restarts the browser and uses the page again.
 - Which notes an imitation has and when they light up. Nobody has listened to it.
 
@@ -60,12 +74,13 @@ The size of a rhythm and the ids in a key are checked at run time as a key is re
 
 ## Choices that the brief left open
 
-- A pause of ten seconds ends a take, or up to fifteen once a call has shown itself to be slow. That leaves room for a missed tap between two gaps of under five seconds, so a slower call should be tapped faster than life. Tap again starts a new take at once. Presses within 30 ms of each other count as one, and times are rounded to the millisecond.
+- A pause of ten seconds ends a take, or up to fifteen once a call has shown itself to be slow. That leaves room for a missed tap between two gaps of under five seconds, so a slower call should be tapped faster than life. Tap again starts a new take at once, and answering, playing a call, changing screens or filling in the editor ends one. Presses within 30 ms of each other count as one, and times are rounded to the millisecond.
 - A take of fewer than three taps is dropped, and leaves the last rhythm alone. Tapping again keeps the answers, and New call clears them.
 - A pattern has 4 to 30 notes, so that it can still be tapped with a slip. A shorter call is entered twice over.
 - If a guide ticks no answer to a question, every answer suits that caller.
 - A sample that's been changed is the guide's own, and Remove the samples leaves it.
-- Loading a file adds its callers, asks before replacing any, and removes none. Anyone with the device can change the key.
+- Loading a file adds its callers, asks before replacing any, and removes none. Its sample of a caller that a guide has made her own is passed over. Anyone with the device can change the key.
+- If a caller is changed elsewhere while its form is open, Save asks before replacing the newer version. If it's removed meanwhile, Save puts it back.
 - If the saved key can't be read, the page uses the samples and keeps the old text. A warning stays, with a button that saves the text as a file, until a guide discards it.
 
 ## The code
