@@ -26,10 +26,13 @@ pub view Findings(tapped: Rhythm) {
       <p>{@verdict.detail}</p>
     </hgroup>
     if session.likely.is_empty() and tapped.size() >= fewest_notes {
-      <button class="add" on.click={
-        session.finish_take()
-        editor.add(rhythm: copy tapped, heard: session.heard)
-      }>
+      <button
+        class="add"
+        on.click={
+          session.finish_take()
+          editor.add(rhythm: copy tapped, heard: session.heard)
+        }
+      >
         <Icon name={icons.plus}/>"Add this call to the key"
       </button>
     }
