@@ -1,6 +1,6 @@
 import test_tabs { css, open_blank_tab, open_tab, wait }
 import ./caller { Caller }
-import ./fingers { gibbon, headline, key_text, tap_out }
+import ./fingers { gibbon, headline, key_text, open_key, tap_out }
 import ./rhythm { Rhythm }
 
 with test_tabs
@@ -71,4 +71,13 @@ test "random presses never break the page" {
   tab = open_tab("/")
   tap_out(tab, gibbon)
   tab.run_random_steps(80)
+}
+
+test "a guide can reach Save on a tall phone" {
+  tab = open_key()
+  tab.resize(430, 932)
+  tab.click("Edit Bornean gibbon")
+  tab.scroll_by(css("dialog"), 0, 3000)
+  save = tab.bounding_box("Save")
+  expect save.y + save.height <= 932
 }
