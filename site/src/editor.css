@@ -2,7 +2,9 @@
 .editor {
   width: 60rem;
   max-width: calc(100vw - 1.5rem);
-  margin-top: clamp(0.75rem, 50vh - 22rem, 6rem);
+  --drop: clamp(0.75rem, 50vh - 22rem, 6rem);
+  margin-top: var(--drop);
+  max-height: calc(100dvh - var(--drop) - 0.75rem);
   background: var(--leaf);
 }
 
