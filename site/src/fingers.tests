@@ -16,6 +16,13 @@ pub const gibbon: List<Int> = [550, 500, 430, 350, 280, 215, 165, 130, 105, 90]
 
 pub fn likely_names(tab: BrowserTab) -> List<Text> { tab.texts(css(".likely .name")) }
 
+// The callers that are first in the list, each with its rank and its shape score.
+pub fn leaders(tab: BrowserTab) -> List<Text> {
+  names = tab.texts(css(".first .name"))
+  (ranks, scores) = (tab.texts(css(".first .rank")), tab.texts(css(".first .score b")))
+  List.filled_by(names.size, i => "{ranks[i]}: {names[i]}, {scores[i]}")
+}
+
 pub fn headline(tab: BrowserTab) -> Text { tab.texts(css(".verdict h2")).join("") }
 
 pub fn open_key() -> BrowserTab {

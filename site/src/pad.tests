@@ -1,5 +1,5 @@
 import test_tabs { BrowserTab, css, open_tab, wait }
-import ./fingers { gibbon, headline, likely_names, open_key, set_answer, tap_out }
+import ./fingers { gibbon, headline, leaders, likely_names, open_key, set_answer, tap_out }
 
 with test_tabs
 
@@ -100,6 +100,24 @@ test "a slow call is still found when its second tap is missed" {
   tab.click("Tap again")
   tap_out(tab, [5625, 875, 875, 875, 875])
   expect says(tab)[0] == "6 taps" and likely_names(tab).has("Empress cicada")
+}
+
+test "a barbet whose first notes are six seconds apart is still first when its second tap is missed" {
+  tab = open_tab("/")
+  tap_out(tab, [12_000, 1885, 1885, 1885, 1885, 1885])
+  expect says(tab)[0] == "7 taps"
+  expect leaders(tab) == [
+    "Joint 1: Red muntjac, 92",
+    "Joint 1: Black-crowned pitta, 92",
+    "Joint 1: Red-crowned barbet, 92",
+  ]
+}
+
+test "seven steady notes almost ten seconds apart keep their callers when the fourth is missed" {
+  gap = each(8000, 9900)
+  tab = open_tab("/")
+  tap_out(tab, [gap, gap, 2 * gap, gap, gap])
+  expect leaders(tab) == ["Joint 1: Bornean horned frog, 92", "Joint 1: Reddish scops owl, 92"]
 }
 
 test "the pad's own timer waits out a missed tap between two gaps of almost five seconds" {
