@@ -120,10 +120,11 @@ test "seven steady notes almost ten seconds apart keep their callers when the fo
   expect leaders(tab) == ["Joint 1: Bornean horned frog, 92", "Joint 1: Reddish scops owl, 92"]
 }
 
-test "the pad's own timer waits out a missed tap between two gaps of almost five seconds" {
+test "the pad's own timer waits out a pause of twenty seconds, whatever came before it" {
+  before = List.filled(each(0, 1, 3), each(100, 5000))
   tab = open_tab("/")
-  tap_out(tab, [100, 100, 4999 + 4999, 100])
-  expect says(tab)[0] == "5 taps"
+  tap_out(tab, before + [20_000, 100])
+  expect says(tab)[0] == "{before.size + 3} taps"
 }
 
 test "the pad's own timer waits longer for a call that has shown itself to be slow" {

@@ -65,7 +65,7 @@ fn score_of(presses: [Int], pattern: Rhythm) -> Int {
 test "a sample tapped as slowly as the pad allows loses at most 8 points to any one slip" {
   for caller in samples.all {
     longest = caller.pattern.gaps().max() else panic("a pattern has gaps")
-    meant = caller.pattern.taps.map(time => time * 4998 / longest)
+    meant = caller.pattern.taps.map(time => time * 9998 / longest)
     for at in 0..meant.size {
       var missed = copy meant
       _ = missed.remove(at)
@@ -76,7 +76,7 @@ test "a sample tapped as slowly as the pad allows loses at most 8 points to any 
     }
 
     // A stray press before the call or after it may be in the same take, or in one of its own.
-    for away in [9000, 16_000] {
+    for away in [9000, 16_000, 20_000, 20_001] {
       expect score_of([-away] + meant, caller.pattern) >= 92
       expect score_of(meant + [meant[meant.size - 1] + away], caller.pattern) >= 92
     }

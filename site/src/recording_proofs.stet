@@ -20,7 +20,7 @@ fn pressed(pad: Recording, now: Press) -> Recording {
 
 // No take is under way, or she has paused for long enough to end it.
 pub spec fn is_ready(pad: Recording, now: Press) -> Bool {
-  pad.taps.is_empty() or now - pad.pressed_at > pad.patience()
+  pad.taps.is_empty() or now - pad.pressed_at > 20_000
 }
 
 spec fn has_gaps_up_to(presses: [Press], longest: Int) -> Bool {
@@ -31,10 +31,10 @@ spec fn is_timed_as(taps: [rhythm.Time], presses: [Press]) -> Bool {
   taps.size == presses.size and every i in 0..taps.size { taps[i] == presses[i] - presses[0] }
 }
 
-// However many presses come 30 ms to ten seconds apart, they make one take, which has the first
+// However many presses come 30 ms to twenty seconds apart, they make one take, which has the first
 // forty of them as they were timed.
 pub proof fn take_is_whole(pad: Recording, presses: [Press]) {
-  require presses.size > 0 and has_gaps_up_to(presses, 10_000) and is_ready(pad, presses[0])
+  require presses.size > 0 and has_gaps_up_to(presses, 20_000) and is_ready(pad, presses[0])
   claim is_timed_as(after(pad, presses).taps, presses[..min(presses.size, 40)])
   claim after(pad, presses).began_at == presses[0]
   claim after(pad, presses).pressed_at == presses[presses.size - 1]
@@ -52,7 +52,7 @@ pub proof fn tempo_never_matters_on_the_pad(
   pattern: Rhythm,
 ) {
   require 3 <= a.size <= 40 and a.size == b.size and is_ready(pad, a[0]) and is_ready(pad, b[0])
-  require has_gaps_up_to(a, 10_000) and has_gaps_up_to(b, 10_000)
+  require has_gaps_up_to(a, 20_000) and has_gaps_up_to(b, 20_000)
   require p > 0
     and q > 0
     and every i in 1..a.size { (a[i] - a[i - 1]) * p == (b[i] - b[i - 1]) * q }
@@ -66,9 +66,9 @@ pub proof fn tempo_never_matters_on_the_pad(
   }
 }
 
-// A call that leaves the pad room for a slip: a tap fewer, a tap more, or two gaps joined.
+// A call whose notes are under ten seconds apart, with room for a tap fewer or a tap more.
 pub spec fn is_call(meant: [Press]) -> Bool {
-  4 <= meant.size <= 39 and has_gaps_up_to(meant, 4999)
+  4 <= meant.size <= 39 and has_gaps_up_to(meant, 9999)
 }
 
 // `slipped` is `meant` with the press at `at` left out, or added. Of two presses that are within 30
@@ -99,7 +99,7 @@ pub proof fn pad_adds_no_slip(pad: Recording, slipped: [Press], meant: [Press], 
   } else if at > 0 and slipped[at] - slipped[at - 1] < 30 {
     take_is_whole(pad, slipped[..at])
     second_finger_is_ignored(pad, slipped, at)
-  } else if at == 0 and slipped[1] - slipped[0] > 10_000 {
+  } else if at == 0 and slipped[1] - slipped[0] > 20_000 {
     // A press long before the call may be a take of its own.
     first_press_comes_first(pad, slipped)
     take_is_whole(after(pad, slipped[..1]), meant)
