@@ -39,12 +39,12 @@ A caller is **likely** if it scores 70 or more and no answer about pitch or plac
 
 These are proved for every key and all answers.
 
-- **Tapping the same rhythm uniformly faster or slower leaves its shape score exactly the same.** That's proved from the presses of the pad, for 3 to 40 of them that are 30 ms to ten seconds apart at both speeds. The times are whole milliseconds, so rounding them can move a score. A caller's own rhythm scores 100 at any tempo.
-- **One missed or extra tap never eliminates a candidate by itself.** If a caller is likely with no slip allowed for, it's still listed as likely with any one press left out or added, even before the call or after it. That's proved from the presses to the list, for calls of 4 to 39 taps with gaps from 30 ms to under five seconds. For any rhythm, the slip costs at most 8 points. It stops in these places:
-  - A slip in a slower call may end the take early. Three taps less one make no rhythm, and taps after the fortieth are ignored.
+- **Tapping the same rhythm uniformly faster or slower leaves its shape score exactly the same.** That's proved from the presses of the pad, for 3 to 40 of them that are 30 ms to twenty seconds apart at both speeds. The times are whole milliseconds, so rounding them can move a score. A caller's own rhythm scores 100 at any tempo.
+- **One missed or extra tap never eliminates a candidate by itself.** If a caller is likely with no slip allowed for, it's still listed as likely with any one press left out or added, even before the call or after it. That's proved from the presses to the list, for calls of 4 to 39 taps with gaps from 30 ms to under ten seconds. For any rhythm, the slip costs at most 8 points. It stops in these places:
+  - If notes are ten seconds apart or more, a missed tap may end the take early. Three taps less one make no rhythm, and taps after the fortieth are ignored.
   - An extra press less than 30 ms *before* a tap is taken for that tap, which then counts as a little early.
   - A caller that already needed one slip forgiven can drop below 70 with a second, and then moves down to the rest of the key.
-- **However long she goes on tapping,** presses that are 30 ms to ten seconds apart make one take, which keeps the first forty.
+- **However long she goes on tapping,** presses that are 30 ms to twenty seconds apart make one take, which keeps the first forty.
 - **Tied candidates are all listed,** at the same rank, and marked as joint. That includes a tie between 100 at an unusual hour and 85 at a usual one. Callers that don't tie never share a rank. The list is best first, and everyone who shares first place is a leader.
 - **An unusual hour only lowers a match's rank.** The same callers are likely whatever hour is given. Giving it, changing it or taking it back never lifts a caller for which it becomes unusual. The order of the answers changes no rank, and one answer never disturbs another.
 - **Every caller in the key is likely, ruled out or of a different rhythm,** just as "How it matches" says, and is listed once.
@@ -74,7 +74,7 @@ The size of a rhythm and the ids in a key are checked at run time as a key is re
 
 ## Choices that the brief left open
 
-- A pause of ten seconds ends a take, or up to fifteen once a call has shown itself to be slow. That leaves room for a missed tap between two gaps of under five seconds, so a slower call should be tapped faster than life. Tap again starts a new take at once, and answering, playing a call, changing screens or filling in the editor ends one. Presses within 30 ms of each other count as one, and times are rounded to the millisecond.
+- A pause of more than twenty seconds ends a take, whatever came before it. That leaves room for a missed tap in any call whose notes are under ten seconds apart. Tap again starts a new take at once, and answering, playing a call, changing screens or filling in the editor ends one. Presses within 30 ms of each other count as one, and times are rounded to the millisecond.
 - A take of fewer than three taps is dropped, and leaves the last rhythm alone. Tapping again keeps the answers, and New call clears them.
 - A pattern has 4 to 30 notes, so that it can still be tapped with a slip. A shorter call is entered twice over.
 - If a guide ticks no answer to a question, every answer suits that caller.

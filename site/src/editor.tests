@@ -128,7 +128,7 @@ test "a pause ends a guide's take too" {
   tab = open_key()
   tab.click("Add a caller")
   tap_out(tab, odd)
-  wait(10_100ms)
+  wait(20_100ms)
   expect tab.is_visible("Tap here to try it again.")
 }
 

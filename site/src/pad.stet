@@ -1,6 +1,6 @@
 // The pad that a rhythm is tapped on, by a finger, a mouse, Space or Enter.
 import ./clues { Clue }
-import ./recording { Recording }
+import ./recording { Recording, longest_gap }
 import ./rhythm { fewest_taps, most_taps }
 import ./strip { Strip }
 
@@ -18,7 +18,7 @@ pub view Pad(id: HtmlName, recording: Recording, hour: Clue, on.tap: Int, on.pau
     run while recording.is_under_way()
     restart on recording.pressed_at
 
-    await sleep(Duration.from_ms(recording.patience()))
+    await sleep(Duration.from_ms(longest_gap + 1))
     await on.pause()
   }
 
@@ -72,7 +72,7 @@ pub view Pad(id: HtmlName, recording: Recording, hour: Clue, on.tap: Int, on.pau
       <span
         class="fuse"
         key={recording.pressed_at}
-        style.animation-duration="{recording.patience()}ms"
+        style.animation-duration="{longest_gap}ms"
       ></span>
     }
   </button>

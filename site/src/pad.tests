@@ -43,20 +43,20 @@ test "a press counts once, when it lands" {
 test "a pause ends the take, and the next tap starts another" {
   tab = open_tab("/")
   tap_out(tab, [400, 400, 400])
-  wait(10_100ms)
+  wait(20_100ms)
   expect says(tab) == ["4 taps", "Tap here to try it again."]
   tap_out(tab, [400])
   expect says(tab) == ["2 taps", "Keep going…"]
 
   // That take is too short to count, so the earlier one stands.
-  wait(10_100ms)
+  wait(20_100ms)
   expect says(tab) == ["4 taps", "Tap here to try it again."]
 }
 
 test "someone who stops after two taps is told that it takes three" {
   tab = open_tab("/")
   tap_out(tab, [400])
-  wait(10_100ms)
+  wait(20_100ms)
   expect says(tab) == ["Tap the call here", "It takes at least 3 taps."]
 }
 
@@ -127,11 +127,11 @@ test "the pad's own timer waits out a pause of twenty seconds, whatever came bef
   expect says(tab)[0] == "{before.size + 3} taps"
 }
 
-test "the pad's own timer waits longer for a call that has shown itself to be slow" {
+test "the pad's own timer waits no longer for a call that has shown itself to be slow" {
   tab = open_tab("/")
   tap_out(tab, [5000, 14_900])
   expect says(tab) == ["3 taps", "Keep going until the call ends."]
-  wait(15_100ms)
+  wait(20_100ms)
   expect says(tab) == ["3 taps", "Tap here to try it again."]
 }
 
@@ -141,9 +141,9 @@ test "a press's time is rounded to the millisecond" {
 
 test "a call that goes on past forty taps isn't replaced by its own end" {
   tab = open_tab("/")
-  tap_out(tab, List.filled(45, 2500))
+  tap_out(tab, List.filled(45, 5000))
   expect says(tab) == ["40 taps", "That's as many as the key can use."]
-  wait(10_100ms)
+  wait(20_100ms)
   expect says(tab) == ["40 taps", "Tap here to try it again."]
 }
 
@@ -162,7 +162,7 @@ test "a stray press before a visit to the key doesn't cost the next take its fir
   tab.click("The key")
   wait(60s)
   tab.click("Identify")
-  wait(9800ms)
+  wait(19_800ms)
   tap_out(tab, gibbon)
   expect says(tab)[0] == "11 taps"
 }

@@ -5,10 +5,9 @@ import ./rhythm { Rhythm, Time, most_taps }
 // Presses that are closer than this, in milliseconds, are two fingers landing together.
 const shortest_gap = 30
 
-// A call may have gaps of up to five seconds. A missed tap joins two of them, and it can come
-// before the call has shown that it's slow, so the pad always waits that long.
-const least_patience = 2 * 5000
-const most_patience = 15_000
+// A longer pause than this ends a take. A call may have gaps of almost ten seconds, and a missed
+// tap joins two of them.
+pub const longest_gap = 20_000
 
 // The time of a press in milliseconds, on any steady clock. The range is thirty thousand years.
 pub type Press = Int where -1_000_000_000_000_000 <= it <= 1_000_000_000_000_000
@@ -27,7 +26,7 @@ pub type Recording {
   // From a take's third tap on, the rhythm is that take's, and never an earlier one's.
   claim @taps.size < 3 or (@rhythm is some(latest) and latest.taps == @taps)
   claim @taps.size <= most_taps and every i in 1..@taps.size { @taps[i - 1] < @taps[i] }
-  claim every i, time in @taps { time <= i * most_patience }
+  claim every i, time in @taps { time <= i * longest_gap }
   claim if 0 < @taps.size < most_taps { @pressed_at == @began_at + @taps[@taps.size - 1] }
 
 pub fn Recording.new(rhythm: Rhythm? = none) -> Recording { Recording { rhythm } }
@@ -36,22 +35,12 @@ pub fn Recording.is_under_way(self) -> Bool { not @taps.is_empty() }
 
 pub fn Recording.is_full(self) -> Bool { @taps.size >= most_taps }
 
-// How long a pause ends the take, in milliseconds. It grows with a slow call.
-pub fn Recording.patience(self) -> Int {
-  claim never panics
-  claim 10_000 <= result <= 15_000
-
-  var longest = 0
-  for i in 1..@taps.size { longest = max(longest, @taps[i] - @taps[i - 1]) }
-  (longest * 3).clamp(least_patience, most_patience)
-}
-
 pub fn Recording.tap(edit self, now: Press) {
   claim never panics
 
   if @is_under_way() {
     gap = now - @pressed_at
-    if gap > @patience() { @finish() } else if gap < shortest_gap { return }
+    if gap > longest_gap { @finish() } else if gap < shortest_gap { return }
   }
 
   if @is_full() {

@@ -17,14 +17,15 @@ test "two fingers that land together are one tap" {
 }
 
 test "a long pause starts a new take" {
-  expect tapped_at([0, 400, 600, 10_601, 10_701, 11_001]).rhythm == Rhythm.from_gaps([100, 300])
-  expect tapped_at([0, 400, 600, 10_600]).rhythm == Rhythm.from_gaps([400, 200, 10_000])
+  expect tapped_at([0, 400, 600, 20_601, 20_701, 21_001]).rhythm == Rhythm.from_gaps([100, 300])
+  expect tapped_at([0, 400, 600, 20_600]).rhythm == Rhythm.from_gaps([400, 200, 20_000])
 }
 
-test "the pause that ends a take is three times its longest gap, from ten seconds to fifteen" {
-  expect tapped_at([0, 4000, 4100]).patience() == 12_000
-  expect tapped_at([0, 100, 6100]).patience() == 15_000
-  expect tapped_at([0]).patience() == 10_000
+test "the pause that ends a take is over twenty seconds, whatever came before it" {
+  before: List<Int> = each([0], [0, 4000, 4100], [0, 100, 6100], [0, 20_000])
+  last = before[before.size - 1]
+  expect tapped_at(before + [last + 20_000]).taps.size == before.size + 1
+  expect tapped_at(before + [last + 20_001]).taps == [0]
 }
 
 test "a missed tap doesn't cut a slow call in two" {
@@ -37,16 +38,18 @@ test "a tap can be missed before a call has shown that it's slow" {
 }
 
 test "stray presses leave the last rhythm alone" {
-  var recording = tapped_at([0, 400, 600, 20_000, 20_300])
+  var recording = tapped_at([0, 400, 600, 30_000, 30_300])
   recording.finish()
   expect recording.was_too_short and recording.rhythm == Rhythm.from_gaps([400, 200])
 }
 
 test "the longest and slowest take stops at forty taps" {
-  var times: List<Int> = [0, 10_000]
-  for _ in 0..38 { times.push(times[times.size - 1] + 15_000) }
-  recording = tapped_at(times + [580_100])
-  expect recording.is_full() and recording.rhythm?.length() == 580_000
+  recording = tapped_at(List.filled_by(40, i => i * 20_000) + [780_100])
+  expect recording.is_full() and recording.rhythm?.length() == 780_000
+  expect shape.compare(
+    recording.rhythm else panic("it's full"),
+    Rhythm.from_gaps(List.filled(39, 1)),
+  ).score == 100
 }
 
 test "no presses can break it, even on a clock that goes back" (steps: List<i16>) {

@@ -4,8 +4,8 @@ import json { Json }
 pub const fewest_taps = 3
 pub const most_taps = 40
 
-// A moment in a rhythm, in milliseconds. Ten minutes is longer than anyone can tap for.
-pub type Time = Int where 0 <= it <= 600_000
+// A moment in a rhythm, in milliseconds. Forty taps, twenty seconds apart, last thirteen minutes.
+pub type Time = Int where 0 <= it <= 780_000
 
 pub type Taps = List<Time>
   where fewest_taps <= it.size <= most_taps and is_in_order(it),

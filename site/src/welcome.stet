@@ -19,8 +19,8 @@ pub view Welcome() {
     <ol class="steps">
       <li>
         <b>"Tap its rhythm."</b>
-        " Use a finger or the space bar. The speed doesn't matter, and one slip is forgiven."
-        " If its notes are five seconds apart or more, tap it faster than life."
+        " Use a finger or the space bar. The speed doesn't matter, and one slip is forgiven"
+        " in any call whose notes are under ten seconds apart."
       </li>
       <li><b>"Answer a question or two"</b>" about pitch, place and hour."</li>
       <li><b>"See who it might be,"</b>" and what to listen for next."</li>

@@ -3,6 +3,14 @@ import ./fingers { headline }
 
 with test_tabs
 
+test "the first screen says how slow a call can be" {
+  tab = open_tab("/")
+  expect tab.has_text(
+    css(".steps"),
+    "forgiven in any call whose notes are under ten seconds apart.",
+  )
+}
+
 test "the example finds the gibbon, missed tap and all, and New call goes back" {
   tab = open_tab("/")
   tab.click("Show me an example")
