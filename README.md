@@ -2,7 +2,7 @@
 
 A rainforest guide's key that names an unseen animal in Borneo from the rhythm of its call.
 
-- **Tap the call** on the pad, with a finger, the mouse or Space. From the third tap on you get the likely callers, each with its rhythm drawn under yours and what to listen for next.
+- **Tap the call** on the pad, with a finger, the mouse or Space, and press Done when it ends. From the third tap on you get the likely callers, each with its rhythm drawn under yours and what to listen for next.
 - **Answer the questions** about pitch, place and hour. Any answer can be skipped or changed.
 - **Practice** on a mystery call, which the page plays for you.
 - **Under The key,** senior guides tap in their own callers. The key is kept in the browser, and goes to another device as a file.
@@ -45,6 +45,7 @@ These are proved for every key and all answers.
   - An extra press less than 30 ms *before* a tap is taken for that tap, which then counts as a little early.
   - A caller that already needed one slip forgiven can drop below 70 with a second, and then moves down to the rest of the key.
 - **However long she goes on tapping,** presses that are 30 ms to twenty seconds apart make one take, which keeps the first forty.
+- **Done ends the take, and keeps its rhythm and her answers,** so the next press begins a new one. That the button does just that, and leaves the list as it was, is only tested.
 - **Tied candidates are all listed,** at the same rank, and marked as joint. That includes a tie between 100 at an unusual hour and 85 at a usual one. Callers that don't tie never share a rank. The list is best first, and everyone who shares first place is a leader.
 - **An unusual hour only lowers a match's rank.** The same callers are likely whatever hour is given. Giving it, changing it or taking it back never lifts a caller for which it becomes unusual. The order of the answers changes no rank, and one answer never disturbs another.
 - **Every caller in the key is likely, ruled out or of a different rhythm,** just as "How it matches" says, and is listed once.
@@ -74,7 +75,7 @@ The size of a rhythm and the ids in a key are checked at run time as a key is re
 
 ## Choices that the brief left open
 
-- A pause of more than twenty seconds ends a take, whatever came before it. That leaves room for a missed tap in any call whose notes are under ten seconds apart. Tap again starts a new take at once, and answering, playing a call, changing screens or filling in the editor ends one. Presses within 30 ms of each other count as one, and times are rounded to the millisecond.
+- A pause of more than twenty seconds ends a take, whatever came before it. That leaves room for a missed tap in any call whose notes are under ten seconds apart. Done ends a take at once, and a screen reader then speaks the verdict. So does answering, playing a call, changing screens or filling in the editor, and Tap again starts a new one. Two tries with no long pause and nothing pressed between them are one take. Presses within 30 ms of each other count as one, and times are rounded to the millisecond.
 - A take of fewer than three taps is dropped, and leaves the last rhythm alone. Tapping again keeps the answers, and New call clears them.
 - A pattern has 4 to 30 notes, so that it can still be tapped with a slip. A shorter call is entered twice over.
 - If a guide ticks no answer to a question, every answer suits that caller.

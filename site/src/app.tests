@@ -35,6 +35,50 @@ test "a finger taps once, and the pad stays under it as the callers come and go"
   expect tab.is_visible("11 taps") and headline(tab) == "The Bornean gibbon leads"
 }
 
+test "Done is beside the pad, and nothing moves as it comes and goes" {
+  set_time_limit(120s)
+  (width, is_editing) = (each(340, 1280), each(false, true))
+  tab = open_blank_tab()
+  tab.add_touch_screen()
+  tab.resize(width, 800)
+  tab.visit("/")
+  tab.tap("Show me an example")
+  if is_editing {
+    for control in ["The key", "Edit Bornean gibbon"] { tab.click(control) }
+  }
+
+  wait(1s)
+
+  (beside, below) = if is_editing {
+    ("Clear the taps", "Played as")
+  } else {
+    ("Tap again", "It rose")
+  }
+
+  controls = ["Tap the rhythm", beside, below]
+  before = controls.map(control => tab.bounding_box(control))
+  tab.tap("Tap the rhythm")
+  expect controls.map(control => tab.bounding_box(control)) == before
+  (pad, done) = (before[0], tab.bounding_box("Done"))
+  expect pad.x <= done.x and done.x + done.width <= pad.x + pad.width
+  expect 0 <= done.y - (pad.y + pad.height) <= 20
+  tab.tap("Done")
+  expect not tab.is_visible("Done") and controls.map(control => tab.bounding_box(control)) == before
+}
+
+test "Done doesn't scroll a pad that's partly out of sight" {
+  tab = open_tab("/")
+  tab.resize(390, 700)
+  tap_out(tab, [400, 400, 400])
+  tab.scroll_by(css(".questions"), 0, 230)
+  wait(1s)
+  before = tab.bounding_box("Tap the rhythm")
+  tab.click("Done")
+  wait(1s)
+  expect before.y < 0 and tab.bounding_box("Tap the rhythm") == before
+  expect tab.is_focused("Tap the rhythm")
+}
+
 test "the longest take is compared with a key of a hundred long patterns" {
   set_time_limit(120s)
   callers = List.filled_by(100, i => {
@@ -48,7 +92,7 @@ test "the longest take is compared with a key of a hundred long patterns" {
   expect tab.is_visible("39 taps")
   wait(200ms)
   tap_out(tab, [200])
-  expect tab.is_visible("That's as many as the key can use.")
+  expect tab.is_visible("That's as many as the key can use. Press Done when the call ends.")
   expect headline(tab) == "6 callers tie for first"
 }
 

@@ -15,7 +15,7 @@ h2 { font-size: 1.5rem; overflow-wrap: anywhere }
 .half { display: grid; grid-template-columns: minmax(0, 1fr); gap: 0.7rem; --pad-height: 13.5rem }
 .half p { margin: 0; font-size: 0.88rem }
 
-.playback { flex-wrap: nowrap; align-items: end }
+.playback { flex: 1 1 20rem; flex-wrap: nowrap; align-items: end }
 .playback label, .playback select { min-width: 0 }
 
 .ticks { display: grid; grid-template-columns: 3.7rem minmax(0, 1fr); align-items: baseline; font-size: 0.88rem }

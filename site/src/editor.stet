@@ -105,31 +105,31 @@ view Sound(edit entry: Draft) {
       recording={@entry.recording}
       hour={@entry.clues.first_where(clue => clue.question == :hour) else :dawn}
       on.tap={@entry.recording.tap(value)}
-      on.pause={@entry.recording.finish()}
-    />
-    <div class="row playback">
-      <label>
-        "Played as"
-        <select value={edit @entry.voice}>
-          for voice in Voice.all { <option value={voice.name}>{voice.label}</option> }
-        </select>
-      </label>
-      if @entry.preview() is some(preview) {
-        <PlayButton caller={preview} on.play={@entry.recording.finish()}/>
-      }
-      if @entry.recording.rhythm is not none {
-        <button
-          type="button"
-          class="end"
-          on.click={
-            @entry.recording = Recording()
-            Window.focus("pattern-pad")
-          }
-        >
-          "Clear the taps"
-        </button>
-      }
-    </div>
+      on.finish={@entry.recording.finish()}
+    >
+      <div class="row playback">
+        <label>
+          "Played as"
+          <select value={edit @entry.voice}>
+            for voice in Voice.all { <option value={voice.name}>{voice.label}</option> }
+          </select>
+        </label>
+        if @entry.preview() is some(preview) {
+          <PlayButton caller={preview} on.play={@entry.recording.finish()}/>
+        }
+        if @entry.recording.rhythm is not none {
+          <button
+            type="button"
+            on.click={
+              @entry.recording = Recording()
+              Window.focus("pattern-pad")
+            }
+          >
+            "Clear the taps"
+          </button>
+        }
+      </div>
+    </Pad>
     <p class="muted">
       "Tick every answer that a trainee might give. If you tick none for a question, any answer fits."
     </p>

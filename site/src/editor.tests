@@ -132,6 +132,25 @@ test "a pause ends a guide's take too" {
   expect tab.is_visible("Tap here to try it again.")
 }
 
+test "Done ends a guide's take, and neither saves nor closes the form" {
+  tab = open_key()
+  tab.click("Add a caller")
+  is_named_first = each(false, true)
+  if is_named_first { tab.type("Name", "Bay owl") }
+  tap_out(tab, [300, 300, 300, 300])
+  tab.click("Done")
+  expect tab.is_focused("Tap the rhythm") and not tab.is_visible("Done")
+  wait(1s)
+  tap_out(tab, odd)
+  expect is_editing(tab) and tab.count(css(".problem")) == 0 and tab.stored(:unsent, "key") is none
+
+  if not is_named_first { tab.type("Name", "Bay owl") }
+  tab.click("Save")
+  tab.type("Search the key", "Bay owl")
+  expect tab.texts(css(".name")) == ["Bay owl"] and tab.count(css("circle.note")) == 7
+  expect not tab.has_text(css(".callers"), "Made-up")
+}
+
 fn rename_gibbon(tab: BrowserTab, name: Str) {
   tab.click("Edit Bornean gibbon")
   tab.type("Name", name)

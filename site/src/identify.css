@@ -12,7 +12,7 @@
   gap: 0.9rem;
 }
 
-.pad-buttons { --gap: 0.25rem }
+.pad-buttons { --gap: 0.25rem; align-self: center }
 
 @media (width >= 58rem) {
   .identify { grid-template-columns: minmax(0, 5fr) minmax(0, 6fr) }

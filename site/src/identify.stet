@@ -15,9 +15,10 @@ pub view Identify() {
         recording={session.recording}
         hour={session.sky}
         on.tap={session.tap(value)}
-        on.pause={session.finish_take()}
-      />
-      if session.has_begun { <PadButtons/> }
+        on.finish={session.finish_take()}
+      >
+        if session.has_begun { <PadButtons/> }
+      </Pad>
       if session.puzzle is some(puzzle) { <Practice puzzle={puzzle}/> }
       if session.tapped is not none { <Questions/> }
     </section>
@@ -45,7 +46,6 @@ view PadButtons() {
       <Icon name={icons.rotate_ccw}/>"Tap again"
     </button>
     <button
-      class="end"
       on.click={
         session.start_over()
         Window.focus("pad")

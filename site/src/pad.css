@@ -1,6 +1,12 @@
 @property --sky-top { syntax: "<color>"; inherits: false; initial-value: #000 }
 @property --sky-low { syntax: "<color>"; inherits: false; initial-value: #000 }
 
+.pad-and-controls { display: grid; grid-template-columns: minmax(0, 1fr); gap: 0.7rem }
+.below { display: flex; flex-flow: row-reverse wrap; justify-content: space-between; gap: 0.5rem }
+
+/* Done's place is kept while it's away, so that nothing moves as it comes and goes. */
+.done { display: grid; flex: 1 1 4.2rem; min-width: 0; max-width: 8rem; min-height: 2.75rem }
+
 .pad {
   position: relative;
   display: grid;

@@ -1,4 +1,5 @@
 // The pad that a rhythm is tapped on, by a finger, a mouse, Space or Enter.
+import browser
 import ./clues { Clue }
 import ./recording { Recording, longest_gap }
 import ./rhythm { fewest_taps, most_taps }
@@ -9,8 +10,16 @@ data Ripple { key id: Int, x: F64, y: F64 }
 
 const most_ripples = 6
 
-// The sky behind the forest is that of `hour`. `on.tap` is sent the time in milliseconds.
-pub view Pad(id: HtmlName, recording: Recording, hour: Clue, on.tap: Int, on.pause) {
+// The sky behind the forest is that of `hour`. `on.tap` is sent the time in milliseconds, and
+// `on.finish` hears of a long pause or of Done. `children` are controls that share Done's row.
+pub view Pad(
+  id: HtmlName,
+  recording: Recording,
+  hour: Clue,
+  children: view(),
+  on.tap: Int,
+  on.finish,
+) {
   var ripples: List<Ripple> = []
   var presses = 0
 
@@ -19,7 +28,21 @@ pub view Pad(id: HtmlName, recording: Recording, hour: Clue, on.tap: Int, on.pau
     restart on recording.pressed_at
 
     await sleep(Duration.from_ms(longest_gap + 1))
-    await on.pause()
+
+    // Done is about to go, and mustn't take the focus with it.
+    if document.active_element?.id == "{id}-done" { take_focus() }
+    await on.finish()
+  }
+
+  fn finish() {
+    take_focus()
+    on.finish()
+  }
+
+  // Window.focus would scroll a pad that's partly out of sight.
+  fn take_focus() {
+    pad = document.get_element_by_id(id) else panic("the pad is drawn")
+    pad.focus(prevent_scroll: true)
   }
 
   // The event's own time is used, since a slow phone may run the handler late.
@@ -41,41 +64,51 @@ pub view Pad(id: HtmlName, recording: Recording, hour: Clue, on.tap: Int, on.pau
     if not event.repeat { press(event.time_stamp) }
   }
 
-  // A screen reader's press is a click with no pointer behind it, which has a count of 0.
-  <button
-    type="button"
-    id={id}
-    class="plain pad {hour.name}"
-    aria-label="Tap the rhythm"
-    aria-describedby="{id}-status"
-    autofocus
-    on.pointerdown={press_at(event)}
-    on.keydown={press_key(event)}
-    on.click={if event.click_count == 0 { press(event.time_stamp) }}
-  >
-    for ripple in @ripples {
-      <span class="ripple" style.left="{ripple.x}%" style.top="{ripple.y}%"></span>
-    }
-    <span class="words" id="{id}-status">
-      (title, hint) = words(recording)
-      <strong>{title}</strong>
-      <span>{hint}</span>
-    </span>
-    <span class="taps">
-      if recording.is_under_way() {
-        <Strip times={recording.taps} label="Your taps so far"/>
-      } else if recording.rhythm is some(rhythm) {
-        <Strip times={rhythm.taps} label="Your taps"/>
+  <div class="pad-and-controls">
+    // A screen reader's press is a click with no pointer behind it, which has a count of 0.
+    <button
+      type="button"
+      id={id}
+      class="plain pad {hour.name}"
+      aria-label="Tap the rhythm"
+      aria-describedby="{id}-status"
+      autofocus
+      on.pointerdown={press_at(event)}
+      on.keydown={press_key(event)}
+      on.click={if event.click_count == 0 { press(event.time_stamp) }}
+    >
+      for ripple in @ripples {
+        <span class="ripple" style.left="{ripple.x}%" style.top="{ripple.y}%"></span>
       }
-    </span>
-    if recording.is_under_way() {
-      <span
-        class="fuse"
-        key={recording.pressed_at}
-        style.animation-duration="{longest_gap}ms"
-      ></span>
-    }
-  </button>
+      <span class="words" id="{id}-status">
+        (title, hint) = words(recording)
+        <strong>{title}</strong>
+        <span>{hint}</span>
+      </span>
+      <span class="taps">
+        if recording.is_under_way() {
+          <Strip times={recording.taps} label="Your taps so far"/>
+        } else if recording.rhythm is some(rhythm) {
+          <Strip times={rhythm.taps} label="Your taps"/>
+        }
+      </span>
+      if recording.is_under_way() {
+        <span
+          class="fuse"
+          key={recording.pressed_at}
+          style.animation-duration="{longest_gap}ms"
+        ></span>
+      }
+    </button>
+    <div class="below">
+      <div class="done">
+        if recording.is_under_way() {
+          <button type="button" id="{id}-done" class="primary" on.click={finish()}>"Done"</button>
+        }
+      </div>
+      children()
+    </div>
+  </div>
 }
 
 pub fn milliseconds(time_stamp: F64) -> Int {
@@ -87,10 +120,13 @@ fn percent(part: F64, whole: F64) -> F64 { 100.0 * part / max(whole, 1.0) }
 fn words(recording: Recording) -> (Text, Text) {
   count = recording.taps.size
   if recording.is_full() {
-    return ("{most_taps} taps", "That's as many as the key can use.")
+    return ("{most_taps} taps", "That's as many as the key can use. Press Done when the call ends.")
   }
 
-  if count >= fewest_taps { return ("{count} taps", "Keep going until the call ends.") }
+  if count >= fewest_taps {
+    return ("{count} taps", "Keep going, and press Done when the call ends.")
+  }
+
   if count > 0 { return (count.with_noun("tap", "taps"), "Keep going…") }
 
   match recording.rhythm {

@@ -1,5 +1,7 @@
 import test_tabs { BrowserTab, css, open_tab, wait }
-import ./fingers { gibbon, headline, leaders, likely_names, open_key, set_answer, tap_out }
+import ./fingers {
+  gibbon, headline, leaders, likely_names, open_key, set_answer, tap_out, whole_gibbon,
+}
 
 with test_tabs
 
@@ -8,7 +10,7 @@ fn says(tab: BrowserTab) -> List<Text> { tab.texts(css(".pad .words > *")) }
 test "the pad counts taps, and draws each where it fell" {
   tab = open_tab("/")
   tap_out(tab, [500, 300, 200])
-  expect says(tab) == ["4 taps", "Keep going until the call ends."]
+  expect says(tab) == ["4 taps", "Keep going, and press Done when the call ends."]
   places = [2, 3, 4, 5].map(n => tab.attribute(css(".pad circle:nth-child({n})"), "cx") else "")
   expect places == ["0.0%", "50.0%", "80.0%", "100.0%"]
 }
@@ -130,7 +132,7 @@ test "the pad's own timer waits out a pause of twenty seconds, whatever came bef
 test "the pad's own timer waits no longer for a call that has shown itself to be slow" {
   tab = open_tab("/")
   tap_out(tab, [5000, 14_900])
-  expect says(tab) == ["3 taps", "Keep going until the call ends."]
+  expect says(tab) == ["3 taps", "Keep going, and press Done when the call ends."]
   wait(20_100ms)
   expect says(tab) == ["3 taps", "Tap here to try it again."]
 }
@@ -140,9 +142,11 @@ test "a press's time is rounded to the millisecond" {
 }
 
 test "a call that goes on past forty taps isn't replaced by its own end" {
+  set_time_limit(120s)
   tab = open_tab("/")
   tap_out(tab, List.filled(45, 5000))
-  expect says(tab) == ["40 taps", "That's as many as the key can use."]
+  expect says(tab)
+    == ["40 taps", "That's as many as the key can use. Press Done when the call ends."]
   wait(20_100ms)
   expect says(tab) == ["40 taps", "Tap here to try it again."]
 }
@@ -210,4 +214,94 @@ test "turning to a control in the editor ends a guide's take" {
   expect not is_taking(tab, "pattern-pad")
   expect tab.is_checked("Night") == (control == 1)
   expect tab.value("Played as") == if control == 2 { "hoot" } else { "whistle" }
+}
+
+fn is_busy(tab: BrowserTab) -> Bool { tab.attribute(css(".verdict"), "aria-busy") == "true" }
+
+test "Done is there from the first tap until the pause has ended the take" {
+  tab = open_tab("/")
+  expect not tab.is_visible("Done")
+  tab.click("Tap the rhythm")
+  expect tab.is_visible("Done")
+  tab.click("Done")
+  expect says(tab) == ["Tap the call here", "It takes at least 3 taps."]
+
+  tap_out(tab, whole_gibbon)
+  wait(19s)
+  expect tab.is_visible("Done") and is_busy(tab)
+  wait(2s)
+  expect not tab.is_visible("Done") and not is_busy(tab)
+  expect leaders(tab) == ["No. 1: Bornean gibbon, 100"]
+}
+
+test "Done keeps the rhythm and the answers, and the next tap begins a new take" {
+  tab = open_tab("/")
+  tap_out(tab, gibbon)
+  tab.click("It rose")
+  tap_out(tab, whole_gibbon)
+  expect is_busy(tab)
+  tab.press("tab")
+  expect tab.is_focused("Done")
+  tab.press(each("enter", "space"))
+  expect not is_busy(tab) and tab.is_focused("Tap the rhythm")
+  expect says(tab) == ["11 taps", "Tap here to try it again."]
+  expect headline(tab) == "Probably the Bornean gibbon"
+
+  wait(1s)
+  tap_out(tab, whole_gibbon)
+  expect says(tab)[0] == "11 taps" and leaders(tab) == ["No. 1: Bornean gibbon, 100"]
+
+  // Two taps are too few to take its place.
+  tab.click("Done")
+  tap_out(tab, [400])
+  tab.click("Done")
+  expect says(tab)[0] == "11 taps" and leaders(tab) == ["No. 1: Bornean gibbon, 100"]
+}
+
+test "Done changes nothing in the lists or the questions, however long the take" {
+  set_time_limit(120s)
+  tab = open_tab("/")
+  tab.click("Show me an example")
+  set_answer(tab, "Tune", "level")
+  tap_out(tab, List.filled(each(0, 1, 2, 6, 41), 300))
+  before = tab.texts(css(".findings, .questions"))
+  tab.click("Done")
+  expect before.size == 2 and tab.texts(css(".findings, .questions")) == before
+  expect tab.value("Tune") == "level" and not is_busy(tab)
+}
+
+test "two tries with no long pause and nothing pressed between them are one take" {
+  tab = open_tab("/")
+  tap_out(tab, [400, 400, 400])
+  wait(5s)
+  tap_out(tab, [400, 400, 400])
+  expect says(tab)[0] == "8 taps"
+}
+
+test "Enter that's held on Done isn't a tap once the pad has the focus" {
+  tab = open_tab("/")
+  tap_out(tab, [400, 400])
+  tab.press("tab")
+  tab.key_down("enter")
+  wait(600ms)
+  tab.key_repeat("enter")
+  tab.key_up("enter")
+  expect says(tab) == ["3 taps", "Tap here to try it again."]
+}
+
+test "a pause moves the focus from Done to the pad, and from nowhere else" {
+  (is_editing, stops) = (each(false, true), each(1, 2))
+  tab = open_tab("/")
+  if is_editing {
+    for control in ["The key", "Add a caller"] { tab.click(control) }
+  }
+
+  tap_out(tab, [400, 400])
+  tab.press("tab")
+  expect tab.is_focused("Done")
+  if stops == 2 { tab.press("tab") }
+  wait(21s)
+  expect tab.is_focused(
+    if stops == 1 { "Tap the rhythm" } else if is_editing { "Played as" } else { "Tap again" }
+  )
 }

@@ -1,5 +1,5 @@
 // Turns presses of the pad into a rhythm. A take is one attempt at tapping it, and ends with a
-// pause.
+// long pause or when she says so.
 import ./rhythm { Rhythm, Time, most_taps }
 
 // Presses that are closer than this, in milliseconds, are two fingers landing together.

@@ -33,9 +33,14 @@ tested claim if @recording.rhythm is not none {
 
 pub fn tap(now: Int) { @recording.tap(now) }
 
-// Turning to another control means that she's done tapping. A click on nothing doesn't, since that
-// may be a finger that missed the pad.
-pub fn finish_take() { @recording.finish() }
+// Pressing Done or turning to another control means that she's done tapping. A click on nothing
+// doesn't, since that may be a finger that missed the pad.
+pub fn finish_take() {
+  claim not @recording.is_under_way()
+  claim @recording.rhythm == old @recording.rhythm and @answers == old @answers
+
+  @recording.finish()
+}
 
 pub fn answer(clue: Clue) {
   @recording.finish()
