@@ -34,6 +34,17 @@ pub fn open_key() -> BrowserTab {
   tab
 }
 
+pub fn load(tab: BrowserTab, contents: [u8]) {
+  tab.add_file("key.json", "application/json", contents)
+  tab.type(css("input[type=file]"), "key.json")
+}
+
+pub fn other_device() -> BrowserTab {
+  tab = open_tab("/", browser: "phone")
+  tab.click("The key")
+  tab
+}
+
 // What a key with these callers looks like when it's saved, or in a file.
 pub fn key_text(callers: List<Caller>) -> Text { `{"callers":` + json.encode(callers) + "}" }
 

@@ -1,21 +1,10 @@
-import test_tabs { BrowserTab, css, open_tab }
+import test_tabs { BrowserTab, css }
 import ./caller { Caller }
-import ./fingers { key_text, open_key }
+import ./fingers { key_text, load, open_key, other_device }
 import ./helpers { steady_caller }
 import ./samples
 
 with test_tabs
-
-fn load(tab: BrowserTab, contents: [u8]) {
-  tab.add_file("key.json", "application/json", contents)
-  tab.type(css("input[type=file]"), "key.json")
-}
-
-fn other_device() -> BrowserTab {
-  tab = open_tab("/", browser: "phone")
-  tab.click("The key")
-  tab
-}
 
 // The file of a guide who has renamed the gibbon and removed the tokay.
 fn guides_file() -> List<u8> {
