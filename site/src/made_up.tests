@@ -1,13 +1,19 @@
 import test_tabs { BrowserTab, css }
-import ./fingers { leaders, load, open_key, other_device, tap_out, whole_gibbon }
+import ./caller { Caller }
+import ./fingers { key_text, leaders, load, open_key, other_device, tap_out, whole_gibbon }
+import ./rhythm { Rhythm }
+import ./samples
 
 with test_tabs
 
-// The marks that are shown in one part of the page.
-fn marks_in(tab: BrowserTab, part: Str) -> List<Text> {
-  words = tab.texts(css(part)).join(" ")
+fn marks_among(words: Str) -> List<Text> {
   all: List<Text> = ["Made-up sample", "Made-up rhythm"]
   all.filter(mark => words.contains(mark))
+}
+
+// The marks that are shown in one part of the page.
+fn marks_in(tab: BrowserTab, part: Str) -> List<Text> {
+  marks_among(tab.texts(css(part)).join(" "))
 }
 
 // The gibbon's marks under The key, and then in the list when these gaps are tapped.
@@ -60,4 +66,74 @@ test "the mark goes once another rhythm has been saved" {
   expect gibbons_marks(tab, hers) == ([], [])
   tab.reload()
   expect gibbons_marks(tab, hers) == ([], [])
+}
+
+table Change | mark: Str? {
+  nothing    | "Made-up sample"
+  stray_taps | "Made-up sample"
+  name       | "Made-up rhythm"
+  species    | "Made-up rhythm"
+  kind       | "Made-up rhythm"
+  voice      | "Made-up rhythm"
+  clue       | "Made-up rhythm"
+  tip        | "Made-up rhythm"
+  guide      | "Made-up rhythm"
+  rhythm     | none
+}
+
+test "whatever a guide changes, the editor and the key mark a sample until it's been retapped" {
+  set_time_limit(120s)
+  change = each(Change.all)
+  tab = open_key()
+  tab.type("Search the key", "Gekko")
+  tab.click("Edit Tokay gecko")
+  match change {
+    :nothing => {}
+    :stray_taps => tap_out(tab, [300])
+    :name => tab.type("Name", "Tokek")
+    :species => tab.type("Scientific name", "Gekko albomaculatus")
+    :kind => tab.type("Kind of animal", "frog")
+    :voice => tab.type("Played as", "hoot")
+    :clue => tab.click("Dawn")
+    :tip => tab.type("What to listen for next", "")
+    :guide => tab.type("Your name", "Jumiah")
+    :rhythm => tap_out(tab, [320, 950, 330])
+  }
+
+  expected: List<Text> = if change.mark is some(mark) { [mark] } else { [] }
+  expect marks_in(tab, "dialog") == expected
+  tab.click("Save")
+  expect tab.count(css("tbody tr")) == 1 and marks_in(tab, ".callers") == expected
+}
+
+// What a saved key may hold in place of the sample at this position, and how that should be marked.
+fn versions_of(at: Int) -> List<(Caller, List<Text>)> {
+  sample = samples.all[at]
+  own = Caller { ..sample, guide: "Jumiah", is_sample: false }
+  var gaps = sample.pattern.gaps()
+  gaps[at % gaps.size] += 1
+  [
+    (sample, ["Made-up sample"]),
+    (own, ["Made-up rhythm"]),
+    (
+      Caller { ..own, pattern: Rhythm { taps: sample.pattern.taps.map(time => time + 50) } },
+      ["Made-up rhythm"],
+    ),
+    (Caller { ..own, pattern: Rhythm.from_gaps(gaps) }, []),
+    (Caller { ..own, pattern: samples.all[(at + 1) % samples.all.size].pattern }, []),
+    (Caller { ..own, id: "her own {at}" }, []),
+  ]
+}
+
+test "in a key that's already saved, just the callers with their own sample's rhythm are marked" {
+  set_time_limit(120s)
+  turn = each(0..6)
+  versions = List.filled_by(samples.all.size, at => versions_of(at)[(at + turn) % 6])
+  tab = open_key()
+  tab.store(:unsent, "key", key_text(versions.map(it => it.0)))
+  rows = tab.texts(css("tbody tr"))
+  for (caller, marks) in versions {
+    row = rows.first_where(it => it.starts_with(caller.name)) else panic("it has no row")
+    expect (caller.name, marks_among(row)) == (caller.name, marks)
+  }
 }
