@@ -58,6 +58,7 @@ These are proved for every key and all answers.
 - **Save loses no entry but the one version that it's told to replace.** That this is the version the guide opened, or a newer one that she said yes to, is only tested.
 - **Remove takes one entry, and Remove the samples takes only samples.** Undo and Bring back the samples overwrite no guide's entry. No two callers have the same id.
 - **No file or Undo puts a made-up sample in place of a guide's own entry,** and no sample keeps Undo from bringing hers back.
+- **A caller that still has its sample's invented rhythm is marked as made up,** whatever else was changed, and a guide's entry with any other rhythm never is. Nor is a caller that she added herself. The mark is worked out from the entry, so older keys and files get it too. That the page shows it, and that the editor keeps a rhythm that wasn't retapped, is only tested.
 - **A saved key that couldn't be read is discarded only after a yes.** That it's set aside, warned about and offered as a file is only tested.
 
 The first four are proved of the key's own operations. The compiler also checks that only six small functions write to storage. That the five in library.stet just call those operations is only tested, as are the wording of each question and that a failed Save leaves the key as it was. The claims about a yes rest on Stet's experimental model of a page. A browser has no lock on its storage, so if two tabs save within a few milliseconds, one change can be lost.
@@ -79,7 +80,7 @@ The size of a rhythm and the ids in a key are checked at run time as a key is re
 - A take of fewer than three taps is dropped, and leaves the last rhythm alone. Tapping again keeps the answers, and New call clears them.
 - A pattern has 4 to 30 notes, so that it can still be tapped with a slip. A shorter call is entered twice over.
 - If a guide ticks no answer to a question, every answer suits that caller.
-- A sample that's been changed is the guide's own, and Remove the samples leaves it.
+- A sample that's been changed is the guide's own, and Remove the samples leaves it. Until another rhythm is saved for it, it's marked "Made-up rhythm" among the likely callers, under The key and in the editor. An untouched one is marked "Made-up sample". The editor shows the mark that Save would give.
 - Loading a file adds its callers, asks before replacing any, and removes none. Its sample of a caller that a guide has made her own is passed over. Anyone with the device can change the key.
 - If a caller is changed elsewhere while its form is open, Save asks before replacing the newer version. If it's removed meanwhile, Save puts it back.
 - If the saved key can't be read, the page uses the samples and keeps the old text. A warning stays, with a button that saves the text as a file, until a guide discards it.

@@ -7,6 +7,7 @@ import ./caller { Caller, Kind, Voice }
 import ./clues { Clue, Question }
 import ./draft { Draft }
 import ./library
+import ./made_up { Mark }
 import ./pad { Pad }
 import ./play_button { PlayButton }
 import ./recording { Recording }
@@ -44,6 +45,11 @@ view Form(original: Draft, source: Caller?) {
   var has_tried_saving = false
   var has_failed = false
   live title = if source is none { "Add a caller" } else { "Edit {original.name}" }
+  live is_changed = source is none or original.finished() != @entry.finished()
+
+  // The caller as Save would leave it. An untouched sample stays a sample.
+  live outcome = if @is_changed { @entry.preview() } else { source }
+  live mark = if @outcome is some(caller) { made_up.mark(caller) } else { none }
 
   task guard_changes {
     run while @entry != original
@@ -54,7 +60,7 @@ view Form(original: Draft, source: Caller?) {
   fn save() {
     @has_tried_saving = true
     caller = @entry.finished() else return
-    if source is none or original.finished() != caller {
+    if @is_changed {
       attempt = await library.put(caller, source)
       @has_failed = attempt == :failed
       if attempt != :done { return }
@@ -83,7 +89,7 @@ view Form(original: Draft, source: Caller?) {
       <h2>{@title}</h2>
       <div class="halves">
         <Sound entry={edit @entry}/>
-        <Facts entry={edit @entry}/>
+        <Facts entry={edit @entry} mark={@mark}/>
       </div>
       <footer>
         if @has_tried_saving and @entry.problem() is some(problem) {
@@ -155,12 +161,17 @@ view Ticks(question: Question, edit entry: Draft) {
   </div>
 }
 
-view Facts(edit entry: Draft) {
+view Facts(edit entry: Draft, mark: Mark?) {
   // Only the rhythm and the clues are read, so typing doesn't compare the whole key again.
   live heard = Draft { id: @entry.id, recording: @entry.recording, clues: @entry.clues }
   live lookalikes = @heard.lookalikes(library.callers)
 
   <div class="half">
+    if mark is some(shown) {
+      <p class="alert warning">
+        <span><b>{shown.label}</b>": the timing is invented. Retap it from the real call."</span>
+      </p>
+    }
     <label>"Name" <input maxlength="80" value={edit @entry.name}/></label>
     <label>"Scientific name" <input maxlength="80" value={edit @entry.species}/></label>
     <label>

@@ -4,6 +4,7 @@ import ./asking
 import ./caller { fewest_notes }
 import ./diagram
 import ./editor
+import ./made_up
 import ./name_tag { NameTag }
 import ./outlook { Place }
 import ./play_button { PlayButton }
@@ -105,7 +106,7 @@ view Workings(candidate: Candidate, tapped: Rhythm) {
     <li>"Spacing {candidate.shape.fit.spacing}"</li>
     <li>"Acceleration {candidate.shape.fit.acceleration}"</li>
     if notes != tapped.size() { <li>"{notes} notes to your {tapped.size()}"</li> }
-    if candidate.caller.is_sample { <li>"Made-up sample"</li> }
+    if made_up.mark(candidate.caller) is some(mark) { <li>{mark.label}</li> }
     if wording.slip_note(candidate.shape.slip) is some(note) { <li class="caveat">{note}</li> }
     if candidate.is_out_of_hours(session.heard) {
       <li class="caveat">{wording.hour_note(candidate)}</li>

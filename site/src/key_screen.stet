@@ -7,6 +7,7 @@ import ./caller { Caller }
 import ./clues { Question }
 import ./editor
 import ./library
+import ./made_up { Mark }
 import ./name_tag { NameTag }
 import ./play_button { PlayButton }
 import ./speaker
@@ -21,11 +22,13 @@ data Entry {
   place: Text,
   hour: Text,
   source: Text,
+  warning: Text,
 }
 
 Entry is fields.Fields
 
 fn entry_for(caller: Caller) -> Entry {
+  mark = made_up.mark(caller)
   Entry {
     id: caller.id,
     name: caller.name,
@@ -33,7 +36,8 @@ fn entry_for(caller: Caller) -> Entry {
     sound: ticked(caller, [:tune, :pitch]),
     place: ticked(caller, [:height, :habitat]),
     hour: ticked(caller, [:hour]),
-    source: if caller.is_sample { "Made-up sample" } else { caller.guide },
+    source: if mark is some(:sample) { Mark.sample.label } else { caller.guide },
+    warning: if mark is some(:rhythm) { Mark.rhythm.label } else { "" },
   }
 }
 
@@ -74,7 +78,7 @@ view Callers() {
     data_table.column("sound", "Pitch", sortable: false, width: 125),
     data_table.column("place", "Place", sortable: false),
     data_table.column("hour", "Hour", sortable: false, width: 105),
-    data_table.column("source", "Entered by", width: 115),
+    data_table.column("source", "Entered by", width: 115, also_shows: ["warning"]),
     data_table.actions_column("Changes", width: 84),
   ]
   live entries = library.callers.map(entry_for)
@@ -93,6 +97,7 @@ view Callers() {
       match field {
         "name" => <NameTag caller={caller}/>
         "rhythm" => <Pattern caller={caller}/>
+        "source" => <Source entry={entry}/>
         "actions" => <Buttons caller={caller}/>
         else => <span class="fact">{@table.cell_text(entry, field)}</span>
       }
@@ -108,6 +113,13 @@ view Pattern(caller: Caller) {
       label="{caller.pattern.size()} notes"
       sounding={speaker.sounding_note(caller.id)}
     />
+  </div>
+}
+
+view Source(entry: Entry) {
+  <div>
+    <span class="fact">{entry.source}</span>
+    if not entry.warning.is_empty() { <span class="fact warning">{entry.warning}</span> }
   </div>
 }
 

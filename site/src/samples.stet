@@ -1,5 +1,6 @@
 // The key that the page starts with. The animals are real, but their rhythms and clues are made up.
 // They come in families that share a rhythm, so that the questions have something to settle.
+// Don't change an id or a rhythm here, since made_up.stet knows a guide's saved copy by those two.
 import ./caller { Caller }
 import ./rhythm { Rhythm }
 
