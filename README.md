@@ -16,17 +16,6 @@ It's written in Stet, whose pages are experimental, and has only been tried in C
     stet test --scripts # runs the tests, some of them in Chromium, and one with Python
     stet release        # writes the site to site/dist
 
-## Questions for the owner
-
-The brief says that one missed or extra tap never eliminates a candidate. The first three are cases in which it can.
-
-1. **Should a pause end a take at all?** It does after ten seconds, or up to fifteen in a slow call, and no length suits everyone. With notes five seconds apart or more, one missed tap can cut the call in two: at eight seconds, five of the samples can drop off their own list. The first screen says to tap such a call faster than life. Yet someone who retaps within ten seconds, touching nothing else, has both takes joined, and a screen reader's verdict waits that long. A Done button would cure the first and the last, at the price of a press after every call.
-2. **Should two presses within 30 ms count as one tap?** They do, so that two fingers can tap together. An extra press just *before* a tap then makes that tap up to 29 ms early. No sample is lost by that at its own speed, but the Indian cuckoo can be at three times its speed. Counting every press would keep the rule, and would make two-fingered tapping useless.
-3. **Is it enough that the true rhythm survives one slip?** A caller that's listed only because a slip was supposed can drop below 70 with a real one, and moves down to the rest of the key. Any cutoff has such an edge, so the alternative is to rank the whole key with none.
-4. **Should a changed sample still be marked as made up?** Any change, even to its tip, makes it the guide's own, though its rhythm may still be invented. The alternative is to keep the mark until it's been retapped.
-5. **Should a file's replacements be chosen one by one?** One yes takes them all, with no Undo, and the page can't tell which version is newer. A file also brings back any samples that it has.
-6. **Should unsaved work outlast the tab?** The browser asks before it leaves a changed form, but a phone may discard a tab without asking. A trainee's taps and answers never outlast a reload.
-
 ## How it matches
 
 The **shape score,** from 0 to 100, is the mean of *spacing* (each gap against the next) and *acceleration* (each gap against the one half a call later), less something if the numbers of notes differ. The taps are also read as if any one were extra, or one were missed, which costs up to 8 points. The best reading counts.
@@ -39,11 +28,11 @@ A caller is **likely** if it scores 70 or more and no answer about pitch or plac
 
 These are proved for every key and all answers.
 
-- **Tapping the same rhythm uniformly faster or slower leaves its shape score exactly the same.** That's proved from the presses of the pad, for 3 to 40 of them that are 30 ms to twenty seconds apart at both speeds. The times are whole milliseconds, so rounding them can move a score. A caller's own rhythm scores 100 at any tempo.
+- **Tapping the same rhythm uniformly faster or slower leaves its shape score exactly the same.** That's proved from the presses of the pad, for 3 to 40 of them that are 30 ms to twenty seconds apart at both speeds. The times are rounded to whole milliseconds, which can move a score. A caller's own rhythm scores 100 at any tempo.
 - **One missed or extra tap never eliminates a candidate by itself.** If a caller is likely with no slip allowed for, it's still listed as likely with any one press left out or added, even before the call or after it. That's proved from the presses to the list, for calls of 4 to 39 taps with gaps from 30 ms to under ten seconds. For any rhythm, the slip costs at most 8 points. It stops in these places:
   - If notes are ten seconds apart or more, a missed tap may end the take early. Three taps less one make no rhythm, and taps after the fortieth are ignored.
-  - An extra press less than 30 ms *before* a tap is taken for that tap, which then counts as a little early.
-  - A caller that already needed one slip forgiven can drop below 70 with a second, and then moves down to the rest of the key.
+  - Presses within 30 ms of each other are one tap, so that two fingers can tap together. So an extra press just *before* a tap makes that tap a little early, which can lose a caller in a very quick call.
+  - Only one slip is forgiven. A caller that already needed one can drop below 70 with a second, and then moves down to the rest of the key.
 - **However long she goes on tapping,** presses that are 30 ms to twenty seconds apart make one take, which keeps the first forty.
 - **Done ends the take, and keeps its rhythm and her answers,** so the next press begins a new one. That the button does just that, and leaves the list as it was, is only tested.
 - **Tied candidates are all listed,** at the same rank, and marked as joint. That includes a tie between 100 at an unusual hour and 85 at a usual one. Callers that don't tie never share a rank. The list is best first, and everyone who shares first place is a leader.
@@ -76,17 +65,20 @@ The size of a rhythm and the ids in a key are checked at run time as a key is re
 
 ## Choices that the brief left open
 
-- A pause of more than twenty seconds ends a take, whatever came before it. That leaves room for a missed tap in any call whose notes are under ten seconds apart. Done ends a take at once, and a screen reader then speaks the verdict. So does answering, playing a call, changing screens or filling in the editor, and Tap again starts a new one. Two tries with no long pause and nothing pressed between them are one take. Presses within 30 ms of each other count as one, and times are rounded to the millisecond.
+- A pause of more than twenty seconds ends a take, whatever came before it. That leaves room for a missed tap in any call whose notes are under ten seconds apart.
+- Done ends a take at once, as does answering, playing a call, changing screens or filling in the editor. Tap again clears it for a new one. A screen reader speaks the verdict once the take has ended.
+- Two tries with no long pause and nothing pressed between them are one take.
 - A take of fewer than three taps is dropped, and leaves the last rhythm alone. Tapping again keeps the answers, and New call clears them.
 - A pattern has 4 to 30 notes, so that it can still be tapped with a slip. A shorter call is entered twice over.
 - If a guide ticks no answer to a question, every answer suits that caller.
-- A sample that's been changed is the guide's own, and Remove the samples leaves it. Until another rhythm is saved for it, it's marked "Made-up rhythm" among the likely callers, under The key and in the editor. An untouched one is marked "Made-up sample". The editor shows the mark that Save would give.
-- Loading a file adds its callers, asks before replacing any, and removes none. Its sample of a caller that a guide has made her own is passed over. Anyone with the device can change the key.
+- A sample that's been changed is the guide's own, and Remove the samples leaves it. Until another rhythm is saved for it, it's marked "Made-up rhythm" among the likely callers, under The key and in the editor. An untouched one is marked "Made-up sample". The editor shows the mark that Save would give. Callers that are ruled out or of a different rhythm, mystery calls and the four on the first screen show no marks.
+- Loading a file adds its callers, asks before replacing any, and removes none. One yes takes all of its replacements, with no Undo. It also brings back any samples that it has, but its sample of a caller that a guide has made her own is passed over. Anyone with the device can change the key.
 - If a caller is changed elsewhere while its form is open, Save asks before replacing the newer version. If it's removed meanwhile, Save puts it back.
+- Unsaved work doesn't outlast the tab. The browser asks before it leaves a changed form, but a phone may discard a tab without asking. A trainee's taps and answers never outlast a reload.
 - If the saved key can't be read, the page uses the samples and keeps the old text. A warning stays, with a button that saves the text as a file, until a guide discards it.
 
 ## The code
 
-It's all in site/src. The rules have no vars or views: recording turns presses into a rhythm, fit, slip and shape score it, ranking and asking use the scores, and outlook gathers what the page lists. The longer proofs are in the files that end in _proofs, and the claims about the whole page are in app.stet. The state is in session, library and speaker, and the views start at app.stet.
+It's all in site/src. The rules have no vars or views: recording turns presses into a rhythm, fit, slip and shape score it, ranking and asking use the scores, outlook gathers what the page lists, and made_up says which callers are marked. The longer proofs are in the files that end in _proofs, and the claims about the whole page are in app.stet. The state is in session, library and speaker, and the views start at app.stet.
 
 The page uses Stet's look, icons, tabs, dialog, toasts, uploads and data_table. It leaves widgets/shortcuts, since its only key is a tap on the pad, which needs the press's own time and has no use for a palette.
