@@ -18,9 +18,24 @@ It's written in Stet, whose pages are experimental, and has only been tried in C
 
 ## How it matches
 
-The **shape score,** from 0 to 100, is the mean of *spacing* (each gap against the next) and *acceleration* (each gap against the one half a call later), less something if the numbers of notes differ. The taps are also read as if any one were extra, or one were missed, which costs up to 8 points. The best reading counts.
+The **shape score,** from 0 to 100, comes from *spacing* (each gap against the next) and *acceleration* (each gap against the one half a call later). The taps are read in up to three ways, and the best reading counts.
+
+- **As the whole call.** That scores the mean of the two, less something if the numbers of notes differ.
+- **As a call that goes on repeating,** if a guide has said that it repeats every N notes, and there are at least six taps and more than N. Its *phrase* is N gaps, each the mean of the pattern's gaps at that place, to the nearest millisecond. The taps are compared with that phrase over and over, starting from each of its notes.
+- **As part of the call,** if there are at least six taps, and fewer than its notes. They're compared with each unbroken run of that many notes. That costs 10 points, and may take a caller below 70.
+
+The last two go tap for note, and score the lower of spacing and acceleration. Each reading is also tried as if any one tap were extra, or one were missed, and the taps are counted once that's mended. A slip costs up to 8 points, after the 10 for a part, and stops short of taking a caller below 70. In a tie, no slip is preferred, then the whole call, then repeating, then the earliest run.
 
 A caller is **likely** if it scores 70 or more and no answer about pitch or place contradicts it. Likely callers are ranked by their score, less 15 at an unusual hour. The rest of the key is listed below them. The next question is the one that's expected to count against the most rivals, with front runners weighing more than long shots.
+
+If the only likely caller matched as part of its call, the verdict is "Perhaps the …". "Add this call to the key" is offered when no caller is likely, or every likely one matched in part, but never for the example's invented rhythm.
+
+### What may not match
+
+- Fewer than six taps, or no more than N, are only compared with the whole call. So a dozen taps won't do for a phrase of twelve notes or more.
+- Two tries joined by a pause may not match, since the pause is taken for one of the call's gaps.
+- A call goes on repeating only if its entry says so. In older keys and files, untouched samples get their N and no guide's entry gets one, not even a sample that she has changed.
+- Only the first forty taps are used, and the tempo is taken to be the same all through them.
 
 ## The rules, and what's proved
 
