@@ -26,7 +26,7 @@ pub view Findings(tapped: Rhythm) {
       <h2>{@verdict.headline}</h2>
       <p>{@verdict.detail}</p>
     </hgroup>
-    if session.likely.is_empty() and tapped.size() >= fewest_notes {
+    if session.likely.is_empty() and tapped.size() >= fewest_notes and not session.is_example {
       <button
         class="add"
         on.click={

@@ -15,6 +15,7 @@ pub var answers = Answers()
 pub var puzzle: Mystery? = none
 
 pub live tapped = @recording.rhythm
+pub live is_example = @tapped == example
 pub live heard = @answers.clues
 pub live has_begun = @tapped is not none or @answers != Answers() or @puzzle is not none
 

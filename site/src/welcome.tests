@@ -1,5 +1,5 @@
 import test_tabs { css, open_tab }
-import ./fingers { headline }
+import ./fingers { headline, set_answer, tap_out, whole_gibbon }
 
 with test_tabs
 
@@ -26,4 +26,20 @@ test "one caller of each shape can be played, and the keys are then on the pad" 
     == ["Bornean gibbon", "Great argus", "Bornean horned frog", "Maroon langur"]
   tab.click("Play Great argus")
   expect tab.is_visible("Stop Great argus") and tab.is_focused("Tap the rhythm")
+}
+
+test "the example's invented rhythm is never offered to the key, but her own is" {
+  tab = open_tab("/")
+  tab.click("Show me an example")
+  set_answer(tab, "Height", "ground")
+  expect headline(tab) == "No caller fits all of that"
+  expect not tab.is_visible("Add this call to the key")
+
+  // Two taps are too few to take the example's place.
+  tap_out(tab, [400])
+  tab.click("Done")
+  expect not tab.is_visible("Add this call to the key")
+
+  tap_out(tab, whole_gibbon)
+  expect tab.value("Height") == "ground" and tab.is_visible("Add this call to the key")
 }
