@@ -40,7 +40,10 @@ pub data Caller {
   tip: Text = "",
   guide: Text = "",
   is_sample: Bool = false,
-}
+  // The notes in its phrase, if the call goes on repeating.
+  repeats_every: Int? = none,
+} where repeats_every is not some(notes) or 1 <= notes < pattern.taps.size,
+  "must repeat in fewer notes than its pattern has"
 
 pub Caller is Json
 

@@ -15,6 +15,8 @@ pub data Draft {
   voice: Voice = :whistle,
   tip: Text = "",
   guide: Text = "",
+  // This is as she typed it, so it needn't be a number.
+  repeats_every: Text = "",
 }
 
 pub fn of(caller: Caller) -> Draft {
@@ -30,6 +32,7 @@ pub fn of(caller: Caller) -> Draft {
     voice,
     tip,
     guide,
+    repeats_every: if caller.repeats_every is some(notes) { "{notes}" } else { "" },
   }
 }
 
@@ -42,8 +45,20 @@ fn Draft.pattern(self) -> Pattern? { Pattern.of(try @recording.rhythm) }
 
 fn Draft.checked_name(self) -> Name? { Name.of(unicode.trim(@name)) }
 
+fn Draft.checked_repeat(self) -> Int? {
+  notes = try unicode.trim(@repeats_every).to_int()
+  if 1 <= notes < (try @pattern()).size() { notes } else { none }
+}
+
+fn Draft.has_bad_repeat(self) -> Bool {
+  not unicode.trim(@repeats_every).is_empty() and @checked_repeat() is none
+}
+
 // The caller as it would be saved. A sample that a guide has changed is no longer a sample.
-pub fn Draft.finished(self) -> Caller? { @named(try @checked_name()) }
+pub fn Draft.finished(self) -> Caller? {
+  if @has_bad_repeat() { return none }
+  @named(try @checked_name())
+}
 
 // The caller under a stand-in name, so that it can be heard before it has one.
 pub fn Draft.preview(self) -> Caller? { @named("this call") }
@@ -59,13 +74,17 @@ fn Draft.named(self, name: Name) -> Caller? {
     voice: @voice,
     tip: unicode.trim(@tip),
     guide: unicode.trim(@guide),
+    repeats_every: @checked_repeat(),
   }
 }
 
 // What stops it from being saved.
 pub fn Draft.problem(self) -> Text? {
-  if @pattern() is none {
-    return "Tap a rhythm of {fewest_notes} to {most_notes} notes. For a shorter call, tap it twice over."
+  pattern = @pattern()
+    else return "Tap a rhythm of {fewest_notes} to {most_notes} notes. For a shorter call, tap it twice over."
+
+  if @has_bad_repeat() {
+    return "A pattern of {pattern.size()} notes can repeat every 1 to {pattern.size() - 1}. Give a whole number in that range, or leave it blank."
   }
 
   if @checked_name() is none { return "Give the caller a name." }

@@ -51,3 +51,19 @@ test "a draft has changed exactly when other boxes are ticked, in whatever order
   for clue in Clue.all { draft.tick(clue, clues.has(clue)) }
   expect draft == original
 }
+
+fn repeating_every(typed: Str) -> Draft { Draft { ..with_notes(6, "Owl"), repeats_every: typed } }
+
+test "a call may repeat in a whole number of notes that's fewer than its pattern has" {
+  (typed, notes) = each(("", none), (" \u{a0}", none), ("1", some(1)), (" 5 ", some(5)))
+  draft = repeating_every(typed)
+  expect draft.problem() is none
+  expect draft.finished() is some(caller) and caller.repeats_every == notes
+}
+
+test "any other number of notes is refused, and the call can still be heard meanwhile" {
+  draft = repeating_every(each("0", "6", "-1", "2.5", "2,5", "two", "2 3", "99999999999999999999"))
+  expect draft.finished() is none and draft.preview() is not none
+  expect draft.problem()
+    == "A pattern of 6 notes can repeat every 1 to 5. Give a whole number in that range, or leave it blank."
+}

@@ -3,6 +3,7 @@ import ./clues { Clue }
 import ./fit { Fit, Percent }
 import ./ranking { Candidate }
 import ./rhythm { Rhythm }
+import ./samples
 import ./shape { Comparison }
 
 pub fn steady_caller(name: Text, clues: List<Clue>) -> Caller {
@@ -16,3 +17,6 @@ pub fn scoring(score: Percent, name: Text, clues: List<Clue>) -> Candidate {
 }
 
 pub fn names(candidates: [Candidate]) -> List<Text> { candidates.map(it => it.caller.name) }
+
+// The samples as they were saved before calls could repeat.
+pub const older_samples: List<Caller> = samples.all.map(it => Caller { ..it, repeats_every: none })

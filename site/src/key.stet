@@ -29,6 +29,30 @@ pub fn of_samples() -> Key {
   key
 }
 
+// Reads a key that was saved, or a file. Either may be from before calls could repeat.
+pub fn read(text: Str) -> Key? {
+  claim (result is none) == (json.try_decode<Key>(text) is none)
+  claim if (result, json.try_decode<Key>(text)) is (some(key), some(saved)) {
+    key.callers == saved.callers.map(brought_up_to_date)
+  }
+
+  saved = try json.try_decode<Key>(text)
+  Key { callers: saved.callers.map(brought_up_to_date) }
+}
+
+// A sample stops being one as soon as a guide changes it, so one that doesn't repeat as it should
+// can only have been saved by an older page.
+fn brought_up_to_date(saved: Caller) -> Caller {
+  claim result == Caller { ..saved, repeats_every: result.repeats_every }
+  claim if not saved.is_sample { result == saved }
+
+  if not saved.is_sample or saved.repeats_every is not none { return saved }
+  sample = samples.all.first_where(it => it.id == saved.id and it.pattern == saved.pattern)
+    else return saved
+
+  Caller { ..saved, repeats_every: sample.repeats_every }
+}
+
 pub fn Key.find(self, id: Str) -> Caller? { @callers.first_where(caller => caller.id == id) }
 
 // Adds a caller, or puts it in place of `given_up`. If the key has some other version of it,

@@ -11,7 +11,7 @@ import ./wording
 
 pub const storage_name = "key"
 
-live saved = storage.slot(storage_name, key.of_samples(), area: :unsent)
+live saved = storage.slot(storage_name, key.of_samples(), from_text: key.read, area: :unsent)
 
 pub live whole_key = @saved.value
 pub live callers = @whole_key.callers
@@ -82,7 +82,7 @@ pub action merge(file: File) {
   claim never uses Storage.set except [save_merged]
 
   text = await Files.read_text(file) else ""
-  theirs = json.try_decode<Key>(text)
+  theirs = key.read(text)
     else return toasts.show("That file isn't a key, so nothing was changed.", kind: :error)
 
   @saved.read_again()

@@ -1,7 +1,7 @@
 import test_tabs { BrowserTab, css }
 import ./caller { Caller }
 import ./fingers { key_text, load, open_key, other_device }
-import ./helpers { steady_caller }
+import ./helpers { older_samples, steady_caller }
 import ./samples
 
 with test_tabs
@@ -164,4 +164,11 @@ test "the question names exactly the entries that a yes replaces" {
     is_kept = (tab.stored(:unsent, "key") else "").contains(json.encode(ours))
     expect question.contains(ours.name) == not is_kept
   }
+}
+
+test "an older page's untouched samples raise no question, whether they're in the file or the key" {
+  tab = open_key()
+  tab.store(:unsent, "key", each(none, some(key_text(older_samples))))
+  load(tab, key_text(each(older_samples, samples.all)))
+  expect tab.count(css("dialog")) == 0 and tab.is_visible("Added 0 callers, and replaced 0")
 }

@@ -1,6 +1,6 @@
 // The key that the page starts with. The animals are real, but their rhythms and clues are made up.
 // They come in families that share a rhythm, so that the questions have something to settle.
-// Don't change an id or a rhythm here, since made_up.stet knows a guide's saved copy by those two.
+// Don't change an id or a rhythm here, since a saved copy of a sample is known by those two.
 import ./caller { Caller }
 import ./rhythm { Rhythm }
 
@@ -58,6 +58,7 @@ pub const all: List<Caller> = [
     kind: :bird,
     voice: :hoot,
     pattern: Rhythm.from_gaps([480, 1500, 480, 1500, 480, 1500, 480]),
+    repeats_every: 2,
     clues: [:rising, :middling, :ground, :interior, :dawn, :day],
     tip: "A huge \"oh-WOW\" from a cleared patch on a ridge. Another male often answers from far off.",
     is_sample: true,
@@ -69,6 +70,7 @@ pub const all: List<Caller> = [
     kind: :bird,
     voice: :bark,
     pattern: Rhythm.from_gaps([330, 950, 330, 950, 330, 950, 330]),
+    repeats_every: 2,
     clues: [:seesaw, :deep, :canopy, :river, :interior, :dawn, :day, :dusk],
     tip: "Two birds trading honks, his lower than hers. It gets louder just before they fly.",
     is_sample: true,
@@ -91,6 +93,7 @@ pub const all: List<Caller> = [
     kind: :bird,
     voice: :knock,
     pattern: Rhythm.from_gaps([170, 450, 170, 450, 170, 450, 170, 450, 170]),
+    repeats_every: 2,
     clues: [:level, :shrill, :canopy, :interior, :edge, :day],
     tip: "A metallic \"ko-tek, ko-tek\" that goes on for minutes, even in the noon heat.",
     is_sample: true,
@@ -103,6 +106,7 @@ pub const all: List<Caller> = [
     kind: :mammal,
     voice: :bark,
     pattern: Rhythm.from_gaps([1300, 1300, 1300, 1300, 1300]),
+    repeats_every: 1,
     clues: [:level, :deep, :ground, :interior, :edge, :dawn, :dusk, :night],
     tip: "Like a hoarse dog, far from any village. Listen for a stamp, and hooves in dry leaves.",
     is_sample: true,
@@ -114,6 +118,7 @@ pub const all: List<Caller> = [
     kind: :frog,
     voice: :bark,
     pattern: Rhythm.from_gaps([900, 900, 900, 900, 900, 900]),
+    repeats_every: 1,
     clues: [:level, :middling, :ground, :river, :dusk, :night],
     tip: "A flat, metallic honk from the leaf litter. Others join in just before rain.",
     is_sample: true,
@@ -125,6 +130,7 @@ pub const all: List<Caller> = [
     kind: :bird,
     voice: :hoot,
     pattern: Rhythm.from_gaps([1000, 1000, 1000, 1000, 1000, 1000]),
+    repeats_every: 1,
     clues: [:falling, :middling, :midstory, :interior, :night],
     tip: "Hollow notes that each fade away. It seems farther off than it is, so stand still and wait.",
     is_sample: true,
@@ -147,6 +153,7 @@ pub const all: List<Caller> = [
     kind: :bird,
     voice: :whistle,
     pattern: Rhythm.from_gaps([1400, 1400, 1400, 1400, 1400]),
+    repeats_every: 1,
     clues: [:rising, :shrill, :ground, :interior, :river, :dawn, :day],
     tip: "A thin whistle that swells and stops short. Whistle back, and it may hop closer.",
     is_sample: true,
@@ -182,6 +189,7 @@ pub const all: List<Caller> = [
     kind: :frog,
     voice: :buzz,
     pattern: Rhythm.from_gaps([200, 200, 900, 200, 200, 900, 200, 200]),
+    repeats_every: 3,
     clues: [:level, :middling, :midstory, :river, :edge, :night],
     tip: "Rasps in threes, like a thumb along a comb. Look for a pool beneath it.",
     is_sample: true,
@@ -193,6 +201,7 @@ pub const all: List<Caller> = [
     kind: :bird,
     voice: :whistle,
     pattern: Rhythm.from_gaps([270, 270, 290, 1300, 270, 270, 290]),
+    repeats_every: 4,
     clues: [:seesaw, :middling, :shrill, :canopy, :interior, :edge, :dawn, :day, :dusk],
     tip: "Four clear notes, \"one more bot-tle\", with the last one lowest.",
     is_sample: true,

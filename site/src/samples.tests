@@ -38,3 +38,17 @@ test "a sample is close to its own family, and to no other" {
   expect close_to("orangutan") == ["orangutan", "langur"]
   expect close_to("tree-frog") == ["tree-frog"]
 }
+
+test "nine of the samples go on repeating" {
+  expect all.filter_map(it => it.repeats_every.map(notes => "{it.id} {notes}")) == [
+    "argus 2",
+    "rhinoceros-hornbill 2",
+    "blue-eared-barbet 2",
+    "muntjac 1",
+    "horned-frog 1",
+    "scops-owl 1",
+    "pitta 1",
+    "tree-frog 3",
+    "indian-cuckoo 4",
+  ]
+}
