@@ -1,5 +1,6 @@
 // An animal's entry in the key, as a senior guide gave it.
 import json { Json }
+import ./call { Call }
 import ./clues { Clue, Question }
 import ./rhythm { Rhythm }
 
@@ -46,6 +47,8 @@ pub data Caller {
   "must repeat in fewer notes than its pattern has"
 
 pub Caller is Json
+
+pub fn Caller.call(self) -> Call { Call(@pattern, repeats_every: @repeats_every) }
 
 // The answers to a question that the guide ticked.
 pub fn Caller.clues_for(self, question: Question) -> List<Clue> {

@@ -1,9 +1,10 @@
 // Where the marks go when rhythms are drawn. Each position is a percentage of the drawing's width.
-import ./fit
+import ./fit { Known }
 import ./rhythm { Rhythm, Time }
 import ./shape { Comparison }
 
-pub type Role = note | extra | missed
+// A faint note is one that's only drawn to show what comes before or after the others.
+pub type Role = note | extra | missed | faint
 pub data Mark { x: F64, role: Role = :note }
 
 // A line from one of her taps to the note that it was taken for.
@@ -16,6 +17,19 @@ pub fn spread(times: [Time]) -> List<Mark> {
   first = times.first() else return []
   length = max(1, times[times.size - 1] - first)
   times.map(time => Mark { x: 100.0 * F64(time - first) / F64(length) })
+}
+
+fn spaced(gaps: [Known]) -> List<Mark> {
+  List.filled_by(gaps.size + 1, at => Mark { x: 100.0 * total(gaps[..at]) / total(gaps) })
+}
+
+fn total(gaps: [Known]) -> F64 { gaps.sum(gap => F64(gap)) }
+
+// A phrase's notes, and then the first of its next turn, so that the last gap shows.
+pub fn one_turn(phrase: [Known]) -> List<Mark> {
+  var marks = spaced(phrase)
+  marks[phrase.size].role = :faint
+  marks
 }
 
 // Draws both rhythms at one tempo, lined up in the way that earned the score.

@@ -5,7 +5,7 @@ fn draw(gaps: [Int]) -> Diagram {
   side_by_side(tapped, pattern, shape.compare(tapped, pattern))
 }
 
-// An extra tap is written with an x before it, and a missed one with an o.
+// An extra tap is written with an x before it, a missed one with an o, and a faint note with a ~.
 fn written(marks: [Mark]) -> Text {
   marks.map(mark => "{prefix(mark.role)}{mark.x.to_fixed(0)}").join(" ")
 }
@@ -14,6 +14,7 @@ table prefix(role: Role) -> Str {
   :note   => ""
   :extra  => "x"
   :missed => "o"
+  :faint  => "~"
 }
 
 test "the same rhythm at another tempo is drawn note over note" {

@@ -2,7 +2,7 @@
 .editor {
   width: 60rem;
   max-width: calc(100vw - 1.5rem);
-  --drop: clamp(0.75rem, 50vh - 22rem, 6rem);
+  --drop: clamp(0.75rem, 50vh - 24.75rem, 6rem);
   margin-top: var(--drop);
   max-height: calc(100dvh - var(--drop) - 0.75rem);
   background: var(--leaf);
@@ -17,6 +17,10 @@ h2 { font-size: 1.5rem; overflow-wrap: anywhere }
 
 .playback { flex: 1 1 20rem; flex-wrap: nowrap; align-items: end }
 .playback label, .playback select { min-width: 0 }
+
+.repeats { display: flex; flex-wrap: wrap; align-items: center; gap: 0.2rem 0.5rem; font-size: 0.88rem }
+.repeats input { width: 3.2rem; text-align: center }
+.phrase { display: flex; align-items: center; flex: 1 1 12rem; min-height: 28px; color: var(--theirs) }
 
 .ticks { display: grid; grid-template-columns: 3.7rem minmax(0, 1fr); align-items: baseline; font-size: 0.88rem }
 .ticks div { display: flex; flex-wrap: wrap; gap: 0.3rem 0.9rem }

@@ -13,6 +13,7 @@ import ./play_button { PlayButton }
 import ./recording { Recording }
 import ./rhythm { Rhythm }
 import ./speaker
+import ./strip { Phrase }
 import ./wording
 
 // The draft as it was when the dialog opened, and the key's entry that it was made from, if any.
@@ -136,10 +137,34 @@ view Sound(edit entry: Draft) {
         }
       </div>
     </Pad>
+    <Repeats entry={edit @entry}/>
     <p class="muted">
       "Tick every answer that a trainee might give. If you tick none for a question, any answer fits."
     </p>
     for question in Question.all { <Ticks question={question} entry={edit @entry}/> }
+  </div>
+}
+
+view Repeats(edit entry: Draft) {
+  live phrase = if @entry.preview() is some(preview) { preview.call().phrase } else { [] }
+
+  <div class="repeats">
+    <label for="repeats-every">"Goes on repeating every"</label>
+    <input
+      id="repeats-every"
+      inputmode="numeric"
+      autocomplete="off"
+      aria-describedby="repeats-unit"
+      value={edit @entry.repeats_every}
+    />
+    <span id="repeats-unit">"notes"</span>
+    <div class="phrase">
+      if @phrase.is_empty() {
+        <span class="muted">"Leave it blank if the call ends."</span>
+      } else {
+        <Phrase gaps={@phrase}/>
+      }
+    </div>
   </div>
 }
 

@@ -1,5 +1,7 @@
 import test_tabs { BrowserTab, css, open_tab, role, wait }
-import ./fingers { headline, key_text, likely_names, open_key, set_answer, tap_out }
+import ./fingers {
+  headline, key_text, likely_names, load, open_key, other_device, set_answer, tap_out,
+}
 import ./samples
 
 with test_tabs
@@ -277,4 +279,71 @@ test "a sample is still a sample after a box is ticked and unticked" {
   tab.click("Save")
   tab.click("Remove the samples")
   expect tab.texts(css(".name")).is_empty()
+}
+
+const repeat_field = "Goes on repeating every"
+
+// How often each caller that a search finds is said to repeat.
+fn repeats_shown(tab: BrowserTab, search: Str) -> List<Text> {
+  tab.click("The key")
+  tab.type("Search the key", search)
+  tab.texts(css(".callers .repeats"))
+}
+
+fn begin_bay_owl(tab: BrowserTab) {
+  tab.click("Add a caller")
+  tap_out(tab, [140, 610, 1200, 160, 590])
+  tab.type("Name", "Bay owl")
+}
+
+test "Save refuses a call that repeats in no notes, in all of them or in half of one" {
+  tab = open_key()
+  begin_bay_owl(tab)
+  for typed in ["0", "6", "2.5"] {
+    tab.type(repeat_field, typed)
+    tab.click("Save")
+    expect is_editing(tab) and tab.count(css(".phrase circle")) == 0
+    expect tab.has_text(css(".problem"), "can repeat every 1 to 5. Give a whole number")
+  }
+
+  // A number that was good needn't be so for a shorter pattern.
+  tab.type(repeat_field, "5")
+  expect tab.count(css(".problem")) == 0
+  tap_out(tab, [300, 300, 300])
+  tab.click("Save")
+  expect tab.has_text(css(".problem"), "can repeat every 1 to 3.")
+  expect tab.stored(:unsent, "key") is none
+}
+
+test "the editor draws the phrase, and the key shows its notes after a reload and on another device" {
+  set_time_limit(120s)
+  tab = open_key()
+  begin_bay_owl(tab)
+  tab.type(repeat_field, "3")
+  expect tab.attribute(css(".phrase svg"), "aria-label")
+    == "A phrase with gaps of 150, 600, 1200 ms"
+  expect [1, 2, 3, 4].map(n => tab.attribute(css(".phrase circle:nth-of-type({n})"), "cx") else "")
+    == ["0.0%", "7.7%", "38.5%", "100.0%"]
+  expect tab.count(css(".phrase .note")) == 3
+  tab.click("Save")
+
+  tab.reload()
+  expect repeats_shown(tab, "Bay owl") == ["Repeats every 3 notes"]
+  expect repeats_shown(tab, "muntjac") == ["Repeats every 1 note"]
+  expect repeats_shown(tab, "gibbon").is_empty()
+  tab.click("Save a copy")
+  fresh = other_device()
+  load(fresh, tab.downloads()[0].body)
+  expect repeats_shown(fresh, "Bay owl") == ["Repeats every 3 notes"]
+  fresh.click("Edit Bay owl")
+  expect fresh.value(repeat_field) == "3"
+}
+
+test "a sample that repeats is still a sample after its number is changed and put back" {
+  tab = open_key()
+  tab.click("Edit Great argus")
+  tab.type(repeat_field, "x")
+  tab.type(repeat_field, " 2")
+  tab.click("Save")
+  expect not is_editing(tab) and tab.stored(:unsent, "key") is none
 }

@@ -6,11 +6,14 @@
   display: grid;
   grid-template-columns: auto minmax(0, 1fr);
   align-items: center;
-  gap: 0.4rem;
+  gap: 0 0.4rem;
   width: 100%;
   padding-right: 0.5rem;
   color: var(--theirs);
 }
+
+.pattern:has(.repeats) > :global(button) { grid-row: span 2 }
+.repeats { margin-inline: 3px; font-size: 0.78rem; line-height: 1.2 }
 
 .fact { display: block; font-size: 0.85rem; line-height: 1.35; white-space: pre-line }
 .buttons { display: flex; justify-content: end }

@@ -113,6 +113,9 @@ view Pattern(caller: Caller) {
       label="{caller.pattern.size()} notes"
       sounding={speaker.sounding_note(caller.id)}
     />
+    if caller.repeats_every is some(notes) {
+      <span class="repeats">"Repeats every {notes.with_noun("note", "notes")}"</span>
+    }
   </div>
 }
 

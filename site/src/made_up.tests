@@ -78,6 +78,7 @@ table Change | mark: Str? {
   clue       | "Made-up rhythm"
   tip        | "Made-up rhythm"
   guide      | "Made-up rhythm"
+  repeats    | "Made-up rhythm"
   rhythm     | none
 }
 
@@ -97,6 +98,7 @@ test "whatever a guide changes, the editor and the key mark a sample until it's 
     :clue => tab.click("Dawn")
     :tip => tab.type("What to listen for next", "")
     :guide => tab.type("Your name", "Jumiah")
+    :repeats => tab.type("Goes on repeating every", "2")
     :rhythm => tap_out(tab, [320, 950, 330])
   }
 

@@ -19,6 +19,7 @@ circle {
 
 circle.missed { fill: var(--leaf); stroke: currentColor; stroke-width: 1.5; stroke-dasharray: 3 2.2 }
 circle.extra { fill: var(--muted-foreground); r: 3px }
+circle.faint:not(.sounding) { opacity: 0.25 }
 circle.sounding { r: 9px; transition-duration: 0s }
 
 .pair {

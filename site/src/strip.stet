@@ -1,11 +1,18 @@
 // Drawings of rhythms. They have no viewBox, so that their dots stay round at any width.
 import ./diagram { Diagram, Mark }
+import ./fit { Known }
 import ./rhythm { Time }
 
 // One rhythm on a line. The note at `sounding` is lit.
 pub view Strip(times: [Time], label: Str, sounding: Int? = none) {
   <svg class="strip" role="img" aria-label={label}>
     <Row marks={diagram.spread(times)} y={14} sounding={sounding}/>
+  </svg>
+}
+
+pub view Phrase(gaps: [Known]) {
+  <svg class="strip" role="img" aria-label="A phrase with gaps of {gaps.map(gap => "{gap}").join(", ")} ms">
+    <Row marks={diagram.one_turn(gaps)} y={14} sounding={none}/>
   </svg>
 }
 
