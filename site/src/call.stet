@@ -1,6 +1,14 @@
-// A caller's rhythm, as taps are compared with it.
+// A caller's rhythm, and the ways in which taps can be read against it.
 import ./fit { Known }
 import ./rhythm { Rhythm, most_taps }
+
+// Fewer taps than this would fit almost any call somewhere, so they're only read as a whole one.
+const fewest_to_place = 6
+
+// What the taps are taken for. `from` is the note that they begin at, counting from 0.
+pub type Reading =
+  | whole
+  | repeating(from: Int)  // The phrase, over and over.
 
 // The phrase is empty unless the call goes on repeating.
 pub data Call { gaps: List<Known>, phrase: List<Known> }
@@ -31,4 +39,28 @@ fn mean(gaps: [Known]) -> Known {
   claim 2 * (result * gaps.size - gaps.sum(gap => Int(gap))).abs() <= gaps.size
 
   (2 * gaps.sum(gap => Int(gap)) + gaps.size) / (2 * gaps.size)
+}
+
+// The readings to try, in the order in which they're preferred.
+pub fn Call.readings(self) -> List<Reading> {
+  [Reading.whole] + List.filled_by(@phrase.size, from => Reading.repeating(from))
+}
+
+// Whether this many taps, once any slip has been mended, can be read in that way.
+pub fn Call.admits(self, reading: Reading, taps: Int) -> Bool {
+  match reading {
+    :whole => true
+    :repeating(from) => taps >= fewest_to_place and 0 <= from < @phrase.size < taps
+  }
+}
+
+// The gaps that the taps are compared with.
+pub fn Call.expected(self, reading: Reading, taps: Int) -> List<Known> {
+  require 1 < taps <= most_taps + 1 and @admits(reading, taps)
+  claim never panics
+
+  match reading {
+    :whole => @gaps
+    :repeating(from) => List.filled_by(taps - 1, at => @phrase[(from + at) % @phrase.size])
+  }
 }

@@ -1,7 +1,9 @@
 // Where the marks go when rhythms are drawn. Each position is a percentage of the drawing's width.
+import ./call { Call, Reading }
 import ./fit { Known }
 import ./rhythm { Rhythm, Time }
 import ./shape { Comparison }
+import ./slip
 
 // A faint note is one that's only drawn to show what comes before or after the others.
 pub type Role = note | extra | missed | faint
@@ -33,9 +35,10 @@ pub fn one_turn(phrase: [Known]) -> List<Mark> {
 }
 
 // Draws both rhythms at one tempo, lined up in the way that earned the score.
-pub fn side_by_side(tapped: Rhythm, pattern: Rhythm, comparison: Comparison) -> Diagram {
-  yours = with_slip(tapped, pattern, comparison)
-  theirs = spread(pattern.taps)
+pub fn side_by_side(tapped: Rhythm, call: Call, comparison: Comparison) -> Diagram {
+  known = call.expected(comparison.reading, slip.mended_size(tapped.size(), comparison.slip))
+  yours = with_slip(tapped, known, comparison)
+  theirs = spaced(known)
   meant = yours.filter(mark => mark.role != :extra)
 
   is_note_for_note = comparison.fit.alignment == :from_start or meant.size == theirs.size
@@ -52,6 +55,17 @@ pub fn side_by_side(tapped: Rhythm, pattern: Rhythm, comparison: Comparison) -> 
   linked(moved(lined_up, left, zoom), moved(theirs, left, zoom), shared)
 }
 
+// Which of the `drawn` notes lights up as this note of the pattern is played. It's one at the same
+// place in the phrase, since a phrase is drawn from where she came in and for as long as she
+// tapped.
+pub fn lit_by(note: Int, call: Call, reading: Reading, drawn: Int) -> Int {
+  :repeating(from) = reading else return note
+  turn = call.phrase.size
+  var at = note + (turn - from) % turn
+  while at >= drawn { at -= turn }
+  at
+}
+
 fn moved(marks: [Mark], origin: F64, zoom: F64) -> List<Mark> {
   marks.map(mark => Mark { ..mark, x: (mark.x - origin) * zoom })
 }
@@ -63,9 +77,9 @@ fn linked(take yours: List<Mark>, take theirs: List<Mark>, shared: Int) -> Diagr
 }
 
 // Her taps, with an extra one marked, or a missed one put where the pattern would have had it.
-fn with_slip(tapped: Rhythm, pattern: Rhythm, comparison: Comparison) -> List<Mark> {
+fn with_slip(tapped: Rhythm, known: [Known], comparison: Comparison) -> List<Mark> {
   var marks = spread(tapped.taps)
-  expected = expected_gaps(tapped.size(), pattern, comparison)
+  expected = expected_gaps(tapped.size(), known, comparison)
   last = expected.size - 1
 
   match comparison.slip {
@@ -85,8 +99,7 @@ fn with_slip(tapped: Rhythm, pattern: Rhythm, comparison: Comparison) -> List<Ma
 fn missed_at(x: F64) -> Mark { Mark { x, role: :missed } }
 
 // The pattern's gap for each of hers. Past the pattern's end, its last gap goes on.
-fn expected_gaps(count: Int, pattern: Rhythm, comparison: Comparison) -> List<F64> {
-  known = pattern.gaps()
+fn expected_gaps(count: Int, known: [Known], comparison: Comparison) -> List<F64> {
   List.filled_by(count, at => {
     F64(known[min(fit.source(at, count, known.size, comparison.fit.alignment), known.size - 1)])
   })

@@ -1,4 +1,4 @@
-const pattern = Rhythm.from_gaps([100, 300, 100, 300, 200])
+const pattern = Call(Rhythm.from_gaps([100, 300, 100, 300, 200]))
 
 fn draw(gaps: [Int]) -> Diagram {
   tapped = Rhythm.from_gaps(gaps)
@@ -37,20 +37,51 @@ test "a false start makes room for itself" {
 }
 
 test "taps that stop early cover only the start of the pattern" {
-  long = Rhythm.from_gaps([100, 300, 100, 300, 100, 100])
+  long = Call(Rhythm.from_gaps([100, 300, 100, 300, 100, 100]))
   tapped = Rhythm.from_gaps([200, 600, 200])
-  drawn = side_by_side(tapped, long, shape.read_as(tapped, :clean, shape.lengths(long)))
+  as_tapped = shape.read_as(tapped, :clean, long, :whole) else panic("any taps can be read so")
+  drawn = side_by_side(tapped, long, as_tapped)
   expect written(drawn.yours) == "0 10 40 50" and drawn.links.size == 4
+}
+
+const triplets = Call(Rhythm.from_gaps([100, 200, 700, 100]), repeats_every: 3)
+
+test "a phrase is drawn from the note that she came in at, and as far as she tapped" {
+  tapped = Rhythm.from_gaps([400, 1400, 200, 1800, 200])
+  drawn = side_by_side(tapped, triplets, shape.compare(tapped, triplets))
+  expect written(drawn.yours) == "0 10 45 50 o60 95 100" and drawn.links.size == 7
+  expect written(drawn.theirs) == "0 10 45 50 60 95 100"
+}
+
+test "a phrase can be carried on for longer than any rhythm lasts" {
+  slow = Call(Rhythm.from_gaps([260_000, 260_000, 260_000]), repeats_every: 1)
+  tapped = Rhythm.from_gaps(List.filled(39, 300))
+  longest = shape.read_as(tapped, :missed_last, slow, :repeating(0)) else panic("it repeats")
+  drawn = side_by_side(tapped, slow, longest)
+  expect drawn.theirs.size == 41 and drawn.links.size == 41
+}
+
+fn lit(from: Int) -> List<Int> {
+  List.filled_by(9, note => lit_by(note, triplets, :repeating(from), 7))
+}
+
+test "as the call is played, each note lights one at its own place in the phrase" {
+  expect lit(0) == [0, 1, 2, 3, 4, 5, 6, 4, 5]
+  expect lit(1) == [2, 3, 4, 5, 6, 4, 5, 6, 4]
 }
 
 test "every tap and note is drawn, in order and inside the picture" (
   ours: List<u8>,
   theirs: List<u8>,
+  phrase: u8?,
 ) {
   (tapped, known) = (rhythm_of(ours), rhythm_of(theirs))
-  drawn = side_by_side(tapped, known, shape.compare(tapped, known))
+  call = Call(known, repeats_every: phrase.map(notes => 1 + Int(notes) % (known.size() - 1)))
+  found = shape.compare(tapped, call)
+  drawn = side_by_side(tapped, call, found)
   expect drawn.yours.count(mark => mark.role != :missed) == tapped.size()
-  expect drawn.theirs.size == known.size()
+  meant = drawn.yours.count(mark => mark.role != :extra)
+  expect drawn.theirs.size == if found.reading is :repeating(_) { meant } else { known.size() }
   for row in [drawn.yours, drawn.theirs] {
     expect row.all(mark => -0.001 <= mark.x <= 100.001)
     for i in 1..row.size { expect row[i - 1].x < row[i].x }

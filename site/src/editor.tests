@@ -82,8 +82,10 @@ test "a guide is warned of a caller that hers could be taken for" {
   tab = open_key()
   tab.click("Add a caller")
   tap_out(tab, [200, 200, 900, 200, 200, 900, 200, 200])
-  expect tab.has_text(css(".lookalikes"), "File-eared tree frog")
+  expect tab.has_text(css(".lookalikes"), "for the File-eared tree frog or Indian cuckoo.")
   tab.click("Shrill")
+  expect tab.has_text(css(".lookalikes"), "for the Indian cuckoo.")
+  tab.click("It rose")
   expect tab.count(css(".lookalikes")) == 0
 }
 

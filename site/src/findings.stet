@@ -85,6 +85,8 @@ view Others(candidates: [Candidate], tapped: Rhythm) {
 
 view Comparison(candidate: Candidate, tapped: Rhythm) {
   caller = candidate.caller
+  call = caller.call()
+  drawn = diagram.side_by_side(tapped, call, candidate.shape)
 
   <div class="heading">
     <NameTag caller={caller}/>
@@ -92,20 +94,19 @@ view Comparison(candidate: Candidate, tapped: Rhythm) {
     <PlayButton caller={caller} on.play={session.finish_take()}/>
   </div>
   <Pair
-    drawn={diagram.side_by_side(tapped, caller.pattern, candidate.shape)}
-    label="Your {tapped.size()} taps beside the {caller.pattern.size()} notes of the {caller.name}"
-    sounding={speaker.sounding_note(caller.id)}
+    drawn={drawn}
+    label={wording.drawing_label(candidate, tapped.size())}
+    sounding={speaker.sounding_note(caller.id)
+      .map(note => diagram.lit_by(note, call, candidate.shape.reading, drawn.theirs.size))}
   />
 }
 
 // What went into the score and the rank.
 view Workings(candidate: Candidate, tapped: Rhythm) {
-  notes = candidate.caller.pattern.size()
-
   <ul class="workings">
     <li>"Spacing {candidate.shape.fit.spacing}"</li>
     <li>"Acceleration {candidate.shape.fit.acceleration}"</li>
-    if notes != tapped.size() { <li>"{notes} notes to your {tapped.size()}"</li> }
+    if wording.reading_note(candidate, tapped.size()) is some(note) { <li>{note}</li> }
     if made_up.mark(candidate.caller) is some(mark) { <li>{mark.label}</li> }
     if wording.slip_note(candidate.shape.slip) is some(note) { <li class="caveat">{note}</li> }
     if candidate.is_out_of_hours(session.heard) {

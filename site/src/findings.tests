@@ -40,17 +40,18 @@ test "every score is the same when the same uneven taps come three times as slow
 test "callers that tie are all shown, at the same rank" {
   tab = open_tab("/")
   tap_out(tab, [400, 400, 400, 400, 400, 400])
-  expect headline(tab) == "2 callers tie for first"
-  expect tab.texts(css(".verdict p")) == ["Bornean horned frog and Reddish scops owl."]
+  expect headline(tab) == "4 callers tie for first"
+  expect tab.texts(css(".verdict p"))
+    == ["Red muntjac, Bornean horned frog, Reddish scops owl and Black-crowned pitta."]
   expect likely_names(tab) == [
+    "Red muntjac",
     "Bornean horned frog",
     "Reddish scops owl",
-    "Red muntjac",
-    "Diard's trogon",
     "Black-crowned pitta",
+    "Diard's trogon",
   ]
-  expect tab.texts(css(".rank")) == ["Joint 1", "Joint 1", "Joint 3", "Joint 3", "Joint 3"]
-  expect tab.texts(css(".likely .score b")) == ["100", "100", "92", "92", "92"]
+  expect tab.texts(css(".rank")) == ["Joint 1", "Joint 1", "Joint 1", "Joint 1", "No. 5"]
+  expect tab.texts(css(".likely .score b")) == ["100", "100", "100", "100", "92"]
 }
 
 test "a missed tap keeps the caller, and is drawn as a ring where it belonged" {
@@ -92,10 +93,10 @@ test "each likely caller says what to listen for next" {
   tab = open_tab("/")
   tap_out(tab, [400, 400, 400, 400, 400, 400])
   expect tab.texts(css(".contrast"))[..2] == [
-    "Unlike the Reddish scops owl, it stays on one note.",
-    "Unlike the Bornean horned frog, it falls in pitch.",
+    "Unlike the Bornean horned frog, it has a deep voice.",
+    "Unlike the Red muntjac, it has a middling voice.",
   ]
-  expect tab.has_text(css("{first_card} .tip"), "Others join in just before rain.")
+  expect tab.has_text(css("{first_card} .tip"), "Listen for a stamp, and hooves in dry leaves.")
 }
 
 test "a rhythm that's in nobody's voice says so, and shows the whole key" {

@@ -53,3 +53,15 @@ pub fn set_answer(tab: BrowserTab, question: Str, answer: Str) {
   if not tab.is_visible(css(".answers")) { tab.click(css(".questions summary")) }
   tab.type(question, answer)
 }
+
+// The gaps between this many taps of a phrase that goes on repeating.
+pub fn over_and_over(phrase: [Int], taps: Int) -> List<Int> {
+  List.filled_by(taps - 1, at => phrase[at % phrase.size])
+}
+
+// Every likely caller, with its rank and its shape score.
+pub fn listing(tab: BrowserTab) -> List<Text> {
+  (ranks, scores) = (tab.texts(css(".likely .rank")), tab.texts(css(".likely .score b")))
+  names = likely_names(tab)
+  List.filled_by(names.size, i => "{ranks[i]}: {names[i]}, {scores[i]}")
+}

@@ -13,7 +13,7 @@ pub fn steady_caller(name: Text, clues: List<Clue>) -> Caller {
 // A candidate with whatever shape score a test needs.
 pub fn scoring(score: Percent, name: Text, clues: List<Clue>) -> Candidate {
   fit = Fit { spacing: score, acceleration: score, count: 100, alignment: :stretched }
-  Candidate { caller: steady_caller(name, clues), shape: Comparison { score, slip: :clean, fit } }
+  Candidate { caller: steady_caller(name, clues), shape: Comparison { score, slip: :clean, reading: :whole, fit } }
 }
 
 pub fn names(candidates: [Candidate]) -> List<Text> { candidates.map(it => it.caller.name) }

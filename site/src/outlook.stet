@@ -10,7 +10,7 @@ import ./shape
 // A rhythm compared with the key. That's the slow part, so it's kept while the answers change.
 pub type Matches { pub readonly tapped: Rhythm?, pub readonly candidates: List<Candidate> }
   claim every one in @candidates {
-    @tapped is some(rhythm) and one.shape == shape.compare(rhythm, one.caller.pattern)
+    @tapped is some(rhythm) and one.shape == shape.compare(rhythm, one.caller.call())
   }
 
 pub fn Matches.new(tapped: Rhythm?, key: Key) -> Matches {

@@ -24,7 +24,7 @@ pub proof fn whole_key_is_sorted_out(tapped: Rhythm, key: Key, answers: Answers,
 
   spec caller = key.callers[which]
   spec shown = Outlook(Matches(tapped, key), answers)
-  spec is_close = compare(tapped, caller.pattern).score >= 70
+  spec is_close = compare(tapped, caller.call()).score >= 70
   claim is_listed(caller, shown) == (is_close and fits_answers(caller, answers))
   claim shown.ruled_out.any(it => it.caller == caller)
     == (is_close and not fits_answers(caller, answers))
@@ -90,13 +90,13 @@ pub proof fn one_slip_on_the_pad_removes_nobody(
   require is_ready(pad, meant[0]) and is_ready(pad, slipped[0])
   require 0 <= which < key.callers.size and fits_answers(key.callers[which], answers)
   require after(pad, meant).rhythm is some(clean)
-    and plain_score(clean, key.callers[which].pattern) >= 70
+    and plain_score(clean, key.callers[which].call()) >= 70
   claim is_listed(key.callers[which], Outlook(Matches(after(pad, slipped).rhythm, key), answers))
 
   pad_adds_no_slip(pad, slipped, meant, at)
   if (after(pad, slipped).rhythm, after(pad, meant).rhythm) is (some(heard), some(intended)) {
     if heard != intended {
-      one_slip_is_forgiven(heard, intended, at, key.callers[which].pattern)
+      one_slip_is_forgiven(heard, intended, at, key.callers[which].call())
     }
 
     whole_key_is_sorted_out(heard, key, answers, which)

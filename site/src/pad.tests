@@ -110,6 +110,8 @@ test "a barbet whose first notes are six seconds apart is still first when its s
   expect says(tab)[0] == "7 taps"
   expect leaders(tab) == [
     "Joint 1: Red muntjac, 92",
+    "Joint 1: Bornean horned frog, 92",
+    "Joint 1: Reddish scops owl, 92",
     "Joint 1: Black-crowned pitta, 92",
     "Joint 1: Red-crowned barbet, 92",
   ]
@@ -119,7 +121,12 @@ test "seven steady notes almost ten seconds apart keep their callers when the fo
   gap = each(8000, 9900)
   tab = open_tab("/")
   tap_out(tab, [gap, gap, 2 * gap, gap, gap])
-  expect leaders(tab) == ["Joint 1: Bornean horned frog, 92", "Joint 1: Reddish scops owl, 92"]
+  expect leaders(tab) == [
+    "Joint 1: Red muntjac, 92",
+    "Joint 1: Bornean horned frog, 92",
+    "Joint 1: Reddish scops owl, 92",
+    "Joint 1: Black-crowned pitta, 92",
+  ]
 }
 
 test "the pad's own timer waits out a pause of twenty seconds, whatever came before it" {

@@ -1,6 +1,6 @@
 import test_tabs { BrowserTab, css, open_blank_tab, open_tab, wait }
 import ./caller { Caller }
-import ./fingers { gibbon, headline, key_text, likely_names, set_answer, tap_out }
+import ./fingers { gibbon, headline, key_text, likely_names, listing, set_answer, tap_out }
 import ./rhythm { Rhythm }
 
 with test_tabs
@@ -31,7 +31,7 @@ test "one answer finds the gibbon, and the others say why they're out" {
 test "the next question depends on who is left" {
   tab = after_tapping(steady)
   tab.click("It stayed level")
-  expect likely_names(tab) == ["Bornean horned frog", "Red muntjac"]
+  expect likely_names(tab) == ["Red muntjac", "Bornean horned frog"]
   expect asked(tab) == "How high was the voice?"
   tab.click("Deep")
   expect headline(tab) == "Probably the Red muntjac"
@@ -42,13 +42,13 @@ test "an unusual hour lowers a caller, and removes nobody" {
   set_answer(tab, "Hour", "dawn")
   expect likely_names(tab) == [
     "Red muntjac",
-    "Diard's trogon",
     "Black-crowned pitta",
+    "Diard's trogon",
     "Bornean horned frog",
     "Reddish scops owl",
   ]
-  expect tab.texts(css(".rank")) == ["Joint 1", "Joint 1", "Joint 1", "Joint 4", "Joint 4"]
-  expect tab.texts(css(".likely .score b")) == ["92", "92", "92", "100", "100"]
+  expect tab.texts(css(".rank")) == ["Joint 1", "Joint 1", "No. 3", "Joint 4", "Joint 4"]
+  expect tab.texts(css(".likely .score b")) == ["100", "100", "92", "100", "100"]
   expect tab.is_visible("Ranked lower, since it usually calls at dusk or at night")
 }
 
@@ -56,12 +56,12 @@ test "the hour can come first, and be changed or taken back after other answers"
   tab = after_tapping(steady)
   set_answer(tab, "Hour", "dawn")
   set_answer(tab, "Tune", "level")
-  expect likely_names(tab) == ["Red muntjac", "Bornean horned frog"]
+  expect listing(tab) == ["No. 1: Red muntjac, 100", "No. 2: Bornean horned frog, 100"]
   set_answer(tab, "Hour", "night")
-  expect likely_names(tab) == ["Bornean horned frog", "Red muntjac"]
+  expect listing(tab) == ["Joint 1: Red muntjac, 100", "Joint 1: Bornean horned frog, 100"]
   set_answer(tab, "Hour", "dawn")
   set_answer(tab, "Hour", each("", "unsure"))
-  expect likely_names(tab) == ["Bornean horned frog", "Red muntjac"]
+  expect listing(tab) == ["Joint 1: Red muntjac, 100", "Joint 1: Bornean horned frog, 100"]
   expect answers(tab) == "Your answers: It stayed level"
 }
 

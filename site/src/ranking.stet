@@ -12,10 +12,10 @@ pub data Candidate { caller: Caller, shape: Comparison }
 pub fn compare_all(tapped: Rhythm, callers: [Caller]) -> List<Candidate> {
   claim result.size == callers.size
   claim every i, caller in callers {
-    result[i].caller == caller and result[i].shape == shape.compare(tapped, caller.pattern)
+    result[i].caller == caller and result[i].shape == shape.compare(tapped, caller.call())
   }
 
-  callers.map(caller => Candidate { caller, shape: shape.compare(tapped, caller.pattern) })
+  callers.map(caller => Candidate { caller, shape: shape.compare(tapped, caller.call()) })
 }
 
 pub fn Candidate.is_close(self) -> Bool { @shape.score >= close_score }

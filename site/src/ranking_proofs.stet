@@ -108,9 +108,9 @@ pub proof fn one_slip_removes_nobody(
   heard: [Clue],
 ) {
   require differs_by_one_tap(slipped, meant, at) and 0 <= which < key.size
-  require plain_score(meant, key[which].pattern) >= 70
+  require plain_score(meant, key[which].call()) >= 70
   require every clue in heard { clue.question == :hour or key[which].suits(clue) }
   claim any listed in likely(compare_all(slipped, key), heard) { listed.caller == key[which] }
 
-  one_slip_is_forgiven(slipped, meant, at, key[which].pattern)
+  one_slip_is_forgiven(slipped, meant, at, key[which].call())
 }

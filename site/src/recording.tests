@@ -1,3 +1,4 @@
+import ./call { Call }
 import ./samples
 import ./shape
 
@@ -48,7 +49,7 @@ test "the longest and slowest take stops at forty taps" {
   expect recording.is_full() and recording.rhythm?.length() == 780_000
   expect shape.compare(
     recording.rhythm else panic("it's full"),
-    Rhythm.from_gaps(List.filled(39, 1)),
+    Call(Rhythm.from_gaps(List.filled(39, 1)), repeats_every: each(none, some(1))),
   ).score == 100
 }
 
@@ -62,7 +63,7 @@ test "no presses can break it, even on a clock that goes back" (steps: List<i16>
 }
 
 fn score_of(presses: [Int], pattern: Rhythm) -> Int {
-  shape.compare(tapped_at(presses).rhythm else panic("that made no rhythm"), pattern).score
+  shape.compare(tapped_at(presses).rhythm else panic("that made no rhythm"), Call(pattern)).score
 }
 
 test "a sample tapped as slowly as the pad allows loses at most 8 points to any one slip" {

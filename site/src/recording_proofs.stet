@@ -1,4 +1,5 @@
 // Carries the brief's rules about tempo and about a slip back to the presses of the pad.
+import ./call { Call }
 import ./recording { Press, Recording }
 import ./rhythm { Rhythm }
 import ./shape { compare }
@@ -42,14 +43,14 @@ pub proof fn take_is_whole(pad: Recording, presses: [Press]) {
   if presses.size > 1 { take_is_whole(pad, presses[..presses.size - 1]) }
 }
 
-// The same presses, uniformly faster or slower, give every pattern the same score.
+// The same presses, uniformly faster or slower, give every call the same score.
 pub proof fn tempo_never_matters_on_the_pad(
   pad: Recording,
   a: [Press],
   p: Int,
   b: [Press],
   q: Int,
-  pattern: Rhythm,
+  call: Call,
 ) {
   require 3 <= a.size <= 40 and a.size == b.size and is_ready(pad, a[0]) and is_ready(pad, b[0])
   require has_gaps_up_to(a, 20_000) and has_gaps_up_to(b, 20_000)
@@ -57,12 +58,12 @@ pub proof fn tempo_never_matters_on_the_pad(
     and q > 0
     and every i in 1..a.size { (a[i] - a[i - 1]) * p == (b[i] - b[i - 1]) * q }
   claim (after(pad, a).rhythm, after(pad, b).rhythm) is (some(ours), some(theirs))
-    and compare(ours, pattern).score == compare(theirs, pattern).score
+    and compare(ours, call).score == compare(theirs, call).score
 
   take_is_whole(pad, a)
   take_is_whole(pad, b)
   if (after(pad, a).rhythm, after(pad, b).rhythm) is (some(ours), some(theirs)) {
-    tempo_never_matters(ours, p, theirs, q, pattern)
+    tempo_never_matters(ours, p, theirs, q, call)
   }
 }
 

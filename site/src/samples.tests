@@ -18,8 +18,8 @@ test "a sample tapped unevenly is still close, with any one tap missed or double
       var missed = meant.taps, doubled = meant.taps
       _ = missed.remove(at)
       doubled.insert(at + 1, meant.taps[at] + 60)
-      expect shape.compare(Rhythm { taps: missed }, caller.pattern).score >= 80
-      expect shape.compare(Rhythm { taps: doubled }, caller.pattern).score >= 80
+      expect shape.compare(Rhythm { taps: missed }, caller.call()).score >= 80
+      expect shape.compare(Rhythm { taps: doubled }, caller.call()).score >= 80
     }
   }
 }
@@ -27,7 +27,7 @@ test "a sample tapped unevenly is still close, with any one tap missed or double
 fn close_to(id: Str) -> List<Text> {
   tapped = (all.first_where(caller => caller.id == id) else panic("no such sample")).pattern
   all
-    .filter(caller => shape.compare(tapped, caller.pattern).score >= shape.close_score)
+    .filter(caller => shape.compare(tapped, caller.call()).score >= shape.close_score)
     .map(caller => caller.id)
 }
 
@@ -36,7 +36,9 @@ test "a sample is close to its own family, and to no other" {
   expect close_to("argus") == ["argus", "rhinoceros-hornbill", "tokay", "blue-eared-barbet"]
   expect close_to("horned-frog") == ["muntjac", "horned-frog", "scops-owl", "trogon", "pitta"]
   expect close_to("orangutan") == ["orangutan", "langur"]
-  expect close_to("tree-frog") == ["tree-frog"]
+
+  // Threes are the cuckoo's fours, over and over, if one tap was missed.
+  expect close_to("tree-frog") == ["tree-frog", "indian-cuckoo"]
 }
 
 test "nine of the samples go on repeating" {

@@ -1,5 +1,6 @@
 // The shape score, which says how much a tapped rhythm is like a caller's.
-import ./fit { Fit, Known, Percent }
+import ./call { Call, Reading }
+import ./fit { Fit, Percent }
 import ./rhythm { Rhythm }
 import ./slip { Slip }
 
@@ -9,36 +10,47 @@ pub const close_score = 70
 // Supposing a slip costs this much, so that a caller that fits without one comes first.
 pub const slip_cost = 8
 
-// The score, with the reading of the taps that earned it.
-pub data Comparison { score: Percent, slip: Slip, fit: Fit }
+// The score, with the slip and the reading that earned it.
+pub data Comparison { score: Percent, slip: Slip, reading: Reading, fit: Fit }
 
-pub fn compare(tapped: Rhythm, pattern: Rhythm) -> Comparison {
+// They're tried in the order in which they're preferred, so the earlier wins a tie.
+pub fn compare(tapped: Rhythm, call: Call) -> Comparison {
   claim never panics
-  claim result.slip == :clean or slip.is_possible(result.slip, tapped.size())
-  claim result == read_as(tapped, result.slip, lengths(pattern))
-  claim result.score >= read_as(tapped, :clean, lengths(pattern)).score
-  claim every supposed in slip.all(tapped.size()) {
-    result.score >= read_as(tapped, supposed, lengths(pattern)).score
-  }
 
-  known = lengths(pattern)
-  var best = read_as(tapped, :clean, known)
-  for supposed in slip.all(tapped.size()) {
-    reading = read_as(tapped, supposed, known)
-    if reading.score > best.score { best = reading }
+  var best = read_as(tapped, :clean, call, :whole) else panic("any taps can be read as a whole")
+  for slips in [List.filled(1, Slip.clean), slip.all(tapped.size())] {
+    for reading in call.readings() {
+      for supposed in slips {
+        found = read_as(tapped, supposed, call, reading) else continue
+        if found.score > best.score { best = found }
+      }
+    }
   }
 
   best
 }
 
-pub fn lengths(pattern: Rhythm) -> List<Known> {
-  List.filled_by(pattern.size() - 1, at => Known(pattern.gap(at)))
+// Returns none if the taps are too few or too many for that reading.
+pub fn read_as(tapped: Rhythm, supposed: Slip, call: Call, reading: Reading) -> Comparison? {
+  heard = slip.mended(tapped, supposed)
+  if not call.admits(reading, heard.size + 1) { return none }
+  known = call.expected(reading, heard.size + 1)
+  found = if reading == :whole {
+    fit.best_fit(heard, known)
+  } else {
+    fit.fit(heard, known, :from_start)
+  }
+
+  earned = points(found, reading)
+  score = if supposed == :clean { earned } else { less_slip_cost(earned) }
+  Comparison { score, slip: supposed, reading, fit: found }
 }
 
-pub fn read_as(tapped: Rhythm, supposed: Slip, known: [Known]) -> Comparison {
-  found = fit.best_fit(slip.mended(tapped, supposed), known)
-  score = if supposed == :clean { found.score() } else { less_slip_cost(found.score()) }
-  Comparison { score, slip: supposed, fit: found }
+fn points(found: Fit, reading: Reading) -> Percent {
+  match reading {
+    :whole => found.score()
+    :repeating(_) => min(found.spacing, found.acceleration)
+  }
 }
 
 // The cost of a slip stops short of taking a caller out of the close matches.

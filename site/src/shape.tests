@@ -1,6 +1,6 @@
 const speeding_up = Rhythm.from_gaps([800, 640, 480, 320, 240, 160])
 
-fn compare_gaps(gaps: [Int]) -> Comparison { compare(Rhythm.from_gaps(gaps), speeding_up) }
+fn compare_gaps(gaps: [Int]) -> Comparison { compare(Rhythm.from_gaps(gaps), Call(speeding_up)) }
 
 test "the same rhythm scores 100 at any tempo" {
   quarters = each(1, 2, 4, 5, 12)
@@ -20,7 +20,7 @@ test "a missed tap is found, and costs 8 points" {
 }
 
 test "the first tap or the last can be the one that's missed" {
-  pairs = Rhythm.from_gaps([2000, 300, 900, 300, 900, 2500])
+  pairs = Call(Rhythm.from_gaps([2000, 300, 900, 300, 900, 2500]))
   expect compare(Rhythm.from_gaps([300, 900, 300, 900, 2500]), pairs).slip == :missed_first
   expect compare(Rhythm.from_gaps([2000, 300, 900, 300, 900]), pairs).slip == :missed_last
 }

@@ -1,7 +1,9 @@
 // The brief's rules for the shape score, proved for every rhythm and every pattern.
+import ./call { Call, Reading }
+import ./caller { Caller }
 import ./fit_proofs { allows, allows_each, best_fit_grows, copy_fits_perfectly }
 import ./rhythm { Rhythm, Time }
-import ./shape { close_score, compare, lengths, read_as, slip_cost }
+import ./shape { close_score, compare, read_as, slip_cost }
 import ./slip { Slip, is_possible, mended, mended_gap, slots }
 
 // Every gap in `a` is q/p times the same gap in `b`.
@@ -12,12 +14,12 @@ pub spec fn is_same_rhythm(a: Rhythm, p: Int, b: Rhythm, q: Int) -> Bool {
 }
 
 // Tapping the same rhythm uniformly faster or slower leaves its shape score unchanged.
-pub proof fn tempo_never_matters(a: Rhythm, p: Int, b: Rhythm, q: Int, pattern: Rhythm) {
+pub proof fn tempo_never_matters(a: Rhythm, p: Int, b: Rhythm, q: Int, call: Call) {
   require is_same_rhythm(a, p, b, q)
-  claim compare(a, pattern).score == compare(b, pattern).score
+  claim compare(a, call).score == compare(b, call).score
 
-  reading_ignores_tempo(a, p, b, q, pattern, compare(b, pattern).slip)
-  reading_ignores_tempo(b, q, a, p, pattern, compare(a, pattern).slip)
+  reading_ignores_tempo(a, p, b, q, call, compare(b, call).slip, compare(b, call).reading)
+  reading_ignores_tempo(b, q, a, p, call, compare(a, call).slip, compare(a, call).reading)
 }
 
 proof fn reading_ignores_tempo(
@@ -25,18 +27,21 @@ proof fn reading_ignores_tempo(
   p: Int,
   b: Rhythm,
   q: Int,
-  pattern: Rhythm,
+  call: Call,
   supposed: Slip,
+  reading: Reading,
 ) {
   require is_same_rhythm(a, p, b, q) and (supposed == :clean or is_possible(supposed, a.size()))
-  claim read_as(a, supposed, lengths(pattern)).score >= read_as(b, supposed, lengths(pattern)).score
+  claim if read_as(b, supposed, call, reading) is some(theirs) {
+    read_as(a, supposed, call, reading) is some(ours) and ours.score >= theirs.score
+  }
 
   (ours, theirs) = (mended(a, supposed), mended(b, supposed))
   prove every at in 0..ours.size { allows(ours[at], p, theirs[at], q) } by {
     gap_ignores_tempo(a, p, b, q, supposed, at)
   }
 
-  best_fit_grows(ours, p, theirs, q, lengths(pattern))
+  best_fit_grows(ours, p, theirs, q, call.gaps)
 }
 
 proof fn gap_ignores_tempo(a: Rhythm, p: Int, b: Rhythm, q: Int, supposed: Slip, at: Int) {
@@ -59,23 +64,22 @@ spec fn has_same_gaps(a: [Time], b: [Time]) -> Bool {
 }
 
 // The score of the taps just as they are, with no slip supposed.
-pub spec fn plain_score(tapped: Rhythm, pattern: Rhythm) -> Int {
-  read_as(tapped, :clean, lengths(pattern)).score
+pub spec fn plain_score(tapped: Rhythm, call: Call) -> Int {
+  call.readings().map(it => read_as(tapped, :clean, call, it)?.score else 0).max() else 0
 }
 
 // One missed or extra tap costs at most 8 points, and never takes a caller out of the close
 // matches.
-pub proof fn one_slip_is_forgiven(slipped: Rhythm, meant: Rhythm, at: Int, pattern: Rhythm) {
+pub proof fn one_slip_is_forgiven(slipped: Rhythm, meant: Rhythm, at: Int, call: Call) {
   require differs_by_one_tap(slipped, meant, at)
-  claim compare(slipped, pattern).score >= plain_score(meant, pattern) - 8
-  claim if plain_score(meant, pattern) >= close_score {
-    compare(slipped, pattern).score >= close_score
+  claim compare(slipped, call).score >= plain_score(meant, call) - 8
+  claim if plain_score(meant, call) >= close_score {
+    compare(slipped, call).score >= close_score
   }
 
   made = slip_made(slipped, meant, at)
   mending_allows_what_was_meant(slipped, meant, at)
-  best_fit_grows(mended(slipped, made), 1, mended(meant, :clean), 1, lengths(pattern))
-  prove compare(slipped, pattern).score >= read_as(slipped, made, lengths(pattern)).score
+  best_fit_grows(mended(slipped, made), 1, mended(meant, :clean), 1, call.gaps)
 }
 
 // The slip that was really made. It's among those that are tried, so the best does at least as
@@ -99,9 +103,9 @@ proof fn mending_allows_what_was_meant(slipped: Rhythm, meant: Rhythm, at: Int) 
 
 // A caller's own rhythm scores 100 at any tempo, so the rules above aren't kept by refusing
 // everyone.
-pub proof fn own_rhythm_scores_100(tapped: Rhythm, p: Int, pattern: Rhythm, q: Int) {
-  require is_same_rhythm(tapped, p, pattern, q)
-  claim plain_score(tapped, pattern) == 100 and compare(tapped, pattern).score == 100
+pub proof fn own_rhythm_scores_100(tapped: Rhythm, p: Int, caller: Caller, q: Int) {
+  require is_same_rhythm(tapped, p, caller.pattern, q)
+  claim plain_score(tapped, caller.call()) == 100 and compare(tapped, caller.call()).score == 100
 
-  copy_fits_perfectly(mended(tapped, :clean), p, lengths(pattern), q * slots)
+  copy_fits_perfectly(mended(tapped, :clean), p, caller.call().gaps, q * slots)
 }

@@ -44,19 +44,22 @@ pub fn all(taps: Int) -> List<Slip> {
   slips
 }
 
+// How many taps there would have been, but for the slip.
+pub fn mended_size(taps: Int, slip: Slip) -> Int {
+  match slip {
+    :clean => taps
+    :extra(_) => taps - 1
+    else => taps + 1
+  }
+}
+
 // The gaps that would have been tapped, but for the slip.
 pub fn mended(tapped: Rhythm, slip: Slip) -> List<Gap?> {
   require slip == :clean or is_possible(slip, tapped.size())
   claim never panics
   claim 0 < result.size <= most_taps
 
-  size = match slip {
-    :clean => tapped.size() - 1
-    :extra(_) => tapped.size() - 2
-    else => tapped.size()
-  }
-
-  List.filled_by(size, at => mended_gap(tapped, slip, at))
+  List.filled_by(mended_size(tapped.size(), slip) - 1, at => mended_gap(tapped, slip, at))
 }
 
 pub fn mended_gap(tapped: Rhythm, slip: Slip, at: Int) -> Gap? {

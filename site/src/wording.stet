@@ -53,6 +53,24 @@ fn no_match(candidates: [Candidate]) -> Verdict {
   }
 }
 
+// How the caller matched, unless it was as a whole call with a tap for each note.
+pub fn reading_note(candidate: Candidate, taps: Int) -> Text? {
+  notes = candidate.caller.pattern.size()
+  match candidate.shape.reading {
+    :whole => if notes == taps { none } else { "{notes} notes to your {taps}" }
+    :repeating(_) => "Goes on repeating"
+  }
+}
+
+pub fn drawing_label(candidate: Candidate, taps: Int) -> Text {
+  matched = match candidate.shape.reading {
+    :whole => "the {candidate.caller.pattern.size()} notes"
+    :repeating(_) => "the repeating phrase"
+  }
+
+  "Your {taps} taps beside {matched} of the {candidate.caller.name}"
+}
+
 pub table slip_note(slip: Slip) -> Str? {
   :clean    => none
   :extra(_) => "Allowing for one extra tap"
