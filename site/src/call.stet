@@ -9,6 +9,7 @@ const fewest_to_place = 6
 pub type Reading =
   | whole
   | repeating(from: Int)  // The phrase, over and over.
+  | part(from: Int)  // An unbroken run of the pattern's notes.
 
 // The phrase is empty unless the call goes on repeating.
 pub data Call { gaps: List<Known>, phrase: List<Known> }
@@ -41,9 +42,13 @@ fn mean(gaps: [Known]) -> Known {
   (2 * gaps.sum(gap => Int(gap)) + gaps.size) / (2 * gaps.size)
 }
 
+pub fn Call.notes(self) -> Int { @gaps.size + 1 }
+
 // The readings to try, in the order in which they're preferred.
 pub fn Call.readings(self) -> List<Reading> {
-  [Reading.whole] + List.filled_by(@phrase.size, from => Reading.repeating(from))
+  turns = List.filled_by(@phrase.size, from => Reading.repeating(from))
+  runs = List.filled_by(@gaps.size, from => Reading.part(from))
+  [Reading.whole] + turns + runs
 }
 
 // Whether this many taps, once any slip has been mended, can be read in that way.
@@ -51,6 +56,7 @@ pub fn Call.admits(self, reading: Reading, taps: Int) -> Bool {
   match reading {
     :whole => true
     :repeating(from) => taps >= fewest_to_place and 0 <= from < @phrase.size < taps
+    :part(from) => fewest_to_place <= taps < @notes() and 0 <= from <= @notes() - taps
   }
 }
 
@@ -62,5 +68,6 @@ pub fn Call.expected(self, reading: Reading, taps: Int) -> List<Known> {
   match reading {
     :whole => @gaps
     :repeating(from) => List.filled_by(taps - 1, at => @phrase[(from + at) % @phrase.size])
+    :part(from) => List.filled_by(taps - 1, at => @gaps[from + at])
   }
 }

@@ -38,21 +38,37 @@ pub fn one_turn(phrase: [Known]) -> List<Mark> {
 pub fn side_by_side(tapped: Rhythm, call: Call, comparison: Comparison) -> Diagram {
   known = call.expected(comparison.reading, slip.mended_size(tapped.size(), comparison.slip))
   yours = with_slip(tapped, known, comparison)
-  theirs = spaced(known)
-  meant = yours.filter(mark => mark.role != :extra)
+  theirs = if comparison.reading is :part(from) {
+    with_run(spaced(call.gaps), from, known.size + 1)
+  } else {
+    spaced(known)
+  }
 
-  is_note_for_note = comparison.fit.alignment == :from_start or meant.size == theirs.size
-  shared = if is_note_for_note { min(meant.size, theirs.size) } else { 0 }
+  (meant, matched) = (taken_for_notes(yours), taken_for_notes(theirs))
+  is_note_for_note = comparison.fit.alignment == :from_start or meant.size == matched.size
+  shared = if is_note_for_note { min(meant.size, matched.size) } else { 0 }
   (your_end, their_end) = if is_note_for_note {
-    (meant[shared - 1].x, theirs[shared - 1].x)
+    (meant[shared - 1].x, matched[shared - 1].x)
   } else {
     (meant[meant.size - 1].x, 100.0)
   }
 
-  lined_up = moved(yours, meant[0].x, their_end / (your_end - meant[0].x))
+  tempo = (their_end - matched[0].x) / (your_end - meant[0].x)
+  lined_up = moved(yours, meant[0].x - matched[0].x / tempo, tempo)
   left = min(0.0, lined_up[0].x)
   zoom = 100.0 / (max(100.0, lined_up[lined_up.size - 1].x) - left)
   linked(moved(lined_up, left, zoom), moved(theirs, left, zoom), shared)
+}
+
+fn with_run(notes: [Mark], from: Int, size: Int) -> List<Mark> {
+  List.filled_by(notes.size, at => Mark {
+    x: notes[at].x,
+    role: if from <= at < from + size { :note } else { :faint },
+  })
+}
+
+fn taken_for_notes(marks: [Mark]) -> List<Mark> {
+  marks.filter(mark => mark.role is :note | :missed)
 }
 
 // Which of the `drawn` notes lights up as this note of the pattern is played. It's one at the same
@@ -71,8 +87,8 @@ fn moved(marks: [Mark], origin: F64, zoom: F64) -> List<Mark> {
 }
 
 fn linked(take yours: List<Mark>, take theirs: List<Mark>, shared: Int) -> Diagram {
-  meant = yours.filter(mark => mark.role != :extra)
-  links = List.filled_by(shared, i => Link { from: meant[i].x, to: theirs[i].x })
+  (meant, matched) = (taken_for_notes(yours), taken_for_notes(theirs))
+  links = List.filled_by(shared, i => Link { from: meant[i].x, to: matched[i].x })
   Diagram { yours, theirs, links }
 }
 

@@ -61,6 +61,19 @@ test "a phrase can be carried on for longer than any rhythm lasts" {
   expect drawn.theirs.size == 41 and drawn.links.size == 41
 }
 
+test "taps are drawn over the run that they matched, and the notes outside it are faint" {
+  call = Call(Rhythm.from_gaps([1000, 2000, 400, 1200, 400, 800, 200, 3000, 1000]))
+  tapped = Rhythm.from_gaps([200, 600, 200, 400, 100])
+  drawn = side_by_side(tapped, call, shape.compare(tapped, call))
+  expect written(drawn.yours) == "30 34 46 50 58 60"
+  expect written(drawn.theirs) == "~0 ~10 30 34 46 50 58 60 ~90 ~100"
+  expect drawn.links.map(link => link.to.to_fixed(0)).join(" ") == "30 34 46 50 58 60"
+
+  slipped = Rhythm.from_gaps([200, 800, 400, 100])
+  expect written(side_by_side(slipped, call, shape.compare(slipped, call)).yours)
+    == "30 34 o46 50 58 60"
+}
+
 fn lit(from: Int) -> List<Int> {
   List.filled_by(9, note => lit_by(note, triplets, :repeating(from), 7))
 }

@@ -49,9 +49,10 @@ test "callers that tie are all shown, at the same rank" {
     "Reddish scops owl",
     "Black-crowned pitta",
     "Diard's trogon",
+    "Red-crowned barbet",
   ]
-  expect tab.texts(css(".rank")) == ["Joint 1", "Joint 1", "Joint 1", "Joint 1", "No. 5"]
-  expect tab.texts(css(".likely .score b")) == ["100", "100", "100", "100", "92"]
+  expect tab.texts(css(".rank")) == ["Joint 1", "Joint 1", "Joint 1", "Joint 1", "No. 5", "No. 6"]
+  expect tab.texts(css(".likely .score b")) == ["100", "100", "100", "100", "92", "82"]
 }
 
 test "a missed tap keeps the caller, and is drawn as a ring where it belonged" {
@@ -133,11 +134,11 @@ test "the lists and the question follow the latest take, the answers and another
   set_answer(tab, "Tune", "level")
   expect summary(tab).1 == 2 and likely_names(tab).has("Helmeted hornbill")
   tap_out(tab, [400, 400, 400, 400, 400, 400])
-  expect summary(tab) == (2, 3, 14, "How high was the voice?")
+  expect summary(tab) == (3, 3, 13, "How high was the voice?")
   guide.click("Remove Red muntjac")
-  expect summary(tab) == (1, 3, 14, "No more questions")
+  expect summary(tab) == (2, 3, 13, "How high up did it come from?")
   guide.click("Undo")
-  expect likely_names(tab) == ["Bornean horned frog", "Red muntjac"]
+  expect likely_names(tab) == ["Bornean horned frog", "Red muntjac", "Red-crowned barbet"]
 }
 
 test "no list is cut short, even when thirty callers tie" {

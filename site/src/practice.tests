@@ -28,6 +28,14 @@ test "a mystery call sets the scene, flashes with its notes, and doesn't give it
   expect card(tab) == ["It was the Bornean gibbon", "You got it!"]
 }
 
+test "the end of a mystery call is enough to get it" {
+  tab = with_one_caller()
+  tab.click("Play me a mystery call")
+  tap_out(tab, gibbon[5..])
+  tab.click("Who was it?")
+  expect card(tab) == ["It was the Bornean gibbon", "You got it!"]
+}
+
 test "a wrong answer is owned up to, and the next mystery starts afresh" {
   tab = with_one_caller()
   tab.click("Play me a mystery call")

@@ -31,7 +31,7 @@ test "one answer finds the gibbon, and the others say why they're out" {
 test "the next question depends on who is left" {
   tab = after_tapping(steady)
   tab.click("It stayed level")
-  expect likely_names(tab) == ["Red muntjac", "Bornean horned frog"]
+  expect likely_names(tab) == ["Red muntjac", "Bornean horned frog", "Red-crowned barbet"]
   expect asked(tab) == "How high was the voice?"
   tab.click("Deep")
   expect headline(tab) == "Probably the Red muntjac"
@@ -46,22 +46,24 @@ test "an unusual hour lowers a caller, and removes nobody" {
     "Diard's trogon",
     "Bornean horned frog",
     "Reddish scops owl",
+    "Red-crowned barbet",
   ]
-  expect tab.texts(css(".rank")) == ["Joint 1", "Joint 1", "No. 3", "Joint 4", "Joint 4"]
-  expect tab.texts(css(".likely .score b")) == ["100", "100", "92", "100", "100"]
+  expect tab.texts(css(".rank")) == ["Joint 1", "Joint 1", "No. 3", "Joint 4", "Joint 4", "No. 6"]
+  expect tab.texts(css(".likely .score b")) == ["100", "100", "92", "100", "100", "82"]
   expect tab.is_visible("Ranked lower, since it usually calls at dusk or at night")
 }
 
 test "the hour can come first, and be changed or taken back after other answers" {
+  barbet = "No. 3: Red-crowned barbet, 82"
   tab = after_tapping(steady)
   set_answer(tab, "Hour", "dawn")
   set_answer(tab, "Tune", "level")
-  expect listing(tab) == ["No. 1: Red muntjac, 100", "No. 2: Bornean horned frog, 100"]
+  expect listing(tab) == ["No. 1: Red muntjac, 100", "No. 2: Bornean horned frog, 100", barbet]
   set_answer(tab, "Hour", "night")
-  expect listing(tab) == ["Joint 1: Red muntjac, 100", "Joint 1: Bornean horned frog, 100"]
+  expect listing(tab) == ["Joint 1: Red muntjac, 100", "Joint 1: Bornean horned frog, 100", barbet]
   set_answer(tab, "Hour", "dawn")
   set_answer(tab, "Hour", each("", "unsure"))
-  expect listing(tab) == ["Joint 1: Red muntjac, 100", "Joint 1: Bornean horned frog, 100"]
+  expect listing(tab) == ["Joint 1: Red muntjac, 100", "Joint 1: Bornean horned frog, 100", barbet]
   expect answers(tab) == "Your answers: It stayed level"
 }
 
@@ -92,7 +94,7 @@ test "someone who's sure of nothing is asked each question once, and keeps every
 
   expect prompts.size == 5 and asked(tab) == "No more questions"
   tab.click("All five questions")
-  expect likely_names(tab).size == 5 and tab.value("Place") == "unsure"
+  expect likely_names(tab).size == 6 and tab.value("Place") == "unsure"
 }
 
 test "a wrong answer can be changed or taken back" {
@@ -123,7 +125,7 @@ test "Tap again keeps the answers, and New call clears them" {
   expect likely_names(tab) == ["Black-crowned pitta"]
   tab.click("New call")
   tap_out(tab, steady)
-  expect likely_names(tab).size == 5 and answers(tab) == "All five questions"
+  expect likely_names(tab).size == 6 and answers(tab) == "All five questions"
 }
 
 test "a tap after an answer doesn't lengthen the call" {

@@ -31,11 +31,14 @@ fn close_to(id: Str) -> List<Text> {
     .map(caller => caller.id)
 }
 
-test "a sample is close to its own family, and to no other" {
+test "a sample is close to its own family, and to another only by a slip" {
   expect close_to("gibbon") == ["gibbon", "helmeted-hornbill", "plaintive-cuckoo", "woodpecker"]
   expect close_to("argus") == ["argus", "rhinoceros-hornbill", "tokay", "blue-eared-barbet"]
-  expect close_to("horned-frog") == ["muntjac", "horned-frog", "scops-owl", "trogon", "pitta"]
   expect close_to("orangutan") == ["orangutan", "langur"]
+
+  // Seven steady taps are the barbet's last six notes, if one was extra.
+  expect close_to("horned-frog")
+    == ["muntjac", "horned-frog", "scops-owl", "trogon", "pitta", "red-crowned-barbet"]
 
   // Threes are the cuckoo's fours, over and over, if one tap was missed.
   expect close_to("tree-frog") == ["tree-frog", "indian-cuckoo"]

@@ -10,6 +10,9 @@ pub const close_score = 70
 // Supposing a slip costs this much, so that a caller that fits without one comes first.
 pub const slip_cost = 8
 
+// A few notes of a call say less than all of them. Unlike a slip, this can make a caller not close.
+const part_cost = 10
+
 // The score, with the slip and the reading that earned it.
 pub data Comparison { score: Percent, slip: Slip, reading: Reading, fit: Fit }
 
@@ -50,6 +53,7 @@ fn points(found: Fit, reading: Reading) -> Percent {
   match reading {
     :whole => found.score()
     :repeating(_) => min(found.spacing, found.acceleration)
+    :part(_) => max(0, min(found.spacing, found.acceleration) - part_cost)
   }
 }
 

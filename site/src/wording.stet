@@ -59,6 +59,7 @@ pub fn reading_note(candidate: Candidate, taps: Int) -> Text? {
   match candidate.shape.reading {
     :whole => if notes == taps { none } else { "{notes} notes to your {taps}" }
     :repeating(_) => "Goes on repeating"
+    :part(from) => "Notes {run(candidate, from, taps)} of {notes}"
   }
 }
 
@@ -66,9 +67,14 @@ pub fn drawing_label(candidate: Candidate, taps: Int) -> Text {
   matched = match candidate.shape.reading {
     :whole => "the {candidate.caller.pattern.size()} notes"
     :repeating(_) => "the repeating phrase"
+    :part(from) => "notes {run(candidate, from, taps)}"
   }
 
   "Your {taps} taps beside {matched} of the {candidate.caller.name}"
+}
+
+fn run(candidate: Candidate, from: Int, taps: Int) -> Text {
+  "{from + 1} to {from + slip.mended_size(taps, candidate.shape.slip)}"
 }
 
 pub table slip_note(slip: Slip) -> Str? {
