@@ -20,13 +20,16 @@ pub view Findings(tapped: Rhythm) {
   live ruled_out = session.shown.ruled_out
   live distant = session.shown.distant
 
+  // What fits only a part of a known call may well be the whole of a new one.
+  live may_be_new = session.likely.all(it => it.is_heard_in_part()) and not session.is_example
+
   <section class="findings" aria-label="Who it might be">
     // A screen reader is told the verdict after the take, so that it doesn't talk over the call.
     <hgroup class="verdict" role="status" aria-busy={session.recording.is_under_way()}>
       <h2>{@verdict.headline}</h2>
       <p>{@verdict.detail}</p>
     </hgroup>
-    if session.likely.is_empty() and tapped.size() >= fewest_notes and not session.is_example {
+    if @may_be_new and tapped.size() >= fewest_notes {
       <button
         class="add"
         on.click={

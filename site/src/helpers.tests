@@ -16,6 +16,10 @@ pub fn scoring(score: Percent, name: Text, clues: List<Clue>) -> Candidate {
   Candidate { caller: steady_caller(name, clues), shape: Comparison { score, slip: :clean, reading: :whole, fit } }
 }
 
+pub fn in_part(candidate: Candidate) -> Candidate {
+  Candidate { ..candidate, shape: Comparison { ..candidate.shape, reading: :part(0) } }
+}
+
 pub fn names(candidates: [Candidate]) -> List<Text> { candidates.map(it => it.caller.name) }
 
 // The samples as they were saved before calls could repeat.

@@ -1,6 +1,8 @@
 // Calls that were only heard in part, as a trainee and a guide meet them on the page.
 import test_tabs { BrowserTab, css, open_tab }
-import ./fingers { leaders, open_key, tap_out }
+import ./caller { Caller }
+import ./fingers { headline, key_text, leaders, likely_names, open_key, set_answer, tap_out }
+import ./rhythm { Rhythm }
 
 with test_tabs
 
@@ -26,6 +28,34 @@ test "the last six notes of a call find its family, and each says which notes th
   expect tab.count(css("{gibbon} .faint")) == 5 and tab.count(css("{gibbon} .thread")) == 6
   expect tab.attribute(css("{gibbon} .pair svg"), "aria-label")
     == "Your 6 taps beside notes 6 to 11 of the Bornean gibbon"
+}
+
+const add = "Add this call to the key"
+
+test "a lone caller that matched in part is only a perhaps, and the call can be added as a new one" {
+  tab = open_tab("/")
+  tap_out(tab, gibbons_end)
+
+  // The steady callers are barely likely, but as whole calls.
+  expect likely_names(tab).has("Black-crowned pitta") and not tab.is_visible(add)
+  set_answer(tab, "Height", "canopy")
+  expect likely_names(tab).size == 4 and tab.is_visible(add)
+  set_answer(tab, "Tune", "rising")
+  expect headline(tab) == "Perhaps the Bornean gibbon"
+  expect tab.has_text(css(".verdict"), "Listen for the whole call.")
+
+  tab.click(add)
+  tab.type("Name", "Bay owl")
+  tab.click("Save")
+  expect headline(tab) == "The Bay owl leads" and not tab.is_visible(add)
+}
+
+test "the example isn't offered to the key when it matches in part either" {
+  longer = Rhythm.from_gaps([90, 3000, 90, 560, 520, 410, 630, 205, 170, 125, 110, 90, 3000, 90])
+  tab = open_tab("/")
+  tab.store(:unsent, "key", key_text([Caller { id: "a", name: "Bay owl", pattern: longer }]))
+  tab.click("Show me an example")
+  expect headline(tab) == "Perhaps the Bay owl" and not tab.is_visible(add)
 }
 
 test "five taps are six once a missed one is mended" {

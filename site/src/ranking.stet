@@ -20,6 +20,8 @@ pub fn compare_all(tapped: Rhythm, callers: [Caller]) -> List<Candidate> {
 
 pub fn Candidate.is_close(self) -> Bool { @shape.score >= close_score }
 
+pub fn Candidate.is_heard_in_part(self) -> Bool { @shape.reading is :part(_) }
+
 // The answers that rule this caller out. The hour is never one of them.
 pub fn Candidate.conflicts(self, heard: [Clue]) -> List<Clue> {
   heard.filter(clue => clue.question != :hour and not @caller.suits(clue))

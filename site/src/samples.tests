@@ -24,6 +24,16 @@ test "a sample tapped unevenly is still close, with any one tap missed or double
   }
 }
 
+test "a dozen taps of a sample that goes on score 100, from any of its notes" {
+  for caller in all {
+    phrase = caller.call().phrase
+    for from in 0..phrase.size {
+      tapped = Rhythm.from_gaps(List.filled_by(11, at => phrase[(from + at) % phrase.size]))
+      expect shape.compare(tapped, caller.call()).score == 100
+    }
+  }
+}
+
 fn close_to(id: Str) -> List<Text> {
   tapped = (all.first_where(caller => caller.id == id) else panic("no such sample")).pattern
   all

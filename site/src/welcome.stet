@@ -21,6 +21,7 @@ pub view Welcome() {
         <b>"Tap its rhythm."</b>
         " Use a finger or the space bar. The speed doesn't matter, and one slip is forgiven"
         " in any call whose notes are under ten seconds apart."
+        " For a call that goes on and on, a dozen taps will do."
       </li>
       <li><b>"Answer a question or two"</b>" about pitch, place and hour."</li>
       <li><b>"See who it might be,"</b>" and what to listen for next."</li>

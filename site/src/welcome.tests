@@ -11,6 +11,11 @@ test "the first screen says how slow a call can be" {
   )
 }
 
+test "the first screen says how much of a call that goes on is enough" {
+  tab = open_tab("/")
+  expect tab.has_text(css(".steps"), "For a call that goes on and on, a dozen taps will do.")
+}
+
 test "the example finds the gibbon, missed tap and all, and New call goes back" {
   tab = open_tab("/")
   tab.click("Show me an example")

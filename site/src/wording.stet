@@ -10,12 +10,20 @@ pub data Verdict { headline: Text, detail: Text }
 pub fn verdict(candidates: [Candidate], heard: [Clue]) -> Verdict {
   leaders = ranking.leaders(candidates, heard).map(it => it.caller.name)
   leader = leaders.first() else return no_match(candidates)
-  others = ranking.likely(candidates, heard).size - leaders.size
+  likely = ranking.likely(candidates, heard)
+  others = likely.size - leaders.size
 
   if leaders.size > 1 {
     return Verdict {
       headline: "{leaders.size} callers tie for first",
       detail: "{listed(leaders, "and")}.",
+    }
+  }
+
+  if others == 0 and likely[0].is_heard_in_part() {
+    return Verdict {
+      headline: "Perhaps the {leader}",
+      detail: "Your taps fit only a part of its call. Listen for the whole call.",
     }
   }
 

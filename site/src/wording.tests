@@ -1,4 +1,4 @@
-import ./helpers { scoring }
+import ./helpers { in_part, scoring }
 
 const field: List<Candidate> = [
   scoring(90, "frog", [:level, :ground, :dusk, :night]),
@@ -12,6 +12,13 @@ test "the verdict names everyone who ties, and a lone leader otherwise" {
   expect verdict(field, [:dusk])
     == Verdict { headline: "The frog leads", detail: "1 other caller fits as well." }
   expect verdict(field, [:falling]).headline == "Probably the owl"
+}
+
+test "the verdict is only perhaps when the one likely caller matched in part" {
+  mixed = [in_part(field[0]), field[1], in_part(field[2])]
+  expect verdict(mixed, [:level]).headline == "Perhaps the frog"
+  expect verdict(mixed, [:falling]).headline == "Probably the owl"
+  expect verdict(mixed, [:dusk]).headline == "The frog leads"
 }
 
 test "the verdict says why there's no match" {
