@@ -9,7 +9,7 @@ const fewest_to_place = 6
 pub type Reading =
   | whole
   | repeating(from: Int)  // The phrase, over and over.
-  | part(from: Int)  // An unbroken run of the pattern's notes.
+  | part(from: Int)       // An unbroken run of the pattern's notes.
 
 // The phrase is empty unless the call goes on repeating.
 pub data Call { gaps: List<Known>, phrase: List<Known> }

@@ -43,8 +43,9 @@ pub data Caller {
   is_sample: Bool = false,
   // The notes in its phrase, if the call goes on repeating.
   repeats_every: Int? = none,
-} where repeats_every is not some(notes) or 1 <= notes < pattern.taps.size,
-  "must repeat in fewer notes than its pattern has"
+}
+  where repeats_every is not some(notes) or 1 <= notes < pattern.taps.size,
+    "must repeat in fewer notes than its pattern has"
 
 pub Caller is Json
 

@@ -13,7 +13,10 @@ pub fn steady_caller(name: Text, clues: List<Clue>) -> Caller {
 // A candidate with whatever shape score a test needs.
 pub fn scoring(score: Percent, name: Text, clues: List<Clue>) -> Candidate {
   fit = Fit { spacing: score, acceleration: score, count: 100, alignment: :stretched }
-  Candidate { caller: steady_caller(name, clues), shape: Comparison { score, slip: :clean, reading: :whole, fit } }
+  Candidate {
+    caller: steady_caller(name, clues),
+    shape: Comparison { score, slip: :clean, reading: :whole, fit },
+  }
 }
 
 pub fn in_part(candidate: Candidate) -> Candidate {

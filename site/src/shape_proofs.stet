@@ -73,9 +73,7 @@ pub spec fn plain_score(tapped: Rhythm, call: Call) -> Int {
 pub proof fn one_slip_is_forgiven(slipped: Rhythm, meant: Rhythm, at: Int, call: Call) {
   require differs_by_one_tap(slipped, meant, at)
   claim compare(slipped, call).score >= plain_score(meant, call) - 8
-  claim if plain_score(meant, call) >= close_score {
-    compare(slipped, call).score >= close_score
-  }
+  claim if plain_score(meant, call) >= close_score { compare(slipped, call).score >= close_score }
 
   made = slip_made(slipped, meant, at)
   mending_allows_what_was_meant(slipped, meant, at)

@@ -11,7 +11,11 @@ pub view Strip(times: [Time], label: Str, sounding: Int? = none) {
 }
 
 pub view Phrase(gaps: [Known]) {
-  <svg class="strip" role="img" aria-label="A phrase with gaps of {gaps.map(gap => "{gap}").join(", ")} ms">
+  <svg
+    class="strip"
+    role="img"
+    aria-label="A phrase with gaps of {gaps.map(gap => "{gap}").join(", ")} ms"
+  >
     <Row marks={diagram.one_turn(gaps)} y={14} sounding={none}/>
   </svg>
 }
