@@ -60,6 +60,18 @@ pub fn fit(heard: [Gap?], known: [Known], alignment: Alignment) -> Fit {
   }
 }
 
+pub fn note_for_note(heard: [Gap?], known: [Known]) -> Fit {
+  require 0 < heard.size <= most_taps and heard.size == known.size
+  claim never panics
+
+  Fit {
+    spacing: likeness(heard, known, 1),
+    acceleration: likeness(heard, known, (heard.size + 1) / 2),
+    count: 100,
+    alignment: :from_start,
+  }
+}
+
 pub fn line_up<T: Copy + Owned>(gaps: [T], size: Size, alignment: Alignment) -> List<T> {
   List.filled_by(size, at => gaps[source(at, size, gaps.size, alignment)])
 }
@@ -94,9 +106,11 @@ pub fn errors(heard: [Gap?], known: [Known], apart: Int) -> List<Thousandths> {
 // How far the balance of two gaps is from what's expected, giving them the benefit of any doubt.
 pub fn error(first: Gap?, second: Gap?, expected: Thousandths) -> Thousandths {
   (some(a), some(b)) = (first, second) else return 0
-  too_long = balance(a.least, b.most) - expected
-  too_short = expected - balance(a.most, b.least)
-  max(0, max(too_long, too_short) - wobble)
+  lowest = balance(a.least, b.most)
+
+  // Scoring spends most of its time dividing, and nearly all gaps are exact.
+  highest = if a.least == a.most and b.least == b.most { lowest } else { balance(a.most, b.least) }
+  max(0, max(lowest - expected, expected - highest) - wobble)
 }
 
 // The first gap's share of the two together, in thousandths.

@@ -3,6 +3,7 @@ import ./caller { Caller }
 import ./clues { Clue }
 import ./rhythm { Rhythm }
 import ./shape { Comparison, close_score }
+import ./slip { Mendings }
 
 // Animals do call out of hours, so that only costs a caller some of its points.
 pub const unusual_hour_cost = 15
@@ -15,7 +16,8 @@ pub fn compare_all(tapped: Rhythm, callers: [Caller]) -> List<Candidate> {
     result[i].caller == caller and result[i].shape == shape.compare(tapped, caller.call())
   }
 
-  callers.map(caller => Candidate { caller, shape: shape.compare(tapped, caller.call()) })
+  mendings = Mendings(tapped)
+  callers.map(caller => Candidate { caller, shape: shape.best_of(mendings, caller.call()) })
 }
 
 pub fn Candidate.is_close(self) -> Bool { @shape.score >= close_score }

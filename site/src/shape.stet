@@ -1,8 +1,8 @@
 // The shape score, which says how much a tapped rhythm is like a caller's.
 import ./call { Call, Reading }
-import ./fit { Fit, Percent }
+import ./fit { Fit, Gap, Percent }
 import ./rhythm { Rhythm }
-import ./slip { Slip }
+import ./slip { Mendings, Slip }
 
 // A caller whose shape score is at least this is a close match.
 pub const close_score = 70
@@ -16,17 +16,41 @@ const part_cost = 10
 // The score, with the slip and the reading that earned it.
 pub data Comparison { score: Percent, slip: Slip, reading: Reading, fit: Fit }
 
+pub fn compare(tapped: Rhythm, call: Call) -> Comparison { best_of(Mendings(tapped), call) }
+
 // They're tried in the order in which they're preferred, so the earlier wins a tie.
-pub fn compare(tapped: Rhythm, call: Call) -> Comparison {
+pub fn best_of(mendings: Mendings, call: Call) -> Comparison {
   claim never panics
 
+  tapped = mendings.tapped
   var best = read_as(tapped, :clean, call, :whole) else panic("any taps can be read as a whole")
-  for slips in [List.filled(1, Slip.clean), slip.all(tapped.size())] {
-    for reading in call.readings() {
-      for supposed in slips {
-        found = read_as(tapped, supposed, call, reading) else continue
-        if found.score > best.score { best = found }
-      }
+  for reading in call.readings() {
+    if read_as(tapped, :clean, call, reading) is some(found) and found.score > best.score {
+      best = found
+    }
+  }
+
+  for reading in call.readings() { best = best_with_slip(mendings, call, reading, best) }
+  best
+}
+
+fn best_with_slip(
+  mendings: Mendings,
+  call: Call,
+  reading: Reading,
+  so_far: Comparison,
+) -> Comparison {
+  taps = mendings.tapped.size()
+  if not call.admits(reading, taps - 1) and not call.admits(reading, taps + 1) { return so_far }
+
+  // No slot of a gap does better than all of them together, so most gaps' slots needn't be tried.
+  ceilings = mendings.blurred.map(gaps => scored(gaps, :missed_last, call, reading)?.score else 0)
+
+  var best = so_far
+  for one in mendings.every_way {
+    if one.slip is :missed(gap, _) and ceilings[gap] <= best.score { continue }
+    if scored(one.gaps, one.slip, call, reading) is some(found) and found.score > best.score {
+      best = found
     }
   }
 
@@ -35,13 +59,16 @@ pub fn compare(tapped: Rhythm, call: Call) -> Comparison {
 
 // Returns none if the taps are too few or too many for that reading.
 pub fn read_as(tapped: Rhythm, supposed: Slip, call: Call, reading: Reading) -> Comparison? {
-  heard = slip.mended(tapped, supposed)
+  scored(slip.mended(tapped, supposed), supposed, call, reading)
+}
+
+fn scored(heard: [Gap?], supposed: Slip, call: Call, reading: Reading) -> Comparison? {
   if not call.admits(reading, heard.size + 1) { return none }
   known = call.expected(reading, heard.size + 1)
   found = if reading == :whole {
     fit.best_fit(heard, known)
   } else {
-    fit.fit(heard, known, :from_start)
+    fit.note_for_note(heard, known)
   }
 
   earned = points(found, reading)

@@ -79,6 +79,42 @@ pub fn mended_gap(tapped: Rhythm, slip: Slip, at: Int) -> Gap? {
   }
 }
 
+pub data Mending { slip: Slip, gaps: List<Gap?> }
+
+// A rhythm mended in every way. That's the same for all callers, so it's only done once.
+pub type Mendings {
+  pub readonly tapped: Rhythm,
+  pub readonly every_way: List<Mending>,
+  pub readonly blurred: List<List<Gap?>>,
+}
+  claim @every_way.map(it => it.slip) == all(@tapped.size())
+  claim every one in @every_way { one.gaps == mended(@tapped, one.slip) }
+  claim @blurred.size == @tapped.size() - 1
+  claim every gap, gaps in @blurred { gaps == missed_anywhere(@tapped, gap) }
+
+pub fn Mendings.new(tapped: Rhythm) -> Mendings {
+  claim never panics
+  claim result.tapped == tapped
+
+  Mendings {
+    tapped,
+    every_way: all(tapped.size()).map(slip => Mending { slip, gaps: mended(tapped, slip) }),
+    blurred: List.filled_by(tapped.size() - 1, gap => missed_anywhere(tapped, gap)),
+  }
+}
+
+// The gaps if a note was missed in this one, whichever of the slots it was in.
+pub fn missed_anywhere(tapped: Rhythm, gap: Int) -> List<Gap?> {
+  require 0 <= gap < tapped.size() - 1
+  claim never panics
+
+  var gaps = mended(tapped, :missed(gap, 0))
+  any_part = Gap { least: 0, most: tapped.gap(gap) * slots }
+  gaps[gap] = any_part
+  gaps[gap + 1] = any_part
+  gaps
+}
+
 fn exactly(length: Int) -> Gap { Gap { least: length * slots, most: length * slots } }
 
 // The part of a gap that comes before a moment in this slot.
