@@ -1,6 +1,6 @@
 import test_tabs { css, open_blank_tab, open_tab, wait }
 import ./caller { Caller }
-import ./fingers { gibbon, headline, key_text, open_key, tap_out }
+import ./fingers { gibbon, headline, key_text, open_key, over_and_over, tap_out }
 import ./rhythm { Rhythm }
 
 with test_tabs
@@ -18,6 +18,26 @@ test "every screen fits a small phone" {
   expect not tab.overflows_horizontally(css("html"))
   tab.click("Edit Bornean gibbon")
   expect not tab.overflows_horizontally(css("dialog"))
+}
+
+test "forty taps of a call in pairs are drawn on a small phone with no dot on another" {
+  set_time_limit(120s)
+  tab = open_tab("/")
+  tab.resize(340, 1400)
+  tap_out(tab, over_and_over([170, 450], 40))
+  wait(1s)
+  expect not tab.overflows_horizontally(css("html"))
+
+  pair = ".likely > li:first-child .pair"
+  frame = tab.bounding_box(css(pair))
+  for row in ["yours", "theirs"] {
+    dots =
+      List.filled_by(40, i => tab.bounding_box(css("{pair} g.{row} circle:nth-of-type({i + 1})")))
+    for i, dot in dots {
+      expect dot.width.round() == 8.0 and not dots[..i].any(other => other.overlaps(dot))
+      expect frame.y <= dot.y and dot.y + dot.height <= frame.y + frame.height
+    }
+  }
 }
 
 test "a finger taps once, and the pad stays under it as the callers come and go" {

@@ -7,12 +7,12 @@ import ./slip
 
 // A faint note is one that's only drawn to show what comes before or after the others.
 pub type Role = note | extra | missed | faint
-pub data Mark { x: F64, role: Role = :note }
+pub data Mark { x: F64, role: Role = :note, line: Int = 0 }
 
 // A line from one of her taps to the note that it was taken for.
-pub data Link { from: F64, to: F64 }
+pub data Link { from: F64, to: F64, line: Int = 0 }
 
-pub data Diagram { yours: List<Mark>, theirs: List<Mark>, links: List<Link> }
+pub data Diagram { yours: List<Mark>, theirs: List<Mark>, links: List<Link>, lines: Int = 1 }
 
 // Spreads taps over the whole width.
 pub fn spread(times: [Time]) -> List<Mark> {
@@ -71,6 +71,34 @@ fn taken_for_notes(marks: [Mark]) -> List<Mark> {
   marks.filter(mark => mark.role is :note | :missed)
 }
 
+// Carries a long take over several lines, all at one scale, with at most `room` of her taps on
+// each.
+pub fn Diagram.wrapped(self, room: Int) -> Diagram {
+  lines = @yours.count(mark => mark.role != :missed).ceil_div(room)
+  if lines == 1 { return self }
+  meant = taken_for_notes(@yours)
+  firsts = List.filled_by(lines - 1, line => (line + 1) * meant.size / lines)
+
+  // Each row breaks at its own mark, so that no tap is parted from its note.
+  your_breaks = firsts.map(at => meant[at].x)
+  their_breaks = firsts.map(at => @links.get(at)?.to else meant[at].x)
+  starts = [0.0] + List.filled_by(lines - 1, at => min(your_breaks[at], their_breaks[at]))
+  ends = List.filled_by(lines - 1, at => max(your_breaks[at], their_breaks[at])) + [100.0]
+  longest =
+    List.filled_by(lines, line => ends[line] - starts[line]).max() else panic("there are lines")
+
+  yours = broken(@yours, your_breaks, starts, 100.0 / longest)
+  theirs = broken(@theirs, their_breaks, starts, 100.0 / longest)
+  Diagram { ..linked(yours, theirs, @links.size), lines }
+}
+
+fn broken(marks: [Mark], breaks: [F64], starts: [F64], zoom: F64) -> List<Mark> {
+  marks.map(mark => {
+    line = breaks.count(x => x <= mark.x)
+    Mark { ..mark, x: (mark.x - starts[line]) * zoom, line }
+  })
+}
+
 // Which of the `drawn` notes lights up as this note of the pattern is played. It's one at the same
 // place in the phrase, since a phrase is drawn from where she came in and for as long as she
 // tapped.
@@ -88,7 +116,8 @@ fn moved(marks: [Mark], origin: F64, zoom: F64) -> List<Mark> {
 
 fn linked(take yours: List<Mark>, take theirs: List<Mark>, shared: Int) -> Diagram {
   (meant, matched) = (taken_for_notes(yours), taken_for_notes(theirs))
-  links = List.filled_by(shared, i => Link { from: meant[i].x, to: matched[i].x })
+  links =
+    List.filled_by(shared, i => Link { from: meant[i].x, to: matched[i].x, line: meant[i].line })
   Diagram { yours, theirs, links }
 }
 

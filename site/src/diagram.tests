@@ -74,6 +74,14 @@ test "taps are drawn over the run that they matched, and the notes outside it ar
     == "30 34 o46 50 58 60"
 }
 
+test "a long take is shared evenly among lines that are all at one scale" {
+  tapped = Rhythm.from_gaps([100, 200, 700, 100, 200, 700, 100, 200])
+  drawn = side_by_side(tapped, triplets, shape.compare(tapped, triplets)).wrapped(4)
+  expect drawn.lines == 3 and drawn.yours.map(mark => mark.line) == [0, 0, 0, 1, 1, 1, 2, 2, 2]
+  expect written(drawn.yours) == "0 10 30 0 10 30 0 10 30"
+  expect written(drawn.theirs) == "0 10 30 0 10 30 0 10 30"
+}
+
 fn lit(from: Int) -> List<Int> {
   List.filled_by(9, note => lit_by(note, triplets, :repeating(from), 7))
 }
@@ -95,10 +103,26 @@ test "every tap and note is drawn, in order and inside the picture" (
   expect drawn.yours.count(mark => mark.role != :missed) == tapped.size()
   meant = drawn.yours.count(mark => mark.role != :extra)
   expect drawn.theirs.size == if found.reading is :repeating(_) { meant } else { known.size() }
-  for row in [drawn.yours, drawn.theirs] {
-    expect row.all(mark => -0.001 <= mark.x <= 100.001)
-    for i in 1..row.size { expect row[i - 1].x < row[i].x }
+  expect drawn.wrapped(40) == drawn
+
+  for shown in [drawn, drawn.wrapped(4), drawn.wrapped(12)] {
+    expect (shown.yours + shown.theirs).map(it => it.role)
+      == (drawn.yours + drawn.theirs).map(it => it.role)
+    for row in [shown.yours, shown.theirs] {
+      expect row.all(mark => -0.001 <= mark.x <= 100.001 and 0 <= mark.line < shown.lines)
+      for i in 1..row.size { expect is_before(row[i - 1], row[i]) }
+    }
+
+    expect shown.links.size == drawn.links.size
+    for link in shown.links {
+      expect shown.yours.any(mark => mark.x == link.from and mark.line == link.line)
+      expect shown.theirs.any(mark => mark.x == link.to and mark.line == link.line)
+    }
   }
+}
+
+fn is_before(a: Mark, b: Mark) -> Bool {
+  if a.line == b.line { a.x < b.x } else { a.line < b.line }
 }
 
 fn rhythm_of(numbers: [u8]) -> Rhythm {

@@ -1,5 +1,6 @@
 // The likely callers, and below them the rest of the key.
 import icons { Icon }
+import viewport
 import ./asking
 import ./caller { fewest_notes }
 import ./diagram
@@ -14,6 +15,9 @@ import ./session
 import ./speaker
 import ./strip { Pair }
 import ./wording
+
+// More than these would run together.
+live taps_to_a_line = if viewport.width < 640 { 12 } else { 24 }
 
 pub view Findings(tapped: Rhythm) {
   live verdict = wording.verdict(session.candidates, session.heard)
@@ -89,7 +93,7 @@ view Others(candidates: [Candidate], tapped: Rhythm) {
 view Comparison(candidate: Candidate, tapped: Rhythm) {
   caller = candidate.caller
   call = caller.call()
-  drawn = diagram.side_by_side(tapped, call, candidate.shape)
+  drawn = diagram.side_by_side(tapped, call, candidate.shape).wrapped(@taps_to_a_line)
 
   <div class="heading">
     <NameTag caller={caller}/>

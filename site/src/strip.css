@@ -24,17 +24,22 @@ circle.sounding { r: 9px; transition-duration: 0s }
 
 .pair {
   display: grid;
-  grid-template: 28px 28px / 2.1rem minmax(0, 1fr);
+  grid-template: 28px 28px auto / 2.1rem minmax(0, 1fr);
   grid-auto-flow: column;
   align-items: center;
   font-size: 0.78rem;
   font-weight: 600;
 }
 
-.pair svg { grid-row: span 2; height: 56px }
+.pair svg { grid-area: 1 / 2 / span 3 }
+.wrapped circle.note:not(.sounding) { r: 4px }
 .yours { color: var(--yours) }
 .theirs { color: var(--theirs) }
 .thread { stroke: var(--muted-foreground); opacity: 0.45 }
+
+@media (width < 40rem) {
+  .crowded circle:not(.sounding) { r: 2.5px }
+}
 
 @media (prefers-reduced-motion: reduce) {
   circle, .strip circle:not(.sounding) { transition: none }

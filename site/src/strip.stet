@@ -3,9 +3,11 @@ import ./diagram { Diagram, Mark }
 import ./fit { Known }
 import ./rhythm { Time }
 
+const line_height = 68
+
 // One rhythm on a line. The note at `sounding` is lit.
 pub view Strip(times: [Time], label: Str, sounding: Int? = none) {
-  <svg class="strip" role="img" aria-label={label}>
+  <svg class="strip" class.crowded={times.size > 20} role="img" aria-label={label}>
     <Row marks={diagram.spread(times)} y={14} sounding={sounding}/>
   </svg>
 }
@@ -22,24 +24,42 @@ pub view Phrase(gaps: [Known]) {
 
 // Her taps above a caller's notes, with a thread between each tap and its note.
 pub view Pair(drawn: Diagram, label: Str, sounding: Int? = none) {
-  <div class="pair">
+  <div class="pair" class.wrapped={drawn.lines > 1}>
     <span class="yours" aria-hidden="true">"You"</span>
     <span class="theirs" aria-hidden="true">"Call"</span>
-    <svg role="img" aria-label={label}>
+    <svg role="img" aria-label={label} style.height="{down(56, drawn.lines - 1)}px">
       for i, link in drawn.links key i {
-        <line class="thread" x1={across(link.from)} y1="14" x2={across(link.to)} y2="42"/>
+        <line
+          class="thread"
+          x1={across(link.from)}
+          y1={down(14, link.line)}
+          x2={across(link.to)}
+          y2={down(42, link.line)}
+        />
       }
-      <g class="yours"><Row marks={drawn.yours} y={14} sounding={none}/></g>
-      <g class="theirs"><Row marks={drawn.theirs} y={42} sounding={sounding}/></g>
+      <g class="yours"><Row marks={drawn.yours} y={14} lines={drawn.lines} sounding={none}/></g>
+      <g class="theirs">
+        <Row marks={drawn.theirs} y={42} lines={drawn.lines} sounding={sounding}/>
+      </g>
     </svg>
   </div>
 }
 
-view Row(marks: [Mark], y: Int, sounding: Int?) {
-  <line class="rail" x1="0" x2="100%" y1={y} y2={y}/>
+view Row(marks: [Mark], y: Int, sounding: Int?, lines: Int = 1) {
+  for line in 0..lines {
+    <line class="rail" x1="0" x2="100%" y1={down(y, line)} y2={down(y, line)}/>
+  }
   for i, mark in marks key i {
-    <circle class={mark.role.name} class.sounding={sounding == i} cx={across(mark.x)} cy={y} r="5"/>
+    <circle
+      class={mark.role.name}
+      class.sounding={sounding == i}
+      cx={across(mark.x)}
+      cy={down(y, mark.line)}
+      r="5"
+    />
   }
 }
+
+fn down(y: Int, line: Int) -> Int { y + line * line_height }
 
 fn across(percent: F64) -> Text { "{percent.to_fixed(1)}%" }
