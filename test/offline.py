@@ -149,4 +149,5 @@ def main():
             use_in_the_forest(browser)
 
 
-main()
+if __name__ == "__main__":
+    main()

@@ -24,14 +24,18 @@ circle.sounding { r: 9px; transition-duration: 0s }
 
 .pair {
   display: grid;
-  grid-template: 28px 28px auto / 2.1rem minmax(0, 1fr);
+  grid-template: 28px 28px minmax(0, 1fr) / 2.1rem minmax(0, 1fr);
   grid-auto-flow: column;
   align-items: center;
   font-size: 0.78rem;
   font-weight: 600;
+
+  /* A large key has tens of thousands of dots, and only those in sight need laying out at each tap. */
+  content-visibility: auto;
+  overflow-clip-margin: 2px;
 }
 
-.pair svg { grid-area: 1 / 2 / span 3 }
+.pair svg { grid-area: 1 / 2 / span 3; height: 100% }
 .wrapped circle.note:not(.sounding) { r: 4px }
 .yours { color: var(--yours) }
 .theirs { color: var(--theirs) }

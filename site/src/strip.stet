@@ -24,10 +24,10 @@ pub view Phrase(gaps: [Known]) {
 
 // Her taps above a caller's notes, with a thread between each tap and its note.
 pub view Pair(drawn: Diagram, label: Str, sounding: Int? = none) {
-  <div class="pair" class.wrapped={drawn.lines > 1}>
+  <div class="pair" class.wrapped={drawn.lines > 1} style.height="{down(56, drawn.lines - 1)}px">
     <span class="yours" aria-hidden="true">"You"</span>
     <span class="theirs" aria-hidden="true">"Call"</span>
-    <svg role="img" aria-label={label} style.height="{down(56, drawn.lines - 1)}px">
+    <svg role="img" aria-label={label}>
       for i, link in drawn.links key i {
         <line
           class="thread"

@@ -1,0 +1,104 @@
+#!/usr/bin/env python3
+"""Times each of forty taps against 300 callers, in this page and in an earlier commit's.
+
+Run it from the project's top, on a quiet machine: slow/speed.py COMMIT
+It fails if, for any key, this page's slowest tap takes longer to show than that one's.
+"""
+import functools
+import http.server
+import json
+import os
+import random
+import subprocess
+import sys
+import tempfile
+import threading
+
+sys.dont_write_bytecode = True
+sys.path.insert(0, "test")
+from offline import Browser, Host
+
+ROUNDS = 3
+
+# The fewest and most notes, the shortest and longest gap, and whether the taps are a caller's own.
+# If they aren't, nobody may be likely, and then the page unfolds the whole key.
+KEYS = {
+    "short patterns": (4, 9, 120, 1400, True),
+    "all sizes": (4, 30, 120, 1400, True),
+    "long patterns": (30, 30, 120, 1400, True),
+    "long patterns, no match": (30, 30, 120, 1400, False),
+    "long patterns, all likely": (30, 30, 380, 520, False),
+}
+
+# Each tap is timed until the frame that shows it has been drawn.
+TAP = """async gaps => {
+    let clock = performance.now(), slowest = 0;
+    for (const gap of gaps) {
+        const press = new KeyboardEvent("keydown", {key: " ", bubbles: true, cancelable: true});
+        Object.defineProperty(press, "timeStamp", {value: clock += gap});
+        const start = performance.now();
+        document.getElementById("pad").dispatchEvent(press);
+        await new Promise(done => requestAnimationFrame(() => setTimeout(done)));
+        slowest = Math.max(slowest, performance.now() - start);
+    }
+    return slowest;
+}"""
+
+
+def key_and_taps(fewest, most, shortest, longest, is_own):
+    dice = random.Random(1)
+    callers = []
+    for i in range(300):
+        notes = dice.randint(fewest, most)
+        turn = min(8, notes - 1) if i % 3 == 0 else notes - 1
+        phrase = [dice.randint(shortest, longest) for _ in range(turn)]
+        times = [sum(phrase[at % turn] for at in range(note)) for note in range(notes)]
+        callers.append({"id": str(i), "name": f"Caller {i}", "pattern": {"taps": times}})
+        if i % 3 == 0:
+            callers[-1]["repeats_every"] = turn
+        if i == 0:
+            own = [phrase[(at - 1) % turn] + dice.randint(0, 20) for at in range(40)]
+    return {"callers": callers}, own if is_own else [dice.randint(shortest, longest) for _ in own]
+
+
+def slowest_tap(chromium, site, key, taps):
+    host = functools.partial(Host, directory=site)
+    with tempfile.TemporaryDirectory(ignore_cleanup_errors=True) as profile:
+        with http.server.ThreadingHTTPServer(("127.0.0.1", 0), host) as server:
+            address = f"http://127.0.0.1:{server.server_port}/"
+            threading.Thread(target=server.serve_forever, daemon=True).start()
+            with Browser(chromium, profile) as browser:
+                run = functools.partial(browser.call, "Runtime.evaluate", browser.tab, awaitPromise=True)
+                browser.visit(address)
+                browser.expect_text("Bornean gibbon")
+                run(expression=f"localStorage['stet-account/:unsent/key'] = {json.dumps(json.dumps(key))}")
+                browser.visit(address)
+                browser.expect_text("Caller 0")
+                slowest = run(expression=f"({TAP})({taps})")["result"]["value"]
+                browser.expect_text("40 taps")
+            server.shutdown()
+    return slowest
+
+
+def build(project):
+    subprocess.run(["stet", "build"], cwd=project, check=True, stdout=subprocess.DEVNULL)
+    return os.path.join(project, "site/tmp/site")
+
+
+def main(commit):
+    chromium = os.environ.get("CHROME_PATH", "chromium")
+    is_slower = False
+    with tempfile.TemporaryDirectory() as earlier:
+        files = subprocess.run(["git", "archive", commit], check=True, stdout=subprocess.PIPE).stdout
+        subprocess.run(["tar", "-x", "-C", earlier], input=files, check=True)
+        sites = [build(earlier), build(".")]
+        for name, recipe in KEYS.items():
+            key, taps = key_and_taps(*recipe)
+            rounds = [[slowest_tap(chromium, site, key, taps) for site in sites] for _ in range(ROUNDS)]
+            then, now = (min(times) for times in zip(*rounds))
+            print(f"{name}: {then:.0f} ms then, and {now:.0f} ms now", flush=True)
+            is_slower |= now > then
+    sys.exit("it's slower" if is_slower else 0)
+
+
+main(*sys.argv[1:])
