@@ -11,6 +11,15 @@ pub type Reading =
   | repeating(from: Int)  // The phrase, over and over.
   | part(from: Int)       // An unbroken run of the pattern's notes.
 
+// In a tie the whole call is preferred, then repeating, then the earliest run.
+pub spec fn Reading.order(self) -> Int {
+  match self {
+    :whole => 0
+    :repeating(from) => 1 + from
+    :part(from) => 1 + most_taps + from
+  }
+}
+
 // The phrase is empty unless the call goes on repeating.
 pub data Call { gaps: List<Known>, phrase: List<Known> }
   where 0 < gaps.size < most_taps and phrase.size <= gaps.size
@@ -46,6 +55,15 @@ pub fn Call.notes(self) -> Int { @gaps.size + 1 }
 
 // The readings to try, in the order in which they're preferred.
 pub fn Call.readings(self) -> List<Reading> {
+  claim never panics
+  claim every reading: Reading {
+    every taps in 0..=most_taps + 1 { not @admits(reading, taps) or result.has(reading) }
+  }
+
+  claim every later in 0..result.size {
+    every earlier in 0..later { result[earlier].order() < result[later].order() }
+  }
+
   turns = List.filled_by(@phrase.size, from => Reading.repeating(from))
   runs = List.filled_by(@gaps.size, from => Reading.part(from))
   [Reading.whole] + turns + runs

@@ -56,6 +56,15 @@ fn Draft.has_bad_repeat(self) -> Bool {
 
 // The caller as it would be saved. A sample that a guide has changed is no longer a sample.
 pub fn Draft.finished(self) -> Caller? {
+  // Whatever she typed is saved as the number that it is, or isn't saved at all.
+  claim if result is some(caller) {
+    if unicode.trim(@repeats_every).is_empty() {
+      caller.repeats_every is none
+    } else {
+      caller.repeats_every is some(notes) and unicode.trim(@repeats_every).to_int() == notes
+    }
+  }
+
   if @has_bad_repeat() { return none }
   @named(try @checked_name())
 }

@@ -2,6 +2,7 @@
 // gaps, at any tempo, never makes a fit worse.
 import ./fit {
   Alignment, Gap, Known, Length, Thousandths, balance, best_fit, error, errors, likeness, line_up,
+  note_for_note,
 }
 import ./rhythm { most_taps }
 
@@ -97,6 +98,15 @@ pub proof fn best_fit_grows(wide: [Gap?], p: Int, narrow: [Gap?], q: Int, known:
   fit_grows(wide, p, narrow, q, known, :from_start)
 }
 
+pub proof fn note_for_note_grows(wide: [Gap?], p: Int, narrow: [Gap?], q: Int, known: [Known]) {
+  require allows_each(wide, p, narrow, q) and wide.size == known.size
+  claim note_for_note(wide, known).spacing >= note_for_note(narrow, known).spacing
+  claim note_for_note(wide, known).acceleration >= note_for_note(narrow, known).acceleration
+
+  likeness_grows(wide, p, narrow, q, known, 1)
+  likeness_grows(wide, p, narrow, q, known, (wide.size + 1) / 2)
+}
+
 // These gaps are the pattern's own, at some tempo.
 pub spec fn is_copy(heard: [Gap?], p: Int, known: [Known], q: Int) -> Bool {
   p > 0
@@ -129,4 +139,13 @@ pub proof fn copy_fits_perfectly(heard: [Gap?], p: Int, known: [Known], q: Int) 
     (line_up(heard, heard.size, :from_start), line_up(known, known.size, :from_start))
   copy_is_alike(ours, p, theirs, q, 1)
   copy_is_alike(ours, p, theirs, q, (heard.size + 1) / 2)
+}
+
+pub proof fn copy_fits_note_for_note(heard: [Gap?], p: Int, known: [Known], q: Int) {
+  require is_copy(heard, p, known, q)
+  claim note_for_note(heard, known).spacing == 100
+    and note_for_note(heard, known).acceleration == 100
+
+  copy_is_alike(heard, p, known, q, 1)
+  copy_is_alike(heard, p, known, q, (heard.size + 1) / 2)
 }

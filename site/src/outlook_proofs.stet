@@ -1,4 +1,5 @@
 // The brief's rules for what the page lists, in terms of the presses, the answers and the key.
+import ./call { Reading }
 import ./caller { Caller }
 import ./clues { Answers, Clue }
 import ./key { Key }
@@ -8,7 +9,7 @@ import ./recording { Press, Recording }
 import ./recording_proofs { after, has_one_slip, is_call, is_ready, pad_adds_no_slip }
 import ./rhythm { Rhythm }
 import ./shape { compare }
-import ./shape_proofs { one_slip_is_forgiven, plain_score }
+import ./shape_proofs { best_reading_counts, one_slip_is_forgiven, plain_score }
 
 spec fn fits_answers(caller: Caller, answers: Answers) -> Bool {
   every clue in answers.clues { clue.question == :hour or caller.suits(clue) }
@@ -75,8 +76,8 @@ proof fn sizes_add_up(all: [Candidate], heard: [Clue]) {
     == all.size
 }
 
-// If a caller is likely on the presses as they were meant, the page lists it as likely with any one
-// of them missed, or with one more.
+// If a caller is likely on any reading of the presses as they were meant, the page lists it as
+// likely with any one of them missed, or with one more.
 pub proof fn one_slip_on_the_pad_removes_nobody(
   pad: Recording,
   slipped: [Press],
@@ -85,18 +86,21 @@ pub proof fn one_slip_on_the_pad_removes_nobody(
   key: Key,
   answers: Answers,
   which: Int,
+  reading: Reading,
 ) {
   require is_call(meant) and has_one_slip(slipped, meant, at)
   require is_ready(pad, meant[0]) and is_ready(pad, slipped[0])
   require 0 <= which < key.callers.size and fits_answers(key.callers[which], answers)
   require after(pad, meant).rhythm is some(clean)
-    and plain_score(clean, key.callers[which].call()) >= 70
+    and plain_score(clean, key.callers[which].call(), reading) >= 70
   claim is_listed(key.callers[which], Outlook(Matches(after(pad, slipped).rhythm, key), answers))
 
   pad_adds_no_slip(pad, slipped, meant, at)
   if (after(pad, slipped).rhythm, after(pad, meant).rhythm) is (some(heard), some(intended)) {
     if heard != intended {
-      one_slip_is_forgiven(heard, intended, at, key.callers[which].call())
+      one_slip_is_forgiven(heard, intended, at, key.callers[which].call(), reading)
+    } else {
+      best_reading_counts(heard, :clean, key.callers[which].call(), reading)
     }
 
     whole_key_is_sorted_out(heard, key, answers, which)

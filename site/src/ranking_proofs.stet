@@ -1,4 +1,5 @@
 // The brief's rules for the list of likely callers, proved for every key and all answers.
+import ./call { Reading }
 import ./caller { Caller }
 import ./clues { Clue }
 import ./ranking { Candidate, compare_all, distant, leaders, likely, ruled_out }
@@ -98,19 +99,21 @@ proof fn rank_follows_those_ahead(all: [Candidate], a: [Clue], b: [Clue], one: C
   prove every other in all { other.is_likely(a) == other.is_likely(b) }
 }
 
-// If a caller is likely on the taps as they were meant, it's still likely with one missed or added.
+// If a caller is likely on any reading of the taps as they were meant, it's still likely with one
+// missed or added.
 pub proof fn one_slip_removes_nobody(
   slipped: Rhythm,
   meant: Rhythm,
   at: Int,
   key: [Caller],
   which: Int,
+  reading: Reading,
   heard: [Clue],
 ) {
   require differs_by_one_tap(slipped, meant, at) and 0 <= which < key.size
-  require plain_score(meant, key[which].call()) >= 70
+  require plain_score(meant, key[which].call(), reading) >= 70
   require every clue in heard { clue.question == :hour or key[which].suits(clue) }
   claim any listed in likely(compare_all(slipped, key), heard) { listed.caller == key[which] }
 
-  one_slip_is_forgiven(slipped, meant, at, key[which].call())
+  one_slip_is_forgiven(slipped, meant, at, key[which].call(), reading)
 }

@@ -62,8 +62,8 @@ test "no presses can break it, even on a clock that goes back" (steps: List<i16>
   }
 }
 
-fn score_of(presses: [Int], pattern: Rhythm) -> Int {
-  shape.compare(tapped_at(presses).rhythm else panic("that made no rhythm"), Call(pattern)).score
+fn score_of(presses: [Int], call: Call) -> Int {
+  shape.compare(tapped_at(presses).rhythm else panic("that made no rhythm"), call).score
 }
 
 test "a sample tapped as slowly as the pad allows loses at most 8 points to any one slip" {
@@ -73,16 +73,31 @@ test "a sample tapped as slowly as the pad allows loses at most 8 points to any 
     for at in 0..meant.size {
       var missed = copy meant
       _ = missed.remove(at)
-      expect score_of(missed, caller.pattern) >= 92
+      expect score_of(missed, Call(caller.pattern)) >= 92
       for late_by in [10, 100] {
-        expect score_of((meant + [meant[at] + late_by]).sorted(), caller.pattern) >= 92
+        expect score_of((meant + [meant[at] + late_by]).sorted(), Call(caller.pattern)) >= 92
       }
     }
 
     // A stray press before the call or after it may be in the same take, or in one of its own.
     for away in [9000, 16_000, 20_000, 20_001] {
-      expect score_of([-away] + meant, caller.pattern) >= 92
-      expect score_of(meant + [meant[meant.size - 1] + away], caller.pattern) >= 92
+      expect score_of([-away] + meant, Call(caller.pattern)) >= 92
+      expect score_of(meant + [meant[meant.size - 1] + away], Call(caller.pattern)) >= 92
     }
+  }
+}
+
+// The proof about a slip stops at 39 presses, since after that a slip changes which ones are kept.
+test "a sample's phrase, tapped for longer than a take lasts, loses at most 8 points to any one slip" {
+  set_time_limit(120s)
+  caller = each(samples.all.filter(it => it.repeats_every is not none))
+  call = caller.call()
+  var meant: List<Int> = [0]
+  for at in 0..44 { meant.push(meant[at] + call.phrase[at % call.phrase.size]) }
+  for at in 0..meant.size {
+    var missed = copy meant
+    _ = missed.remove(at)
+    expect score_of(missed, call) >= 92
+    expect score_of((meant + [meant[at] + 80]).sorted(), call) >= 92
   }
 }

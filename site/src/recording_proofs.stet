@@ -1,9 +1,10 @@
 // Carries the brief's rules about tempo and about a slip back to the presses of the pad.
 import ./call { Call }
+import ./caller { Caller }
 import ./recording { Press, Recording }
 import ./rhythm { Rhythm }
 import ./shape { compare }
-import ./shape_proofs { differs_by_one_tap, one_slip_is_forgiven, plain_score, tempo_never_matters }
+import ./shape_proofs { differs_by_one_tap, own_phrase_scores_100, tempo_never_matters }
 
 // The pad as it is after these presses.
 pub spec fn after(pad: Recording, presses: [Press]) -> Recording {
@@ -64,6 +65,30 @@ pub proof fn tempo_never_matters_on_the_pad(
   take_is_whole(pad, b)
   if (after(pad, a).rhythm, after(pad, b).rhythm) is (some(ours), some(theirs)) {
     tempo_never_matters(ours, p, theirs, q, call)
+  }
+}
+
+// However long she goes on, exact presses of a phrase score 100, from any note and at any tempo.
+pub proof fn phrase_scores_100_on_the_pad(
+  pad: Recording,
+  presses: [Press],
+  p: Int,
+  caller: Caller,
+  from: Int,
+  q: Int,
+) {
+  require caller.repeats_every is some(notes) and 0 <= from < notes < presses.size
+  require presses.size >= 6 and has_gaps_up_to(presses, 20_000) and is_ready(pad, presses[0])
+  require p > 0 and q > 0 and every at in 0..presses.size - 1 {
+    (presses[at + 1] - presses[at]) * p
+      == caller.call().phrase[(from + at) % caller.call().phrase.size] * q
+  }
+
+  claim after(pad, presses).rhythm is some(tapped) and compare(tapped, caller.call()).score == 100
+
+  take_is_whole(pad, presses)
+  if after(pad, presses).rhythm is some(tapped) {
+    own_phrase_scores_100(tapped, p, caller.call(), from, q)
   }
 }
 

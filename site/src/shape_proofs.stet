@@ -1,10 +1,55 @@
-// The brief's rules for the shape score, proved for every rhythm and every pattern.
+// The brief's rules for the shape score, proved for every rhythm and every call.
 import ./call { Call, Reading }
 import ./caller { Caller }
-import ./fit_proofs { allows, allows_each, best_fit_grows, copy_fits_perfectly }
+import ./fit { Gap }
+import ./fit_proofs {
+  allows, allows_each, best_fit_grows, copy_fits_note_for_note, copy_fits_perfectly,
+  note_for_note_grows,
+}
 import ./rhythm { Rhythm, Time }
-import ./shape { close_score, compare, read_as, slip_cost }
-import ./slip { Slip, is_possible, mended, mended_gap, slots }
+import ./shape { beats, ceiling, close_score, compare, less_slip_cost, score_as, scored }
+import ./slip { Slip, is_possible, mended, mended_gap, missed_anywhere, slots }
+
+// No reading of the taps, with any slip or none, beats the one that's given.
+pub proof fn best_reading_counts(tapped: Rhythm, supposed: Slip, call: Call, reading: Reading) {
+  require supposed == :clean or is_possible(supposed, tapped.size())
+  claim beats(compare(tapped, call), tapped, supposed, call, reading)
+}
+
+// What these gaps score before any slip is paid for, or -1 if they can't be read in that way.
+spec fn earned(heard: [Gap?], call: Call, reading: Reading) -> Int {
+  require 0 < heard.size <= 40
+
+  if scored(heard, :clean, call, reading) is some(found) { found.score } else { -1 }
+}
+
+// In every reading, allowing more lengths for the gaps, at any tempo, never lowers the score.
+proof fn earned_grows(wide: [Gap?], p: Int, narrow: [Gap?], q: Int, call: Call, reading: Reading) {
+  require allows_each(wide, p, narrow, q)
+  claim earned(wide, call, reading) >= earned(narrow, call, reading)
+
+  if reading == :whole {
+    best_fit_grows(wide, p, narrow, q, call.gaps)
+  } else if call.admits(reading, wide.size + 1) {
+    note_for_note_grows(wide, p, narrow, q, call.expected(reading, wide.size + 1))
+  }
+}
+
+// So the slots that the search passes over couldn't have won.
+pub proof fn ceiling_holds(tapped: Rhythm, gap: Int, slot: Int, call: Call, reading: Reading) {
+  require is_possible(:missed(gap, slot), tapped.size())
+  claim score_as(tapped, :missed(gap, slot), call, reading)
+    <= ceiling(missed_anywhere(tapped, gap), call, reading)
+
+  earned_grows(
+    missed_anywhere(tapped, gap),
+    1,
+    mended(tapped, :missed(gap, slot)),
+    1,
+    call,
+    reading,
+  )
+}
 
 // Every gap in `a` is q/p times the same gap in `b`.
 pub spec fn is_same_rhythm(a: Rhythm, p: Int, b: Rhythm, q: Int) -> Bool {
@@ -32,16 +77,15 @@ proof fn reading_ignores_tempo(
   reading: Reading,
 ) {
   require is_same_rhythm(a, p, b, q) and (supposed == :clean or is_possible(supposed, a.size()))
-  claim if read_as(b, supposed, call, reading) is some(theirs) {
-    read_as(a, supposed, call, reading) is some(ours) and ours.score >= theirs.score
-  }
+  claim compare(a, call).score >= score_as(b, supposed, call, reading)
 
   (ours, theirs) = (mended(a, supposed), mended(b, supposed))
   prove every at in 0..ours.size { allows(ours[at], p, theirs[at], q) } by {
     gap_ignores_tempo(a, p, b, q, supposed, at)
   }
 
-  best_fit_grows(ours, p, theirs, q, call.gaps)
+  earned_grows(ours, p, theirs, q, call, reading)
+  best_reading_counts(a, supposed, call, reading)
 }
 
 proof fn gap_ignores_tempo(a: Rhythm, p: Int, b: Rhythm, q: Int, supposed: Slip, at: Int) {
@@ -64,20 +108,29 @@ spec fn has_same_gaps(a: [Time], b: [Time]) -> Bool {
 }
 
 // The score of the taps just as they are, with no slip supposed.
-pub spec fn plain_score(tapped: Rhythm, call: Call) -> Int {
-  call.readings().map(it => read_as(tapped, :clean, call, it)?.score else 0).max() else 0
+pub spec fn plain_score(tapped: Rhythm, call: Call, reading: Reading) -> Int {
+  score_as(tapped, :clean, call, reading)
 }
 
-// One missed or extra tap costs at most 8 points, and never takes a caller out of the close
-// matches.
-pub proof fn one_slip_is_forgiven(slipped: Rhythm, meant: Rhythm, at: Int, call: Call) {
+// In any reading, one missed or extra tap costs at most 8 points, and never takes a caller out of
+// the close matches.
+pub proof fn one_slip_is_forgiven(
+  slipped: Rhythm,
+  meant: Rhythm,
+  at: Int,
+  call: Call,
+  reading: Reading,
+) {
   require differs_by_one_tap(slipped, meant, at)
-  claim compare(slipped, call).score >= plain_score(meant, call) - 8
-  claim if plain_score(meant, call) >= close_score { compare(slipped, call).score >= close_score }
+  claim compare(slipped, call).score >= plain_score(meant, call, reading) - 8
+  claim if plain_score(meant, call, reading) >= close_score {
+    compare(slipped, call).score >= close_score
+  }
 
   made = slip_made(slipped, meant, at)
   mending_allows_what_was_meant(slipped, meant, at)
-  best_fit_grows(mended(slipped, made), 1, mended(meant, :clean), 1, call.gaps)
+  earned_grows(mended(slipped, made), 1, mended(meant, :clean), 1, call, reading)
+  best_reading_counts(slipped, made, call, reading)
 }
 
 // The slip that was really made. It's among those that are tried, so the best does at least as
@@ -103,7 +156,65 @@ proof fn mending_allows_what_was_meant(slipped: Rhythm, meant: Rhythm, at: Int) 
 // everyone.
 pub proof fn own_rhythm_scores_100(tapped: Rhythm, p: Int, caller: Caller, q: Int) {
   require is_same_rhythm(tapped, p, caller.pattern, q)
-  claim plain_score(tapped, caller.call()) == 100 and compare(tapped, caller.call()).score == 100
+  claim plain_score(tapped, caller.call(), :whole) == 100
+    and compare(tapped, caller.call()).score == 100
 
   copy_fits_perfectly(mended(tapped, :clean), p, caller.call().gaps, q * slots)
+  best_reading_counts(tapped, :clean, caller.call(), :whole)
+}
+
+// The other readings only ever add to a score. It's never less than that of the whole pattern, with
+// any slip or none, which is all that there was before them.
+pub proof fn whole_call_still_counts(tapped: Rhythm, supposed: Slip, caller: Caller) {
+  require supposed == :clean or is_possible(supposed, tapped.size())
+
+  spec whole = fit.best_fit(mended(tapped, supposed), Call(caller.pattern).gaps).score()
+  claim compare(tapped, caller.call()).score
+    >= if supposed == :clean { whole } else { less_slip_cost(whole) }
+
+  best_reading_counts(tapped, supposed, caller.call(), :whole)
+}
+
+// Exact taps of a phrase score 100, from any of its notes and at any tempo.
+pub proof fn own_phrase_scores_100(tapped: Rhythm, p: Int, call: Call, from: Int, q: Int) {
+  require p > 0 and q > 0 and 0 <= from < call.phrase.size < tapped.size() and tapped.size() >= 6
+  require every at in 0..tapped.size() - 1 {
+    tapped.gap(at) * p == call.phrase[(from + at) % call.phrase.size] * q
+  }
+
+  claim plain_score(tapped, call, :repeating(from)) == 100 and compare(tapped, call).score == 100
+
+  known = call.expected(:repeating(from), tapped.size())
+  copy_fits_note_for_note(mended(tapped, :clean), p, known, q * slots)
+  best_reading_counts(tapped, :clean, call, :repeating(from))
+}
+
+// Exact taps of six notes or more, from anywhere in a call and at any tempo, score at least 90.
+pub proof fn own_run_scores_90(tapped: Rhythm, p: Int, call: Call, from: Int, q: Int) {
+  require p > 0
+    and q > 0
+    and 6 <= tapped.size() < call.notes()
+    and 0 <= from <= call.notes() - tapped.size()
+  require every at in 0..tapped.size() - 1 { tapped.gap(at) * p == call.gaps[from + at] * q }
+  claim plain_score(tapped, call, :part(from)) == 90 and compare(tapped, call).score >= 90
+
+  copy_fits_note_for_note(
+    mended(tapped, :clean),
+    p,
+    call.expected(:part(from), tapped.size()),
+    q * slots,
+  )
+  best_reading_counts(tapped, :clean, call, :part(from))
+}
+
+// A few taps never pass for a phrase or a run, a part never passes for the whole, and only a call
+// that a guide said repeats is taken to.
+pub proof fn no_match_is_overstated(tapped: Rhythm, caller: Caller) {
+  spec found = compare(tapped, caller.call())
+  spec taps = slip.mended_size(tapped.size(), found.slip)
+  claim found.reading == :whole or taps >= 6
+  claim if found.reading is :repeating(_) { caller.repeats_every is some(notes) and taps > notes }
+  claim if found.reading is :part(from) {
+    found.score <= 90 and taps < caller.pattern.size() and 0 <= from <= caller.pattern.size() - taps
+  }
 }
