@@ -146,6 +146,7 @@ pub proof fn copy_fits_note_for_note(heard: [Gap?], p: Int, known: [Known], q: I
   claim note_for_note(heard, known).spacing == 100
     and note_for_note(heard, known).acceleration == 100
 
+  // Once for spacing, and once for acceleration.
   copy_is_alike(heard, p, known, q, 1)
   copy_is_alike(heard, p, known, q, (heard.size + 1) / 2)
 }

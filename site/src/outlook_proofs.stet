@@ -49,6 +49,8 @@ proof fn candidate_is_sorted_out(shown: Outlook, one: Candidate) {
   claim shown.distant.any(it => it.caller == one.caller) == not is_close
 
   (all, heard) = (shown.matches.candidates, shown.answers.clues)
+
+  // A caller has one candidate, so each list has the caller exactly when it has that candidate.
   prove every other in all { other.caller != one.caller or other == one }
   lists_hold_candidates(all, heard)
   found_by_caller(ranking.likely(all, heard), all, one)

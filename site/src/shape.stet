@@ -46,7 +46,6 @@ pub fn best_of(mendings: Mendings, call: Call) -> Comparison {
   }
 
   for at, reading in readings {
-    invariant is_reading_of(best, tapped, call)
     invariant best.slip == :clean
       or every later in readings[at..] { best.reading.order() <= later.order() }
     invariant every done in readings { beats(best, tapped, :clean, call, done) }
@@ -84,11 +83,6 @@ fn best_with_slip(
 
   var best = so_far
   for at, one in mendings.every_way {
-    invariant best == so_far
-      or (best.score > so_far.score
-        and best.slip != :clean
-        and best.reading == reading
-        and is_reading_of(best, mendings.tapped, call))
     invariant every done in mendings.every_way[..at] {
       best.score >= score_as(mendings.tapped, done.slip, call, reading)
     }

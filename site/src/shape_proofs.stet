@@ -154,13 +154,21 @@ proof fn mending_allows_what_was_meant(slipped: Rhythm, meant: Rhythm, at: Int) 
 
 // A caller's own rhythm scores 100 at any tempo, so the rules above aren't kept by refusing
 // everyone.
-pub proof fn own_rhythm_scores_100(tapped: Rhythm, p: Int, caller: Caller, q: Int) {
-  require is_same_rhythm(tapped, p, caller.pattern, q)
-  claim plain_score(tapped, caller.call(), :whole) == 100
-    and compare(tapped, caller.call()).score == 100
+pub proof fn own_rhythm_scores_100(
+  tapped: Rhythm,
+  p: Int,
+  pattern: Rhythm,
+  q: Int,
+  repeats_every: Int?,
+) {
+  require is_same_rhythm(tapped, p, pattern, q)
+  require repeats_every is not some(notes) or 1 <= notes < pattern.size()
 
-  copy_fits_perfectly(mended(tapped, :clean), p, caller.call().gaps, q * slots)
-  best_reading_counts(tapped, :clean, caller.call(), :whole)
+  spec call = Call(pattern, repeats_every: repeats_every)
+  claim plain_score(tapped, call, :whole) == 100 and compare(tapped, call).score == 100
+
+  copy_fits_perfectly(mended(tapped, :clean), p, call.gaps, q * slots)
+  best_reading_counts(tapped, :clean, call, :whole)
 }
 
 // The other readings only ever add to a score. It's never less than that of the whole pattern, with
