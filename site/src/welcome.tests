@@ -1,5 +1,6 @@
 import test_tabs { css, open_tab }
-import ./fingers { headline, set_answer, tap_out, whole_gibbon }
+import ./fingers { headline, key_text, set_answer, tap_out, whole_gibbon }
+import ./helpers { steady_caller }
 
 with test_tabs
 
@@ -47,4 +48,15 @@ test "the example's invented rhythm is never offered to the key, but her own is"
 
   tap_out(tab, whole_gibbon)
   expect tab.value("Height") == "ground" and tab.is_visible("Add this call to the key")
+}
+
+test "nor is she told to have the example added, when the key has nothing like it" {
+  tab = open_tab("/")
+  tab.store(:unsent, "key", key_text([steady_caller("Bay owl", [])]))
+  tab.click("Show me an example")
+  expect headline(tab) == "Nothing in the key has that rhythm"
+  expect not tab.has_text(css(".findings"), "add it")
+    and not tab.is_visible("Add this call to the key")
+  tap_out(tab, whole_gibbon)
+  expect tab.has_text(css(".findings"), "add it") and tab.is_visible("Add this call to the key")
 }

@@ -7,9 +7,9 @@ import ./slip { Slip }
 
 pub data Verdict { headline: Text, detail: Text }
 
-pub fn verdict(candidates: [Candidate], heard: [Clue]) -> Verdict {
+pub fn verdict(candidates: [Candidate], heard: [Clue], is_example: Bool = false) -> Verdict {
   leaders = ranking.leaders(candidates, heard).map(it => it.caller.name)
-  leader = leaders.first() else return no_match(candidates)
+  leader = leaders.first() else return no_match(candidates, is_example)
   likely = ranking.likely(candidates, heard)
   others = likely.size - leaders.size
 
@@ -40,7 +40,7 @@ pub fn verdict(candidates: [Candidate], heard: [Clue]) -> Verdict {
   }
 }
 
-fn no_match(candidates: [Candidate]) -> Verdict {
+fn no_match(candidates: [Candidate], is_example: Bool) -> Verdict {
   if candidates.is_empty() {
     return Verdict {
       headline: "The key is empty",
@@ -57,7 +57,11 @@ fn no_match(candidates: [Candidate]) -> Verdict {
 
   Verdict {
     headline: "Nothing in the key has that rhythm",
-    detail: "Try tapping it again, or ask a senior guide to add it.",
+    detail: if is_example {
+      "The example is made up. Try tapping a call that you've heard."
+    } else {
+      "Try tapping it again, or ask a senior guide to add it."
+    },
   }
 }
 
