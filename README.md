@@ -2,10 +2,10 @@
 
 A rainforest guide's key that names an unseen animal in Borneo from the rhythm of its call.
 
-- **Tap the call** on the pad, with a finger, the mouse or Space, and press Done when it ends. From the third tap on you get the likely callers, each with its rhythm drawn under yours and what to listen for next.
+- **Tap the call** on the pad, with a finger, the mouse or Space, and press Done when it ends. A dozen taps will do for a call that goes on, and six for a part of one. From the third tap on you get the likely callers, each with its rhythm drawn under yours and what to listen for next.
 - **Answer the questions** about pitch, place and hour. Any answer can be skipped or changed.
 - **Practice** on a mystery call, which the page plays for you.
-- **Under The key,** senior guides tap in their own callers. The key is kept in the browser, and goes to another device as a file.
+- **Under The key,** senior guides tap in their own callers, and say which go on repeating. The key is kept in the browser, and goes to another device as a file.
 
 The nineteen starting callers are real animals, but **their rhythms, clues and tips are made up,** and the sounds are rough imitations. Don't learn the forest from them.
 
@@ -14,6 +14,7 @@ It's written in Stet, whose pages are experimental, and has only been tried in C
     stet run --watch    # serves it on this machine
     stet prove          # proves the claims
     stet test --scripts # runs the tests, some of them in Chromium, and one with Python
+    slow/speed.py REV   # times forty taps against 300 callers, here and at an earlier commit
     stet release        # writes the site to site/dist
 
 ## How it matches
@@ -32,10 +33,10 @@ If the only likely caller matched as part of its call, the verdict is "Perhaps t
 
 ### What may not match
 
-- Fewer than six taps, or no more than N, are only compared with the whole call. So a dozen taps won't do for a phrase of twelve notes or more.
+- Fewer than six taps are only compared with the whole call, unless one missed tap would make six. A phrase also takes more than N, so a dozen taps won't do for a phrase of twelve notes or more.
 - Two tries joined by a pause may not match, since the pause is taken for one of the call's gaps.
 - A call goes on repeating only if its entry says so. In older keys and files, untouched samples get their N and no guide's entry gets one, not even a sample that she has changed.
-- Only the first forty taps are used, and the tempo is taken to be the same all through them.
+- Only the first forty taps are used.
 
 ## The rules, and what's proved
 
@@ -44,8 +45,12 @@ If the only likely caller matched as part of its call, the verdict is "Perhaps t
 These are proved for every key and all answers.
 
 - **Tapping the same rhythm uniformly faster or slower leaves its shape score exactly the same.** That's proved from the presses of the pad, for 3 to 40 of them that are 30 ms to twenty seconds apart at both speeds. The times are rounded to whole milliseconds, which can move a score. A caller's own rhythm scores 100 at any tempo.
-- **One missed or extra tap never eliminates a candidate by itself.** If a caller is likely with no slip allowed for, it's still listed as likely with any one press left out or added, even before the call or after it. That's proved from the presses to the list, for calls of 4 to 39 taps with gaps from 30 ms to under ten seconds. For any rhythm, the slip costs at most 8 points. It stops in these places:
+- **Exact taps of a repeating caller's phrase score 100,** from any note, at any tempo and however long she goes on, once there are at least six and more than N. That's proved from the presses, for those that are 30 ms to twenty seconds apart. Working out the phrase from the pattern is only tested.
+- **Exact taps of a run of six notes or more score at least 90,** and no match in part scores more. Fewer than six taps, once mended, are never taken for a phrase or a run, and only a caller that has an N is said to repeat.
+- **The best reading counts,** with ties settled as "How it matches" says. So no caller scores less than it does as a whole call, which is how every call was once scored. What each reading scores for taps that aren't exact is only tested, against a slow model.
+- **One missed or extra tap never eliminates a candidate by itself.** If a caller is likely with no slip allowed for, in any of the three readings, it's still listed as likely with any one press left out or added, even before the call or after it. That's proved from the presses to the list, for calls of 4 to 39 taps with gaps from 30 ms to under ten seconds. For any rhythm, the slip costs at most 8 points. It stops in these places:
   - If notes are ten seconds apart or more, a missed tap may end the take early. Three taps less one make no rhythm, and taps after the fortieth are ignored.
+  - In a call of forty taps or more, a slip changes which notes are among the forty, which can lose a caller that was barely likely. That the samples' exact phrases then lose at most 8 points is only tested.
   - Presses within 30 ms of each other are one tap, so that two fingers can tap together. So an extra press just *before* a tap makes that tap a little early, which can lose a caller in a very quick call.
   - Only one slip is forgiven. A caller that already needed one can drop below 70 with a second, and then moves down to the rest of the key.
 - **However long she goes on tapping,** presses that are 30 ms to twenty seconds apart make one take, which keeps the first forty.
@@ -63,6 +68,8 @@ These are proved for every key and all answers.
 - **Remove takes one entry, and Remove the samples takes only samples.** Undo and Bring back the samples overwrite no guide's entry. No two callers have the same id.
 - **No file or Undo puts a made-up sample in place of a guide's own entry,** and no sample keeps Undo from bringing hers back.
 - **A caller that still has its sample's invented rhythm is marked as made up,** whatever else was changed, and a guide's entry with any other rhythm never is. Nor is a caller that she added herself. The mark is worked out from the entry, so older keys and files get it too. That the page shows it, and that the editor keeps a rhythm that wasn't retapped, is only tested.
+- **Reading an older key or file changes nothing but the N of samples,** so no guide's entry gets one. That each untouched sample gets the right N, and raises no question, is only tested.
+- **Save keeps the N that was typed, or refuses.** No entry has an N outside 1 to one less than its notes, which is checked whenever one is made or read. That every N in that range is accepted is only tested.
 - **A saved key that couldn't be read is discarded only after a yes.** That it's set aside, warned about and offered as a file is only tested.
 
 The first four are proved of the key's own operations. The compiler also checks that only six small functions write to storage. That the five in library.stet just call those operations is only tested, as are the wording of each question and that a failed Save leaves the key as it was. The claims about a yes rest on Stet's experimental model of a page. A browser has no lock on its storage, so if two tabs save within a few milliseconds, one change can be lost.
@@ -71,7 +78,8 @@ The first four are proved of the key's own operations. The compiler also checks 
 
 - That different rhythms get low scores. The scoring was tuned on simulated tapping, and not on people's.
 - Turning a touch or a key into a press, and the timer and the controls that end a take.
-- All that's drawn and written on the page, including the verdict and what to listen for next.
+- All that's drawn and written on the page, including the verdict, how a caller matched, what to listen for next, and when a call can be added to the key.
+- Speed, which is timed by hand with slow/speed.py. With 300 callers, a third of them repeating, the slowest of forty taps takes 35 to 60% of the time that it did before calls could repeat.
 - The editor and its questions before work is lost, mystery calls, saving, and the format of files.
 - Opening without a signal. test/offline.py opens the built site in Chromium, stops the server, restarts the browser and uses the page again.
 - Which notes an imitation has and when they light up. Nobody has listened to it.
@@ -85,6 +93,10 @@ The size of a rhythm and the ids in a key are checked at run time as a key is re
 - Two tries with no long pause and nothing pressed between them are one take.
 - A take of fewer than three taps is dropped, and leaves the last rhythm alone. Tapping again keeps the answers, and New call clears them.
 - A pattern has 4 to 30 notes, so that it can still be tapped with a slip. A shorter call is entered twice over.
+- A mean that's halfway between two milliseconds is rounded up. If a phrase fits as well from two of its notes, the earlier is drawn.
+- The editor's warning about lookalikes scores the pattern as a take, just as the guide tapped it. It doesn't carry her own phrase on, so a short pattern that repeats may have lookalikes that it doesn't name.
+- A drawing of more than twelve taps on a phone, or 24 on a wider screen, is carried over several lines. A call that repeats is still played just as it was entered, and each note lights one at its place in the phrase.
+- A page from before calls could repeat still opens a newer key or file, but drops each N if it saves it. The samples get theirs back, and a guide's entries don't.
 - If a guide ticks no answer to a question, every answer suits that caller.
 - A sample that's been changed is the guide's own, and Remove the samples leaves it. Until another rhythm is saved for it, it's marked "Made-up rhythm" among the likely callers, under The key and in the editor. An untouched one is marked "Made-up sample". The editor shows the mark that Save would give. Callers that are ruled out or of a different rhythm, mystery calls and the four on the first screen show no marks.
 - Loading a file adds its callers, asks before replacing any, and removes none. One yes takes all of its replacements, with no Undo. It also brings back any samples that it has, but its sample of a caller that a guide has made her own is passed over. Anyone with the device can change the key.
@@ -94,6 +106,6 @@ The size of a rhythm and the ids in a key are checked at run time as a key is re
 
 ## The code
 
-It's all in site/src. The rules have no vars or views: recording turns presses into a rhythm, fit, slip and shape score it, ranking and asking use the scores, outlook gathers what the page lists, and made_up says which callers are marked. The longer proofs are in the files that end in _proofs, and the claims about the whole page are in app.stet. The state is in session, library and speaker, and the views start at app.stet.
+It's all in site/src. The rules have no vars or views: recording turns presses into a rhythm, call gives the ways to read that against a caller, fit, slip and shape score it, ranking and asking use the scores, outlook gathers what the page lists, and made_up says which callers are marked. The longer proofs are in the files that end in _proofs, and the claims about the whole page are in app.stet. The state is in session, library and speaker, and the views start at app.stet.
 
 The page uses Stet's look, icons, tabs, dialog, toasts, uploads and data_table. It leaves widgets/shortcuts, since its only key is a tap on the pad, which needs the press's own time and has no use for a palette.
