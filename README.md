@@ -79,7 +79,7 @@ The first four are proved of the key's own operations. The compiler also checks 
 - That different rhythms get low scores. The scoring was tuned on simulated tapping, and not on people's.
 - Turning a touch or a key into a press, and the timer and the controls that end a take.
 - All that's drawn and written on the page, including the verdict, how a caller matched, what to listen for next, and when a call can be added to the key.
-- Speed, which is timed by hand with slow/speed.py. With 300 callers, a third of them repeating, the slowest of forty taps takes 35 to 60% of the time that it did before calls could repeat.
+- Speed, which is timed by hand with slow/speed.py. With 300 callers, a third of them repeating, the slowest of forty taps takes a third to three fifths of the time that it did before calls could repeat.
 - The editor and its questions before work is lost, mystery calls, saving, and the format of files.
 - Opening without a signal. test/offline.py opens the built site in Chromium, stops the server, restarts the browser and uses the page again.
 - Which notes an imitation has and when they light up. Nobody has listened to it.
