@@ -3,9 +3,9 @@
 A rainforest guide's key that names an unseen animal in Borneo from the rhythm of its call.
 
 - **Tap the call** on the pad, with a finger, the mouse or Space, and press Done when it ends. A dozen taps will do for a call that goes on, and six for a part of one. From the third tap on you get the likely callers, each with its rhythm drawn under yours and what to listen for next.
-- **Answer the questions** about pitch, place and hour. Any answer can be skipped or changed.
+- **Answer the questions** about pitch, place and hour. Any answer can be skipped or changed. Tick "I kept time with the call" if you did, to rule out callers that are much faster or slower.
 - **Practice** on a mystery call, which the page plays for you.
-- **Under The key,** senior guides tap in their own callers, and say which go on repeating. The key is kept in the browser, and goes to another device as a file.
+- **Under The key,** senior guides tap in their own callers, at the animal's own speed, and say which go on repeating. The key is kept in the browser, and goes to another device as a file.
 
 The nineteen starting callers are real animals, but **their rhythms, clues and tips are made up,** and the sounds are rough imitations. Don't learn the forest from them.
 
@@ -27,12 +27,20 @@ The **shape score,** from 0 to 100, comes from *spacing* (each gap against the n
 
 The last two go tap for note, and score the lower of spacing and acceleration. Each reading is also tried as if any one tap were extra, or one were missed, and the taps are counted once that's mended. A slip costs up to 8 points, after the 10 for a part, and stops short of taking a caller below 70. In a tie, no slip is preferred, then the whole call, then repeating, then the earliest run.
 
-A caller is **likely** if it scores 70 or more and no answer about pitch or place contradicts it. Likely callers are ranked by their score, less 15 at an unusual hour. The rest of the key is listed below them. The next question is the one that's expected to count against the most rivals, with front runners weighing more than long shots.
+A caller is **likely** if it scores 70 or more, no answer about pitch or place contradicts it, and its pace doesn't rule it out. Likely callers are ranked by their score, less 15 at an unusual hour. The rest of the key is listed below them. The next question is the one that's expected to count against the most rivals, with front runners weighing more than long shots.
 
 If the only likely caller matched as part of its call, the verdict is "Perhaps the …". "Add this call to the key" is offered when no caller is likely, or every likely one matched in part, but never for the example's invented rhythm.
 
+### Pace
+
+While "I kept time with the call" is ticked, a close match is ruled out if it calls more than twice as fast as she tapped, or less than half as fast. Pace changes no score, and with the box unticked it plays no part.
+
+- **The measure** sets each of her gaps beside the caller's gap that it was matched with, so a part of a call goes by the notes of that part. The caller is *faster* if more than half of hers are over twice as long as its own, and *slower* if more than half are under half as long. Half a gap is rounded down to a whole millisecond.
+- **The taps may fit in several ways,** and the best score needn't be what she heard. So a caller stays if it's neither faster nor slower in any reading that scores 70 or more, with one slip mended or none. For this alone, three taps are enough for a run or a phrase. Otherwise the best reading says which reason is given.
+
 ### What may not match
 
+- An entry that was tapped at some other speed than the animal's may be wrongly ruled out while the box is ticked. Guides weren't always asked to keep time, so older entries may need retapping.
 - Fewer than six taps are only compared with the whole call, unless one missed tap would make six. A phrase also takes more than N, so a dozen taps won't do for a phrase of twelve notes or more.
 - Two tries joined by a pause may not match, since the pause is taken for one of the call's gaps.
 - A call goes on repeating only if its entry says so. In older keys and files, untouched samples get their N and no guide's entry gets one, not even a sample that she has changed.
@@ -89,9 +97,9 @@ The size of a rhythm and the ids in a key are checked at run time as a key is re
 ## Choices that the brief left open
 
 - A pause of more than twenty seconds ends a take, whatever came before it. That leaves room for a missed tap in any call whose notes are under ten seconds apart.
-- Done ends a take at once, as does answering, playing a call, changing screens or filling in the editor. Tap again clears it for a new one. A screen reader speaks the verdict once the take has ended.
+- Done ends a take at once, as does answering, changing the tick box, playing a call, changing screens or filling in the editor. Tap again clears it for a new one. A screen reader speaks the verdict once the take has ended.
 - Two tries with no long pause and nothing pressed between them are one take.
-- A take of fewer than three taps is dropped, and leaves the last rhythm alone. Tapping again keeps the answers, and New call clears them.
+- A take of fewer than three taps is dropped, and leaves the last rhythm alone. Tapping again keeps the answers and the tick box. New call clears them, as does starting a mystery call or the example.
 - A pattern has 4 to 30 notes, so that it can still be tapped with a slip. A shorter call is entered twice over.
 - A mean that's halfway between two milliseconds is rounded up. If a phrase fits as well from two of its notes, the earlier is drawn.
 - The editor's warning about lookalikes scores the pattern as a take, just as the guide tapped it. It doesn't carry her own phrase on, so a short pattern that repeats may have lookalikes that it doesn't name.
