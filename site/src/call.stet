@@ -1,6 +1,6 @@
 // A caller's rhythm, and the ways in which taps can be read against it.
 import ./fit { Known }
-import ./rhythm { Rhythm, most_taps }
+import ./rhythm { Rhythm, fewest_taps, most_taps }
 
 // Fewer taps than this would fit almost any call somewhere, so they're only read as a whole one.
 const fewest_to_place = 6
@@ -57,7 +57,7 @@ pub fn Call.notes(self) -> Int { @gaps.size + 1 }
 pub fn Call.readings(self) -> List<Reading> {
   claim never panics
   claim every reading: Reading {
-    every taps in 0..=most_taps + 1 { not @admits(reading, taps) or result.has(reading) }
+    every taps in 0..=most_taps + 1 { not @can_match(reading, taps) or result.has(reading) }
   }
 
   claim every later in 0..result.size {
@@ -78,9 +78,20 @@ pub fn Call.admits(self, reading: Reading, taps: Int) -> Bool {
   }
 }
 
+// Whether it has the notes for that reading, even if the taps are too few to be scored by it.
+pub fn Call.can_match(self, reading: Reading, taps: Int) -> Bool {
+  claim if @admits(reading, taps) { result }
+
+  match reading {
+    :whole => true
+    :repeating(from) => taps >= fewest_taps and 0 <= from < @phrase.size
+    :part(from) => fewest_taps <= taps < @notes() and 0 <= from <= @notes() - taps
+  }
+}
+
 // The gaps that the taps are compared with.
 pub fn Call.expected(self, reading: Reading, taps: Int) -> List<Known> {
-  require 1 < taps <= most_taps + 1 and @admits(reading, taps)
+  require 1 < taps <= most_taps + 1 and @can_match(reading, taps)
   claim never panics
 
   match reading {

@@ -48,7 +48,7 @@ pub fn fit(heard: [Gap?], known: [Known], alignment: Alignment) -> Fit {
   claim never panics
 
   (fewer, more) = (min(heard.size, known.size), max(heard.size, known.size))
-  size = if alignment == :stretched { more } else { fewer }
+  size = lined_up_size(heard.size, known.size, alignment)
   ours = line_up(heard, size, alignment)
   theirs = line_up(known, size, alignment)
 
@@ -70,6 +70,10 @@ pub fn note_for_note(heard: [Gap?], known: [Known]) -> Fit {
     count: 100,
     alignment: :from_start,
   }
+}
+
+pub fn lined_up_size(heard: Size, known: Size, alignment: Alignment) -> Size {
+  if alignment == :stretched { max(heard, known) } else { min(heard, known) }
 }
 
 pub fn line_up<T: Copy + Owned>(gaps: [T], size: Size, alignment: Alignment) -> List<T> {

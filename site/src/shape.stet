@@ -157,7 +157,7 @@ pub fn scored(heard: [Gap?], supposed: Slip, call: Call, reading: Reading) -> Co
   Comparison { score, slip: supposed, reading, fit: found }
 }
 
-fn points(found: Fit, reading: Reading) -> Percent {
+pub fn points(found: Fit, reading: Reading) -> Percent {
   match reading {
     :whole => found.score()
     :repeating(_) => min(found.spacing, found.acceleration)
