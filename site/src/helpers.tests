@@ -1,6 +1,7 @@
 import ./caller { Caller }
 import ./clues { Clue }
 import ./fit { Fit, Percent }
+import ./pace { Pace }
 import ./ranking { Candidate }
 import ./rhythm { Rhythm }
 import ./samples
@@ -21,6 +22,10 @@ pub fn scoring(score: Percent, name: Text, clues: List<Clue>) -> Candidate {
 
 pub fn in_part(candidate: Candidate) -> Candidate {
   Candidate { ..candidate, shape: Comparison { ..candidate.shape, reading: :part(0) } }
+}
+
+pub fn off_pace(candidate: Candidate, found: Pace) -> Candidate {
+  Candidate { ..candidate, off_pace: found }
 }
 
 pub fn names(candidates: [Candidate]) -> List<Text> { candidates.map(it => it.caller.name) }

@@ -1,6 +1,7 @@
 // Which callers are likely, given a rhythm and what else was heard, and in what order.
 import ./caller { Caller }
 import ./clues { Clue }
+import ./pace { Pace }
 import ./rhythm { Rhythm }
 import ./shape { Comparison, close_score }
 import ./slip { Mendings }
@@ -8,16 +9,33 @@ import ./slip { Mendings }
 // Animals do call out of hours, so that only costs a caller some of its points.
 pub const unusual_hour_cost = 15
 
-pub data Candidate { caller: Caller, shape: Comparison }
+// Only a close match can be off the pace, and only if she kept time with the call.
+pub data Candidate { caller: Caller, shape: Comparison, off_pace: Pace? = none }
 
-pub fn compare_all(tapped: Rhythm, callers: [Caller]) -> List<Candidate> {
+pub fn compare_all(tapped: Rhythm, callers: [Caller], kept_time: Bool = false) -> List<Candidate> {
   claim result.size == callers.size
   claim every i, caller in callers {
-    result[i].caller == caller and result[i].shape == shape.compare(tapped, caller.call())
+    result[i].caller == caller and result[i].is_compared_with(tapped, kept_time)
   }
 
   mendings = Mendings(tapped)
-  callers.map(caller => Candidate { caller, shape: shape.best_of(mendings, caller.call()) })
+  callers.map(caller => {
+    call = caller.call()
+    best = shape.best_of(mendings, call)
+    is_timed = kept_time and best.score >= close_score
+    off_pace = if is_timed { pace.mismatch(mendings, call, best) } else { none }
+    Candidate { caller, shape: best, off_pace }
+  })
+}
+
+pub spec fn Candidate.is_compared_with(self, tapped: Rhythm, kept_time: Bool) -> Bool {
+  @shape == shape.compare(tapped, @caller.call())
+    and @off_pace
+      == if kept_time and @is_close() {
+        pace.mismatch(Mendings(tapped), @caller.call(), @shape)
+      } else {
+        none
+      }
 }
 
 pub fn Candidate.is_close(self) -> Bool { @shape.score >= close_score }
@@ -32,9 +50,10 @@ pub fn Candidate.conflicts(self, heard: [Clue]) -> List<Clue> {
 pub fn Candidate.is_likely(self, heard: [Clue]) -> Bool {
   claim result
     == (@shape.score >= 70
+      and @off_pace is none
       and every clue in heard { clue.question == :hour or @caller.suits(clue) })
 
-  @is_close() and @conflicts(heard).is_empty()
+  @is_close() and @off_pace is none and @conflicts(heard).is_empty()
 }
 
 pub fn Candidate.is_out_of_hours(self, heard: [Clue]) -> Bool {
@@ -74,7 +93,7 @@ pub fn leaders(candidates: [Candidate], heard: [Clue]) -> List<Candidate> {
   candidates.filter(it => it.is_likely(heard) and it.rank(candidates, heard) == 1)
 }
 
-// The callers whose rhythm is close, but that an answer rules out.
+// The callers whose rhythm is close, but that an answer or their pace rules out.
 pub fn ruled_out(candidates: [Candidate], heard: [Clue]) -> List<Candidate> {
   by_shape(candidates.filter(it => it.is_close() and not it.is_likely(heard)))
 }

@@ -1,4 +1,5 @@
-import ./helpers { names, scoring }
+import ./helpers { names, off_pace, scoring }
+import ./samples
 
 const field: List<Candidate> = [
   scoring(69, "gecko", [:rising, :night]),
@@ -31,4 +32,19 @@ test "an unusual hour lowers a caller, and keeps even one that was barely close"
 
 test "an empty key has no leaders" {
   expect leaders([], [:dawn]).is_empty() and likely([], []).is_empty()
+}
+
+test "a caller that's off the pace is ruled out, and those behind it move up" {
+  timed = field.map(it => if it.caller.name == "gibbon" { off_pace(it, :slower) } else { it })
+  expect names(ruled_out(timed, [])) == ["gibbon"]
+  expect names(leaders(timed, [])) == ["frog", "stranger"]
+  expect likely(timed, []).map(it => it.rank(timed, [])) == [1, 1, 3]
+}
+
+test "pace is only judged if she kept time, and only for close matches" {
+  tapped = Rhythm.from_gaps(List.filled(7, 1000))
+  expect compare_all(tapped, samples.all).all(it => it.off_pace is none)
+  timed = compare_all(tapped, samples.all, kept_time: true)
+  expect names(timed.filter(it => it.off_pace is not none))
+    == ["Diard's trogon", "Red-crowned barbet"]
 }

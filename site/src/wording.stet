@@ -2,6 +2,7 @@
 import ./asking { Contrast }
 import ./caller { Caller }
 import ./clues { Clue }
+import ./pace { Pace }
 import ./ranking { Candidate }
 import ./slip { Slip }
 
@@ -100,11 +101,19 @@ pub fn contrast_note(contrast: Contrast) -> Text {
   "Unlike the {contrast.rival}, {it_does} {phrases(contrast.clues, "or")}."
 }
 
-// Says what the caller does in place of each thing that was heard.
+// Says what the caller does in place of each thing that was heard, and whether it's off the pace.
 pub fn conflict_note(candidate: Candidate, heard: [Clue]) -> Text {
   instead =
     candidate.conflicts(heard).map(clue => phrases(candidate.caller.clues_for(clue.question), "or"))
-  "It {instead.join(", and ")}."
+  var sentences = List<Text>()
+  if not instead.is_empty() { sentences.push("It {instead.join(", and ")}.") }
+  if candidate.off_pace is some(found) { sentences.push(pace_note(found)) }
+  sentences.join(" ")
+}
+
+table pace_note(found: Pace) -> Str {
+  :faster => "It calls faster than you tapped."
+  :slower => "It calls slower than you tapped."
 }
 
 pub fn hour_note(candidate: Candidate) -> Text {

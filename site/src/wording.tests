@@ -1,4 +1,4 @@
-import ./helpers { in_part, scoring }
+import ./helpers { in_part, off_pace, scoring }
 
 const field: List<Candidate> = [
   scoring(90, "frog", [:level, :ground, :dusk, :night]),
@@ -30,6 +30,12 @@ test "the verdict says why there's no match" {
 test "a caller that's ruled out says what it does instead, and leaves out the hour" {
   expect conflict_note(field[1], [:level, :ground, :dawn])
     == "It falls in pitch or goes up and down, and calls from partway up or from the canopy."
+}
+
+test "a caller that's off the pace says which way, beside any other reason" {
+  expect conflict_note(off_pace(field[0], :faster), [:level]) == "It calls faster than you tapped."
+  expect conflict_note(off_pace(field[0], :slower), [:rising])
+    == "It stays on one note. It calls slower than you tapped."
 }
 
 test "a contrast says when it's only true sometimes" {
