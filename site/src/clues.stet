@@ -44,7 +44,12 @@ pub table clue_for_hour(hour: Int) -> Clue {
 }
 
 // What the listener has said so far.
-pub type Answers { pub readonly clues: List<Clue> = [], pub readonly unsure: List<Question> = [] }
+pub type Answers {
+  pub readonly clues: List<Clue> = [],
+  pub readonly unsure: List<Question> = [],
+  // Whether she tapped at the call's own speed. She's never asked this.
+  pub kept_time: Bool = false,
+}
   // No question has two answers.
   claim every a in @clues {
     every b in @clues { a == b or a.question != b.question }
@@ -63,11 +68,12 @@ pub fn Answers.is_open(self, question: Question) -> Bool {
   @clue_for(question) is none and not @unsure.has(question)
 }
 
-// Whatever was said about the other questions is the same in both.
+// Whatever was said about the other questions, and about keeping time, is the same in both.
 pub spec fn agree_apart_from(question: Question, a: Answers, b: Answers) -> Bool {
-  (every clue: Clue {
-    clue.question == question or a.clues.has(clue) == b.clues.has(clue)
-  })
+  a.kept_time == b.kept_time
+    and (every clue: Clue {
+      clue.question == question or a.clues.has(clue) == b.clues.has(clue)
+    })
     and (every other: Question {
       other == question or a.unsure.has(other) == b.unsure.has(other)
     })

@@ -13,6 +13,7 @@
 }
 
 .pad-buttons { --gap: 0.25rem; align-self: center }
+.kept-time { justify-self: start; align-content: center; min-height: 2.75rem; margin-block: -0.6rem }
 
 @media (width >= 58rem) {
   .identify { grid-template-columns: minmax(0, 5fr) minmax(0, 6fr) }

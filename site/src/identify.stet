@@ -19,6 +19,7 @@ pub view Identify() {
       >
         if session.has_begun { <PadButtons/> }
       </Pad>
+      <KeptTime/>
       if session.puzzle is some(puzzle) { <Practice puzzle={puzzle}/> }
       if session.tapped is not none { <Questions/> }
     </section>
@@ -32,6 +33,28 @@ pub fn catch_space(event: KeyEvent) {
   event.prevent_default()
   session.tap(pad.milliseconds(event.time_stamp))
   Window.focus("pad")
+}
+
+view KeptTime() {
+  var was_pointed_at = false
+
+  fn change(is_ticked: Bool) {
+    session.set_kept_time(is_ticked)
+
+    // After a click, Space is meant as a tap, and would untick the box if that kept the focus.
+    if @was_pointed_at { pad.focus_in_place("pad") }
+  }
+
+  <label class="kept-time" on.pointerdown={@was_pointed_at = true}>
+    <input
+      type="checkbox"
+      autocomplete="off"
+      checked={session.kept_time}
+      on.keydown={@was_pointed_at = false}
+      on.change={change(checked)}
+    />
+    "I kept time with the call"
+  </label>
 }
 
 view PadButtons() {

@@ -5,20 +5,24 @@ import ./clues { Answers, Question }
 import ./key { Key }
 import ./ranking { Candidate }
 import ./rhythm { Rhythm }
-import ./shape
 
-// A rhythm compared with the key. That's the slow part, so it's kept while the answers change.
-pub type Matches { pub readonly tapped: Rhythm?, pub readonly candidates: List<Candidate> }
+// A rhythm compared with the key. That's the slow part, so it's kept as she answers questions.
+pub type Matches {
+  pub readonly tapped: Rhythm?,
+  pub readonly kept_time: Bool,
+  pub readonly candidates: List<Candidate>,
+}
   claim every one in @candidates {
-    @tapped is some(rhythm) and one.shape == shape.compare(rhythm, one.caller.call())
+    @tapped is some(rhythm) and one.is_compared_with(rhythm, @kept_time)
   }
 
-pub fn Matches.new(tapped: Rhythm?, key: Key) -> Matches {
-  claim result.tapped == tapped
+pub fn Matches.new(tapped: Rhythm?, key: Key, kept_time: Bool) -> Matches {
+  claim result.tapped == tapped and result.kept_time == kept_time
   claim if tapped is not none { result.candidates.map(it => it.caller) == key.callers }
 
-  rhythm = tapped else return Matches { tapped, candidates: [] }
-  Matches { tapped, candidates: ranking.compare_all(rhythm, key.callers) }
+  rhythm = tapped else return Matches { tapped, kept_time, candidates: [] }
+  candidates = ranking.compare_all(rhythm, key.callers, kept_time: kept_time)
+  Matches { tapped, kept_time, candidates }
 }
 
 // A likely caller's place in the list.
@@ -32,6 +36,7 @@ pub type Outlook {
   pub readonly distant: List<Candidate>,
   pub readonly question: Question?,
 }
+  claim @matches.kept_time == @answers.kept_time
   claim @places.map(it => it.candidate) == ranking.likely(@matches.candidates, @answers.clues)
   claim @ruled_out == ranking.ruled_out(@matches.candidates, @answers.clues)
   claim @distant == ranking.distant(@matches.candidates)
@@ -46,6 +51,7 @@ pub type Outlook {
   }
 
 pub fn Outlook.new(matches: Matches, answers: Answers) -> Outlook {
+  require matches.kept_time == answers.kept_time
   claim result.matches == matches and result.answers == answers
 
   (all, heard) = (matches.candidates, answers.clues)

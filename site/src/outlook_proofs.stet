@@ -24,7 +24,7 @@ pub proof fn whole_key_is_sorted_out(tapped: Rhythm, key: Key, answers: Answers,
   require 0 <= which < key.callers.size
 
   spec caller = key.callers[which]
-  spec shown = Outlook(Matches(tapped, key), answers)
+  spec shown = Outlook(Matches(tapped, key, answers.kept_time), answers)
   spec is_close = compare(tapped, caller.call()).score >= 70
   claim is_listed(caller, shown) == (is_close and fits_answers(caller, answers))
   claim shown.ruled_out.any(it => it.caller == caller)
@@ -95,7 +95,7 @@ pub proof fn one_slip_on_the_pad_removes_nobody(
   require 0 <= which < key.callers.size and fits_answers(key.callers[which], answers)
   require after(pad, meant).rhythm is some(clean)
     and plain_score(clean, key.callers[which].call(), reading) >= 70
-  claim is_listed(key.callers[which], Outlook(Matches(after(pad, slipped).rhythm, key), answers))
+  claim is_listed(key.callers[which], Outlook(Matches(after(pad, slipped).rhythm, key, answers.kept_time), answers))
 
   pad_adds_no_slip(pad, slipped, meant, at)
   if (after(pad, slipped).rhythm, after(pad, meant).rhythm) is (some(heard), some(intended)) {

@@ -30,19 +30,13 @@ pub view Pad(
     await sleep(Duration.from_ms(longest_gap + 1))
 
     // Done is about to go, and mustn't take the focus with it.
-    if document.active_element?.id == "{id}-done" { take_focus() }
+    if document.active_element?.id == "{id}-done" { focus_in_place(id) }
     await on.finish()
   }
 
   fn finish() {
-    take_focus()
+    focus_in_place(id)
     on.finish()
-  }
-
-  // Window.focus would scroll a pad that's partly out of sight.
-  fn take_focus() {
-    pad = document.get_element_by_id(id) else panic("the pad is drawn")
-    pad.focus(prevent_scroll: true)
   }
 
   // The event's own time is used, since a slow phone may run the handler late.
@@ -109,6 +103,12 @@ pub view Pad(
       children()
     </div>
   </div>
+}
+
+// Window.focus would scroll a pad that's partly out of sight.
+pub fn focus_in_place(id: HtmlName) {
+  pad = document.get_element_by_id(id) else panic("the pad is drawn")
+  pad.focus(prevent_scroll: true)
 }
 
 pub fn milliseconds(time_stamp: F64) -> Int {

@@ -48,6 +48,18 @@ test "a wrong answer is owned up to, and the next mystery starts afresh" {
   expect card(tab)[0] == "Mystery call" and tab.is_visible("Tap the call here")
 }
 
+test "a mystery that she didn't keep time with is ruled out if she says that she did" {
+  tab = with_one_caller()
+  tab.click("Play me a mystery call")
+  tap_out(tab, gibbon.map(gap => gap * 6))
+  tab.click("Who was it?")
+  expect card(tab)[1] == "You got it!"
+  tab.click("I kept time with the call")
+  expect card(tab)[1] == "You had the rhythm, but an answer ruled it out."
+  tab.click("Another")
+  expect not tab.is_checked("I kept time with the call")
+}
+
 test "New call leaves the mystery" {
   tab = open_tab("/")
   tab.click("Play me a mystery call")

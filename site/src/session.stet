@@ -17,9 +17,10 @@ pub var puzzle: Mystery? = none
 pub live tapped = @recording.rhythm
 pub live is_example = @tapped == example
 pub live heard = @answers.clues
+pub live kept_time = @answers.kept_time
 pub live has_begun = @tapped is not none or @answers != Answers() or @puzzle is not none
 
-live matches = Matches(@tapped, library.whole_key)
+live matches = Matches(@tapped, library.whole_key, @kept_time)
 pub live shown = Outlook(@matches, @answers)
 pub live candidates = @matches.candidates
 pub live likely = @shown.places.map(place => place.candidate)
@@ -56,6 +57,15 @@ pub fn skip(asked: Question) {
 pub fn forget(asked: Question) {
   @recording.finish()
   @answers.forget(asked)
+}
+
+pub fn set_kept_time(is_ticked: Bool) {
+  claim @answers.kept_time == is_ticked and not @recording.is_under_way()
+  claim @recording.rhythm == old @recording.rhythm
+  claim @answers.clues == old @answers.clues and @answers.unsure == old @answers.unsure
+
+  @recording.finish()
+  @answers.kept_time = is_ticked
 }
 
 // Clears the taps, and keeps the answers, which are about the same call.
