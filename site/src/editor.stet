@@ -111,6 +111,7 @@ view Sound(edit entry: Draft) {
       id="pattern-pad"
       recording={@entry.recording}
       hour={@entry.clues.first_where(clue => clue.question == :hour) else :dawn}
+      asks_for_true_speed={true}
       on.tap={@entry.recording.tap(value)}
       on.finish={@entry.recording.finish()}
     >

@@ -133,7 +133,7 @@ test "a pause ends a guide's take too" {
   tab.click("Add a caller")
   tap_out(tab, odd)
   wait(20_100ms)
-  expect tab.is_visible("Tap here to try it again.")
+  expect tab.is_visible("Tap here to try it again, at the animal's own speed.")
 }
 
 test "Done ends a guide's take, and neither saves nor closes the form" {
@@ -348,4 +348,14 @@ test "a sample that repeats is still a sample after its number is changed and pu
   tab.type(repeat_field, " 2")
   tab.click("Save")
   expect not is_editing(tab) and tab.stored(:unsent, "key") is none
+}
+
+test "a guide is asked to tap at the animal's own speed, in a new entry or an old one" {
+  tab = open_key()
+  (control, hint) = each(
+    ("Add a caller", "One tap for each note, at the animal's own speed."),
+    ("Edit Bornean gibbon", "Tap here to try it again, at the animal's own speed."),
+  )
+  tab.click(control)
+  expect tab.texts(css("dialog .words span")) == [hint]
 }

@@ -143,3 +143,11 @@ test "Space taps after the box is clicked, but the keyboard keeps its place on t
   tab.press("space")
   expect not tab.is_checked(box) and tab.is_focused(box) and not tab.is_visible("1 tap")
 }
+
+test "the editor warns of a lookalike at any pace, whether or not the box is ticked" {
+  tab = in_time(trogon)
+  for control in ["The key", "Add a caller"] { tab.click(control) }
+  tap_out(tab, trogon)
+  for answer in ["It rose", "Shrill"] { tab.click(answer) }
+  expect tab.has_text(css(".lookalikes"), "take this for the Black-crowned pitta.")
+}

@@ -19,6 +19,7 @@ pub view Pad(
   children: view(),
   on.tap: Int,
   on.finish,
+  asks_for_true_speed: Bool = false,
 ) {
   var ripples: List<Ripple> = []
   var presses = 0
@@ -75,7 +76,7 @@ pub view Pad(
         <span class="ripple" style.left="{ripple.x}%" style.top="{ripple.y}%"></span>
       }
       <span class="words" id="{id}-status">
-        (title, hint) = words(recording)
+        (title, hint) = words(recording, asks_for_true_speed)
         <strong>{title}</strong>
         <span>{hint}</span>
       </span>
@@ -117,7 +118,7 @@ pub fn milliseconds(time_stamp: F64) -> Int {
 
 fn percent(part: F64, whole: F64) -> F64 { 100.0 * part / max(whole, 1.0) }
 
-fn words(recording: Recording) -> (Text, Text) {
+fn words(recording: Recording, asks_for_true_speed: Bool) -> (Text, Text) {
   count = recording.taps.size
   if recording.is_full() {
     return ("{most_taps} taps", "That's as many as the key can use. Press Done when the call ends.")
@@ -129,10 +130,11 @@ fn words(recording: Recording) -> (Text, Text) {
 
   if count > 0 { return (count.with_noun("tap", "taps"), "Keep going…") }
 
+  speed = if asks_for_true_speed { ", at the animal's own speed" } else { "" }
   match recording.rhythm {
-    some(rhythm) => ("{rhythm.size()} taps", "Tap here to try it again.")
+    some(rhythm) => ("{rhythm.size()} taps", "Tap here to try it again{speed}.")
     none if recording.was_too_short =>
       ("Tap the call here", "It takes at least {fewest_taps} taps.")
-    none => ("Tap the call here", "One tap for each note, at any speed.")
+    none => ("Tap the call here", "One tap for each note{speed}.")
   }
 }

@@ -19,7 +19,8 @@ pub view Welcome() {
     <ol class="steps">
       <li>
         <b>"Tap its rhythm."</b>
-        " Use a finger or the space bar. The speed doesn't matter, and one slip is forgiven"
+        " Use a finger or the space bar. Any speed will do, unless you tick that you kept time,"
+        " which rules out callers that are much faster or slower. One slip is forgiven"
         " in any call whose notes are under ten seconds apart."
         " For a call that goes on and on, a dozen taps will do."
       </li>

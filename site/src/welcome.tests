@@ -12,6 +12,12 @@ test "the first screen says how slow a call can be" {
   )
 }
 
+test "the first screen says when the speed matters" {
+  tab = open_tab("/")
+  expect tab.has_text(css(".steps"), "Any speed will do, unless you tick that you kept time")
+  expect tab.texts(css(".pad .words span")) == ["One tap for each note."]
+}
+
 test "the first screen says how much of a call that goes on is enough" {
   tab = open_tab("/")
   expect tab.has_text(css(".steps"), "For a call that goes on and on, a dozen taps will do.")
