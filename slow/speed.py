@@ -3,6 +3,7 @@
 
 Run it from the project's top, on a quiet machine: slow/speed.py COMMIT
 It fails if, for any key, this page's slowest tap takes longer to show than that one's.
+It also times this page with "I kept time with the call" ticked, at her pace and at a third of it.
 """
 import functools
 import http.server
@@ -61,7 +62,7 @@ def key_and_taps(fewest, most, shortest, longest, is_own):
     return {"callers": callers}, own if is_own else [dice.randint(shortest, longest) for _ in own]
 
 
-def slowest_tap(chromium, site, key, taps):
+def slowest_tap(chromium, site, key, taps, kept_time=False):
     host = functools.partial(Host, directory=site)
     with tempfile.TemporaryDirectory(ignore_cleanup_errors=True) as profile:
         with http.server.ThreadingHTTPServer(("127.0.0.1", 0), host) as server:
@@ -74,6 +75,9 @@ def slowest_tap(chromium, site, key, taps):
                 run(expression=f"localStorage['stet-account/:unsent/key'] = {json.dumps(json.dumps(key))}")
                 browser.visit(address)
                 browser.expect_text("Caller 0")
+                if kept_time:
+                    run(expression="document.querySelector('.kept-time input').click()")
+                    browser.expect_text("New call")
                 slowest = run(expression=f"({TAP})({taps})")["result"]["value"]
                 browser.expect_text("40 taps")
             server.shutdown()
@@ -97,6 +101,10 @@ def main(commit):
             rounds = [[slowest_tap(chromium, site, key, taps) for site in sites] for _ in range(ROUNDS)]
             then, now = (min(times) for times in zip(*rounds))
             print(f"{name}: {then:.0f} ms then, and {now:.0f} ms now", flush=True)
+            for slowing in [1, 3]:
+                slowed = [gap * slowing for gap in taps]
+                ticked = min(slowest_tap(chromium, sites[1], key, slowed, True) for _ in range(ROUNDS))
+                print(f"  ticked, with gaps {slowing} times as long: {ticked:.0f} ms", flush=True)
             is_slower |= now > then
     sys.exit("it's slower" if is_slower else 0)
 

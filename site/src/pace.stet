@@ -17,7 +17,15 @@ pub fn mismatch(mendings: Mendings, call: Call, best: Comparison) -> Pace? {
   heard = slip.mended(mendings.tapped, best.slip)
   found = try difference(heard, call.expected(best.reading, heard.size + 1), best.fit.alignment)
   if can_be_in_time(slip.mended(mendings.tapped, :clean), call) { return none }
-  if mendings.every_way.any(one => can_be_in_time(one.gaps, call)) { return none }
+
+  // No slot of a gap does better than all of them together, so most gaps' slots needn't be tried.
+  is_worth_trying = mendings.blurred.map(gaps => can_be_in_time(gaps, call))
+
+  for one in mendings.every_way {
+    if one.slip is :missed(gap, _) and not is_worth_trying[gap] { continue }
+    if can_be_in_time(one.gaps, call) { return none }
+  }
+
   found
 }
 
