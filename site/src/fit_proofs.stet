@@ -68,7 +68,7 @@ proof fn likeness_grows(wide: [Gap?], p: Int, narrow: [Gap?], q: Int, known: [Kn
   }
 }
 
-proof fn fit_grows(
+pub proof fn fit_grows(
   wide: [Gap?],
   p: Int,
   narrow: [Gap?],
@@ -133,7 +133,7 @@ proof fn copy_is_alike(heard: [Gap?], p: Int, known: [Known], q: Int, apart: Int
 
 pub proof fn copy_fits_perfectly(heard: [Gap?], p: Int, known: [Known], q: Int) {
   require is_copy(heard, p, known, q)
-  claim best_fit(heard, known).score() == 100
+  claim best_fit(heard, known).score() == 100 and fit.fit(heard, known, :from_start).score() == 100
 
   (ours, theirs) =
     (line_up(heard, heard.size, :from_start), line_up(known, known.size, :from_start))

@@ -1,7 +1,8 @@
 // Whether a caller is too fast or too slow to be the one that she kept time with.
 import ./call { Call, Reading }
 import ./fit { Alignment, Gap, Known }
-import ./rhythm { most_taps }
+import ./pace_proofs
+import ./rhythm { Rhythm, most_taps }
 import ./shape { Comparison, close_score }
 import ./slip { Mendings, slots }
 
@@ -13,20 +14,45 @@ pub type Pace = faster | slower
 pub fn mismatch(mendings: Mendings, call: Call, best: Comparison) -> Pace? {
   proved require shape.is_reading_of(best, mendings.tapped, call)
   claim never panics
+  claim if is_in_time(mendings.tapped, call) { result is none }
+  claim if not is_in_time(mendings.tapped, call) and best.score >= 70 { result is not none }
+  claim result is none or result == as_read(mendings.tapped, call, best)
 
-  heard = slip.mended(mendings.tapped, best.slip)
-  found = try difference(heard, call.expected(best.reading, heard.size + 1), best.fit.alignment)
+  proof pace_proofs.close_reading_counts(mendings.tapped, call, best)
+  found = try as_read(mendings.tapped, call, best)
   if can_be_in_time(slip.mended(mendings.tapped, :clean), call) { return none }
 
   // No slot of a gap does better than all of them together, so most gaps' slots needn't be tried.
   is_worth_trying = mendings.blurred.map(gaps => can_be_in_time(gaps, call))
 
-  for one in mendings.every_way {
-    if one.slip is :missed(gap, _) and not is_worth_trying[gap] { continue }
+  for at, one in mendings.every_way {
+    invariant every done in mendings.every_way[..at] { not can_be_in_time(done.gaps, call) }
+
+    prove slip.all(mendings.tapped.size()).has(one.slip)
+    if one.slip is :missed(gap, slot) and not is_worth_trying[gap] {
+      proof pace_proofs.slot_is_no_better(mendings.tapped, gap, slot, call)
+      continue
+    }
+
     if can_be_in_time(one.gaps, call) { return none }
   }
 
   found
+}
+
+// What one reading alone says of the pace.
+pub fn as_read(tapped: Rhythm, call: Call, found: Comparison) -> Pace? {
+  proved require shape.is_reading_of(found, tapped, call)
+  claim never panics
+
+  heard = slip.mended(tapped, found.slip)
+  difference(heard, call.expected(found.reading, heard.size + 1), found.fit.alignment)
+}
+
+pub spec fn is_in_time(tapped: Rhythm, call: Call) -> Bool {
+  can_be_in_time(slip.mended(tapped, :clean), call) or any supposed in slip.all(tapped.size()) {
+    can_be_in_time(slip.mended(tapped, supposed), call)
+  }
 }
 
 pub fn can_be_in_time(heard: [Gap?], call: Call) -> Bool {
@@ -49,8 +75,14 @@ pub fn is_close_and_in_time(
 
   if not call.can_match(reading, heard.size + 1) { return false }
   known = call.expected(reading, heard.size + 1)
-  difference(heard, known, alignment) is none
-    and shape.points(fit.fit(heard, known, alignment), reading) >= close_score
+  if difference(heard, known, alignment) is not none { return false }
+  found = if reading == :whole {
+    fit.fit(heard, known, alignment)
+  } else {
+    fit.note_for_note(heard, known)
+  }
+
+  shape.points(found, reading) >= close_score
 }
 
 // It goes by most of the gaps, so that one long pause can't outweigh the rest.

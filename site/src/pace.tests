@@ -1,4 +1,3 @@
-import ./rhythm { Rhythm }
 import ./samples
 
 fn call_of(gaps: [Int], repeats_every: Int? = none) -> Call {
@@ -15,9 +14,7 @@ fn pace_of(gaps: [Int], call: Call) -> Pace? {
 
 // What the best reading alone would say.
 fn pace_of_best(gaps: [Int], call: Call) -> Pace? {
-  found = best(gaps, call)
-  heard = slip.mended(Rhythm.from_gaps(gaps), found.slip)
-  difference(heard, call.expected(found.reading, heard.size + 1), found.fit.alignment)
+  as_read(Rhythm.from_gaps(gaps), call, best(gaps, call))
 }
 
 const gibbon = samples.all[0].call()

@@ -2,9 +2,12 @@
 import ./call { Reading }
 import ./caller { Caller }
 import ./clues { Clue }
+import ./pace { can_be_in_time }
+import ./pace_proofs { one_slip_keeps_time }
 import ./ranking { Candidate, compare_all, distant, leaders, likely, ruled_out }
 import ./rhythm { Rhythm }
 import ./shape_proofs { differs_by_one_tap, one_slip_is_forgiven, plain_score }
+import ./slip
 
 // Every caller is in exactly one of the page's three lists.
 pub proof fn nobody_is_lost(all: [Candidate], heard: [Clue], one: Candidate) {
@@ -14,11 +17,12 @@ pub proof fn nobody_is_lost(all: [Candidate], heard: [Clue], one: Candidate) {
   ) == 1
 }
 
-// A close caller that ties with a likely one, and that no answer rules out, is listed at the same
-// rank. The tie may be between a higher score at an unusual hour and a lower one at a usual hour.
+// A close caller that ties with a likely one, and that neither an answer nor its pace rules out, is
+// listed at the same rank. The tie may be between a higher score at an unusual hour and a lower one
+// at a usual hour.
 pub proof fn ties_are_all_shown(all: [Candidate], heard: [Clue], a: Candidate, b: Candidate) {
   require likely(all, heard).has(a) and all.has(b) and b.conflicts(heard).is_empty()
-  require b.shape.score >= 70 and standing(a, heard) == standing(b, heard)
+  require b.shape.score >= 70 and b.off_pace is none and standing(a, heard) == standing(b, heard)
   claim likely(all, heard).has(b)
   claim a.rank(all, heard) == b.rank(all, heard)
   claim leaders(all, heard).has(a) == leaders(all, heard).has(b)
@@ -109,11 +113,16 @@ pub proof fn one_slip_removes_nobody(
   which: Int,
   reading: Reading,
   heard: [Clue],
+  kept_time: Bool,
 ) {
   require differs_by_one_tap(slipped, meant, at) and 0 <= which < key.size
   require plain_score(meant, key[which].call(), reading) >= 70
   require every clue in heard { clue.question == :hour or key[which].suits(clue) }
-  claim any listed in likely(compare_all(slipped, key), heard) { listed.caller == key[which] }
+  require not kept_time or can_be_in_time(slip.mended(meant, :clean), key[which].call())
+  claim any listed in likely(compare_all(slipped, key, kept_time: kept_time), heard) {
+    listed.caller == key[which]
+  }
 
   one_slip_is_forgiven(slipped, meant, at, key[which].call(), reading)
+  if kept_time { one_slip_keeps_time(slipped, meant, at, key[which].call()) }
 }

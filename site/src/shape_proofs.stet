@@ -135,7 +135,7 @@ pub proof fn one_slip_is_forgiven(
 
 // The slip that was really made. It's among those that are tried, so the best does at least as
 // well.
-spec fn slip_made(slipped: Rhythm, meant: Rhythm, at: Int) -> Slip {
+pub spec fn slip_made(slipped: Rhythm, meant: Rhythm, at: Int) -> Slip {
   require differs_by_one_tap(slipped, meant, at)
 
   if slipped.size() > meant.size() { return :extra(at) }
@@ -144,7 +144,7 @@ spec fn slip_made(slipped: Rhythm, meant: Rhythm, at: Int) -> Slip {
   :missed(at - 1, meant.gap(at - 1) * slots / slipped.gap(at - 1))
 }
 
-proof fn mending_allows_what_was_meant(slipped: Rhythm, meant: Rhythm, at: Int) {
+pub proof fn mending_allows_what_was_meant(slipped: Rhythm, meant: Rhythm, at: Int) {
   require differs_by_one_tap(slipped, meant, at)
 
   spec made = slip_made(slipped, meant, at)
