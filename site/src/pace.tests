@@ -1,3 +1,4 @@
+import random
 import ./samples
 
 fn call_of(gaps: [Int], repeats_every: Int? = none) -> Call {
@@ -78,4 +79,28 @@ test "a stray tap that makes a run look like a slower whole call doesn't rule th
 test "a stray tap long before the call doesn't slow her pace, or excuse it" {
   expect pace_of([19_000] + gibbon.gaps.map(gap => Int(gap)), gibbon) is none
   expect pace_of([19_000] + gibbon.gaps.map(gap => gap / 3), gibbon) == :slower
+}
+
+test "a caller's own notes are in time though the pad rounds each press" (seed: u64) {
+  var dice = random.new(seed)
+  var gaps = List<Int>()
+  for _ in 0..3 + dice.below(27) { gaps.push(61 + dice.below([5, 3000][dice.below(2)])) }
+  call = call_of(gaps, repeats_every: 1 + dice.below(gaps.size))
+
+  from = dice.below(gaps.size - 1)
+  run = call.gaps[from..from + 2 + dice.below(gaps.size - 1 - from)].list()
+  phrase = List.filled_by(2 + dice.below(38), at => call.phrase[(from + at) % call.phrase.size])
+
+  // These times are in thousandths of a millisecond.
+  stretch = [500, 501, 500 + dice.below(1501), 1999, 2000][dice.below(5)]
+  for notes in [call.gaps, run, phrase] {
+    var now = dice.below(1000), tapped = List<Int>()
+    for gap in notes {
+      tapped.push((now + gap * stretch) / 1000 - now / 1000)
+      now += gap * stretch
+    }
+
+    rhythm = Rhythm.from_gaps(tapped)
+    expect mismatch(Mendings(rhythm), call, shape.compare(rhythm, call)) is none
+  }
 }

@@ -15,6 +15,7 @@ proof fn in_time_grows(wide: [Gap?], narrow: [Gap?], call: Call) {
   require allows_each(wide, 1, narrow, 1)
   claim if can_be_in_time(narrow, call) { can_be_in_time(wide, call) }
 
+  // Whichever reading was in time still is.
   reading_stays_in_time(wide, narrow, call, :whole, :stretched)
   prove every reading in call.readings() {
     not is_close_and_in_time(narrow, call, reading, :from_start)
@@ -85,14 +86,19 @@ pub proof fn one_slip_keeps_time(slipped: Rhythm, meant: Rhythm, at: Int, call: 
 // She tapped the whole pattern, a run of it or the phrase over and over, starting from that note,
 // and each of her gaps is q/p times as long as the caller's.
 pub spec fn is_own_notes(tapped: Rhythm, p: Int, call: Call, from: Int, q: Int) -> Bool {
-  size = tapped.size() - 1
-  is_run = 0 <= from <= call.gaps.size - size
-    and every at in 0..size { tapped.gap(at) * p == call.gaps[from + at] * q }
-  is_phrase = 0 <= from < call.phrase.size and every at in 0..size {
+  p > 0 and q > 0 and (is_run(tapped, p, call, from, q) or is_phrase(tapped, p, call, from, q))
+}
+
+spec fn is_run(tapped: Rhythm, p: Int, call: Call, from: Int, q: Int) -> Bool {
+  0 <= from <= call.notes() - tapped.size() and every at in 0..tapped.size() - 1 {
+    tapped.gap(at) * p == call.gaps[from + at] * q
+  }
+}
+
+spec fn is_phrase(tapped: Rhythm, p: Int, call: Call, from: Int, q: Int) -> Bool {
+  0 <= from < call.phrase.size and every at in 0..tapped.size() - 1 {
     tapped.gap(at) * p == call.phrase[(from + at) % call.phrase.size] * q
   }
-
-  p > 0 and q > 0 and (is_run or is_phrase)
 }
 
 // A caller's own notes are in time from half to twice its speed, however few of them there are.
@@ -100,18 +106,11 @@ pub proof fn own_notes_keep_time(tapped: Rhythm, p: Int, call: Call, from: Int, 
   require is_own_notes(tapped, p, call, from, q) and p <= 2 * q and q <= 2 * p
   claim can_be_in_time(mended(tapped, :clean), call)
 
-  size = tapped.size() - 1
-  is_run = 0 <= from <= call.gaps.size - size
-    and every at in 0..size { tapped.gap(at) * p == call.gaps[from + at] * q }
-  reading: Reading = if not is_run {
-    :repeating(from)
-  } else if size < call.gaps.size {
-    :part(from)
+  if is_run(tapped, p, call, from, q) {
+    copy_keeps_time(tapped, p, call, if tapped.size() < call.notes() { :part(from) } else { :whole }, q)
   } else {
-    :whole
+    copy_keeps_time(tapped, p, call, :repeating(from), q)
   }
-
-  copy_keeps_time(tapped, p, call, reading, q)
 }
 
 proof fn copy_keeps_time(tapped: Rhythm, p: Int, call: Call, reading: Reading, q: Int) {
