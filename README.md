@@ -37,6 +37,7 @@ While "I kept time with the call" is ticked, a close match is ruled out if it ca
 
 - **The measure** sets each of her gaps beside the caller's gap that it was matched with, so a part of a call goes by the notes of that part. The caller is *faster* if more than half of hers are over twice as long as its own, and *slower* if more than half are under half as long. Half a gap is rounded down to a whole millisecond.
 - **The taps may fit in several ways,** and the best score needn't be what she heard. So a caller stays if it's neither faster nor slower in any reading that scores 70 or more, with one slip mended or none. For this alone, three taps are enough for a run or a phrase. Otherwise the best reading says which reason is given.
+- **So pace is gentle with calls that speed up or slow down,** where a neighboring run of notes has much the same shape at another pace. Tapped whole, those samples stay until about two and a half times their speed, or two fifths of it. A part stays if it's close to any run that's in time, even if another run is the one that's drawn. A stricter measure would let one stray tap rule out the true caller.
 
 ### What may not match
 
@@ -56,13 +57,16 @@ These are proved for every key and all answers.
 - **Exact taps of a repeating caller's phrase score 100,** from any note, at any tempo and however long she goes on, once there are at least six and more than N. That's proved from the presses, for those that are 30 ms to twenty seconds apart. Working out the phrase from the pattern is only tested.
 - **Exact taps of a run of six notes or more score at least 90,** and no match in part scores more. Fewer than six taps, once mended, are never taken for a phrase or a run, and only a caller that has an N is said to repeat.
 - **The best reading counts,** with ties settled as "How it matches" says. So no caller scores less than it does as a whole call, which is how every call was once scored. What each reading scores for taps that aren't exact is only tested, against a slow model.
-- **One missed or extra tap never eliminates a candidate by itself.** If a caller is likely with no slip allowed for, in any of the three readings, it's still listed as likely with any one press left out or added, even before the call or after it. That's proved from the presses to the list, for calls of 4 to 39 taps with gaps from 30 ms to under ten seconds. For any rhythm, the slip costs at most 8 points. It stops in these places:
+- **With the box unticked, pace rules nobody out,** and each caller is ranked by its shape and her answers alone. With it ticked, a close match is ruled out by pace just when no close reading is in time. Counting the gaps that are too long or too short is only tested, against a slow model, as is which reason is given.
+- **Pace never rules out a likely caller whose own notes she tapped exactly,** whole, in part or repeating, at anything from half to twice its speed. That's proved from the take's rhythm to the list, for as few as three taps. That it also holds when the pad rounds each press to a millisecond is only tested.
+- **One missed or extra tap never eliminates a candidate by itself.** If a caller is likely with no slip allowed for, in any of the three readings and with the box ticked or not, it's still listed as likely with any one press left out or added, even before the call or after it. That's proved from the presses to the list, for calls of 4 to 39 taps with gaps from 30 ms to under ten seconds. For any rhythm, the slip costs at most 8 points. It stops in these places:
   - If notes are ten seconds apart or more, a missed tap may end the take early. Three taps less one make no rhythm, and taps after the fortieth are ignored.
   - In a call of forty taps or more, a slip changes which notes are among the forty, which can lose a caller that was barely likely. That the samples' exact phrases then lose at most 8 points is only tested.
   - Presses within 30 ms of each other are one tap, so that two fingers can tap together. So an extra press just *before* a tap makes that tap a little early, which can lose a caller in a very quick call.
   - Only one slip is forgiven. A caller that already needed one can drop below 70 with a second, and then moves down to the rest of the key.
 - **However long she goes on tapping,** presses that are 30 ms to twenty seconds apart make one take, which keeps the first forty.
 - **Done ends the take, and keeps its rhythm and her answers,** so the next press begins a new one. That the button does just that, and leaves the list as it was, is only tested.
+- **Changing the tick box ends the take too,** and keeps its rhythm and her answers. No answer changes the box. That the box does just that, and what clears it, is only tested.
 - **Tied candidates are all listed,** at the same rank, and marked as joint. That includes a tie between 100 at an unusual hour and 85 at a usual one. Callers that don't tie never share a rank. The list is best first, and everyone who shares first place is a leader.
 - **An unusual hour only lowers a match's rank.** The same callers are likely whatever hour is given. Giving it, changing it or taking it back never lifts a caller for which it becomes unusual. The order of the answers changes no rank, and one answer never disturbs another.
 - **Every caller in the key is likely, ruled out or of a different rhythm,** just as "How it matches" says, and is listed once.
@@ -87,7 +91,7 @@ The first four are proved of the key's own operations. The compiler also checks 
 - That different rhythms get low scores. The scoring was tuned on simulated tapping, and not on people's.
 - Turning a touch or a key into a press, and the timer and the controls that end a take.
 - All that's drawn and written on the page, including the verdict, how a caller matched, what to listen for next, and when a call can be added to the key.
-- Speed, which is timed by hand with slow/speed.py. With 300 callers, a third of them repeating, the slowest of forty taps takes a third to three fifths of the time that it did before calls could repeat.
+- Speed, which is timed by hand with slow/speed.py. With 300 callers, a third of them repeating, the slowest of forty taps takes a third to three fifths of the time that it did before calls could repeat. Ticking the box adds up to a half to that, if all 300 are close and off the pace.
 - The editor and its questions before work is lost, mystery calls, saving, and the format of files.
 - Opening without a signal. test/offline.py opens the built site in Chromium, stops the server, restarts the browser and uses the page again.
 - Which notes an imitation has and when they light up. Nobody has listened to it.
@@ -98,6 +102,7 @@ The size of a rhythm and the ids in a key are checked at run time as a key is re
 
 - A pause of more than twenty seconds ends a take, whatever came before it. That leaves room for a missed tap in any call whose notes are under ten seconds apart.
 - Done ends a take at once, as does answering, changing the tick box, playing a call, changing screens or filling in the editor. Tap again clears it for a new one. A screen reader speaks the verdict once the take has ended.
+- Clicking the tick box puts the focus on the pad, so that Space taps. Changing it from the keyboard leaves the focus on the box.
 - Two tries with no long pause and nothing pressed between them are one take.
 - A take of fewer than three taps is dropped, and leaves the last rhythm alone. Tapping again keeps the answers and the tick box. New call clears them, as does starting a mystery call or the example.
 - A pattern has 4 to 30 notes, so that it can still be tapped with a slip. A shorter call is entered twice over.
@@ -114,6 +119,6 @@ The size of a rhythm and the ids in a key are checked at run time as a key is re
 
 ## The code
 
-It's all in site/src. The rules have no vars or views: recording turns presses into a rhythm, call gives the ways to read that against a caller, fit, slip and shape score it, ranking and asking use the scores, outlook gathers what the page lists, and made_up says which callers are marked. The longer proofs are in the files that end in _proofs, and the claims about the whole page are in app.stet. The state is in session, library and speaker, and the views start at app.stet.
+It's all in site/src. The rules have no vars or views: recording turns presses into a rhythm, call gives the ways to read that against a caller, fit, slip and shape score it, pace says whether it's in time, ranking and asking use the scores, outlook gathers what the page lists, and made_up says which callers are marked. The longer proofs are in the files that end in _proofs, and the claims about the whole page are in app.stet. The state is in session, library and speaker, and the views start at app.stet.
 
 The page uses Stet's look, icons, tabs, dialog, toasts, uploads and data_table. It leaves widgets/shortcuts, since its only key is a tap on the pad, which needs the press's own time and has no use for a palette.
