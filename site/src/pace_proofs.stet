@@ -90,9 +90,8 @@ pub spec fn is_own_notes(tapped: Rhythm, p: Int, call: Call, from: Int, q: Int) 
 }
 
 spec fn is_run(tapped: Rhythm, p: Int, call: Call, from: Int, q: Int) -> Bool {
-  0 <= from <= call.notes() - tapped.size() and every at in 0..tapped.size() - 1 {
-    tapped.gap(at) * p == call.gaps[from + at] * q
-  }
+  0 <= from <= call.notes() - tapped.size()
+    and every at in 0..tapped.size() - 1 { tapped.gap(at) * p == call.gaps[from + at] * q }
 }
 
 spec fn is_phrase(tapped: Rhythm, p: Int, call: Call, from: Int, q: Int) -> Bool {
@@ -107,7 +106,13 @@ pub proof fn own_notes_keep_time(tapped: Rhythm, p: Int, call: Call, from: Int, 
   claim can_be_in_time(mended(tapped, :clean), call)
 
   if is_run(tapped, p, call, from, q) {
-    copy_keeps_time(tapped, p, call, if tapped.size() < call.notes() { :part(from) } else { :whole }, q)
+    copy_keeps_time(
+      tapped,
+      p,
+      call,
+      if tapped.size() < call.notes() { :part(from) } else { :whole },
+      q,
+    )
   } else {
     copy_keeps_time(tapped, p, call, :repeating(from), q)
   }
