@@ -51,40 +51,42 @@ While "I kept time with the call" is ticked, a close match is ruled out if it ca
 
 ### Finding a caller
 
-These are proved for every key and all answers.
+These are proved for every key and all answers. A *reading* is one of the three ways to match taps with a call, and *N* is the number of notes in a repeating phrase, as in "How it matches". A *take* is one try at tapping a call.
 
 - **Tapping the same rhythm uniformly faster or slower leaves its shape score exactly the same.** That's proved from the presses of the pad, for 3 to 40 of them that are 30 ms to twenty seconds apart at both speeds. The times are rounded to whole milliseconds, which can move a score. A caller's own rhythm scores 100 at any tempo.
 - **Exact taps of a repeating caller's phrase score 100,** from any note, at any tempo and however long she goes on, once there are at least six and more than N. That's proved from the presses, for those that are 30 ms to twenty seconds apart. Working out the phrase from the pattern is only tested.
-- **Exact taps of a run of six notes or more score at least 90,** and no match in part scores more. Fewer than six taps, once mended, are never taken for a phrase or a run, and only a caller that has an N is said to repeat.
-- **The best reading counts,** with ties settled as "How it matches" says. So no caller scores less than it does as a whole call, which is how every call was once scored. What each reading scores for taps that aren't exact is only tested, against a slow model.
-- **With the box unticked, pace rules nobody out,** and each caller is ranked by its shape and her answers alone. With it ticked, a close match is ruled out by pace just when no close reading is in time. Counting the gaps that are too long or too short is only tested, against a slow model, as is which reason is given.
-- **Pace never rules out a likely caller whose own notes she tapped exactly,** whole, in part or repeating, at anything from half to twice its speed. That's proved from the take's rhythm to the list, for as few as three taps. That it also holds when the pad rounds each press to a millisecond is only tested.
-- **One missed or extra tap never eliminates a candidate by itself.** If a caller is likely with no slip allowed for, in any of the three readings and with the box ticked or not, it's still listed as likely with any one press left out or added, even before the call or after it. That's proved from the presses to the list, for calls of 4 to 39 taps with gaps from 30 ms to under ten seconds. For any rhythm, the slip costs at most 8 points. It stops in these places:
-  - If notes are ten seconds apart or more, a missed tap may end the take early. Three taps less one make no rhythm, and taps after the fortieth are ignored.
-  - In a call of forty taps or more, a slip changes which notes are among the forty, which can lose a caller that was barely likely. That the samples' exact phrases then lose at most 8 points is only tested.
-  - Presses within 30 ms of each other are one tap, so that two fingers can tap together. So an extra press just *before* a tap makes that tap a little early, which can lose a caller in a very quick call.
-  - Only one slip is forgiven. A caller that already needed one can drop below 70 with a second, and then moves down to the rest of the key.
+- **Exact taps of a run of six notes or more score at least 90,** and no match in part scores more. Fewer than six taps, once a slip is allowed for, are never scored as a phrase or a run, and only a caller that has an N is said to repeat.
+- **The best reading counts,** with ties settled as "How it matches" says. So no caller scores less than it does as a whole call. What each reading scores for taps that aren't exact is only tested, against a slow model.
+- **With the box unticked, pace rules nobody out,** and each caller is ranked by its shape and her answers alone.
+- **With the box ticked, pace rules out a close match unless some way of matching it is in time.** Judging what's in time is only tested, against a slow model, as is which reason is given. So it isn't proved that a caller that's over twice as fast, or under half as fast, is ruled out. Some aren't: a four-note call can stay at four times her speed, and a part of a call at eight times.
+- **Pace never rules out a likely caller whose own notes she tapped exactly,** whole, in part or repeating, at anything from half to twice the speed of its entry. That's proved for as few as three taps. That it still holds after the pad has rounded each press to a millisecond is only tested.
+- **One missed or extra tap never eliminates a candidate by itself.** That's proved for a caller that's likely with no slip allowed for, in its shape or its pace, and for calls of 4 to 39 taps with gaps from 30 ms to under ten seconds. Any one press can be left out or added, even before the call or after it, and the caller is still listed as likely. It scores at most 8 less than it did with no slip allowed for. A slip can still lose a caller in these cases:
+  - The caller already needed a slip, since only one is forgiven. That's usually so for five exact taps of a longer call, which are matched as six with one missed. So tap at least six.
+  - Its notes are ten seconds apart or more, so that a missed tap may end the take early.
+  - There were only three taps, and the two that are left make no rhythm.
+  - There are forty taps or more, and the caller was barely likely. A slip changes which notes are among the first forty. That the samples' exact phrases then lose at most 8 points is only tested.
+  - The call is very quick, and an extra press comes less than 30 ms *before* a tap. The two count as one tap, which is then a little early.
 - **However long she goes on tapping,** presses that are 30 ms to twenty seconds apart make one take, which keeps the first forty.
 - **Done ends the take, and keeps its rhythm and her answers,** so the next press begins a new one. That the button does just that, and leaves the list as it was, is only tested.
 - **Changing the tick box ends the take too,** and keeps its rhythm and her answers. No answer changes the box. That the box does just that, and what clears it, is only tested.
 - **Tied candidates are all listed,** at the same rank, and marked as joint. That includes a tie between 100 at an unusual hour and 85 at a usual one. Callers that don't tie never share a rank. The list is best first, and everyone who shares first place is a leader.
 - **An unusual hour only lowers a match's rank.** The same callers are likely whatever hour is given. Giving it, changing it or taking it back never lifts a caller for which it becomes unusual. The order of the answers changes no rank, and one answer never disturbs another.
 - **Every caller in the key is likely, ruled out or of a different rhythm,** just as "How it matches" says, and is listed once.
-- **The question that's asked is the best of those still open,** by the measure above, and is never one that all the likely callers would answer alike. One is asked for as long as an open question could tell two of them apart. That the measure picks sensibly is only tested.
-- **The lists, the ranks and the question all come from one rhythm, one set of answers and a whole key.** From a take's third tap on, the pad's rhythm is that take's. That the page passes in the current three is only tested, after every event of every page test.
+- **A question is asked for as long as an open one could tell two likely callers apart,** and it's never one that they would all answer alike. It's the one that the page rates highest. That the ratings follow "How it matches", and pick sensibly, is only tested.
+- **The lists, the ranks and the question all come from one rhythm, one set of answers and a whole key.** From a take's third tap on, the pad's rhythm is that take's. That the page always uses the latest of each is only tested.
 
 ### A guide's entries
 
 - **Loading a file removes no caller, and replaces only those that a guide said yes to,** in the version that the page had when it asked. Every other caller in the file is added, unless the key has its own version.
 - **Save loses no entry but the one version that it's told to replace.** That this is the version the guide opened, or a newer one that she said yes to, is only tested.
-- **Remove takes one entry, and Remove the samples takes only samples.** Undo and Bring back the samples overwrite no guide's entry. No two callers have the same id.
-- **No file or Undo puts a made-up sample in place of a guide's own entry,** and no sample keeps Undo from bringing hers back.
-- **A caller that still has its sample's invented rhythm is marked as made up,** whatever else was changed, and a guide's entry with any other rhythm never is. Nor is a caller that she added herself. The mark is worked out from the entry, so older keys and files get it too. That the page shows it, and that the editor keeps a rhythm that wasn't retapped, is only tested.
+- **Remove takes one entry, and Remove the samples takes only samples.** Undo and Bring back the samples overwrite no guide's entry, so Undo does nothing if a file has meanwhile brought in a guide's version of that caller. No two callers have the same id.
+- **No file or Undo puts an untouched sample in place of a guide's own entry,** and no such sample keeps Undo from bringing hers back. A sample that anyone has changed counts as a guide's entry, even if its rhythm is still made up, so after a yes it can replace hers.
+- **A caller that still has its sample's invented rhythm is marked as made up,** whatever else was changed, and a guide's entry with any other rhythm never is. The mark is worked out from the entry, so older keys and files get it too. That the page shows it, that a caller she adds herself has none, and that the editor keeps a rhythm that wasn't retapped are only tested.
 - **Reading an older key or file changes nothing but the N of samples,** so no guide's entry gets one. That each untouched sample gets the right N, and raises no question, is only tested.
-- **Save keeps the N that was typed, or refuses.** No entry has an N outside 1 to one less than its notes, which is checked whenever one is made or read. That every N in that range is accepted is only tested.
-- **A saved key that couldn't be read is discarded only after a yes.** That it's set aside, warned about and offered as a file is only tested.
+- **Save keeps the N that was typed, or refuses.** An entry's N is at least 1 and less than its number of notes, which is checked whenever one is made or read. That every N in that range is accepted is only tested.
+- **The "Discard it" button deletes an unreadable key only after a yes.** That the next save sets that key aside and doesn't write over it is only tested, as are the warning and saving it as a file.
 
-The first four are proved of the key's own operations. The compiler also checks that only six small functions write to storage. That the five in library.stet just call those operations is only tested, as are the wording of each question and that a failed Save leaves the key as it was. The claims about a yes rest on Stet's experimental model of a page. A browser has no lock on its storage, so if two tabs save within a few milliseconds, one change can be lost.
+The first four rules are proved of the changes to the key itself, and the compiler checks that only six small functions write to storage. That the buttons make just those changes and store them is only tested, as are the wording of each question and that a failed Save leaves the key as it was. The claims about a yes rest on Stet's experimental model of a page. A browser has no lock on its storage, so if two tabs save within a few milliseconds, one change can be lost.
 
 ### Only tested
 
