@@ -17,6 +17,8 @@ pub const gibbon: List<Int> = [550, 500, 430, 350, 280, 215, 165, 130, 105, 90]
 // The same rhythm, just as the sample has it.
 pub const whole_gibbon: List<Int> = [1100, 1000, 860, 700, 560, 430, 330, 260, 210, 180]
 
+pub const cuckoo: List<Int> = [270, 270, 290, 1300, 270, 270, 290]
+
 pub fn likely_names(tab: BrowserTab) -> List<Text> { tab.texts(css(".likely .name")) }
 
 // The callers that are first in the list, each with its rank and its shape score.
