@@ -126,12 +126,16 @@ def use_in_the_forest(browser):
         browser.wait_for(name, f"fetch({json.dumps(name)}).then(reply => reply.ok)")
 
 
-def main():
+def find_chromium():
     names = [os.environ.get("CHROME"), os.environ.get("CHROME_PATH"), "chromium", "google-chrome"]
     chromium = next((name for name in names if name and shutil.which(name)), None)
     if not chromium:
         sys.exit("this test needs Chromium, on the PATH or in CHROME_PATH")
+    return chromium
 
+
+def main():
+    chromium = find_chromium()
     signal.signal(signal.SIGALRM, lambda *_: sys.exit("the test hung"))
     signal.alarm(120)
     host = functools.partial(Host, directory=os.environ["SITE"])

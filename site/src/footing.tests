@@ -1,6 +1,8 @@
 // The pad stays under her finger from a take's first tap to its last, wherever she has scrolled.
+import random
 import test_tabs { BoundingBox, BrowserTab, css, open_blank_tab, wait }
-import ./fingers { cuckoo, headline, leaders, set_answer }
+import ./fingers { cuckoo, headline, key_text, leaders, set_answer }
+import ./samples
 
 with test_tabs
 
@@ -77,4 +79,85 @@ test "New call doesn't rise under the mouse and wipe her answer" {
   tap_in_place(tab, cuckoo, tab.bounding_box(pad).height - 35.0)
   expect_cuckoo(tab)
   expect tab.value("Hour") == "dawn"
+}
+
+// What's on the page as the take begins.
+type Scene = first_screen | example | all_unfolded | mystery | new_entry | old_entry
+
+type Hand = mouse | finger | space
+
+fn set_up(tab: BrowserTab, scene: Scene) {
+  controls: List<Text> = match scene {
+    :first_screen => []
+    :example => ["Show me an example"]
+    :all_unfolded => ["Show me an example", css(".questions summary"), css(".distant summary")]
+    :mystery => ["Play me a mystery call"]
+    :new_entry => ["The key", "Add a caller", "Save"]
+    :old_entry => ["The key", "Edit Bornean gibbon"]
+  }
+
+  for control in controls {
+    tab.click(control)
+    wait(600ms)
+  }
+}
+
+// Scrolls as far as it can, and back to where this much of the pad shows, or all that can.
+fn scroll_until(tab: BrowserTab, showing: F64) {
+  over = if tab.count(css("dialog")) > 0 { css("dialog") } else { css(".page") }
+  tab.scroll_by(over, 0, 9000)
+  wait(1s)
+  box = tab.bounding_box(pad)
+  hidden = max(0.0, tab.bounding_box(over).y) + showing - (box.y + box.height)
+  if hidden > 0.0 { tab.scroll_by(over, 0, -hidden) }
+  wait(1s)
+}
+
+test "whatever a take does to the page, the pad stays where it was" {
+  set_time_limit(10m)
+  (scene, window) = (each(Scene.all), each(0..5))
+  (width, height) = [(390, 664), (820, 1100), (1280, 560), (1280, 800), (1920, 950)][window]
+  var dice = random.new(u64(10 * Int(scene) + window))
+  tab = open_blank_tab()
+  tab.resize(width, height)
+  tab.set_frame_rate(10)
+  tab.visit("/")
+  set_up(tab, scene)
+  scroll_until(tab, F64(60 + dice.below(200)))
+
+  // The lists, the question and the editor's warnings all grow and shrink as these come in.
+  gaps = samples.all[dice.below(samples.all.size)].pattern.gaps()[..4].list() + [90, 2000]
+  before = tab.bounding_box(pad)
+  hand = Hand.all[dice.below(3)]
+  if hand == :space {
+    for gap in gaps + [100] {
+      tab.press("space")
+      wait(Duration.from_ms(gap))
+      expect_pad_at(tab, before)
+    }
+  } else {
+    tap_in_place(tab, gaps, before.height - 30.0, by_touch: hand == :finger)
+  }
+
+  expect tab.is_visible("7 taps")
+
+  // Another tab may empty the key, or bring on the warning that's above the pad.
+  for saved in [key_text([]), "not a key"] {
+    tab.store(:unsent, "key", saved)
+    wait(100ms)
+    expect_pad_at(tab, before)
+  }
+}
+
+test "Space doesn't scroll the pad when it's pressed with the focus elsewhere" {
+  tab = open_blank_tab()
+  tab.resize(390, 664)
+  tab.visit("/")
+  tab.click(css("h1"))
+  scroll_until(tab, 100.0)
+  before = tab.bounding_box(pad)
+  tab.press("space")
+  wait(1s)
+  expect tab.is_visible("1 tap") and tab.is_focused(pad)
+  expect_pad_at(tab, before)
 }
