@@ -13,7 +13,7 @@ It's written in Stet, whose pages are experimental, and has only been tried in C
 
     stet run --watch    # serves it on this machine
     stet prove          # proves the claims
-    stet test --scripts # runs the tests, some of them in Chromium, and one with Python
+    stet test --scripts # runs the tests, some of them in Chromium, and two with Python
     slow/speed.py REV   # times forty taps against 300 callers, here and at an earlier commit
     stet release        # writes the site to site/dist
 
@@ -92,6 +92,7 @@ The first four rules are proved of the changes to the key itself, and the compil
 
 - That different rhythms get low scores. The scoring was tuned on simulated tapping, and not on people's.
 - Turning a touch or a key into a press, and the timer and the controls that end a take.
+- That the pad stays put during a take, on each screen at five window sizes. test/scrollbar.py tries it with real scrollbars.
 - All that's drawn and written on the page, including the verdict, how a caller matched, what to listen for next, and when a call can be added to the key.
 - Speed, which is timed by hand with slow/speed.py. With 300 callers, a third of them repeating, the slowest of forty taps takes a third to three fifths of the time that it did before calls could repeat. Ticking the box adds up to a half to that, if all 300 are close and off the pace.
 - The editor and its questions before work is lost, mystery calls, saving, and the format of files.
@@ -103,7 +104,8 @@ The size of a rhythm and the ids in a key are checked at run time as a key is re
 ## Choices that the brief left open
 
 - A pause of more than twenty seconds ends a take, whatever came before it. That leaves room for a missed tap in any call whose notes are under ten seconds apart.
-- Done ends a take at once, as does answering, changing the tick box, playing a call, changing screens or filling in the editor. Tap again clears it for a new one. A screen reader speaks the verdict once the take has ended.
+- From a take's first tap to its last, the pad stays where it is on the screen, unless she scrolls or resizes the window. The page keeps any empty room that this takes, and holds back the warning about an unreadable key, until the take ends. It may then shift.
+- Done ends a take at once, as does answering, changing the tick box, playing a call, changing screens, pressing "Discard it" or filling in the editor. Tap again clears it for a new one. A screen reader speaks the verdict once the take has ended.
 - Clicking the tick box puts the focus on the pad, so that Space taps. Changing it from the keyboard leaves the focus on the box.
 - Two tries with no long pause and nothing pressed between them are one take.
 - A take of fewer than three taps is dropped, and leaves the last rhythm alone. Tapping again keeps the answers and the tick box. New call clears them, as does starting a mystery call or the example.

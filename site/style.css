@@ -17,6 +17,10 @@
 }
 
 html, body { background: var(--paper) }
+
+/* A scrollbar that comes or goes in the middle of a take mustn't shift the pad. */
+html { overflow-y: scroll }
+
 h2 { font-family: var(--font-heading) }
 
 .page {

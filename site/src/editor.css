@@ -1,4 +1,5 @@
-/* It hangs from the top, so that a warning which appears can't move the pad under a finger. */
+/* It hangs from the top, and keeps its place and a scrollbar's room, so that a warning which comes
+   or goes can't move the pad under a finger. */
 .editor {
   width: 60rem;
   max-width: calc(100vw - 1.5rem);
@@ -6,9 +7,11 @@
   margin-top: var(--drop);
   max-height: calc(100dvh - var(--drop) - 0.75rem);
   background: var(--leaf);
+  overflow-anchor: none;
+  scrollbar-gutter: stable;
 }
 
-form { max-width: none }
+form { max-width: none; align-content: start }
 h2 { font-size: 1.5rem; overflow-wrap: anywhere }
 
 .halves { display: grid; grid-template-columns: minmax(0, 1fr); gap: 1rem 2rem; align-items: start }

@@ -6,6 +6,7 @@ import widgets/toasts
 import ./caller { Caller, Kind, Voice }
 import ./clues { Clue, Question }
 import ./draft { Draft }
+import ./footing
 import ./library
 import ./made_up { Mark }
 import ./pad { Pad }
@@ -45,6 +46,8 @@ view Form(original: Draft, source: Caller?) {
   var entry = original
   var has_tried_saving = false
   var has_failed = false
+  var height_to_keep = 0.0
+  live least_height = if @entry.recording.is_under_way() { @height_to_keep } else { 0.0 }
   live title = if source is none { "Add a caller" } else { "Edit {original.name}" }
   live is_changed = source is none or original.finished() != @entry.finished()
 
@@ -56,6 +59,11 @@ view Form(original: Draft, source: Caller?) {
     run while @entry != original
 
     await router.ask_before_leaving("Leave without saving this caller?")
+  }
+
+  fn tap(now: Int) {
+    @height_to_keep = footing.of(".editor form", scrolling_in: ".editor")?.height else 0.0
+    @entry.recording.tap(now)
   }
 
   fn save() {
@@ -86,10 +94,10 @@ view Form(original: Draft, source: Caller?) {
   }
 
   <dialog.Dialog class="editor" aria-label={@title} on.close={cancel()}>
-    <form on.submit={await save()} on.input={@entry.recording.finish()}>
+    <form style.min-height="{@least_height}px" on.submit={await save()} on.input={@entry.recording.finish()}>
       <h2>{@title}</h2>
       <div class="halves">
-        <Sound entry={edit @entry}/>
+        <Sound entry={edit @entry} on.tap={tap(value)}/>
         <Facts entry={edit @entry} mark={@mark}/>
       </div>
       <footer>
@@ -105,14 +113,14 @@ view Form(original: Draft, source: Caller?) {
   </dialog.Dialog>
 }
 
-view Sound(edit entry: Draft) {
+view Sound(edit entry: Draft, on.tap: Int) {
   <div class="half">
     <Pad
       id="pattern-pad"
       recording={@entry.recording}
       hour={@entry.clues.first_where(clue => clue.question == :hour) else :dawn}
       asks_for_true_speed={true}
-      on.tap={@entry.recording.tap(value)}
+      on.tap={on.tap(value)}
       on.finish={@entry.recording.finish()}
     >
       <div class="row playback">

@@ -67,3 +67,8 @@ pub fn listing(tab: BrowserTab) -> List<Text> {
   names = likely_names(tab)
   List.filled_by(names.size, i => "{ranks[i]}: {names[i]}, {scores[i]}")
 }
+
+// What the pad scrolls in. A step that aimed at the pad itself would first scroll it into sight.
+pub fn scroller(tab: BrowserTab) -> Text {
+  css(if tab.count(css(".editor")) > 0 { ".editor" } else { "html" })
+}

@@ -1,7 +1,7 @@
 // The pad stays under her finger from a take's first tap to its last, wherever she has scrolled.
 import random
 import test_tabs { BoundingBox, BrowserTab, css, open_blank_tab, wait }
-import ./fingers { cuckoo, headline, key_text, leaders, set_answer }
+import ./fingers { cuckoo, headline, key_text, leaders, scroller, set_answer }
 import ./samples
 
 with test_tabs
@@ -25,13 +25,13 @@ fn expect_pad_at(tab: BrowserTab, before: BoundingBox) {
 
 // Taps at one place on the screen, this far down the pad, and expects the pad to stay there.
 fn tap_in_place(tab: BrowserTab, gaps: [Int], down: F64, by_touch: Bool = false) {
-  // A step that aimed at the pad itself would first scroll it into sight.
-  (before, page) = (tab.bounding_box(pad), tab.bounding_box(css("html")))
-  (x, y) = (before.x + before.width - 190.0, before.y + down - page.y)
-  if not by_touch { tab.point_at(css("html"), x, y) }
+  (before, frame) = (tab.bounding_box(pad), scroller(tab))
+  corner = tab.bounding_box(frame)
+  (x, y) = (before.x + before.width - 190.0 - corner.x, before.y + down - corner.y)
+  if not by_touch { tab.point_at(frame, x, y) }
   for gap in gaps + [100] {
     if by_touch {
-      tab.finger_down(css("html"), x, y)
+      tab.finger_down(frame, x, y)
       tab.finger_up()
     } else {
       tab.pointer_down()
@@ -104,7 +104,7 @@ fn set_up(tab: BrowserTab, scene: Scene) {
 
 // Scrolls as far as it can, and back to where this much of the pad shows, or all that can.
 fn scroll_until(tab: BrowserTab, showing: F64) {
-  over = if tab.count(css("dialog")) > 0 { css("dialog") } else { css(".page") }
+  over = scroller(tab)
   tab.scroll_by(over, 0, 9000)
   wait(1s)
   box = tab.bounding_box(pad)
@@ -114,15 +114,16 @@ fn scroll_until(tab: BrowserTab, showing: F64) {
 }
 
 test "whatever a take does to the page, the pad stays where it was" {
-  set_time_limit(10m)
+  set_time_limit(120s)
   (scene, window) = (each(Scene.all), each(0..5))
   (width, height) = [(390, 664), (820, 1100), (1280, 560), (1280, 800), (1920, 950)][window]
   var dice = random.new(u64(10 * Int(scene) + window))
   tab = open_blank_tab()
   tab.resize(width, height)
-  tab.set_frame_rate(10)
+  tab.set_frame_rate(4)
   tab.visit("/")
   set_up(tab, scene)
+  tab.focus(pad)
   scroll_until(tab, F64(60 + dice.below(200)))
 
   // The lists, the question and the editor's warnings all grow and shrink as these come in.

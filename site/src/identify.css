@@ -1,8 +1,11 @@
 .identify {
   display: grid;
   gap: 1.5rem 2.5rem;
+  align-content: start;
   align-items: start;
   outline: none;
+  /* The browser mustn't scroll the pad away to keep a caller's card in its place. */
+  overflow-anchor: none;
   grid-template-columns: minmax(0, 1fr);
 }
 
@@ -22,6 +25,11 @@
 /* The question stays in sight beside a long list, if there's room for all of it. */
 @media (width >= 58rem) and (height >= 50rem) {
   .post:not(.practicing) { position: sticky; top: 1rem }
+  .column { align-self: stretch }
+
+  /* In a take it sticks where it was, and its column has room for it there, however they change. */
+  .post.held { top: min(1rem, var(--top)) }
+  .column::after { content: ""; display: block; height: var(--drop) }
 }
 
 @media (width < 58rem) {

@@ -1,38 +1,74 @@
 // The trainee's screen, with the pad on one side and the callers on the other.
 import icons { Icon }
 import ./findings { Findings }
+import ./footing
 import ./pad { Pad }
 import ./practice { Practice }
 import ./questions { Questions }
 import ./session
 import ./welcome { Shapes, Welcome }
 
+// How far the screen had to reach at the last tap, and where the post was in the window and in its
+// column.
+data Hold { height: F64, top: F64, drop: F64 }
+
+var at_last_tap: Hold? = none
+live hold = if session.recording.is_under_way() { @at_last_tap } else { none }
+
 pub view Identify() {
-  <div class="identify" tabindex="-1" on.keydown={catch_space(event)}>
-    <section class="post" class.practicing={session.puzzle is not none} aria-label="What you heard">
-      <Pad
-        id="pad"
-        recording={session.recording}
-        hour={session.sky}
-        on.tap={session.tap(value)}
-        on.finish={session.finish_take()}
-      >
-        if session.has_begun { <PadButtons/> }
-      </Pad>
-      <KeptTime/>
-      if session.puzzle is some(puzzle) { <Practice puzzle={puzzle}/> }
-      if session.tapped is not none { <Questions/> }
-    </section>
+  <div
+    class="identify"
+    tabindex="-1"
+    style.min-height="{@hold?.height else 0.0}px"
+    on.keydown={catch_space(event)}
+  >
+    <div class="column" style.--drop="{@hold?.drop else 0.0}px">
+      <Post/>
+    </div>
     if session.tapped is some(tapped) { <Findings tapped={tapped}/> } else { <Welcome/> <Shapes/> }
   </div>
+}
+
+view Post() {
+  <section
+    class="post"
+    class.practicing={session.puzzle is not none}
+    class.held={@hold is not none}
+    style.--top="{@hold?.top else 0.0}px"
+    aria-label="What you heard"
+  >
+    <Pad
+      id="pad"
+      recording={session.recording}
+      hour={session.sky}
+      on.tap={tap(value)}
+      on.finish={session.finish_take()}
+    >
+      if session.has_begun { <PadButtons/> }
+    </Pad>
+    <KeptTime/>
+    if session.puzzle is some(puzzle) { <Practice puzzle={puzzle}/> }
+    if session.tapped is not none { <Questions/> }
+  </section>
+}
+
+fn tap(now: Int) {
+  @at_last_tap = measure()
+  session.tap(now)
+}
+
+fn measure() -> Hold? {
+  screen = try footing.of(".identify", scrolling_in: "html")
+  top = footing.box_of(".post").y
+  Hold { height: screen.height, top, drop: top - screen.top }
 }
 
 // Until there are callers to scroll through, Space is a tap unless a control has the focus.
 pub fn catch_space(event: KeyEvent) {
   if event.key != " " or not event.target_is_self or session.tapped is not none { return }
   event.prevent_default()
-  session.tap(pad.milliseconds(event.time_stamp))
-  Window.focus("pad")
+  tap(pad.milliseconds(event.time_stamp))
+  pad.focus_in_place("pad")
 }
 
 view KeptTime() {
