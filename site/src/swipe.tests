@@ -1,6 +1,8 @@
 // Fingers on the pad, some of which tap and some of which swipe.
+import random
 import test_tabs { BrowserTab, css, open_blank_tab, wait }
 import ./fingers { cuckoo, headline, scroller }
+import ./recording { Recording }
 
 with test_tabs
 
@@ -59,4 +61,103 @@ test "swipes in the editor leave a sample's pattern, and its mark" {
   tab.type("Search the key", "gibbon")
   expect tab.count(css("circle.note")) == 11 and tab.has_text(css(".callers"), "Made-up sample")
   expect tab.stored(:unsent, "key") is none
+}
+
+// The pad's words, and where it draws each tap.
+fn shown(tab: BrowserTab) -> (Text, Bool, List<Text>) {
+  places = List.filled_by(
+    tab.count(css(".pad circle")),
+    i => tab.attribute(css(".pad circle:nth-of-type({i + 1})"), "cx") else "",
+  )
+  (count(tab), tab.is_visible("Done"), places)
+}
+
+fn shown_for(meant: Recording) -> (Text, Bool, List<Text>) {
+  taps = if meant.is_under_way() { meant.taps } else { meant.rhythm?.taps else panic("it had one") }
+  length = F64(max(1, taps[taps.size - 1]))
+  places: List<Text> = taps.map(time => "{(100.0 * F64(time) / length).to_fixed(1)}%")
+  (taps.size.with_noun("tap", "taps"), meant.is_under_way(), places)
+}
+
+type Gesture = tap | swipe | swipe_and_back | interrupted | two_taps | tap_and_swipe | done
+
+// Moves a finger to this far from where it landed, in one of several directions.
+fn slide(tab: BrowserTab, distance: F64, edit dice: random.Rng) {
+  (x, y) = [(0.0, -1.0), (0.0, 1.0), (1.0, 0.0), (-0.6, -0.8)][dice.below(4)]
+  tab.finger_move(pad, 180.0 + distance * x, 120.0 + distance * y)
+}
+
+test "the rhythm is made of the moments when fingers landed, less those that swiped" {
+  set_time_limit(120s)
+  (seed, is_editing) = (each(0..4), each(false, true))
+  var dice = random.new(u64(2 * seed + Int(is_editing)))
+  tab = open_phone()
+  tab.set_frame_rate(10)
+  if is_editing {
+    for control in ["The key", "Add a caller"] { tab.click(control) }
+  }
+
+  var meant = Recording(), now = 0
+  var gestures = Gesture.all.list() + Gesture.all
+  dice.shuffle(edit gestures)
+  for gesture in [Gesture.tap, :tap, :tap] + gestures {
+    (pause, held) = (600 + dice.below(300), 40 + dice.below(400))
+    wait(Duration.from_ms(pause))
+    now += pause
+    if gesture == :done {
+      if meant.is_under_way() { tab.click("Done") }
+      meant.finish()
+      continue
+    }
+
+    tab.finger_down(pad, 180, 120)
+    if gesture is :tap | :two_taps { meant.tap(now) }
+    wait(Duration.from_ms(held))
+    now += held
+
+    // A second finger comes and goes while the first is down.
+    if gesture is :two_taps | :tap_and_swipe {
+      tab.finger_down(pad, 60, 120, finger: 2)
+      tab.finger_up(finger: 2)
+      meant.tap(now)
+    }
+
+    if gesture is :tap | :two_taps {
+      slide(tab, [0.0, 5.0, 14.5][dice.below(3)], edit dice)
+    } else if gesture != :interrupted {
+      slide(tab, [15.5, 40.0, 120.0][dice.below(3)], edit dice)
+      expect shown(tab) == shown_for(meant)
+    }
+
+    if gesture == :swipe_and_back { slide(tab, 0.0, edit dice) }
+    if gesture == :interrupted { tab.cancel_touch() } else { tab.finger_up() }
+    expect shown(tab) == shown_for(meant)
+  }
+}
+
+test "a swipe doesn't put off the end of a take, and nor does holding a tap" {
+  tab = open_phone()
+  tab.set_frame_rate(4)
+  tab.finger_down(pad, 180, 180)
+  wait(3s)
+  tab.finger_up()
+  wait(10s)
+  touch(tab, 120.0)
+  wait(6900ms)
+  expect count(tab) == "1 tap" and tab.is_visible("Done")
+  wait(200ms)
+  expect not tab.is_visible("Done")
+}
+
+test "a finger that lands just before the pause is up is in the take, unless it swipes" {
+  is_swipe = each(false, true)
+  tab = open_phone()
+  tab.set_frame_rate(4)
+  tab.tap(pad)
+  wait(19_900ms)
+  tab.finger_down(pad, 180, 180)
+  wait(300ms)
+  if is_swipe { tab.finger_move(pad, 180, 60) }
+  tab.finger_up()
+  expect count(tab) == if is_swipe { "Tap the call here" } else { "2 taps" }
 }
