@@ -91,7 +91,7 @@ The first four rules are proved of the changes to the key itself, and the compil
 ### Only tested
 
 - That different rhythms get low scores. The scoring was tuned on simulated tapping, and not on people's.
-- Turning a touch or a key into a press, and the timer and the controls that end a take.
+- Turning a touch or a key into a press, telling a swipe from a tap, putting fingers that overlap in the order that they landed, and the timer and the controls that end a take.
 - That the pad stays put during a take, on each screen at five window sizes. test/scrollbar.py tries it with real scrollbars.
 - All that's drawn and written on the page, including the verdict, how a caller matched, what to listen for next, and when a call can be added to the key.
 - Speed, which is timed by hand with slow/speed.py. With 300 callers, a third of them repeating, the slowest of forty taps takes a third to three fifths of the time that it did before calls could repeat. Ticking the box adds up to a half to that, if all 300 are close and off the pace.
@@ -104,6 +104,7 @@ The size of a rhythm and the ids in a key are checked at run time as a key is re
 ## Choices that the brief left open
 
 - A pause of more than twenty seconds ends a take, whatever came before it. That leaves room for a missed tap in any call whose notes are under ten seconds apart.
+- **A finger that gets more than 15 pixels from where it landed is swiping,** and changes no rhythm or take. Between takes a swipe up or down scrolls, and during one it does nothing. Any other touch is a tap, which is timed from when the finger lands and shows when it lifts. A touch that the browser takes over is no tap, so on a phone that starts to scroll sooner, a take's first tap can't slide as far. A pen is like a finger, and the mouse taps as it's pressed.
 - From a take's first tap to its last, the pad stays where it is on the screen, unless she scrolls or resizes the window. The page keeps any empty room that this takes, and holds back the warning about an unreadable key, until the take ends. It may then shift.
 - Done ends a take at once, as does answering, changing the tick box, playing a call, changing screens, pressing "Discard it" or filling in the editor. Tap again clears it for a new one. A screen reader speaks the verdict once the take has ended.
 - Clicking the tick box puts the focus on the pad, so that Space taps. Changing it from the keyboard leaves the focus on the box.

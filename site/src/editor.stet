@@ -94,7 +94,11 @@ view Form(original: Draft, source: Caller?) {
   }
 
   <dialog.Dialog class="editor" aria-label={@title} on.close={cancel()}>
-    <form style.min-height="{@least_height}px" on.submit={await save()} on.input={@entry.recording.finish()}>
+    <form
+      style.min-height="{@least_height}px"
+      on.submit={await save()}
+      on.input={@entry.recording.finish()}
+    >
       <h2>{@title}</h2>
       <div class="halves">
         <Sound entry={edit @entry} on.tap={tap(value)}/>

@@ -24,12 +24,15 @@
   box-shadow: 0 12px 30px -16px #08211b;
   color: #fff;
   cursor: pointer;
-  touch-action: none;
+  touch-action: pan-y;
   user-select: none;
   -webkit-user-select: none;
   -webkit-tap-highlight-color: transparent;
   transition: --sky-top 0.8s, --sky-low 0.8s;
 }
+
+/* A swipe scrolls only between takes, so that a tap which slides too far can't move the pad. */
+.pad.under-way { touch-action: none }
 
 .pad > * { pointer-events: none }
 .pad:focus-visible { outline-offset: 3px }

@@ -10,8 +10,17 @@ data Ripple { key id: Int, x: F64, y: F64 }
 
 const most_ripples = 6
 
-// The sky behind the forest is that of `hour`. `on.tap` is sent the time in milliseconds, and
-// `on.finish` hears of a long pause or of Done. `children` are controls that share Done's row.
+// A finger or a pen that's on the pad, and is a tap unless it swipes. It landed at this place in
+// the window.
+data Finger { id: Int, x: F64, y: F64, landed_at: F64 }
+
+// A finger that gets further than this many pixels from where it landed is swiping. That's also
+// where Chromium on a computer starts to scroll.
+const longest_slide = 15.0
+
+// The sky behind the forest is that of `hour`. `on.tap` is sent the time in milliseconds, which for
+// a finger is when it landed, though that's only sent as it lifts. `on.finish` hears of a long
+// pause or of Done. `children` are controls that share Done's row.
 pub view Pad(
   id: HtmlName,
   recording: Recording,
@@ -23,12 +32,17 @@ pub view Pad(
 ) {
   var ripples: List<Ripple> = []
   var presses = 0
+  var fingers: List<Finger> = []
+  var lifted_at = 0
 
   task wait_for_pause {
     run while recording.is_under_way()
     restart on recording.pressed_at
 
-    await sleep(Duration.from_ms(longest_gap + 1))
+    // The pause began as the last finger landed, and one that's down now may yet be a tap in time.
+    held_for = max(0, @lifted_at - recording.pressed_at)
+    await sleep(Duration.from_ms(longest_gap + 1 - held_for))
+    await until @fingers.is_empty()
 
     // Done is about to go, and mustn't take the focus with it.
     if document.active_element?.id == "{id}-done" { focus_in_place(id) }
@@ -40,17 +54,42 @@ pub view Pad(
     on.finish()
   }
 
-  // The event's own time is used, since a slow phone may run the handler late.
-  fn press(time_stamp: F64, x: F64 = 50.0, y: F64 = 40.0) {
+  fn ripple_from(x: F64, y: F64) {
     @presses += 1
     @ripples.push(Ripple { id: @presses, x, y })
     if @ripples.size > most_ripples { _ = @ripples.remove(0) }
+  }
+
+  // The event's own time is used, since a slow phone may run the handler late.
+  fn press(time_stamp: F64) {
+    ripple_from(50.0, 40.0)
     on.tap(milliseconds(time_stamp))
   }
 
   fn press_at(event: PointerEvent) {
     if event.button != 0 { return }
-    press(event.time_stamp, x: percent(event.x, event.width), y: percent(event.y, event.height))
+    ripple_from(percent(event.x, event.width), percent(event.y, event.height))
+    if not event.touch and not event.pen { return on.tap(milliseconds(event.time_stamp)) }
+    @fingers.push(Finger {
+      id: event.id,
+      x: event.client_x,
+      y: event.client_y,
+      landed_at: event.time_stamp,
+    })
+  }
+
+  fn forget(event: PointerEvent) { @fingers.retain(finger => finger.id != event.id) }
+
+  fn slide(event: PointerEvent) {
+    if @fingers.any(finger => finger.id == event.id and finger.has_swiped(event)) { forget(event) }
+  }
+
+  fn lift(event: PointerEvent) {
+    finger = @fingers.first_where(it => it.id == event.id) else return
+    forget(event)
+    if finger.has_swiped(event) { return }
+    @lifted_at = milliseconds(event.time_stamp)
+    on.tap(milliseconds(finger.landed_at))
   }
 
   fn press_key(event: KeyEvent) {
@@ -61,14 +100,20 @@ pub view Pad(
 
   <div class="pad-and-controls">
     // A screen reader's press is a click with no pointer behind it, which has a count of 0.
+    // The browser cancels a finger as it starts to scroll, or if a long press opens a menu.
     <button
       type="button"
       id={id}
       class="plain pad {hour.name}"
+      class.under-way={recording.is_under_way()}
       aria-label="Tap the rhythm"
       aria-describedby="{id}-status"
       autofocus
       on.pointerdown={press_at(event)}
+      on.pointermove={slide(event)}
+      on.pointerup={lift(event)}
+      on.pointercancel={forget(event)}
+      on.contextmenu={if not @fingers.is_empty() { event.prevent_default() }}
       on.keydown={press_key(event)}
       on.click={if event.click_count == 0 { press(event.time_stamp) }}
     >
@@ -104,6 +149,10 @@ pub view Pad(
       children()
     </div>
   </div>
+}
+
+fn Finger.has_swiped(self, event: PointerEvent) -> Bool {
+  (event.client_x - @x).hypot(event.client_y - @y) > longest_slide
 }
 
 // Window.focus would scroll a pad that's partly out of sight.

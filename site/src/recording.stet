@@ -27,6 +27,7 @@ pub type Recording {
   claim @taps.size < 3 or (@rhythm is some(latest) and latest.taps == @taps)
   claim @taps.size <= most_taps and every i in 1..@taps.size { @taps[i - 1] < @taps[i] }
   claim every i, time in @taps { time <= i * longest_gap }
+  claim every time in @taps { @began_at + time <= @pressed_at }
   claim if 0 < @taps.size < most_taps { @pressed_at == @began_at + @taps[@taps.size - 1] }
 
 pub fn Recording.new(rhythm: Rhythm? = none) -> Recording { Recording { rhythm } }
@@ -35,7 +36,26 @@ pub fn Recording.is_under_way(self) -> Bool { not @taps.is_empty() }
 
 pub fn Recording.is_full(self) -> Bool { @taps.size >= most_taps }
 
-pub fn Recording.tap(edit self, now: Press) {
+// A finger is only known to be a tap once it lifts, and another may have tapped since it landed.
+pub fn Recording.tap(edit self, landed_at: Press) {
+  claim never panics
+
+  if @is_under_way() and landed_at < @pressed_at { @insert(landed_at) } else { @add(landed_at) }
+}
+
+// Makes the take again, with one more press among its taps.
+fn Recording.insert(edit self, landed_at: Press) {
+  require @is_under_way()
+  claim never panics
+
+  (presses, latest) = (@taps.map(time => Press(@began_at + time)), @pressed_at)
+  if @is_full() and landed_at > presses[presses.size - 1] { return }
+  @taps.clear()
+  for press in (presses + [landed_at]).sorted() { @add(press) }
+  if @is_full() { @pressed_at = max(@pressed_at, latest) }
+}
+
+fn Recording.add(edit self, now: Press) {
   claim never panics
 
   if @is_under_way() {

@@ -1,3 +1,4 @@
+import random
 import ./call { Call }
 import ./samples
 import ./shape
@@ -60,6 +61,23 @@ test "no presses can break it, even on a clock that goes back" (steps: List<i16>
     recording.tap(now)
     expect recording.taps.size < 3 or recording.rhythm?.taps == recording.taps
   }
+}
+
+test "a finger that's held while others tap takes its place among them when it lifts" (seed: u64) {
+  var dice = random.new(seed)
+  var landed: List<Int> = [0]
+  for at in 0..[3, 39, 40, 45][dice.below(4)] {
+    landed.push(landed[at] + 30 + dice.below([300, 9970][dice.below(2)]))
+  }
+
+  var lifted = copy landed
+  held = dice.below(landed.size)
+  lifted.insert(held + dice.below(landed.size - held), lifted.remove(held))
+  expect tapped_at(lifted) == tapped_at(landed)
+}
+
+test "two fingers that land together are one tap, whichever lifts first" {
+  expect tapped_at([0, 429, 400, 600]).rhythm == Rhythm.from_gaps([400, 200])
 }
 
 fn score_of(presses: [Int], call: Call) -> Int {
