@@ -20,7 +20,12 @@ import ./wording
 live taps_to_a_line = if viewport.width < 640 { 12 } else { 24 }
 
 pub view Findings(tapped: Rhythm) {
-  live verdict = wording.verdict(session.candidates, session.heard, is_example: session.is_example)
+  live verdict = wording.verdict(
+    session.candidates,
+    session.heard,
+    tapped.size(),
+    is_example: session.is_example,
+  )
   live ruled_out = session.shown.ruled_out
   live distant = session.shown.distant
 

@@ -6,9 +6,27 @@ import ./pace { Pace }
 import ./ranking { Candidate }
 import ./slip { Slip }
 
-pub data Verdict { headline: Text, detail: Text }
+pub data Verdict { headline: Text, detail: Text, advice: Text? = none }
 
-pub fn verdict(candidates: [Candidate], heard: [Clue], is_example: Bool = false) -> Verdict {
+pub fn verdict(
+  candidates: [Candidate],
+  heard: [Clue],
+  taps: Int,
+  is_example: Bool = false,
+) -> Verdict {
+  spec in_the_running = ranking.likely(candidates, heard)
+  claim result.headline.starts_with("Probably")
+    == (in_the_running.size == 1 and is_convincing(in_the_running[0], taps))
+  claim if in_the_running.size == 1 and not is_convincing(in_the_running[0], taps) {
+    result.headline == "Perhaps the {in_the_running[0].caller.name}"
+  }
+
+  claim if taps < 6 and not candidates.is_empty() {
+    result.advice == "If the call went on, tap at least six notes."
+  } else {
+    result.advice is none
+  }
+
   leaders = ranking.leaders(candidates, heard).map(it => it.caller.name)
   leader = leaders.first() else return no_match(candidates, is_example)
   likely = ranking.likely(candidates, heard)
@@ -39,6 +57,11 @@ pub fn verdict(candidates: [Candidate], heard: [Clue], is_example: Bool = false)
     headline: "The {leader} leads",
     detail: "{others.with_noun("other caller fits", "other callers fit")} as well.",
   }
+}
+
+// What it takes for the only likely caller to be "Probably".
+spec fn is_convincing(only: Candidate, taps: Int) -> Bool {
+  only.shape.reading is not :part(_) and (taps >= 6 or taps == only.caller.pattern.taps.size)
 }
 
 fn no_match(candidates: [Candidate], is_example: Bool) -> Verdict {

@@ -7,24 +7,24 @@ const field: List<Candidate> = [
 ]
 
 test "the verdict names everyone who ties, and a lone leader otherwise" {
-  expect verdict(field, [])
+  expect verdict(field, [], 6)
     == Verdict { headline: "2 callers tie for first", detail: "frog and owl." }
-  expect verdict(field, [:dusk])
+  expect verdict(field, [:dusk], 6)
     == Verdict { headline: "The frog leads", detail: "1 other caller fits as well." }
-  expect verdict(field, [:falling]).headline == "Probably the owl"
+  expect verdict(field, [:falling], 6).headline == "Probably the owl"
 }
 
 test "the verdict is only perhaps when the one likely caller matched in part" {
   mixed = [in_part(field[0]), field[1], in_part(field[2])]
-  expect verdict(mixed, [:level]).headline == "Perhaps the frog"
-  expect verdict(mixed, [:falling]).headline == "Probably the owl"
-  expect verdict(mixed, [:dusk]).headline == "The frog leads"
+  expect verdict(mixed, [:level], 6).headline == "Perhaps the frog"
+  expect verdict(mixed, [:falling], 6).headline == "Probably the owl"
+  expect verdict(mixed, [:dusk], 6).headline == "The frog leads"
 }
 
 test "the verdict says why there's no match" {
-  expect verdict(field, [:rising]).headline == "No caller fits all of that"
-  expect verdict(field[2..], []).headline == "Nothing in the key has that rhythm"
-  expect verdict([], []).headline == "The key is empty"
+  expect verdict(field, [:rising], 6).headline == "No caller fits all of that"
+  expect verdict(field[2..], [], 6).headline == "Nothing in the key has that rhythm"
+  expect verdict([], [], 6).headline == "The key is empty"
 }
 
 test "a caller that's ruled out says what it does instead, and leaves out the hour" {
