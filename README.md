@@ -29,7 +29,9 @@ The last two go tap for note, and score the lower of spacing and acceleration. E
 
 A caller is **likely** if it scores 70 or more, no answer about pitch or place contradicts it, and its pace doesn't rule it out. Likely callers are ranked by their score, less 15 at an unusual hour. The rest of the key is listed below them. The next question is the one that's expected to count against the most rivals, with front runners weighing more than long shots.
 
-If the only likely caller matched as part of its call, the verdict is "Perhaps the …". "Add this call to the key" is offered when no caller is likely, or every likely one matched in part, but never for the example's invented rhythm.
+The only likely caller is "Probably the …", unless there's a doubt, and then it's "Perhaps the …" and the verdict says why. It's in doubt if it matched as part of its call, or if she tapped fewer than six notes and it hasn't exactly as many. With fewer than six taps, every verdict adds "If the call went on, tap at least six notes", unless the key is empty.
+
+"Add this call to the key" is offered when no caller is likely, or every likely one matched in part, but never for the example's invented rhythm.
 
 ### Pace
 
@@ -72,6 +74,7 @@ These are proved for every key and all answers. A *reading* is one of the three 
 - **Tied candidates are all listed,** at the same rank, and marked as joint. That includes a tie between 100 at an unusual hour and 85 at a usual one. Callers that don't tie never share a rank. The list is best first, and everyone who shares first place is a leader.
 - **An unusual hour only lowers a match's rank.** The same callers are likely whatever hour is given. Giving it, changing it or taking it back never lifts a caller for which it becomes unusual. The order of the answers changes no rank, and one answer never disturbs another.
 - **Every caller in the key is likely, ruled out or of a different rhythm,** just as "How it matches" says, and is listed once.
+- **The verdict is "Probably" just when one caller is likely and there's no doubt of it,** and any other lone caller is "Perhaps". It asks for six notes just when there are fewer and the key isn't empty. The reasons that it gives, and that the page passes it the number of taps and shows it, are only tested.
 - **A question is asked for as long as an open one could tell two likely callers apart,** and it's never one that they would all answer alike. It's the one that the page rates highest. That the ratings follow "How it matches", and pick sensibly, is only tested.
 - **The lists, the ranks and the question all come from one rhythm, one set of answers and a whole key.** From a take's third tap on, the pad's rhythm is that take's. That the page always uses the latest of each is only tested.
 
@@ -93,7 +96,7 @@ The first four rules are proved of the changes to the key itself, and the compil
 - That different rhythms get low scores. The scoring was tuned on simulated tapping, and not on people's.
 - Turning a touch or a key into a press, telling a swipe from a tap, putting fingers that overlap in the order that they landed, and the timer and the controls that end a take.
 - That the pad stays put during a take, on each screen at five window sizes. test/scrollbar.py tries it with real scrollbars.
-- All that's drawn and written on the page, including the verdict, how a caller matched, what to listen for next, and when a call can be added to the key.
+- All that's drawn and written on the page, including the verdict's other words, how a caller matched, what to listen for next, and when a call can be added to the key.
 - Speed, which is timed by hand with slow/speed.py. With 300 callers, a third of them repeating, the slowest of forty taps takes a third to three fifths of the time that it did before calls could repeat. Ticking the box adds up to a half to that, if all 300 are close and off the pace.
 - The editor and its questions before work is lost, mystery calls, saving, and the format of files.
 - Opening without a signal. test/offline.py opens the built site in Chromium, stops the server, restarts the browser and uses the page again.

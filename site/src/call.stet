@@ -3,7 +3,7 @@ import ./fit { Known }
 import ./rhythm { Rhythm, fewest_taps, most_taps }
 
 // Fewer taps than this would fit almost any call somewhere, so they're only read as a whole one.
-const fewest_to_place = 6
+pub const fewest_to_place = 6
 
 // What the taps are taken for. `from` is the note that they begin at, counting from 0.
 pub type Reading =

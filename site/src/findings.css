@@ -11,6 +11,7 @@ li, p { margin: 0 }
 
 .verdict { overflow-wrap: anywhere }
 .verdict h2 { font-size: 1.75rem; line-height: 1.15 }
+.advice { color: var(--foreground); font-weight: 600 }
 
 .likely > li { position: relative; gap: 0.6rem; padding-top: 1.3rem; --name-size: 1.2rem }
 .likely > .first { border-color: var(--theirs); box-shadow: 0 8px 24px -18px var(--theirs) }

@@ -37,6 +37,7 @@ pub view Findings(tapped: Rhythm) {
     <hgroup class="verdict" role="status" aria-busy={session.recording.is_under_way()}>
       <h2>{@verdict.headline}</h2>
       <p>{@verdict.detail}</p>
+      if @verdict.advice is some(advice) { <p class="advice">{advice}</p> }
     </hgroup>
     if @may_be_new and tapped.size() >= fewest_notes {
       <button

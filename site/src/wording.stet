@@ -1,5 +1,6 @@
 // The sentences in which the key explains itself.
 import ./asking { Contrast }
+import ./call { fewest_to_place }
 import ./caller { Caller }
 import ./clues { Clue }
 import ./pace { Pace }
@@ -27,41 +28,54 @@ pub fn verdict(
     result.advice is none
   }
 
-  leaders = ranking.leaders(candidates, heard).map(it => it.caller.name)
-  leader = leaders.first() else return no_match(candidates, is_example)
   likely = ranking.likely(candidates, heard)
-  others = likely.size - leaders.size
-
-  if leaders.size > 1 {
-    return Verdict {
-      headline: "{leaders.size} callers tie for first",
-      detail: "{listed(leaders, "and")}.",
-    }
+  var found = match likely.size {
+    0 => no_match(candidates, is_example)
+    1 => only_match(likely[0], taps)
+    else => several(ranking.leaders(candidates, heard), likely.size)
   }
 
-  if others == 0 and likely[0].is_heard_in_part() {
-    return Verdict {
-      headline: "Perhaps the {leader}",
-      detail: "Your taps fit only a part of its call. Listen for the whole call.",
-    }
+  if taps < fewest_to_place and not candidates.is_empty() {
+    found.advice = "If the call went on, tap at least six notes."
   }
 
-  if others == 0 {
-    return Verdict {
-      headline: "Probably the {leader}",
-      detail: "It's the only caller in the key that fits.",
-    }
-  }
-
-  Verdict {
-    headline: "The {leader} leads",
-    detail: "{others.with_noun("other caller fits", "other callers fit")} as well.",
-  }
+  found
 }
 
 // What it takes for the only likely caller to be "Probably".
 spec fn is_convincing(only: Candidate, taps: Int) -> Bool {
   only.shape.reading is not :part(_) and (taps >= 6 or taps == only.caller.pattern.taps.size)
+}
+
+fn only_match(candidate: Candidate, taps: Int) -> Verdict {
+  (name, notes) = (candidate.caller.name, candidate.caller.pattern.size())
+  var doubts = List<Text>()
+  if candidate.is_heard_in_part() {
+    doubts.push("Your taps fit only a part of its call. Listen for the whole call.")
+  } else if taps < fewest_to_place and taps != notes {
+    doubts.push("It has {notes} notes, and you tapped {taps}.")
+  }
+
+  if not doubts.is_empty() {
+    return Verdict { headline: "Perhaps the {name}", detail: doubts.join(" ") }
+  }
+
+  Verdict { headline: "Probably the {name}", detail: "It's the only caller in the key that fits." }
+}
+
+fn several(leaders: [Candidate], likely: Int) -> Verdict {
+  names = leaders.map(it => it.caller.name)
+  if names.size > 1 {
+    return Verdict {
+      headline: "{names.size} callers tie for first",
+      detail: "{listed(names, "and")}.",
+    }
+  }
+
+  Verdict {
+    headline: "The {names[0]} leads",
+    detail: "{(likely - 1).with_noun("other caller fits", "other callers fit")} as well.",
+  }
 }
 
 fn no_match(candidates: [Candidate], is_example: Bool) -> Verdict {

@@ -21,6 +21,24 @@ test "the verdict is only perhaps when the one likely caller matched in part" {
   expect verdict(mixed, [:dusk], 6).headline == "The frog leads"
 }
 
+test "under six taps, a lone caller is only perhaps unless it has as many notes" {
+  expect verdict(field, [:falling], 4) == Verdict {
+    headline: "Perhaps the owl",
+    detail: "It has 5 notes, and you tapped 4.",
+    advice: "If the call went on, tap at least six notes.",
+  }
+
+  expect verdict(field, [:falling], each(5, 6, 7)).headline == "Probably the owl"
+}
+
+test "every verdict on under six taps asks for six, unless the key is empty" {
+  heard: List<Clue> = each([], [:dusk], [:falling], [:rising])
+  candidates = each(field, field[2..].list())
+  expect [3, 5, 6].map(taps => verdict(candidates, heard, taps).advice is not none)
+    == [true, true, false]
+  expect verdict([], heard, 3).advice is none
+}
+
 test "the verdict says why there's no match" {
   expect verdict(field, [:rising], 6).headline == "No caller fits all of that"
   expect verdict(field[2..], [], 6).headline == "Nothing in the key has that rhythm"
