@@ -1,6 +1,8 @@
 // How sure the verdict sounds, as a trainee meets it on the page.
 import test_tabs { BrowserTab, css, open_tab }
-import ./fingers { headline, listing, tap_out }
+import ./caller { Caller }
+import ./fingers { headline, key_text, listing, tap_out }
+import ./rhythm { Rhythm }
 
 with test_tabs
 
@@ -24,4 +26,46 @@ test "the barbet's first four notes are only perhaps the cicada, and she's told 
   tap_out(tab, [700, 700, 220, 220, 220])
   expect headline(tab) == "The Empress cicada leads" and not is_advised(tab)
   expect listing(tab)[..2] == ["No. 1: Empress cicada, 92", "No. 2: Red-crowned barbet, 90"]
+}
+
+const box = "I kept time with the call"
+const faster = "As drawn, it calls faster than you tapped"
+const slower = "As drawn, it calls slower than you tapped"
+
+fn caveats(tab: BrowserTab) -> List<Text> { tab.texts(css(".first .caveat")) }
+
+test "a lone caller that's drawn far off her pace is only a perhaps, while the box is ticked" {
+  set_time_limit(120s)
+  owl = Caller { id: "a", name: "Bay owl", pattern: Rhythm.from_gaps([400, 400, 800]) }
+  tab = open_tab("/")
+  tab.store(:unsent, "key", key_text([owl]))
+  tab.click(box)
+  tap_out(tab, [100, 100, 200])
+  expect headline(tab) == "Perhaps the Bay owl" and listing(tab) == ["No. 1: Bay owl, 100"]
+  expect caveats(tab) == [slower] and tab.texts(css(".verdict p")) == ["{slower}.", advice]
+  expect not tab.is_visible("Add this call to the key")
+
+  tab.click(box)
+  expect headline(tab) == "Probably the Bay owl" and caveats(tab).is_empty() and is_advised(tab)
+
+  tab.click(box)
+  tap_out(tab, [1600, 1600, 3200])
+  expect headline(tab) == "Perhaps the Bay owl"
+  expect caveats(tab) == [faster] and tab.texts(css(".verdict p")) == ["{faster}.", advice]
+
+  tab.click("Done")
+  tap_out(tab, [200, 200, 400])
+  expect headline(tab) == "Probably the Bay owl" and caveats(tab).is_empty() and is_advised(tab)
+}
+
+test "a leader whose drawn notes are off her pace still leads, and its card says so" {
+  tab = open_tab("/")
+  tab.click(box)
+  tap_out(tab, [3280, 2480, 2000, 1680, 1520])
+  expect headline(tab) == "The Helmeted hornbill leads" and caveats(tab) == [faster]
+  expect listing(tab)[0] == "No. 1: Helmeted hornbill, 90"
+
+  tab.click("Done")
+  tap_out(tab, [1650, 1500, 1290, 1050, 840, 645, 495, 390, 315, 270])
+  expect listing(tab)[0] == "No. 1: Bornean gibbon, 100" and caveats(tab).is_empty()
 }
