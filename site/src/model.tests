@@ -2,8 +2,10 @@
 // reading with every slip, and share nothing with call.stet, shape.stet or pace.stet but types.
 import random
 import ./call { Call, Reading }
+import ./caller { Caller }
 import ./fit { Alignment, Gap, Known }
 import ./pace { Pace }
+import ./ranking
 import ./rhythm { Rhythm }
 import ./shape
 import ./slip { Slip }
@@ -150,6 +152,10 @@ fn pace_of_all(tapped: Rhythm, gaps: [Known], repeats_every: Int?) -> Pace? {
     if timings.any(it => it.score >= 70 and it.pace is none) { return none }
   }
 
+  pace_as_drawn(tapped, gaps, repeats_every)
+}
+
+fn pace_as_drawn(tapped: Rhythm, gaps: [Known], repeats_every: Int?) -> Pace? {
   best = best_of_all(tapped, gaps, repeats_every)
   timings_of(slip.mended(tapped, best.slip), gaps, repeats_every)
     .filter(it => it.reading == best.reading)
@@ -170,14 +176,15 @@ test "a close caller's pace is that of the slow model" (seed: u64) {
   }
 
   repeats_every = if dice.below(3) == 0 { none } else { some(1 + dice.below(size)) }
-  call = Call(Rhythm.from_gaps(gaps.map(gap => Int(gap))), repeats_every: repeats_every)
+  pattern = Rhythm.from_gaps(gaps.map(gap => Int(gap)))
+  caller = Caller { id: "a", name: "Bay owl", pattern, repeats_every }
   percent = [30, 42, 48, 100, 190, 210, 250][dice.below(7)]
 
   for source in [gaps, phrase_of(gaps, repeats_every else size)] {
     tapped = attempt(source.map(gap => Known(gap * percent / 100)), edit dice)
-    best = shape.compare(tapped, call)
-    if best.score < 70 { continue }
-    expect pace.mismatch(slip.Mendings(tapped), call, best)
-      == pace_of_all(tapped, gaps, repeats_every)
+    found = ranking.compare_all(tapped, [caller], kept_time: true)[0]
+    if found.shape.score < 70 { continue }
+    expect found.off_pace == pace_of_all(tapped, gaps, repeats_every)
+    expect found.drawn_pace == pace_as_drawn(tapped, gaps, repeats_every)
   }
 }

@@ -9,8 +9,15 @@ import ./slip { Mendings }
 // Animals do call out of hours, so that only costs a caller some of its points.
 pub const unusual_hour_cost = 15
 
-// Only a close match can be off the pace, and only if she kept time with the call.
-pub data Candidate { caller: Caller, shape: Comparison, off_pace: Pace? = none }
+// Only a close match can be off the pace, and only if she kept time with the call. `off_pace` rules
+// it out. `drawn_pace` is of the one match that's drawn, which may be off though another is in
+// time.
+pub data Candidate {
+  caller: Caller,
+  shape: Comparison,
+  off_pace: Pace? = none,
+  drawn_pace: Pace? = none,
+}
 
 pub fn compare_all(tapped: Rhythm, callers: [Caller], kept_time: Bool = false) -> List<Candidate> {
   claim result.size == callers.size
@@ -36,6 +43,8 @@ pub spec fn Candidate.is_compared_with(self, tapped: Rhythm, kept_time: Bool) ->
       } else {
         none
       }
+    and @drawn_pace
+      == if kept_time and @is_close() { pace.as_read(tapped, @caller.call(), @shape) } else { none }
 }
 
 pub fn Candidate.is_close(self) -> Bool { @shape.score >= close_score }

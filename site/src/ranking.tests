@@ -1,5 +1,7 @@
+import random
 import ./helpers { names, off_pace, scoring }
 import ./samples
+import ./wording
 
 const field: List<Candidate> = [
   scoring(69, "gecko", [:rising, :night]),
@@ -47,4 +49,17 @@ test "pace is only judged if she kept time, and only for close matches" {
   timed = compare_all(tapped, samples.all, kept_time: true)
   expect names(timed.filter(it => it.off_pace is not none))
     == ["Diard's trogon", "Red-crowned barbet"]
+}
+
+test "a whole call at over twice or under half her pace never passes without a word" (seed: u64) {
+  var dice = random.new(seed)
+  var gaps = List<Int>()
+  for _ in 0..3 + dice.below(9) { gaps.push(100 * (3 + dice.below(12))) }
+  caller = Caller { id: "a", name: "Bay owl", pattern: Rhythm.from_gaps(gaps) }
+  percent = [12, 25, 49, 201, 400, 800][dice.below(6)]
+  tapped = Rhythm.from_gaps(gaps.map(gap => gap * percent / 100))
+
+  candidates = compare_all(tapped, [caller], kept_time: true)
+  expect candidates[0].drawn_pace == if percent > 100 { Pace.faster } else { Pace.slower }
+  expect not wording.verdict(candidates, [], tapped.size()).headline.starts_with("Probably")
 }

@@ -44,7 +44,9 @@ pub fn verdict(
 
 // What it takes for the only likely caller to be "Probably".
 spec fn is_convincing(only: Candidate, taps: Int) -> Bool {
-  only.shape.reading is not :part(_) and (taps >= 6 or taps == only.caller.pattern.taps.size)
+  only.shape.reading is not :part(_)
+    and only.drawn_pace is none
+    and (taps >= 6 or taps == only.caller.pattern.taps.size)
 }
 
 fn only_match(candidate: Candidate, taps: Int) -> Verdict {
