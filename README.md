@@ -29,7 +29,7 @@ The last two go tap for note, and score the lower of spacing and acceleration. E
 
 A caller is **likely** if it scores 70 or more, no answer about pitch or place contradicts it, and its pace doesn't rule it out. Likely callers are ranked by their score, less 15 at an unusual hour. The rest of the key is listed below them. The next question is the one that's expected to count against the most rivals, with front runners weighing more than long shots.
 
-The only likely caller is "Probably the …", unless there's a doubt, and then it's "Perhaps the …" and the verdict says why. It's in doubt if it matched as part of its call, or if she tapped fewer than six notes and it hasn't exactly as many. With fewer than six taps, every verdict adds "If the call went on, tap at least six notes", unless the key is empty.
+The only likely caller is "Probably the …", unless there's a doubt, and then it's "Perhaps the …" and the verdict says why. It's in doubt if it matched as part of its call, if she tapped fewer than six notes and it hasn't exactly as many, or if it's drawn off the pace. With fewer than six taps, every verdict adds "If the call went on, tap at least six notes", unless the key is empty.
 
 "Add this call to the key" is offered when no caller is likely, or every likely one matched in part, but never for the example's invented rhythm.
 
@@ -40,6 +40,7 @@ While "I kept time with the call" is ticked, a close match is ruled out if it ca
 - **The measure** sets each of her gaps beside the caller's gap that it was matched with, so a part of a call goes by the notes of that part. The caller is *faster* if more than half of hers are over twice as long as its own, and *slower* if more than half are under half as long. Half a gap is rounded down to a whole millisecond.
 - **The taps may fit in several ways,** and the best score needn't be what she heard. So a caller stays if it's neither faster nor slower in any reading that scores 70 or more, with one slip mended or none. For this alone, three taps are enough for a run or a phrase. Otherwise the best reading says which reason is given.
 - **So pace is gentle with calls that speed up or slow down,** where a neighboring run of notes has much the same shape at another pace. Tapped whole, those samples stay until about two and a half times their speed, or two fifths of it. A part stays if it's close to any run that's in time, even if another run is the one that's drawn. A stricter measure would let one stray tap rule out the true caller.
+- **A likely caller whose drawn match is faster or slower by the measure keeps its place,** since the taps can't show whether she slipped. Its card says "As drawn, it calls faster than you tapped", or "slower".
 
 ### What may not match
 
@@ -61,6 +62,7 @@ These are proved for every key and all answers. A *reading* is one of the three 
 - **The best reading counts,** with ties settled as "How it matches" says. So no caller scores less than it does as a whole call. What each reading scores for taps that aren't exact is only tested, against a slow model.
 - **With the box unticked, pace rules nobody out,** and each caller is ranked by its shape and her answers alone.
 - **With the box ticked, pace rules out a close match unless some way of matching it is in time.** Judging what's in time is only tested, against a slow model, as is which reason is given. So it isn't proved that a caller that's over twice as fast, or under half as fast, is ruled out. Some aren't: a four-note call can stay at four times her speed, and a part of a call at eight times.
+- **With the box ticked, a lone caller whose drawn match is judged off the pace is never "Probably".** The judging is only tested, against the same model, as is the note on its card.
 - **Pace never rules out a likely caller whose own notes she tapped exactly,** whole, in part or repeating, at anything from half to twice the speed of its entry. That's proved for as few as three taps. That it still holds after the pad has rounded each press to a millisecond is only tested.
 - **One missed or extra tap never eliminates a candidate by itself.** That's proved for a caller that's likely with no slip allowed for, in its shape or its pace, and for calls of 4 to 39 taps with gaps from 30 ms to under ten seconds. Any one press can be left out or added, even before the call or after it, and the caller is still listed as likely. It scores at most 8 less than it did with no slip allowed for. A slip can still lose a caller in these cases:
   - The caller already needed a slip, since only one is forgiven. That's usually so for five exact taps of a longer call, which are matched as six with one missed. So tap at least six.

@@ -122,6 +122,9 @@ view Workings(candidate: Candidate, tapped: Rhythm) {
     if wording.reading_note(candidate, tapped.size()) is some(note) { <li>{note}</li> }
     if made_up.mark(candidate.caller) is some(mark) { <li>{mark.label}</li> }
     if wording.slip_note(candidate.shape.slip) is some(note) { <li class="caveat">{note}</li> }
+    if candidate.drawn_pace is some(found) {
+      <li class="caveat">{wording.drawn_pace_note(found)}</li>
+    }
     if candidate.is_out_of_hours(session.heard) {
       <li class="caveat">{wording.hour_note(candidate)}</li>
     }

@@ -29,9 +29,13 @@ pub fn compare_all(tapped: Rhythm, callers: [Caller], kept_time: Bool = false) -
   callers.map(caller => {
     call = caller.call()
     best = shape.best_of(mendings, call)
-    is_timed = kept_time and best.score >= close_score
-    off_pace = if is_timed { pace.mismatch(mendings, call, best) } else { none }
-    Candidate { caller, shape: best, off_pace }
+    if not kept_time or best.score < close_score { return Candidate { caller, shape: best } }
+    Candidate {
+      caller,
+      shape: best,
+      off_pace: pace.mismatch(mendings, call, best),
+      drawn_pace: pace.as_read(tapped, call, best),
+    }
   })
 }
 

@@ -58,6 +58,8 @@ fn only_match(candidate: Candidate, taps: Int) -> Verdict {
     doubts.push("It has {notes} notes, and you tapped {taps}.")
   }
 
+  if candidate.drawn_pace is some(found) { doubts.push("{drawn_pace_note(found)}.") }
+
   if not doubts.is_empty() {
     return Verdict { headline: "Perhaps the {name}", detail: doubts.join(" ") }
   }
@@ -153,6 +155,11 @@ pub fn conflict_note(candidate: Candidate, heard: [Clue]) -> Text {
 table pace_note(found: Pace) -> Str {
   :faster => "It calls faster than you tapped."
   :slower => "It calls slower than you tapped."
+}
+
+pub table drawn_pace_note(found: Pace) -> Str {
+  :faster => "As drawn, it calls faster than you tapped"
+  :slower => "As drawn, it calls slower than you tapped"
 }
 
 pub fn hour_note(candidate: Candidate) -> Text {

@@ -31,6 +31,12 @@ test "under six taps, a lone caller is only perhaps unless it has as many notes"
   expect verdict(field, [:falling], each(5, 6, 7)).headline == "Probably the owl"
 }
 
+test "a lone caller that's in doubt twice over gives both reasons" {
+  owl = Candidate { ..in_part(field[1]), drawn_pace: :faster }
+  expect verdict([owl], [], 6).detail
+    == "Your taps fit only a part of its call. Listen for the whole call. As drawn, it calls faster than you tapped."
+}
+
 test "every verdict on under six taps asks for six, unless the key is empty" {
   heard: List<Clue> = each([], [:dusk], [:falling], [:rising])
   candidates = each(field, field[2..].list())
