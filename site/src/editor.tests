@@ -359,3 +359,34 @@ test "a guide is asked to tap at the animal's own speed, in a new entry or an ol
   tab.click(control)
   expect tab.texts(css("dialog .words span")) == [hint]
 }
+
+test "Save on an unchanged form puts back a caller that another tab removed, just as it was" {
+  set_time_limit(120s)
+  (tab, other) = (open_key(), open_key())
+  begin_bay_owl(tab)
+  tab.click("Save")
+  name = each("Bay owl", "Tokay gecko")
+  for one in [tab, other] { one.type("Search the key", name) }
+  before = tab.texts(css(".callers"))
+  expect tab.has_text(css(".callers"), "Made-up sample") == (name == "Tokay gecko")
+
+  tab.click("Edit {name}")
+  other.click("Remove {name}")
+  expect other.is_visible("19 callers in the key")
+  tab.click("Save")
+  expect not is_editing(tab) and tab.is_visible("Saved {name}")
+  for one in [tab, other] {
+    expect one.is_visible("20 callers in the key") and one.texts(css(".callers")) == before
+  }
+}
+
+test "Save on an unchanged form closes it, and leaves another tab's new tip" {
+  (tab, other) = (open_key(), open_key())
+  for one in [tab, other] { one.click("Edit Tokay gecko") }
+  other.type("What to listen for next", "It winds down.")
+  other.click("Save")
+  tab.click("Save")
+  expect not is_editing(tab)
+  tab.click("Edit Tokay gecko")
+  expect tab.value("What to listen for next") == "It winds down."
+}
