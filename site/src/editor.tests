@@ -1,7 +1,9 @@
 import test_tabs { BrowserTab, css, open_tab, role, wait }
+import ./caller { Caller }
 import ./fingers {
   headline, key_text, likely_names, load, open_key, other_device, set_answer, tap_out,
 }
+import ./key
 import ./samples
 
 with test_tabs
@@ -389,4 +391,42 @@ test "Save on an unchanged form closes it, and leaves another tab's new tip" {
   expect not is_editing(tab)
   tab.click("Edit Tokay gecko")
   expect tab.value("What to listen for next") == "It winds down."
+}
+
+// What another tab does to a caller while its form is open.
+type Meanwhile = nothing | removes | changes | brings_back_sample
+
+fn saved_callers(tab: BrowserTab) -> List<Caller> {
+  (key.read(tab.stored(:unsent, "key") else "") else panic("a key was saved")).callers
+}
+
+test "Save closes the form only once the key has its caller, and loses no newer version" {
+  set_time_limit(120s)
+  (sample, bystander) = (samples.all[0], samples.all[1])
+
+  // The form would tidy the order of these clues, and the tip's spaces.
+  own = Caller { ..sample, is_sample: false, clues: [:night, :rising], tip: " Hers " }
+  opened = each(sample, own)
+  newer: List<Caller> = match each(Meanwhile.all) {
+    :nothing => [opened]
+    :removes => []
+    :changes => [Caller { ..own, tip: "Newer" }]
+    :brings_back_sample => [sample]
+  }
+
+  tab = open_tab("/")
+  tab.store(:unsent, "key", key_text([bystander, opened]))
+  for control in ["The key", "Edit {opened.name}"] { tab.click(control) }
+  (is_heard, is_full) = each((true, false), (false, false), (true, true))
+  tab.store(:unsent, "key", key_text([bystander] + newer), is_heard: is_heard)
+  tab.set_storage_full(is_full)
+  tab.click("Save")
+  if is_full and newer.is_empty() {
+    expect tab.has_text(css(".problem"), "couldn't be saved") and saved_callers(tab) == [bystander]
+    tab.set_storage_full(false)
+    wait(1s)
+    tab.click("Save")
+  }
+
+  expect not is_editing(tab) and saved_callers(tab) == [bystander, newer.first() else opened]
 }
