@@ -83,7 +83,7 @@ These are proved for every key and all answers. A *reading* is one of the three 
 ### A guide's entries
 
 - **Loading a file removes no caller, and replaces only those that a guide said yes to,** in the version that the page had when it asked. Every other caller in the file is added, unless the key has its own version.
-- **Save loses no entry but the one version that it's told to replace.** That this is the version the guide opened, or a newer one that she said yes to, is only tested.
+- **Save loses no entry but the one version that it's told to replace.** That this is the version the guide opened, or a newer one that she said yes to, is only tested. So is that an unchanged form replaces none, and puts back a caller that's gone.
 - **Remove takes one entry, and Remove the samples takes only samples.** Undo and Bring back the samples overwrite no guide's entry, so Undo does nothing if a file has meanwhile brought in a guide's version of that caller. No two callers have the same id.
 - **No file or Undo puts an untouched sample in place of a guide's own entry,** and no such sample keeps Undo from bringing hers back. A sample that anyone has changed counts as a guide's entry, even if its rhythm is still made up, so after a yes it can replace hers.
 - **A caller that still has its sample's invented rhythm is marked as made up,** whatever else was changed, and a guide's entry with any other rhythm never is. The mark is worked out from the entry, so older keys and files get it too. That the page shows it, that a caller she adds herself has none, and that the editor keeps a rhythm that wasn't retapped are only tested.
@@ -123,7 +123,7 @@ The size of a rhythm and the ids in a key are checked at run time as a key is re
 - If a guide ticks no answer to a question, every answer suits that caller.
 - A sample that's been changed is the guide's own, and Remove the samples leaves it. Until another rhythm is saved for it, it's marked "Made-up rhythm" among the likely callers, under The key and in the editor. An untouched one is marked "Made-up sample". The editor shows the mark that Save would give. Callers that are ruled out or of a different rhythm, mystery calls and the four on the first screen show no marks.
 - Loading a file adds its callers, asks before replacing any, and removes none. One yes takes all of its replacements, with no Undo. It also brings back any samples that it has, but its sample of a caller that a guide has made her own is passed over. Anyone with the device can change the key.
-- If a caller is changed elsewhere while its form is open, Save asks before replacing the newer version. If it's removed meanwhile, Save puts it back.
+- If a caller is changed elsewhere while its form is open, Save asks before replacing the newer version. If it's removed meanwhile, Save puts it back. An unchanged form puts it back just as it was, so a sample is still a sample, and otherwise just closes. It replaces no version, not even a sample that's been brought back.
 - Unsaved work doesn't outlast the tab. The browser asks before it leaves a changed form, but a phone may discard a tab without asking. A trainee's taps and answers never outlast a reload.
 - If the saved key can't be read, the page uses the samples and keeps the old text. A warning stays, with a button that saves the text as a file, until a guide discards it.
 

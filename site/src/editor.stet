@@ -69,14 +69,15 @@ view Form(original: Draft, source: Caller?) {
   fn save() {
     @has_tried_saving = true
     caller = @entry.finished() else return
-    if @is_changed {
-      attempt = await library.put(caller, source)
-      @has_failed = attempt == :failed
-      if attempt != :done { return }
-      toasts.show("Saved {caller.name}", kind: :success)
+    attempt = if source is some(opened) and not @is_changed {
+      library.put_back(opened)
+    } else {
+      await library.put(caller, source)
     }
 
-    close()
+    @has_failed = attempt == :failed
+    if attempt == :done { toasts.show("Saved {caller.name}", kind: :success) }
+    if attempt is :done | :needless { close() }
   }
 
   action cancel() {

@@ -430,3 +430,10 @@ test "Save closes the form only once the key has its caller, and loses no newer 
 
   expect not is_editing(tab) and saved_callers(tab) == [bystander, newer.first() else opened]
 }
+
+test "Save on an unchanged form needs no room, and keeps a change that's waiting to be saved" {
+  tab = open_key()
+  tab.set_storage_full(true)
+  for control in ["Remove Tokay gecko", "Edit Bornean gibbon", "Save"] { tab.click(control) }
+  expect not is_editing(tab) and tab.is_visible("18 callers in the key")
+}

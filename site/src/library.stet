@@ -18,7 +18,7 @@ pub live callers = @whole_key.callers
 pub live is_unreadable = @saved.is_unreadable
 pub live missing_samples = @saved.value.missing(samples.all)
 
-pub type Attempt = done | failed | blocked_by(Caller)
+pub type Attempt = done | needless | failed | blocked_by(Caller)
 
 // Saves a caller that was made from `opened`. Any other version blocks it, unless the guide agrees
 // to replace that.
@@ -30,6 +30,16 @@ pub fn put(caller: Caller, opened: Caller?) -> Attempt {
   }
 
   attempt
+}
+
+// Saves a caller that was opened and not changed, if the key no longer has it in any version.
+pub fn put_back(opened: Caller) -> Attempt {
+  @saved.read_again()
+  if @saved.value.find(opened.id) is not none { return :needless }
+
+  // Another tab may yet save a version of it first.
+  attempt = save_entry(opened, none)
+  if attempt is :blocked_by(_) { :needless } else { attempt }
 }
 
 fn save_entry(caller: Caller, given_up: Caller?) -> Attempt {
