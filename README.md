@@ -42,13 +42,31 @@ While "I kept time with the call" is ticked, a close match is ruled out if it ca
 - **So pace is gentle with calls that speed up or slow down,** where a neighboring run of notes has much the same shape at another pace. Tapped whole, those samples stay until about two and a half times their speed, or two fifths of it. A part stays if it's close to any run that's in time, even if another run is the one that's drawn. A stricter measure would let one stray tap rule out the true caller.
 - **A likely caller whose drawn match is faster or slower by the measure keeps its place,** since the taps can't show whether she slipped. Its card says "As drawn, it calls faster than you tapped", or "slower".
 
+## Limits
+
 ### What may not match
 
-- An entry that was tapped at some other speed than the animal's may be wrongly ruled out while the box is ticked. Guides weren't always asked to keep time, so older entries may need retapping.
+- An entry that was tapped at some other speed than the animal's may be wrongly ruled out while the box is ticked. Guides weren't always asked to keep time, so older entries may need retapping, and nothing shows which.
 - Fewer than six taps are only compared with the whole call, unless one missed tap would make six. A phrase also takes more than N, so a dozen taps won't do for a phrase of twelve notes or more.
-- Two tries joined by a pause may not match, since the pause is taken for one of the call's gaps.
+- One slip can lose a caller on five taps of a longer call, in a call whose notes are ten seconds apart or more, or in a very quick one. "Finding a caller" gives each case.
+- Two tries joined by a pause may not match, since the pause is taken for one of the call's gaps. The verdict doesn't say so.
 - A call goes on repeating only if its entry says so. In older keys and files, untouched samples get their N and no guide's entry gets one, not even a sample that she has changed.
 - Only the first forty taps are used.
+
+### What may match wrongly
+
+- Pace rules out few short calls, and few parts of a call that speeds up or slows down. Those get only the note on their card.
+- A call that isn't in the key often finds a caller, even as "Probably" at 70, and then can't be added from the verdict.
+- Retapping a sample takes its made-up mark away, though its clues and tip are still invented. It keeps its invented N too, however badly that fits.
+
+### Keeping the key
+
+- "Add this call to the key" is offered for 31 to 40 taps, which can't be saved or trimmed. The editor's pad takes as many.
+- A mystery call's invented rhythm can be tapped back and added as a real caller, with no mark.
+- The editor can miss a lookalike of a short pattern that repeats, since it scores the pattern just as it was tapped, and doesn't carry the phrase on.
+- One yes to a file can replace a guide's real work, with no Undo. The question gives only names, and not which version is newer.
+- Undo does nothing, and doesn't say so, if a file has meanwhile brought in a guide's version of that caller.
+- A browser has no lock on its storage, so if two tabs save within a few milliseconds, one change can be lost.
 
 ## The rules, and what's proved
 
@@ -91,7 +109,7 @@ These are proved for every key and all answers. A *reading* is one of the three 
 - **Save keeps the N that was typed, or refuses.** An entry's N is at least 1 and less than its number of notes, which is checked whenever one is made or read. That every N in that range is accepted is only tested.
 - **The "Discard it" button deletes an unreadable key only after a yes.** That the next save sets that key aside and doesn't write over it is only tested, as are the warning and saving it as a file.
 
-The first four rules are proved of the changes to the key itself, and the compiler checks that only six small functions write to storage. That the buttons make just those changes and store them is only tested, as are the wording of each question and that a failed Save leaves the key as it was. The claims about a yes rest on Stet's experimental model of a page. A browser has no lock on its storage, so if two tabs save within a few milliseconds, one change can be lost.
+The first four rules are proved of the changes to the key itself, and the compiler checks that only six small functions write to storage. That the buttons make just those changes and store them is only tested, as are the wording of each question and that a failed Save leaves the key as it was. The claims about a yes rest on Stet's experimental model of a page.
 
 ### Only tested
 
@@ -117,7 +135,6 @@ The size of a rhythm and the ids in a key are checked at run time as a key is re
 - A take of fewer than three taps is dropped, and leaves the last rhythm alone. Tapping again keeps the answers and the tick box. New call clears them, as does starting a mystery call or the example.
 - A pattern has 4 to 30 notes, so that it can still be tapped with a slip. A shorter call is entered twice over.
 - A mean that's halfway between two milliseconds is rounded up. If a phrase fits as well from two of its notes, the earlier is drawn.
-- The editor's warning about lookalikes scores the pattern as a take, just as the guide tapped it. It doesn't carry her own phrase on, so a short pattern that repeats may have lookalikes that it doesn't name.
 - A drawing of more than twelve taps on a phone, or 24 on a wider screen, is carried over several lines. A call that repeats is still played just as it was entered, and each note lights one at its place in the phrase.
 - A page from before calls could repeat still opens a newer key or file, but drops each N if it saves it. The samples get theirs back, and a guide's entries don't.
 - If a guide ticks no answer to a question, every answer suits that caller.
@@ -129,6 +146,6 @@ The size of a rhythm and the ids in a key are checked at run time as a key is re
 
 ## The code
 
-It's all in site/src. The rules have no vars or views: recording turns presses into a rhythm, call gives the ways to read that against a caller, fit, slip and shape score it, pace says whether it's in time, ranking and asking use the scores, outlook gathers what the page lists, and made_up says which callers are marked. The longer proofs are in the files that end in _proofs, and the claims about the whole page are in app.stet. The state is in session, library and speaker, and the views start at app.stet.
+It's all in site/src. The rules have no vars or views: recording turns presses into a rhythm, call gives the ways to read that against a caller, fit, slip and shape score it, pace says whether it's in time, ranking and asking use the scores, outlook gathers what the page lists, and made_up says which callers are marked. The longer proofs are in the files that end in _proofs, and the claims about the whole page are in app.stet. The state is in session, library and speaker, and the views start at app.stet. The pad tells taps from swipes, and footing measures what has to stay put round it.
 
 The page uses Stet's look, icons, tabs, dialog, toasts, uploads and data_table. It leaves widgets/shortcuts, since its only key is a tap on the pad, which needs the press's own time and has no use for a palette.
