@@ -128,7 +128,7 @@ The size of a rhythm and the ids in a key are checked at run time as a key is re
 
 - A pause of more than twenty seconds ends a take, whatever came before it. That leaves room for a missed tap in any call whose notes are under ten seconds apart.
 - **A finger that gets more than 15 pixels from where it landed is swiping,** and changes no rhythm or take. Between takes a swipe up or down scrolls, and during one it does nothing. Any other touch is a tap, which is timed from when the finger lands and shows when it lifts. A touch that the browser takes over is no tap, so on a phone that starts to scroll sooner, a take's first tap can't slide as far. A pen is like a finger, and the mouse taps as it's pressed.
-- From a take's first tap to its last, the pad stays where it is on the screen, unless she scrolls or resizes the window. The page keeps any empty room that this takes, and holds back the warning about an unreadable key, until the take ends. It may then shift.
+- From a take's first tap to its last, the pad stays where it is on the screen, unless she scrolls or resizes the window. The page keeps any empty room that this takes until half a second after the take ends, and may then shift. The warning about an unreadable key also waits for the take to end.
 - Done ends a take at once, as does answering, changing the tick box, playing a call, changing screens, pressing "Discard it" or filling in the editor. Tap again clears it for a new one. A screen reader speaks the verdict once the take has ended.
 - Clicking the tick box puts the focus on the pad, so that Space taps. Changing it from the keyboard leaves the focus on the box.
 - Two tries with no long pause and nothing pressed between them are one take.

@@ -47,7 +47,8 @@ view Form(original: Draft, source: Caller?) {
   var has_tried_saving = false
   var has_failed = false
   var height_to_keep = 0.0
-  live least_height = if @entry.recording.is_under_way() { @height_to_keep } else { 0.0 }
+  live grip = footing.grip(@entry.recording.is_under_way())
+  live least_height = if @grip.is_holding { @height_to_keep } else { 0.0 }
   live title = if source is none { "Add a caller" } else { "Edit {original.name}" }
   live is_changed = source is none or original.finished() != @entry.finished()
 

@@ -16,3 +16,16 @@ pub fn of(selector: Str, scrolling_in: Str) -> Footing? {
 }
 
 pub fn box_of(selector: Str) -> Rect { page.rect(selector) else panic("the pad's screen is drawn") }
+
+// The page may shift once it's let go, so that waits until a double click on Done is over.
+pub helper grip(is_under_way: Bool) {
+  var was_just_under_way = false
+  pub live is_holding = is_under_way or @was_just_under_way
+
+  task follow_take {
+    restart on is_under_way
+
+    if not is_under_way { await sleep(500ms) }
+    @was_just_under_way = is_under_way
+  }
+}

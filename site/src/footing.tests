@@ -162,3 +162,15 @@ test "Space doesn't scroll the pad when it's pressed with the focus elsewhere" {
   expect tab.is_visible("1 tap") and tab.is_focused(pad)
   expect_pad_at(tab, before)
 }
+
+test "the pad doesn't drop under the second half of a double click on Done, but does afterward" {
+  set_time_limit(120s)
+  tab = example_in(1280, 900)
+  tab.scroll_by(pad, 0, 300)
+  wait(1s)
+  tap_in_place(tab, cuckoo, 75.0)
+  tab.double_click("Done")
+  wait(1s)
+  expect_cuckoo(tab)
+  expect not tab.is_visible("Done") and tab.bounding_box(css(".verdict")).y > 0.0
+}

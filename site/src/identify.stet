@@ -5,6 +5,7 @@ import ./footing
 import ./pad { Pad }
 import ./practice { Practice }
 import ./questions { Questions }
+import ./recording { Recording }
 import ./session
 import ./welcome { Shapes, Welcome }
 
@@ -13,7 +14,10 @@ import ./welcome { Shapes, Welcome }
 data Hold { height: F64, top: F64, drop: F64 }
 
 var at_last_tap: Hold? = none
-live hold = if session.recording.is_under_way() { @at_last_tap } else { none }
+live grip = footing.grip(session.recording.is_under_way())
+
+// Tap again and New call go back to the first screen at once.
+live hold = if @grip.is_holding and session.recording != Recording() { @at_last_tap } else { none }
 
 pub view Identify() {
   <div
