@@ -149,7 +149,8 @@ test "no list is cut short, even when thirty callers tie" {
   expect likely_names(tab) == names and tab.count(css(".likely > .first")) == 30
   expect tab.texts(css(".rank")) == List.filled(30, "Joint 1")
   expect headline(tab) == "30 callers tie for first"
-  expect tab.texts(css(".verdict p")) == ["{names[..29].join(", ")} and Frog 29."]
+  expect tab.texts(css(".verdict p"))
+    == ["{names[..29].join(", ")} and Frog 29.", "If the call went on, tap at least six notes."]
   set_answer(tab, "Tune", "rising")
   expect tab.texts(css(".ruled-out .name")) == names
   tap_out(tab, [100, 2000, 100, 2000, 100, 2000])
