@@ -49,6 +49,7 @@ While "I kept time with the call" is ticked, a close match is ruled out if it ca
 - An entry that was tapped at some other speed than the animal's may be wrongly ruled out while the box is ticked. Guides weren't always asked to keep time, so older entries may need retapping, and nothing shows which.
 - Fewer than six taps are only compared with the whole call, unless one missed tap would make six. A phrase also takes more than N, so a dozen taps won't do for a phrase of twelve notes or more.
 - One slip can lose a caller on five taps of a longer call, in a call whose notes are ten seconds apart or more, or in a very quick one. "Finding a caller" gives each case.
+- With the box ticked, a caller whose card says "As drawn" may be staying only by a supposed slip, and then one real slip can rule it out.
 - Two tries joined by a pause may not match, since the pause is taken for one of the call's gaps. The verdict doesn't say so.
 - A call goes on repeating only if its entry says so. In older keys and files, untouched samples get their N and no guide's entry gets one, not even a sample that she has changed.
 - Only the first forty taps are used.
@@ -140,7 +141,7 @@ The size of a rhythm and the ids in a key are checked at run time as a key is re
 - If a guide ticks no answer to a question, every answer suits that caller.
 - A sample that's been changed is the guide's own, and Remove the samples leaves it. Until another rhythm is saved for it, it's marked "Made-up rhythm" among the likely callers, under The key and in the editor. An untouched one is marked "Made-up sample". The editor shows the mark that Save would give. Callers that are ruled out or of a different rhythm, mystery calls and the four on the first screen show no marks.
 - Loading a file adds its callers, asks before replacing any, and removes none. One yes takes all of its replacements, with no Undo. It also brings back any samples that it has, but its sample of a caller that a guide has made her own is passed over. Anyone with the device can change the key.
-- If a caller is changed elsewhere while its form is open, Save asks before replacing the newer version. If it's removed meanwhile, Save puts it back. An unchanged form puts it back just as it was, so a sample is still a sample, and otherwise just closes. It replaces no version, not even a sample that's been brought back.
+- If a caller is changed elsewhere while its form is open, Save asks before replacing the newer version. If it's removed meanwhile, Save puts it back. An unchanged form puts it back just as it was, so a sample is still a sample, and otherwise just closes. It replaces no version, not even a sample that's been brought back. So if another tab removes her version of a sample and then brings the samples back, her removed entry is lost.
 - Unsaved work doesn't outlast the tab. The browser asks before it leaves a changed form, but a phone may discard a tab without asking. A trainee's taps and answers never outlast a reload.
 - If the saved key can't be read, the page uses the samples and keeps the old text. A warning stays, with a button that saves the text as a file, until a guide discards it.
 
