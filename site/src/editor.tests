@@ -437,3 +437,26 @@ test "Save on an unchanged form needs no room, and keeps a change that's waiting
   for control in ["Remove Tokay gecko", "Edit Bornean gibbon", "Save"] { tab.click(control) }
   expect not is_editing(tab) and tab.is_visible("18 callers in the key")
 }
+
+test "a guide can reach Save on a tall phone" {
+  tab = open_key()
+  tab.resize(430, 932)
+  tab.click("Edit Bornean gibbon")
+  tab.scroll_by(css("dialog"), 0, 3000)
+  save = tab.bounding_box("Save")
+  expect save.y + save.height <= 932
+}
+
+test "the editor is wholly inside a window of any size" {
+  tab = open_key()
+  tab.click("Edit Bornean gibbon")
+  wait(1s)
+  for width in [340, 430, 768, 1280] {
+    for height in 320..=1120 by 80 {
+      tab.resize(width, height)
+      editor = tab.bounding_box(css("dialog"))
+      expect 0 <= editor.x and editor.x + editor.width <= F64(width)
+      expect 0 <= editor.y and editor.y + editor.height <= F64(height)
+    }
+  }
+}

@@ -1,7 +1,7 @@
 // The pad stays under her finger from a take's first tap to its last, wherever she has scrolled.
 import random
-import test_tabs { BoundingBox, BrowserTab, css, open_blank_tab, wait }
-import ./fingers { cuckoo, headline, key_text, leaders, scroller, set_answer }
+import test_tabs { BoundingBox, BrowserTab, css, open_blank_tab, open_tab, wait }
+import ./fingers { cuckoo, gibbon, headline, key_text, leaders, scroller, set_answer, tap_out }
 import ./samples
 
 with test_tabs
@@ -173,4 +173,63 @@ test "the pad doesn't drop under the second half of a double click on Done, but 
   wait(1s)
   expect_cuckoo(tab)
   expect not tab.is_visible("Done") and tab.bounding_box(css(".verdict")).y > 0.0
+}
+
+test "a finger taps once, and the pad stays under it as the callers come and go" {
+  tab = open_blank_tab()
+  tab.add_touch_screen()
+  tab.resize(390, 800)
+  tab.visit("/")
+  before = tab.bounding_box(pad)
+  for gap in gibbon + [0] {
+    tab.tap(pad)
+    expect tab.bounding_box(pad) == before
+    wait(Duration.from_ms(gap))
+  }
+
+  expect tab.is_visible("11 taps") and headline(tab) == "The Bornean gibbon leads"
+}
+
+test "Done is beside the pad, and nothing moves as it comes and goes" {
+  set_time_limit(120s)
+  (width, is_editing) = (each(340, 1280), each(false, true))
+  tab = open_blank_tab()
+  tab.add_touch_screen()
+  tab.resize(width, 800)
+  tab.visit("/")
+  tab.tap("Show me an example")
+  if is_editing {
+    for control in ["The key", "Edit Bornean gibbon"] { tab.click(control) }
+  }
+
+  wait(1s)
+
+  (beside, below) = if is_editing {
+    ("Clear the taps", "Played as")
+  } else {
+    ("Tap again", "It rose")
+  }
+
+  controls = [pad, beside, below]
+  before = controls.map(control => tab.bounding_box(control))
+  tab.tap(pad)
+  expect controls.map(control => tab.bounding_box(control)) == before
+  (above, done) = (before[0], tab.bounding_box("Done"))
+  expect above.x <= done.x and done.x + done.width <= above.x + above.width
+  expect 0 <= done.y - (above.y + above.height) <= 20
+  tab.tap("Done")
+  expect not tab.is_visible("Done") and controls.map(control => tab.bounding_box(control)) == before
+}
+
+test "Done doesn't scroll a pad that's partly out of sight" {
+  tab = open_tab("/")
+  tab.resize(390, 700)
+  tap_out(tab, [400, 400, 400])
+  tab.scroll_by(css(".questions"), 0, 230)
+  wait(1s)
+  before = tab.bounding_box(pad)
+  tab.click("Done")
+  wait(1s)
+  expect before.y < 0 and tab.bounding_box(pad) == before
+  expect tab.is_focused(pad)
 }

@@ -49,10 +49,3 @@ test "the samples can all be removed, and brought back" {
   tab.click("Bring back the samples")
   expect tab.is_visible("19 callers in the key")
 }
-
-test "a saved key that can't be read is reported" {
-  tab = open_key()
-  tab.store(:unsent, "key", "not a key")
-  tab.reload()
-  expect tab.has_text(css(".alert"), "couldn't be read")
-}

@@ -35,6 +35,13 @@ test "there's no warning about a key that can be read" {
   expect warnings(tab).is_empty()
 }
 
+test "a saved key that can't be read is reported" {
+  tab = open_key()
+  tab.store(:unsent, "key", "not a key")
+  tab.reload()
+  expect tab.has_text(css(".alert"), "couldn't be read")
+}
+
 test "the warning and the text outlast changes to the key, and a reload" {
   (tab, other) = (open_with(damaged("Bay owl")), open_tab("/"))
   tab.click("Remove Tokay gecko")
