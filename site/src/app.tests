@@ -1,6 +1,7 @@
 import test_tabs { css, open_tab, wait }
 import ./caller { Caller }
-import ./fingers { gibbon, headline, key_text, over_and_over, tap_out }
+import ./fingers { headline, tap_out }
+import ./helpers { key_text, over_and_over, quick_gibbon }
 import ./rhythm { Rhythm }
 
 with test_tabs
@@ -10,7 +11,7 @@ test "every screen fits a small phone" {
   tab.resize(340, 700)
   expect not tab.overflows_horizontally(css("html"))
   tab.click("Play me a mystery call")
-  tap_out(tab, gibbon)
+  tap_out(tab, quick_gibbon)
   tab.click("It rose")
   tab.click(css(".questions summary"))
   expect not tab.overflows_horizontally(css("html"))
@@ -62,7 +63,7 @@ test "with no signal, the page opens, names a caller and saves a change to the k
   tab = open_tab("/")
   tab.set_network(:offline)
   tab.reload()
-  tap_out(tab, gibbon)
+  tap_out(tab, quick_gibbon)
   expect headline(tab) == "The Bornean gibbon leads"
   tab.click("The key")
   tab.click("Remove Tokay gecko")
@@ -74,6 +75,6 @@ test "with no signal, the page opens, names a caller and saves a change to the k
 test "random presses never break the page" {
   set_time_limit(120s)
   tab = open_tab("/")
-  tap_out(tab, gibbon)
+  tap_out(tab, quick_gibbon)
   tab.run_random_steps(80)
 }

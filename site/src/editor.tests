@@ -1,8 +1,7 @@
 import test_tabs { BrowserTab, css, open_tab, role, wait }
 import ./caller { Caller }
-import ./fingers {
-  headline, key_text, likely_names, load, open_key, other_device, set_answer, tap_out,
-}
+import ./fingers { headline, likely_names, load, open_key, other_device, set_answer, tap_out }
+import ./helpers { gibbon, key_text }
 import ./key
 import ./samples
 

@@ -1,6 +1,6 @@
 import test_tabs { BrowserTab, css, open_tab }
-import ./fingers { gibbon, headline, key_text, likely_names, open_key, set_answer, tap_out }
-import ./helpers { steady_caller }
+import ./fingers { headline, likely_names, open_key, set_answer, tap_out }
+import ./helpers { key_text, quick_gibbon, steady_caller, steady_four }
 
 with test_tabs
 
@@ -17,7 +17,7 @@ fn dots(tab: BrowserTab, row: Str) -> List<Text> {
 
 test "a call tapped at twice its speed is found, and its family follows" {
   tab = open_tab("/")
-  tap_out(tab, gibbon)
+  tap_out(tab, quick_gibbon)
   expect headline(tab) == "The Bornean gibbon leads"
   expect tab.texts(css(".verdict p")) == ["3 other callers fit as well."]
   expect likely_names(tab).size == 4 and likely_names(tab)[0] == "Bornean gibbon"
@@ -43,14 +43,7 @@ test "callers that tie are all shown, at the same rank" {
   expect headline(tab) == "4 callers tie for first"
   expect tab.texts(css(".verdict p"))
     == ["Red muntjac, Bornean horned frog, Reddish scops owl and Black-crowned pitta."]
-  expect likely_names(tab) == [
-    "Red muntjac",
-    "Bornean horned frog",
-    "Reddish scops owl",
-    "Black-crowned pitta",
-    "Diard's trogon",
-    "Red-crowned barbet",
-  ]
+  expect likely_names(tab) == steady_four + ["Diard's trogon", "Red-crowned barbet"]
   expect tab.texts(css(".rank")) == ["Joint 1", "Joint 1", "Joint 1", "Joint 1", "No. 5", "No. 6"]
   expect tab.texts(css(".likely .score b")) == ["100", "100", "100", "100", "92", "82"]
 }
@@ -129,7 +122,7 @@ fn summary(tab: BrowserTab) -> (Int, Int, Int, Text) {
 
 test "the lists and the question follow the latest take, the answers and another tab's key" {
   (tab, guide) = (open_tab("/"), open_key())
-  tap_out(tab, gibbon)
+  tap_out(tab, quick_gibbon)
   expect summary(tab) == (4, 0, 15, "Did the pitch rise or fall?")
   set_answer(tab, "Tune", "level")
   expect summary(tab).1 == 2 and likely_names(tab).has("Helmeted hornbill")

@@ -1,7 +1,8 @@
 // The pad stays under her finger from a take's first tap to its last, wherever she has scrolled.
 import random
 import test_tabs { BoundingBox, BrowserTab, css, open_blank_tab, open_tab, wait }
-import ./fingers { cuckoo, gibbon, headline, key_text, leaders, scroller, set_answer, tap_out }
+import ./fingers { headline, leaders, scroller, set_answer, tap_out }
+import ./helpers { cuckoo, gibbon, key_text, quick_gibbon }
 import ./samples
 
 with test_tabs
@@ -181,7 +182,7 @@ test "a finger taps once, and the pad stays under it as the callers come and go"
   tab.resize(390, 800)
   tab.visit("/")
   before = tab.bounding_box(pad)
-  for gap in gibbon + [0] {
+  for gap in quick_gibbon + [0] {
     tab.tap(pad)
     expect tab.bounding_box(pad) == before
     wait(Duration.from_ms(gap))

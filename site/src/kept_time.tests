@@ -1,6 +1,7 @@
 // The tick box by the pad, as a trainee meets it on the page.
 import test_tabs { BrowserTab, css, open_tab }
-import ./fingers { headline, listing, over_and_over, set_answer, tap_out }
+import ./fingers { headline, joint_first, listing, set_answer, tap_out }
+import ./helpers { gibbons_end, gibbons_family, over_and_over, steady_four }
 
 with test_tabs
 
@@ -9,13 +10,6 @@ const faster = "It calls faster than you tapped."
 const slower = "It calls slower than you tapped."
 
 const trogon: List<Int> = [340, 335, 330, 325, 320, 315, 310]
-
-const steady_four: List<Text> = [
-  "Red muntjac",
-  "Bornean horned frog",
-  "Reddish scops owl",
-  "Black-crowned pitta",
-]
 
 fn in_time(gaps: [Int]) -> BrowserTab {
   tab = open_tab("/")
@@ -59,7 +53,7 @@ test "ticking the box after tapping breaks the trogon's tie, and unticking it br
 
 test "the box can be ticked first, and taps a second apart rule out the quick callers" {
   tab = in_time(List.filled(7, 1000))
-  expect listing(tab) == steady_four.map(name => "Joint 1: {name}, 100")
+  expect listing(tab) == joint_first(steady_four, 100)
   expect ruled_out(tab) == all_because(faster, ["Diard's trogon", "Red-crowned barbet"])
 }
 
@@ -82,9 +76,8 @@ test "a slow gibbon keeps the hornbill, and loses the quicker two of its family"
 }
 
 test "the end of a call goes by the pace of its last notes" {
-  tab = in_time([430, 330, 260, 210, 180])
-  family = ["Bornean gibbon", "Helmeted hornbill", "Plaintive cuckoo", "White-bellied woodpecker"]
-  expect listing(tab) == family.map(name => "Joint 1: {name}, 90")
+  tab = in_time(gibbons_end)
+  expect listing(tab) == joint_first(gibbons_family, 90)
   expect ruled_out(tab) == all_because(slower, steady_four)
 }
 

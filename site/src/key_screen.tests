@@ -1,5 +1,6 @@
 import test_tabs { css, open_tab }
-import ./fingers { gibbon, headline, likely_names, open_key, tap_out }
+import ./fingers { headline, likely_names, open_key, tap_out }
+import ./helpers { quick_gibbon }
 
 with test_tabs
 
@@ -18,7 +19,7 @@ test "a caller's row shows its rhythm and what's known of it" {
 
 test "a caller that's removed stops being matched, and stays removed" {
   tab = open_tab("/")
-  tap_out(tab, gibbon)
+  tap_out(tab, quick_gibbon)
   tab.click("The key")
   tab.click("Remove Bornean gibbon")
   tab.click("Identify")
@@ -43,7 +44,7 @@ test "the samples can all be removed, and brought back" {
   tab.click("Remove the samples")
   expect tab.is_visible("There are no callers yet.")
   tab.click("Identify")
-  tap_out(tab, gibbon)
+  tap_out(tab, quick_gibbon)
   expect headline(tab) == "The key is empty"
   tab.click("The key")
   tab.click("Bring back the samples")

@@ -1,7 +1,7 @@
 import test_tabs { BrowserTab, css }
 import ./caller { Caller }
-import ./fingers { key_text, load, open_key, other_device }
-import ./helpers { older_samples, steady_caller }
+import ./fingers { load, open_key, other_device }
+import ./helpers { key_text, older_samples, steady_caller }
 import ./samples
 
 with test_tabs

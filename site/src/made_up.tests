@@ -1,6 +1,7 @@
 import test_tabs { BrowserTab, css }
 import ./caller { Caller }
-import ./fingers { key_text, leaders, load, open_key, other_device, tap_out, whole_gibbon }
+import ./fingers { leaders, load, open_key, other_device, tap_out }
+import ./helpers { gibbon, key_text }
 import ./rhythm { Rhythm }
 import ./samples
 
@@ -40,7 +41,7 @@ test "a sample with a new tip is the guide's own, but its rhythm is marked, here
   set_time_limit(120s)
   tab = open_key()
   change_gibbons_tip(tab)
-  expect gibbons_marks(tab, whole_gibbon) == (["Made-up rhythm"], ["Made-up rhythm"])
+  expect gibbons_marks(tab, gibbon) == (["Made-up rhythm"], ["Made-up rhythm"])
   tab.click("Remove the samples")
   tab.reload()
   tab.click("The key")
@@ -51,7 +52,7 @@ test "a sample with a new tip is the guide's own, but its rhythm is marked, here
   fresh = other_device()
   load(fresh, tab.downloads()[0].body)
   fresh.click("Use the file's")
-  expect gibbons_marks(fresh, whole_gibbon) == (["Made-up rhythm"], ["Made-up rhythm"])
+  expect gibbons_marks(fresh, gibbon) == (["Made-up rhythm"], ["Made-up rhythm"])
 }
 
 test "the mark goes once another rhythm has been saved" {

@@ -1,4 +1,5 @@
 import random
+import ./helpers { gibbon }
 import ./samples
 
 fn call_of(gaps: [Int], repeats_every: Int? = none) -> Call {
@@ -17,8 +18,6 @@ fn pace_of(gaps: [Int], call: Call) -> Pace? {
 fn pace_of_best(gaps: [Int], call: Call) -> Pace? {
   as_read(Rhythm.from_gaps(gaps), call, best(gaps, call))
 }
-
-const gibbon = samples.all[0].call()
 
 test "half and twice the speed are in time, and a millisecond beyond isn't, however long she taps" {
   frog = call_of([900, 900, 900, 900, 900], repeats_every: 1)
@@ -70,15 +69,17 @@ test "so does a run that's too short to be scored as one" {
 }
 
 test "a stray tap that makes a run look like a slower whole call doesn't rule the caller out" {
-  run = gibbon.gaps[..9].map(gap => gap * 2)
+  call = call_of(gibbon)
+  run = gibbon[..9].map(gap => gap * 2)
   slipped = [2400] + run
-  expect best(slipped, gibbon).score >= 98 and pace_of_best(slipped, gibbon) == :faster
-  expect pace_of(run, gibbon) is none and pace_of(slipped, gibbon) is none
+  expect best(slipped, call).score >= 98 and pace_of_best(slipped, call) == :faster
+  expect pace_of(run, call) is none and pace_of(slipped, call) is none
 }
 
 test "a stray tap long before the call doesn't slow her pace, or excuse it" {
-  expect pace_of([19_000] + gibbon.gaps.map(gap => Int(gap)), gibbon) is none
-  expect pace_of([19_000] + gibbon.gaps.map(gap => gap / 3), gibbon) == :slower
+  call = call_of(gibbon)
+  expect pace_of([19_000] + gibbon, call) is none
+  expect pace_of([19_000] + gibbon.map(gap => gap / 3), call) == :slower
 }
 
 test "a caller's own notes are in time though the pad rounds each press" (seed: u64) {

@@ -1,7 +1,6 @@
 import test_tabs { BrowserTab, css, open_tab, wait }
-import ./fingers {
-  gibbon, headline, leaders, likely_names, open_key, set_answer, tap_out, whole_gibbon,
-}
+import ./fingers { headline, joint_first, leaders, likely_names, open_key, set_answer, tap_out }
+import ./helpers { gibbon, quick_gibbon, steady_four }
 
 with test_tabs
 
@@ -108,25 +107,14 @@ test "a barbet whose first notes are six seconds apart is still first when its s
   tab = open_tab("/")
   tap_out(tab, [12_000, 1885, 1885, 1885, 1885, 1885])
   expect says(tab)[0] == "7 taps"
-  expect leaders(tab) == [
-    "Joint 1: Red muntjac, 92",
-    "Joint 1: Bornean horned frog, 92",
-    "Joint 1: Reddish scops owl, 92",
-    "Joint 1: Black-crowned pitta, 92",
-    "Joint 1: Red-crowned barbet, 92",
-  ]
+  expect leaders(tab) == joint_first(steady_four + ["Red-crowned barbet"], 92)
 }
 
 test "seven steady notes almost ten seconds apart keep their callers when the fourth is missed" {
   gap = each(8000, 9900)
   tab = open_tab("/")
   tap_out(tab, [gap, gap, 2 * gap, gap, gap])
-  expect leaders(tab) == [
-    "Joint 1: Red muntjac, 92",
-    "Joint 1: Bornean horned frog, 92",
-    "Joint 1: Reddish scops owl, 92",
-    "Joint 1: Black-crowned pitta, 92",
-  ]
+  expect leaders(tab) == joint_first(steady_four, 92)
 }
 
 test "the pad's own timer waits out a pause of twenty seconds, whatever came before it" {
@@ -160,10 +148,10 @@ test "a call that goes on past forty taps isn't replaced by its own end" {
 
 test "a call that's played and then tapped back isn't joined to the take before it" {
   tab = open_tab("/")
-  tap_out(tab, gibbon)
+  tap_out(tab, quick_gibbon)
   tab.click("Play Bornean gibbon")
   wait(6500ms)
-  tap_out(tab, gibbon)
+  tap_out(tab, quick_gibbon)
   expect headline(tab) == "The Bornean gibbon leads"
 }
 
@@ -174,7 +162,7 @@ test "a stray press before a visit to the key doesn't cost the next take its fir
   wait(60s)
   tab.click("Identify")
   wait(19_800ms)
-  tap_out(tab, gibbon)
+  tap_out(tab, quick_gibbon)
   expect says(tab)[0] == "11 taps"
 }
 
@@ -189,9 +177,9 @@ test "turning to a control ends the take, but a finger that misses the pad doesn
   tab.click("Play Great argus")
   expect not is_taking(tab, "pad")
 
-  tap_out(tab, gibbon)
+  tap_out(tab, quick_gibbon)
   set_answer(tab, "Tune", "seesaw")
-  tap_out(tab, gibbon)
+  tap_out(tab, quick_gibbon)
   expect is_taking(tab, "pad")
   match each(0..5) {
     0 => tab.click("Play Bornean gibbon")
@@ -233,7 +221,7 @@ test "Done is there from the first tap until the pause has ended the take" {
   tab.click("Done")
   expect says(tab) == ["Tap the call here", "It takes at least 3 taps."]
 
-  tap_out(tab, whole_gibbon)
+  tap_out(tab, gibbon)
   wait(19s)
   expect tab.is_visible("Done") and is_busy(tab)
   wait(2s)
@@ -243,9 +231,9 @@ test "Done is there from the first tap until the pause has ended the take" {
 
 test "Done keeps the rhythm and the answers, and the next tap begins a new take" {
   tab = open_tab("/")
-  tap_out(tab, gibbon)
+  tap_out(tab, quick_gibbon)
   tab.click("It rose")
-  tap_out(tab, whole_gibbon)
+  tap_out(tab, gibbon)
   expect is_busy(tab)
   tab.press("tab")
   expect tab.is_focused("Done")
@@ -255,7 +243,7 @@ test "Done keeps the rhythm and the answers, and the next tap begins a new take"
   expect headline(tab) == "Probably the Bornean gibbon"
 
   wait(1s)
-  tap_out(tab, whole_gibbon)
+  tap_out(tab, gibbon)
   expect says(tab)[0] == "11 taps" and leaders(tab) == ["No. 1: Bornean gibbon, 100"]
 
   // Two taps are too few to take its place.

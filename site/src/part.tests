@@ -1,32 +1,25 @@
 // Calls that were only heard in part, as a trainee and a guide meet them on the page.
 import test_tabs { BrowserTab, css, open_tab }
 import ./caller { Caller }
-import ./fingers { headline, key_text, leaders, likely_names, open_key, set_answer, tap_out }
+import ./fingers { headline, joint_first, leaders, likely_names, open_key, set_answer, tap_out }
+import ./helpers { gibbons_end, gibbons_family, key_text }
 import ./rhythm { Rhythm }
 
 with test_tabs
-
-const gibbons_end: List<Int> = [430, 330, 260, 210, 180]
-
-fn the_four(score: Int) -> List<Text> {
-  ["Bornean gibbon", "Helmeted hornbill", "Plaintive cuckoo", "White-bellied woodpecker"].map(
-    name => "Joint 1: {name}, {score}"
-  )
-}
 
 fn readings(tab: BrowserTab) -> List<Text> { tab.texts(css(".first .workings li:nth-child(3)")) }
 
 test "the last six notes of a call find its family, and each says which notes they were" {
   tab = open_tab("/")
   tap_out(tab, gibbons_end)
-  expect leaders(tab) == the_four(90)
+  expect leaders(tab) == joint_first(gibbons_family, 90)
   expect readings(tab)
     == ["Notes 6 to 11 of 11", "Notes 6 to 11 of 12", "Notes 4 to 9 of 10", "Notes 3 to 8 of 9"]
 
-  gibbon = ".likely > li:first-child"
-  expect not tab.has_text(css(gibbon), "notes to your")
-  expect tab.count(css("{gibbon} .faint")) == 5 and tab.count(css("{gibbon} .thread")) == 6
-  expect tab.attribute(css("{gibbon} .pair svg"), "aria-label")
+  card = ".likely > li:first-child"
+  expect not tab.has_text(css(card), "notes to your")
+  expect tab.count(css("{card} .faint")) == 5 and tab.count(css("{card} .thread")) == 6
+  expect tab.attribute(css("{card} .pair svg"), "aria-label")
     == "Your 6 taps beside notes 6 to 11 of the Bornean gibbon"
 }
 
@@ -61,7 +54,7 @@ test "the example isn't offered to the key when it matches in part either" {
 test "five taps are six once a missed one is mended" {
   tab = open_tab("/")
   tap_out(tab, [430, 590, 210, 180])
-  expect leaders(tab) == the_four(82)
+  expect leaders(tab) == joint_first(gibbons_family, 82)
 
   // With a note in doubt, an earlier run of the gibbon's fits as well, and that's preferred.
   expect readings(tab)[0] == "Notes 4 to 9 of 11"

@@ -1,5 +1,6 @@
 import test_tabs { BrowserTab, css, open_tab, wait }
-import ./fingers { gibbon, open_key, set_answer, tap_out }
+import ./fingers { open_key, set_answer, tap_out }
+import ./helpers { quick_gibbon }
 
 with test_tabs
 
@@ -23,7 +24,7 @@ test "a mystery call sets the scene, flashes with its notes, and doesn't give it
   expect tab.is_focused("Tap the rhythm")
   wait(300ms)
   expect tab.count(css(".beacon.lit")) == 1 and tab.count(css(".sounding")) == 0
-  tap_out(tab, gibbon)
+  tap_out(tab, quick_gibbon)
   tab.click("Who was it?")
   expect card(tab) == ["It was the Bornean gibbon", "You got it!"]
 }
@@ -31,7 +32,7 @@ test "a mystery call sets the scene, flashes with its notes, and doesn't give it
 test "the end of a mystery call is enough to get it" {
   tab = with_one_caller()
   tab.click("Play me a mystery call")
-  tap_out(tab, gibbon[5..])
+  tap_out(tab, quick_gibbon[5..])
   tab.click("Who was it?")
   expect card(tab) == ["It was the Bornean gibbon", "You got it!"]
 }
@@ -39,7 +40,7 @@ test "the end of a mystery call is enough to get it" {
 test "a wrong answer is owned up to, and the next mystery starts afresh" {
   tab = with_one_caller()
   tab.click("Play me a mystery call")
-  tap_out(tab, gibbon)
+  tap_out(tab, quick_gibbon)
   set_answer(tab, "Tune", "falling")
   tab.click("Who was it?")
   expect card(tab)[1] == "You had the rhythm, but an answer ruled it out."
@@ -51,7 +52,7 @@ test "a wrong answer is owned up to, and the next mystery starts afresh" {
 test "a mystery that she didn't keep time with is ruled out if she says that she did" {
   tab = with_one_caller()
   tab.click("Play me a mystery call")
-  tap_out(tab, gibbon.map(gap => gap * 6))
+  tap_out(tab, quick_gibbon.map(gap => gap * 6))
   tab.click("Who was it?")
   expect card(tab)[1] == "You got it!"
   tab.click("I kept time with the call")

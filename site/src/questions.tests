@@ -1,6 +1,7 @@
 import test_tabs { BrowserTab, css, open_blank_tab, open_tab, wait }
 import ./caller { Caller }
-import ./fingers { gibbon, headline, key_text, likely_names, listing, set_answer, tap_out }
+import ./fingers { headline, likely_names, listing, set_answer, tap_out }
+import ./helpers { key_text, quick_gibbon }
 import ./rhythm { Rhythm }
 
 with test_tabs
@@ -18,7 +19,7 @@ fn after_tapping(gaps: [Int]) -> BrowserTab {
 }
 
 test "one answer finds the gibbon, and the others say why they're out" {
-  tab = after_tapping(gibbon)
+  tab = after_tapping(quick_gibbon)
   expect asked(tab) == "Did the pitch rise or fall?"
   expect tab.is_visible("To separate 4 likely callers")
   tab.click("It rose")
@@ -98,7 +99,7 @@ test "someone who's sure of nothing is asked each question once, and keeps every
 }
 
 test "a wrong answer can be changed or taken back" {
-  tab = after_tapping(gibbon)
+  tab = after_tapping(quick_gibbon)
   tab.click("Up and down")
   expect headline(tab) == "No caller fits all of that"
   set_answer(tab, "Tune", "falling")
@@ -118,7 +119,7 @@ test "a double click answers one question" {
 }
 
 test "Tap again keeps the answers, and New call clears them" {
-  tab = after_tapping(gibbon)
+  tab = after_tapping(quick_gibbon)
   tab.click("It rose")
   tab.click("Tap again")
   tap_out(tab, steady)
@@ -129,14 +130,14 @@ test "Tap again keeps the answers, and New call clears them" {
 }
 
 test "a tap after an answer doesn't lengthen the call" {
-  tab = after_tapping(gibbon)
+  tab = after_tapping(quick_gibbon)
   tab.click("It rose")
   tap_out(tab, [300])
   expect tab.is_visible("2 taps") and tab.texts(css(".likely .score b")) == ["100"]
 }
 
 test "nor does a tap after a question that's skipped" {
-  tab = after_tapping(gibbon)
+  tab = after_tapping(quick_gibbon)
   tab.click("I'm not sure")
   tap_out(tab, [300])
   expect tab.is_visible("2 taps") and tab.texts(css(".likely .score b"))[0] == "100"

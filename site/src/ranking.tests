@@ -1,5 +1,5 @@
 import random
-import ./helpers { names, off_pace, scoring }
+import ./helpers { gibbon, names, off_pace, scoring }
 import ./samples
 import ./wording
 

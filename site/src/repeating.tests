@@ -2,18 +2,11 @@
 import test_tabs { BrowserTab, becomes_true, css, open_tab, wait }
 import ./caller { Caller }
 import ./fingers {
-  headline, key_text, likely_names, listing, load, open_key, other_device, over_and_over,
-  set_answer, tap_out, whole_gibbon,
+  headline, joint_first, likely_names, listing, load, open_key, other_device, set_answer, tap_out,
 }
-import ./helpers { older_samples }
+import ./helpers { gibbon, key_text, older_samples, over_and_over, steady_four }
 
 with test_tabs
-
-fn steady_four(score: Int) -> List<Text> {
-  ["Red muntjac", "Bornean horned frog", "Reddish scops owl", "Black-crowned pitta"].map(
-    name => "Joint 1: {name}, {score}"
-  )
-}
 
 test "a call in pairs is found at any tempo, from either note, and however long she goes on" {
   set_time_limit(120s)
@@ -38,10 +31,10 @@ test "a call in pairs is found at any tempo, from either note, and however long 
 test "a steady call ties the four that go on, with a tap missed or not, and the hour only lowers" {
   tab = open_tab("/")
   tap_out(tab, List.filled(7, 1000) + [2000] + List.filled(6, 1000))
-  expect listing(tab) == steady_four(92)
+  expect listing(tab) == joint_first(steady_four, 92)
   tab.click("Tap again")
   tap_out(tab, List.filled(15, 1000))
-  expect listing(tab) == steady_four(100)
+  expect listing(tab) == joint_first(steady_four, 100)
   set_answer(tab, "Hour", "dawn")
   expect listing(tab) == [
     "Joint 1: Red muntjac, 100",
@@ -70,10 +63,10 @@ test "a phrase of four is found from its third note, and is drawn as far as she 
 
 test "a call that doesn't repeat scores as it did, and two tries at it in one take match nobody" {
   tab = open_tab("/")
-  tap_out(tab, whole_gibbon)
+  tap_out(tab, gibbon)
   expect tab.texts(css(".likely .score b")) == ["100", "93", "93", "82"]
   wait(5s)
-  tap_out(tab, whole_gibbon)
+  tap_out(tab, gibbon)
   expect tab.is_visible("22 taps") and likely_names(tab).is_empty()
 }
 
@@ -133,7 +126,7 @@ test "in an older key, the untouched samples go on repeating, and one with a new
   tab = open_tab("/")
   tab.store(:unsent, "key", key_text(saved))
   tab.reload()
-  expect found_by(tab, List.filled(15, 1000)) == steady_four(100)[1..]
+  expect found_by(tab, List.filled(15, 1000)) == joint_first(steady_four, 100)[1..]
 }
 
 test "a guide is warned of a caller whose phrase hers goes on repeating" {

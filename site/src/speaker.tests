@@ -1,11 +1,12 @@
 import test_tabs { css, open_tab, wait }
-import ./fingers { gibbon, tap_out }
+import ./fingers { tap_out }
+import ./helpers { quick_gibbon }
 
 with test_tabs
 
 test "a caller's notes light up in time, and then it stops by itself" {
   tab = open_tab("/")
-  tap_out(tab, gibbon)
+  tap_out(tab, quick_gibbon)
   tab.click("Play Bornean gibbon")
   wait(300ms)
   expect tab.attribute(css(".sounding"), "cx") == "0.0%"
@@ -21,7 +22,7 @@ test "a caller's notes light up in time, and then it stops by itself" {
 
 test "playing one caller stops another, and Stop stops it" {
   tab = open_tab("/")
-  tap_out(tab, gibbon)
+  tap_out(tab, quick_gibbon)
   tab.click("Play Bornean gibbon")
   tab.click("Play Plaintive cuckoo")
   wait(300ms)

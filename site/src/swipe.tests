@@ -1,7 +1,8 @@
 // Fingers on the pad, some of which tap and some of which swipe.
 import random
 import test_tabs { BrowserTab, css, open_blank_tab, wait }
-import ./fingers { cuckoo, headline, scroller }
+import ./fingers { headline, scroller }
+import ./helpers { cuckoo, gibbon }
 import ./recording { Recording }
 
 with test_tabs

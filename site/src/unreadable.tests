@@ -1,6 +1,6 @@
 import test_tabs { BrowserTab, css, open_tab, role }
-import ./fingers { key_text, open_key }
-import ./helpers { steady_caller }
+import ./fingers { open_key }
+import ./helpers { key_text, steady_caller }
 
 with test_tabs
 

@@ -1,7 +1,8 @@
 // How sure the verdict sounds, as a trainee meets it on the page.
 import test_tabs { BrowserTab, css, open_tab }
 import ./caller { Caller }
-import ./fingers { headline, key_text, listing, tap_out }
+import ./fingers { headline, listing, tap_out }
+import ./helpers { key_text }
 import ./rhythm { Rhythm }
 
 with test_tabs

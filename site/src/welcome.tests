@@ -1,6 +1,6 @@
 import test_tabs { css, open_tab }
-import ./fingers { headline, key_text, set_answer, tap_out, whole_gibbon }
-import ./helpers { steady_caller }
+import ./fingers { headline, set_answer, tap_out }
+import ./helpers { gibbon, key_text, steady_caller }
 
 with test_tabs
 
@@ -52,7 +52,7 @@ test "the example's invented rhythm is never offered to the key, but her own is"
   tab.click("Done")
   expect not tab.is_visible("Add this call to the key")
 
-  tap_out(tab, whole_gibbon)
+  tap_out(tab, gibbon)
   expect tab.value("Height") == "ground" and tab.is_visible("Add this call to the key")
 }
 
@@ -63,6 +63,6 @@ test "nor is she told to have the example added, when the key has nothing like i
   expect headline(tab) == "Nothing in the key has that rhythm"
   expect not tab.has_text(css(".findings"), "add it")
     and not tab.is_visible("Add this call to the key")
-  tap_out(tab, whole_gibbon)
+  tap_out(tab, gibbon)
   expect tab.has_text(css(".findings"), "add it") and tab.is_visible("Add this call to the key")
 }
