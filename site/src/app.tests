@@ -1,7 +1,8 @@
 import test_tabs { css, open_tab, wait }
 import ./caller { Caller }
-import ./fingers { headline, tap_out }
-import ./helpers { key_text, over_and_over, quick_gibbon }
+import ./eyes { headline }
+import ./fingers { store_key, tap_out }
+import ./helpers { over_and_over, quick_gibbon }
 import ./rhythm { Rhythm }
 
 with test_tabs
@@ -49,7 +50,7 @@ test "the longest take is compared with a key of a hundred long patterns" {
   })
 
   tab = open_tab("/")
-  tab.store(:unsent, "key", key_text(callers))
+  store_key(tab, callers)
   tap_out(tab, List.filled(38, 200))
   expect tab.is_visible("39 taps")
   wait(200ms)

@@ -1,15 +1,15 @@
 import test_tabs { BrowserTab, css, open_tab, role, wait }
 import ./caller { Caller }
-import ./fingers { headline, likely_names, load, open_key, other_device, set_answer, tap_out }
+import ./eyes { dots, headline, is_editing, likely_names, saved_callers }
+import ./fingers {
+  add_this_call, load, open_key, other_device, pad, set_answer, store_key, tap_out,
+}
 import ./helpers { gibbon, key_text }
-import ./key
 import ./samples
 
 with test_tabs
 
 const odd: List<Int> = [150, 1400, 700, 150, 150, 1400]
-
-fn is_editing(tab: BrowserTab) -> Bool { tab.count(css("dialog.editor")) == 1 }
 
 test "a guide enters a caller, and a trainee finds it after a reload" {
   tab = open_key()
@@ -72,7 +72,7 @@ test "a sample that's changed is the guide's own, and one that's only opened is 
   expect tab.is_checked("It rose") and not tab.is_checked("It fell")
 
   // A stray press on the pad doesn't replace the pattern.
-  tab.click("Tap the rhythm")
+  tab.click(pad)
   tab.type("Name", "Wak-wak")
   tab.click("Save")
   tab.click("Remove the samples")
@@ -94,7 +94,7 @@ test "a call that isn't in the key can be added from where it was tapped" {
   tab = open_tab("/")
   tap_out(tab, odd)
   set_answer(tab, "Hour", "night")
-  tab.click("Add this call to the key")
+  tab.click(add_this_call)
   expect tab.is_checked(role(:checkbox, "Night"))
   tab.type("Name", "Bay owl")
   tab.click("Save")
@@ -144,7 +144,7 @@ test "Done ends a guide's take, and neither saves nor closes the form" {
   if is_named_first { tab.type("Name", "Bay owl") }
   tap_out(tab, [300, 300, 300, 300])
   tab.click("Done")
-  expect tab.is_focused("Tap the rhythm") and not tab.is_visible("Done")
+  expect tab.is_focused(pad) and not tab.is_visible("Done")
   wait(1s)
   tap_out(tab, odd)
   expect is_editing(tab) and tab.count(css(".problem")) == 0 and tab.stored(:unsent, "key") is none
@@ -325,8 +325,7 @@ test "the editor draws the phrase, and the key shows its notes after a reload an
   tab.type(repeat_field, "3")
   expect tab.attribute(css(".phrase svg"), "aria-label")
     == "A phrase with gaps of 150, 600, 1200 ms"
-  expect [1, 2, 3, 4].map(n => tab.attribute(css(".phrase circle:nth-of-type({n})"), "cx") else "")
-    == ["0.0%", "7.7%", "38.5%", "100.0%"]
+  expect dots(tab, ".phrase circle") == ["0.0%", "7.7%", "38.5%", "100.0%"]
   expect tab.count(css(".phrase .note")) == 3
   tab.click("Save")
 
@@ -395,10 +394,6 @@ test "Save on an unchanged form closes it, and leaves another tab's new tip" {
 // What another tab does to a caller while its form is open.
 type Meanwhile = nothing | removes | changes | brings_back_sample
 
-fn saved_callers(tab: BrowserTab) -> List<Caller> {
-  (key.read(tab.stored(:unsent, "key") else "") else panic("a key was saved")).callers
-}
-
 test "Save closes the form only once the key has its caller, and loses no newer version" {
   set_time_limit(120s)
   (sample, bystander) = (samples.all[0], samples.all[1])
@@ -414,10 +409,10 @@ test "Save closes the form only once the key has its caller, and loses no newer 
   }
 
   tab = open_tab("/")
-  tab.store(:unsent, "key", key_text([bystander, opened]))
+  store_key(tab, [bystander, opened])
   for control in ["The key", "Edit {opened.name}"] { tab.click(control) }
   (is_heard, is_full) = each((true, false), (false, false), (true, true))
-  tab.store(:unsent, "key", key_text([bystander] + newer), is_heard: is_heard)
+  store_key(tab, [bystander] + newer, is_heard: is_heard)
   tab.set_storage_full(is_full)
   tab.click("Save")
   if is_full and newer.is_empty() {

@@ -1,19 +1,13 @@
 import test_tabs { BrowserTab, css, open_tab }
-import ./fingers { headline, likely_names, open_key, set_answer, tap_out }
-import ./helpers { key_text, quick_gibbon, steady_caller, steady_four }
+import ./eyes { asked, dots, headline, likely_names }
+import ./fingers { open_key, set_answer, store_key, tap_out }
+import ./helpers { quick_gibbon, steady_caller, steady_four }
 
 with test_tabs
 
 const first_card = ".likely > li:first-child"
-
-// Where each dot in one row of the first card is drawn.
-fn dots(tab: BrowserTab, row: Str) -> List<Text> {
-  circles = "{first_card} g.{row} circle"
-  List.filled_by(
-    tab.count(css(circles)),
-    i => tab.attribute(css("{circles}:nth-of-type({i + 1})"), "cx") else "",
-  )
-}
+const your_row = "{first_card} g.yours circle"
+const their_row = "{first_card} g.theirs circle"
 
 test "a call tapped at twice its speed is found, and its family follows" {
   tab = open_tab("/")
@@ -57,7 +51,7 @@ test "a missed tap keeps the caller, and is drawn as a ring where it belonged" {
   expect tab.texts(css("{first_card} .score b")) == ["92"]
   expect tab.texts(css("{first_card} .workings li"))[2..]
     == ["9 notes to your 8", "Made-up sample", "Allowing for one missed tap"]
-  expect dots(tab, "theirs")
+  expect dots(tab, their_row)
     == ["0.0%", "6.7%", "13.3%", "43.3%", "50.0%", "56.7%", "86.7%", "93.3%", "100.0%"]
   expect tab.attribute(css("{first_card} g.yours .missed"), "cx") == "43.3%"
 }
@@ -67,7 +61,7 @@ test "an extra tap keeps the caller, and is drawn in her row alone" {
   tap_out(tab, [200, 200, 450, 450, 200, 200, 900, 200, 200])
   expect likely_names(tab)[0] == "File-eared tree frog"
   expect tab.texts(css("{first_card} .caveat")) == ["Allowing for one extra tap"]
-  expect dots(tab, "yours")[2..5] == ["13.3%", "28.3%", "43.3%"]
+  expect dots(tab, your_row)[2..5] == ["13.3%", "28.3%", "43.3%"]
   expect tab.attribute(css("{first_card} g.yours .extra"), "cx") == "28.3%"
   expect tab.count(css("{first_card} .thread")) == 9
 }
@@ -104,8 +98,8 @@ test "a rhythm that's in nobody's voice says so, and shows the whole key" {
 test "each row is drawn from its own rhythm, and a thread joins each tap to its note" {
   tab = open_tab("/")
   tap_out(tab, [550, 550, 550, 450, 450, 450])
-  expect dots(tab, "yours") == ["0.0%", "18.3%", "36.7%", "55.0%", "70.0%", "85.0%", "100.0%"]
-  expect dots(tab, "theirs") == ["0.0%", "16.7%", "33.3%", "50.0%", "66.7%", "83.3%", "100.0%"]
+  expect dots(tab, your_row) == ["0.0%", "18.3%", "36.7%", "55.0%", "70.0%", "85.0%", "100.0%"]
+  expect dots(tab, their_row) == ["0.0%", "16.7%", "33.3%", "50.0%", "66.7%", "83.3%", "100.0%"]
   thread = css("{first_card} .thread:nth-child(4)")
   expect tab.attribute(thread, "x1") == "55.0%" and tab.attribute(thread, "x2") == "50.0%"
 }
@@ -116,7 +110,7 @@ fn summary(tab: BrowserTab) -> (Int, Int, Int, Text) {
     tab.count(css(".likely > li")),
     tab.count(css(".ruled-out .other")),
     tab.count(css(".distant .other")),
-    tab.texts(css(".ask h2")).join(""),
+    asked(tab),
   )
 }
 
@@ -137,7 +131,7 @@ test "the lists and the question follow the latest take, the answers and another
 test "no list is cut short, even when thirty callers tie" {
   names: List<Text> = List.filled_by(30, i => "Frog {i}")
   tab = open_tab("/")
-  tab.store(:unsent, "key", key_text(names.map(name => steady_caller(name, [:level]))))
+  store_key(tab, names.map(name => steady_caller(name, [:level])))
   tap_out(tab, [500, 500, 500, 500])
   expect likely_names(tab) == names and tab.count(css(".likely > .first")) == 30
   expect tab.texts(css(".rank")) == List.filled(30, "Joint 1")

@@ -1,19 +1,15 @@
 // The pad stays under her finger from a take's first tap to its last, wherever she has scrolled.
 import random
-import test_tabs { BoundingBox, BrowserTab, css, open_blank_tab, open_tab, wait }
-import ./fingers { headline, leaders, scroller, set_answer, tap_out }
+import test_tabs { BoundingBox, BrowserTab, css, open_tab, wait }
+import ./eyes { headline, leaders }
+import ./fingers { open_window, pad, scroller, set_answer, tap_out }
 import ./helpers { cuckoo, gibbon, key_text, quick_gibbon }
 import ./samples
 
 with test_tabs
 
-const pad = "Tap the rhythm"
-
 fn example_in(width: Int, height: Int, by_touch: Bool = false) -> BrowserTab {
-  tab = open_blank_tab()
-  if by_touch { tab.add_touch_screen() }
-  tab.resize(width, height)
-  tab.visit("/")
+  tab = open_window(width, height, has_touch_screen: by_touch)
   tab.click("Show me an example")
   tab
 }
@@ -45,8 +41,8 @@ fn tap_in_place(tab: BrowserTab, gaps: [Int], down: F64, by_touch: Bool = false)
 }
 
 fn middle_of_what_shows(tab: BrowserTab) -> F64 {
-  box = tab.bounding_box(pad)
-  (max(0.0, -box.y) + box.height) / 2.0
+  shown = tab.bounding_box(pad)
+  (max(0.0, -shown.y) + shown.height) / 2.0
 }
 
 fn expect_cuckoo(tab: BrowserTab) {
@@ -108,8 +104,8 @@ fn scroll_until(tab: BrowserTab, showing: F64) {
   over = scroller(tab)
   tab.scroll_by(over, 0, 9000)
   wait(1s)
-  box = tab.bounding_box(pad)
-  hidden = max(0.0, tab.bounding_box(over).y) + showing - (box.y + box.height)
+  shown = tab.bounding_box(pad)
+  hidden = max(0.0, tab.bounding_box(over).y) + showing - (shown.y + shown.height)
   if hidden > 0.0 { tab.scroll_by(over, 0, -hidden) }
   wait(1s)
 }
@@ -119,10 +115,8 @@ test "whatever a take does to the page, the pad stays where it was" {
   (scene, window) = (each(Scene.all), each(0..5))
   (width, height) = [(390, 664), (820, 1100), (1280, 560), (1280, 800), (1920, 950)][window]
   var dice = random.new(u64(10 * Int(scene) + window))
-  tab = open_blank_tab()
-  tab.resize(width, height)
+  tab = open_window(width, height)
   tab.set_frame_rate(4)
-  tab.visit("/")
   set_up(tab, scene)
   tab.focus(pad)
   scroll_until(tab, F64(60 + dice.below(200)))
@@ -152,9 +146,7 @@ test "whatever a take does to the page, the pad stays where it was" {
 }
 
 test "Space doesn't scroll the pad when it's pressed with the focus elsewhere" {
-  tab = open_blank_tab()
-  tab.resize(390, 664)
-  tab.visit("/")
+  tab = open_window(390, 664)
   tab.click(css("h1"))
   scroll_until(tab, 100.0)
   before = tab.bounding_box(pad)
@@ -177,10 +169,7 @@ test "the pad doesn't drop under the second half of a double click on Done, but 
 }
 
 test "a finger taps once, and the pad stays under it as the callers come and go" {
-  tab = open_blank_tab()
-  tab.add_touch_screen()
-  tab.resize(390, 800)
-  tab.visit("/")
+  tab = open_window(390, 800, has_touch_screen: true)
   before = tab.bounding_box(pad)
   for gap in quick_gibbon + [0] {
     tab.tap(pad)
@@ -194,10 +183,7 @@ test "a finger taps once, and the pad stays under it as the callers come and go"
 test "Done is beside the pad, and nothing moves as it comes and goes" {
   set_time_limit(120s)
   (width, is_editing) = (each(340, 1280), each(false, true))
-  tab = open_blank_tab()
-  tab.add_touch_screen()
-  tab.resize(width, 800)
-  tab.visit("/")
+  tab = open_window(width, 800, has_touch_screen: true)
   tab.tap("Show me an example")
   if is_editing {
     for control in ["The key", "Edit Bornean gibbon"] { tab.click(control) }

@@ -1,11 +1,11 @@
 // The tick box by the pad, as a trainee meets it on the page.
 import test_tabs { BrowserTab, css, open_tab }
-import ./fingers { headline, joint_first, listing, set_answer, tap_out }
+import ./eyes { answers, asked, headline, joint_first, listing, ruled_out }
+import ./fingers { box, set_answer, tap_out }
 import ./helpers { gibbons_end, gibbons_family, over_and_over, steady_four }
 
 with test_tabs
 
-const box = "I kept time with the call"
 const faster = "It calls faster than you tapped."
 const slower = "It calls slower than you tapped."
 
@@ -18,18 +18,9 @@ fn in_time(gaps: [Int]) -> BrowserTab {
   tab
 }
 
-// Each caller that's ruled out, with its reasons, in the order of their names.
-fn ruled_out(tab: BrowserTab) -> List<Text> {
-  (names, reasons) = (tab.texts(css(".ruled-out .name")), tab.texts(css(".ruled-out .reason")))
-  lines: List<Text> = List.filled_by(names.size, i => "{names[i]}: {reasons[i]}")
-  lines.sorted()
-}
-
 fn all_because(reason: Str, names: [Text]) -> List<Text> {
   names.sorted().map(name => "{name}: {reason}")
 }
-
-fn asked(tab: BrowserTab) -> Text { tab.texts(css(".ask h2")).join("") }
 
 test "ticking the box after tapping breaks the trogon's tie, and unticking it brings that back" {
   tab = open_tab("/")
@@ -122,7 +113,7 @@ test "changing the box ends a take, and keeps the answers" {
     expect tab.is_visible("Done")
     tab.click(box)
     expect not tab.is_visible("Done") and tab.is_visible("8 taps")
-    expect tab.texts(css(".questions summary")) == ["Your answers: It fell"]
+    expect answers(tab) == "Your answers: It fell"
   }
 }
 

@@ -1,5 +1,6 @@
 import test_tabs { css, open_tab }
-import ./fingers { headline, likely_names, open_key, tap_out }
+import ./eyes { headline, likely_names }
+import ./fingers { open_key, tap_out }
 import ./helpers { quick_gibbon }
 
 with test_tabs

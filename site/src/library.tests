@@ -1,6 +1,7 @@
 import test_tabs { BrowserTab, css }
 import ./caller { Caller }
-import ./fingers { load, open_key, other_device }
+import ./eyes { saved_names }
+import ./fingers { load, open_key, other_device, store_key }
 import ./helpers { key_text, older_samples, steady_caller }
 import ./samples
 
@@ -48,19 +49,14 @@ test "a file that isn't a key changes nothing" {
   expect tab.is_visible("19 callers in the key")
 }
 
-fn saved_names(tab: BrowserTab) -> List<Text> {
-  found = json.try_decode<Key>(tab.stored(:unsent, "key") else "") else panic("no key is saved")
-  found.callers.map(caller => caller.name)
-}
-
 fn named(id: Text, name: Text) -> Caller { Caller { ..steady_caller(name, []), id } }
 
 test "a yes doesn't cover a version that another tab saved while the question was open" {
   tab = open_key()
-  tab.store(:unsent, "key", key_text([named("a", "Our owl"), named("b", "Our frog")]))
+  store_key(tab, [named("a", "Our owl"), named("b", "Our frog")])
   load(tab, key_text([named("a", "Their owl"), named("b", "Their frog")]))
-  newer = key_text([named("a", "Our newer owl"), named("b", "Our frog")])
-  tab.store(:unsent, "key", newer, is_heard: each(true, false))
+  newer = [named("a", "Our newer owl"), named("b", "Our frog")]
+  store_key(tab, newer, is_heard: each(true, false))
   tab.click("Use the file's")
   expect saved_names(tab) == ["Our newer owl", "Their frog"]
   expect tab.is_visible("Added 0 callers, and replaced 1")
@@ -68,7 +64,7 @@ test "a yes doesn't cover a version that another tab saved while the question wa
 
 test "a file doesn't replace an entry that this tab hasn't heard of yet" {
   tab = open_key()
-  tab.store(:unsent, "key", key_text([named("a", "Our owl")]), is_heard: false)
+  store_key(tab, [named("a", "Our owl")], is_heard: false)
   load(tab, key_text([named("a", "Their owl"), named("b", "Their frog")]))
   expect tab.is_visible("Replace 1 caller?")
   tab.click("Keep mine")
@@ -83,7 +79,7 @@ test "a file that isn't text changes nothing" {
 
 test "a file that there's no room for isn't said to have been added, and costs no entry" {
   tab = open_key()
-  tab.store(:unsent, "key", key_text([named("a", "Our owl")]))
+  store_key(tab, [named("a", "Our owl")])
   tab.set_storage_full(true)
   load(tab, key_text([named("b", "Their frog")]))
   expect tab.has_text(css("body"), "couldn't be saved")
@@ -92,8 +88,8 @@ test "a file that there's no room for isn't said to have been added, and costs n
 
 test "Undo brings back the entry that was removed, even if this tab had drawn an older one" {
   tab = open_key()
-  tab.store(:unsent, "key", key_text([named("a", "Our owl")]))
-  tab.store(:unsent, "key", key_text([named("a", "Our newer owl")]), is_heard: false)
+  store_key(tab, [named("a", "Our owl")])
+  store_key(tab, [named("a", "Our newer owl")], is_heard: false)
   tab.click("Remove Our owl")
   expect saved_names(tab).is_empty()
   tab.click("Undo")
@@ -102,7 +98,7 @@ test "Undo brings back the entry that was removed, even if this tab had drawn an
 
 test "Escape isn't a yes" {
   tab = open_key()
-  tab.store(:unsent, "key", key_text([named("a", "Our owl")]))
+  store_key(tab, [named("a", "Our owl")])
   load(tab, key_text([named("a", "Their owl")]))
   tab.press("escape")
   expect saved_names(tab) == ["Our owl"] and tab.is_visible("Added 0 callers, and replaced 0")
@@ -110,15 +106,14 @@ test "Escape isn't a yes" {
 
 test "Remove the samples leaves one that was changed in a tab that this one hasn't heard from" {
   tab = open_key()
-  changed = key_text([named("gibbon", "Wak-wak")] + samples.all[1..])
-  tab.store(:unsent, "key", changed, is_heard: false)
+  store_key(tab, [named("gibbon", "Wak-wak")] + samples.all[1..], is_heard: false)
   tab.click("Remove the samples")
   expect saved_names(tab) == ["Wak-wak"] and tab.is_visible("Removed 18 samples")
 }
 
 test "a file's made-up sample doesn't replace the entry that a guide made of it" {
   tab = open_key()
-  tab.store(:unsent, "key", key_text([named("gibbon", "Wak-wak"), named("a", "Our owl")]))
+  store_key(tab, [named("gibbon", "Wak-wak"), named("a", "Our owl")])
   load(tab, key_text([samples.all[0], named("a", "Their owl")]))
   is_about_one = tab.is_visible("Replace 1 caller?")
   tab.click("Use the file's")
@@ -127,7 +122,7 @@ test "a file's made-up sample doesn't replace the entry that a guide made of it"
 
 test "Undo brings back a guide's entry, even if the sample that she made it from is back" {
   tab = open_key()
-  tab.store(:unsent, "key", key_text([named("gibbon", "Wak-wak")]))
+  store_key(tab, [named("gibbon", "Wak-wak")])
   tab.click("Remove Wak-wak")
   if each(true, false) {
     tab.click("Bring back the samples")
@@ -141,7 +136,7 @@ test "Undo brings back a guide's entry, even if the sample that she made it from
 
 test "the question names the entry that she'd lose, when the file calls it something else" {
   tab = open_key()
-  tab.store(:unsent, "key", key_text([named("a", "Bay owl")]))
+  store_key(tab, [named("a", "Bay owl")])
   load(tab, key_text([named("a", "Frogmouth")]))
   expect tab.has_text(css("dialog"), "Bay owl")
 }
@@ -156,7 +151,7 @@ test "the question names exactly the entries that a yes replaces" {
   (owl, frog) = (named("a", "Bay owl"), named("b", "Rock frog"))
   file = versions_of(owl)[each(0..4)] + versions_of(frog)[each(0..4)]
   tab = open_key()
-  tab.store(:unsent, "key", key_text([owl, frog]))
+  store_key(tab, [owl, frog])
   load(tab, key_text(file))
   question = tab.texts(css("dialog")).join("")
   if not question.is_empty() { tab.click("Use the file's") }

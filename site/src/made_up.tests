@@ -1,7 +1,8 @@
 import test_tabs { BrowserTab, css }
 import ./caller { Caller }
-import ./fingers { leaders, load, open_key, other_device, tap_out }
-import ./helpers { gibbon, key_text }
+import ./eyes { leaders }
+import ./fingers { load, open_key, other_device, store_key, tap_out }
+import ./helpers { gibbon }
 import ./rhythm { Rhythm }
 import ./samples
 
@@ -133,7 +134,7 @@ test "in a key that's already saved, just the callers with their own sample's rh
   turn = each(0..6)
   versions = List.filled_by(samples.all.size, at => versions_of(at)[(at + turn) % 6])
   tab = open_key()
-  tab.store(:unsent, "key", key_text(versions.map(it => it.0)))
+  store_key(tab, versions.map(it => it.0))
   rows = tab.texts(css("tbody tr"))
   for (caller, marks) in versions {
     row = rows.first_where(it => it.starts_with(caller.name)) else panic("it has no row")

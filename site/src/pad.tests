@@ -1,22 +1,20 @@
 import test_tabs { BrowserTab, css, open_tab, wait }
-import ./fingers { headline, joint_first, leaders, likely_names, open_key, set_answer, tap_out }
+import ./eyes { dots, headline, joint_first, leaders, likely_names, pad_words }
+import ./fingers { add_this_call, open_key, pad, set_answer, tap_out }
 import ./helpers { gibbon, quick_gibbon, steady_four }
 
 with test_tabs
 
-fn says(tab: BrowserTab) -> List<Text> { tab.texts(css(".pad .words > *")) }
-
 test "the pad counts taps, and draws each where it fell" {
   tab = open_tab("/")
   tap_out(tab, [500, 300, 200])
-  expect says(tab) == ["4 taps", "Keep going, and press Done when the call ends."]
-  places = [2, 3, 4, 5].map(n => tab.attribute(css(".pad circle:nth-child({n})"), "cx") else "")
-  expect places == ["0.0%", "50.0%", "80.0%", "100.0%"]
+  expect pad_words(tab) == ["4 taps", "Keep going, and press Done when the call ends."]
+  expect dots(tab, ".pad circle") == ["0.0%", "50.0%", "80.0%", "100.0%"]
 }
 
 test "Space and Enter each tap once, however long they're held" {
   tab = open_tab("/")
-  expect tab.is_focused("Tap the rhythm")
+  expect tab.is_focused(pad)
   tab.press("space")
   wait(300ms)
   tab.key_down("enter")
@@ -28,70 +26,70 @@ test "Space and Enter each tap once, however long they're held" {
   wait(300ms)
   tab.key_up("space")
   tab.press("a")
-  expect says(tab)[0] == "3 taps"
+  expect pad_words(tab)[0] == "3 taps"
 }
 
 test "a press counts once, when it lands" {
   tab = open_tab("/")
-  tab.point_at("Tap the rhythm", 50, 50)
+  tab.point_at(pad, 50, 50)
   tab.pointer_down()
-  expect says(tab)[0] == "1 tap"
+  expect pad_words(tab)[0] == "1 tap"
   wait(200ms)
   tab.pointer_up()
-  expect says(tab)[0] == "1 tap"
+  expect pad_words(tab)[0] == "1 tap"
 }
 
 test "a pause ends the take, and the next tap starts another" {
   tab = open_tab("/")
   tap_out(tab, [400, 400, 400])
   wait(20_100ms)
-  expect says(tab) == ["4 taps", "Tap here to try it again."]
+  expect pad_words(tab) == ["4 taps", "Tap here to try it again."]
   tap_out(tab, [400])
-  expect says(tab) == ["2 taps", "Keep going…"]
+  expect pad_words(tab) == ["2 taps", "Keep going…"]
 
   // That take is too short to count, so the earlier one stands.
   wait(20_100ms)
-  expect says(tab) == ["4 taps", "Tap here to try it again."]
+  expect pad_words(tab) == ["4 taps", "Tap here to try it again."]
 }
 
 test "someone who stops after two taps is told that it takes three" {
   tab = open_tab("/")
   tap_out(tab, [400])
   wait(20_100ms)
-  expect says(tab) == ["Tap the call here", "It takes at least 3 taps."]
+  expect pad_words(tab) == ["Tap the call here", "It takes at least 3 taps."]
 }
 
 test "Tap again starts a new take at once" {
   tab = open_tab("/")
   tap_out(tab, [400, 400, 400])
   tab.click("Tap again")
-  expect tab.is_focused("Tap the rhythm") and tab.count(css(".pad circle")) == 0
+  expect tab.is_focused(pad) and tab.count(css(".pad circle")) == 0
   tap_out(tab, [200, 200])
-  expect says(tab)[0] == "3 taps"
+  expect pad_words(tab)[0] == "3 taps"
 }
 
 test "Space still taps after a click on the page's words" {
   tab = open_tab("/")
   tab.click(css(each("h1", ".welcome h2")))
-  expect not tab.is_focused("Tap the rhythm")
+  expect not tab.is_focused(pad)
   for _ in 0..4 {
     tab.press("space")
     wait(300ms)
   }
 
-  expect says(tab)[0] == "4 taps"
+  expect pad_words(tab)[0] == "4 taps"
 }
 
 test "Space presses any other button that has the focus" {
   tab = open_tab("/")
   tab.press_in("Show me an example", "space")
-  expect says(tab) == ["10 taps", "Tap here to try it again."]
+  expect pad_words(tab) == ["10 taps", "Tap here to try it again."]
 }
 
 test "a right click isn't a tap" {
   tab = open_tab("/")
-  tab.right_click("Tap the rhythm")
-  expect says(tab)[0] == "Tap the call here"
+  tab.right_click(pad)
+  expect pad_words(tab)[0] == "Tap the call here"
 }
 
 test "a slow call is still found when its second tap is missed" {
@@ -100,13 +98,13 @@ test "a slow call is still found when its second tap is missed" {
   expect headline(tab) == "The Empress cicada leads"
   tab.click("Tap again")
   tap_out(tab, [5625, 875, 875, 875, 875])
-  expect says(tab)[0] == "6 taps" and likely_names(tab).has("Empress cicada")
+  expect pad_words(tab)[0] == "6 taps" and likely_names(tab).has("Empress cicada")
 }
 
 test "a barbet whose first notes are six seconds apart is still first when its second tap is missed" {
   tab = open_tab("/")
   tap_out(tab, [12_000, 1885, 1885, 1885, 1885, 1885])
-  expect says(tab)[0] == "7 taps"
+  expect pad_words(tab)[0] == "7 taps"
   expect leaders(tab) == joint_first(steady_four + ["Red-crowned barbet"], 92)
 }
 
@@ -121,15 +119,15 @@ test "the pad's own timer waits out a pause of twenty seconds, whatever came bef
   before = List.filled(each(0, 1, 3), each(100, 5000))
   tab = open_tab("/")
   tap_out(tab, before + [20_000, 100])
-  expect says(tab)[0] == "{before.size + 3} taps"
+  expect pad_words(tab)[0] == "{before.size + 3} taps"
 }
 
 test "the pad's own timer waits no longer for a call that has shown itself to be slow" {
   tab = open_tab("/")
   tap_out(tab, [5000, 14_900])
-  expect says(tab) == ["3 taps", "Keep going, and press Done when the call ends."]
+  expect pad_words(tab) == ["3 taps", "Keep going, and press Done when the call ends."]
   wait(20_100ms)
-  expect says(tab) == ["3 taps", "Tap here to try it again."]
+  expect pad_words(tab) == ["3 taps", "Tap here to try it again."]
 }
 
 test "a press's time is rounded to the millisecond" {
@@ -140,10 +138,10 @@ test "a call that goes on past forty taps isn't replaced by its own end" {
   set_time_limit(120s)
   tab = open_tab("/")
   tap_out(tab, List.filled(45, 5000))
-  expect says(tab)
+  expect pad_words(tab)
     == ["40 taps", "That's as many as the key can use. Press Done when the call ends."]
   wait(20_100ms)
-  expect says(tab) == ["40 taps", "Tap here to try it again."]
+  expect pad_words(tab) == ["40 taps", "Tap here to try it again."]
 }
 
 test "a call that's played and then tapped back isn't joined to the take before it" {
@@ -157,21 +155,21 @@ test "a call that's played and then tapped back isn't joined to the take before 
 
 test "a stray press before a visit to the key doesn't cost the next take its first tap" {
   tab = open_tab("/")
-  tab.click("Tap the rhythm")
+  tab.click(pad)
   tab.click("The key")
   wait(60s)
   tab.click("Identify")
   wait(19_800ms)
   tap_out(tab, quick_gibbon)
-  expect says(tab)[0] == "11 taps"
+  expect pad_words(tab)[0] == "11 taps"
 }
 
-fn is_taking(tab: BrowserTab, pad: Str) -> Bool { tab.has_text(css("#{pad}"), "Keep going") }
+fn is_taking(tab: BrowserTab, id: Str) -> Bool { tab.has_text(css("#{id}"), "Keep going") }
 
 test "turning to a control ends the take, but a finger that misses the pad doesn't" {
   set_time_limit(120s)
   tab = open_tab("/")
-  tab.click("Tap the rhythm")
+  tab.click(pad)
   tab.click(css("h1"))
   expect is_taking(tab, "pad")
   tab.click("Play Great argus")
@@ -186,7 +184,7 @@ test "turning to a control ends the take, but a finger that misses the pad doesn
     1 => set_answer(tab, "Tune", each("rising", "unsure", ""))
     2 => tab.click("Tap again")
     3 => for control in ["The key", "Identify"] { tab.click(control) }
-    else => for control in ["Add this call to the key", "Cancel"] { tab.click(control) }
+    else => for control in [add_this_call, "Cancel"] { tab.click(control) }
   }
 
   expect not is_taking(tab, "pad")
@@ -216,10 +214,10 @@ fn is_busy(tab: BrowserTab) -> Bool { tab.attribute(css(".verdict"), "aria-busy"
 test "Done is there from the first tap until the pause has ended the take" {
   tab = open_tab("/")
   expect not tab.is_visible("Done")
-  tab.click("Tap the rhythm")
+  tab.click(pad)
   expect tab.is_visible("Done")
   tab.click("Done")
-  expect says(tab) == ["Tap the call here", "It takes at least 3 taps."]
+  expect pad_words(tab) == ["Tap the call here", "It takes at least 3 taps."]
 
   tap_out(tab, gibbon)
   wait(19s)
@@ -238,19 +236,19 @@ test "Done keeps the rhythm and the answers, and the next tap begins a new take"
   tab.press("tab")
   expect tab.is_focused("Done")
   tab.press(each("enter", "space"))
-  expect not is_busy(tab) and tab.is_focused("Tap the rhythm")
-  expect says(tab) == ["11 taps", "Tap here to try it again."]
+  expect not is_busy(tab) and tab.is_focused(pad)
+  expect pad_words(tab) == ["11 taps", "Tap here to try it again."]
   expect headline(tab) == "Probably the Bornean gibbon"
 
   wait(1s)
   tap_out(tab, gibbon)
-  expect says(tab)[0] == "11 taps" and leaders(tab) == ["No. 1: Bornean gibbon, 100"]
+  expect pad_words(tab)[0] == "11 taps" and leaders(tab) == ["No. 1: Bornean gibbon, 100"]
 
   // Two taps are too few to take its place.
   tab.click("Done")
   tap_out(tab, [400])
   tab.click("Done")
-  expect says(tab)[0] == "11 taps" and leaders(tab) == ["No. 1: Bornean gibbon, 100"]
+  expect pad_words(tab)[0] == "11 taps" and leaders(tab) == ["No. 1: Bornean gibbon, 100"]
 }
 
 test "Done changes nothing in the lists or the questions, however long the take" {
@@ -270,7 +268,7 @@ test "two tries with no long pause and nothing pressed between them are one take
   tap_out(tab, [400, 400, 400])
   wait(5s)
   tap_out(tab, [400, 400, 400])
-  expect says(tab)[0] == "8 taps"
+  expect pad_words(tab)[0] == "8 taps"
 }
 
 test "Enter that's held on Done isn't a tap once the pad has the focus" {
@@ -281,7 +279,7 @@ test "Enter that's held on Done isn't a tap once the pad has the focus" {
   wait(600ms)
   tab.key_repeat("enter")
   tab.key_up("enter")
-  expect says(tab) == ["3 taps", "Tap here to try it again."]
+  expect pad_words(tab) == ["3 taps", "Tap here to try it again."]
 }
 
 test "a pause moves the focus from Done to the pad, and from nowhere else" {
@@ -297,6 +295,6 @@ test "a pause moves the focus from Done to the pad, and from nowhere else" {
   if stops == 2 { tab.press("tab") }
   wait(21s)
   expect tab.is_focused(
-    if stops == 1 { "Tap the rhythm" } else if is_editing { "Played as" } else { "Tap again" }
+    if stops == 1 { pad } else if is_editing { "Played as" } else { "Tap again" }
   )
 }

@@ -1,8 +1,9 @@
 // Calls that were only heard in part, as a trainee and a guide meet them on the page.
 import test_tabs { BrowserTab, css, open_tab }
 import ./caller { Caller }
-import ./fingers { headline, joint_first, leaders, likely_names, open_key, set_answer, tap_out }
-import ./helpers { gibbons_end, gibbons_family, key_text }
+import ./eyes { caveats, headline, joint_first, leaders, likely_names }
+import ./fingers { add_this_call, open_key, set_answer, store_key, tap_out }
+import ./helpers { gibbons_end, gibbons_family }
 import ./rhythm { Rhythm }
 
 with test_tabs
@@ -23,32 +24,30 @@ test "the last six notes of a call find its family, and each says which notes th
     == "Your 6 taps beside notes 6 to 11 of the Bornean gibbon"
 }
 
-const add = "Add this call to the key"
-
 test "a lone caller that matched in part is only a perhaps, and the call can be added as a new one" {
   tab = open_tab("/")
   tap_out(tab, gibbons_end)
 
   // The steady callers are barely likely, but as whole calls.
-  expect likely_names(tab).has("Black-crowned pitta") and not tab.is_visible(add)
+  expect likely_names(tab).has("Black-crowned pitta") and not tab.is_visible(add_this_call)
   set_answer(tab, "Height", "canopy")
-  expect likely_names(tab).size == 4 and tab.is_visible(add)
+  expect likely_names(tab).size == 4 and tab.is_visible(add_this_call)
   set_answer(tab, "Tune", "rising")
   expect headline(tab) == "Perhaps the Bornean gibbon"
   expect tab.has_text(css(".verdict"), "Listen for the whole call.")
 
-  tab.click(add)
+  tab.click(add_this_call)
   tab.type("Name", "Bay owl")
   tab.click("Save")
-  expect headline(tab) == "The Bay owl leads" and not tab.is_visible(add)
+  expect headline(tab) == "The Bay owl leads" and not tab.is_visible(add_this_call)
 }
 
 test "the example isn't offered to the key when it matches in part either" {
   longer = Rhythm.from_gaps([90, 3000, 90, 560, 520, 410, 630, 205, 170, 125, 110, 90, 3000, 90])
   tab = open_tab("/")
-  tab.store(:unsent, "key", key_text([Caller { id: "a", name: "Bay owl", pattern: longer }]))
+  store_key(tab, [Caller { id: "a", name: "Bay owl", pattern: longer }])
   tab.click("Show me an example")
-  expect headline(tab) == "Perhaps the Bay owl" and not tab.is_visible(add)
+  expect headline(tab) == "Perhaps the Bay owl" and not tab.is_visible(add_this_call)
 }
 
 test "five taps are six once a missed one is mended" {
@@ -58,7 +57,7 @@ test "five taps are six once a missed one is mended" {
 
   // With a note in doubt, an earlier run of the gibbon's fits as well, and that's preferred.
   expect readings(tab)[0] == "Notes 4 to 9 of 11"
-  expect tab.texts(css(".first .caveat")) == List.filled(4, "Allowing for one missed tap")
+  expect caveats(tab) == List.filled(4, "Allowing for one missed tap")
 }
 
 test "a guide is warned of a caller that hers is a part of" {

@@ -1,5 +1,5 @@
 import test_tabs { BrowserTab, css, open_tab, wait }
-import ./fingers { open_key, set_answer, tap_out }
+import ./fingers { box, open_key, pad, set_answer, tap_out }
 import ./helpers { quick_gibbon }
 
 with test_tabs
@@ -21,7 +21,7 @@ test "a mystery call sets the scene, flashes with its notes, and doesn't give it
   tab = with_one_caller()
   tab.click("Play me a mystery call")
   expect card(tab) == ["Mystery call", "Dawn · Deep forest · The canopy"]
-  expect tab.is_focused("Tap the rhythm")
+  expect tab.is_focused(pad)
   wait(300ms)
   expect tab.count(css(".beacon.lit")) == 1 and tab.count(css(".sounding")) == 0
   tap_out(tab, quick_gibbon)
@@ -55,10 +55,10 @@ test "a mystery that she didn't keep time with is ruled out if she says that she
   tap_out(tab, quick_gibbon.map(gap => gap * 6))
   tab.click("Who was it?")
   expect card(tab)[1] == "You got it!"
-  tab.click("I kept time with the call")
+  tab.click(box)
   expect card(tab)[1] == "You had the rhythm, but an answer ruled it out."
   tab.click("Another")
-  expect not tab.is_checked("I kept time with the call")
+  expect not tab.is_checked(box)
 }
 
 test "New call leaves the mystery" {

@@ -1,16 +1,13 @@
 import test_tabs { BrowserTab, css, open_blank_tab, open_tab, wait }
 import ./caller { Caller }
-import ./fingers { headline, likely_names, listing, set_answer, tap_out }
-import ./helpers { key_text, quick_gibbon }
+import ./eyes { answers, asked, headline, likely_names, listing }
+import ./fingers { set_answer, store_key, tap_out }
+import ./helpers { quick_gibbon }
 import ./rhythm { Rhythm }
 
 with test_tabs
 
 const steady: List<Int> = [400, 400, 400, 400, 400, 400]
-
-fn asked(tab: BrowserTab) -> Text { tab.texts(css(".ask h2")).join("") }
-
-fn answers(tab: BrowserTab) -> Text { tab.texts(css(".questions summary")).join("") }
 
 fn after_tapping(gaps: [Int]) -> BrowserTab {
   tab = open_tab("/")
@@ -76,7 +73,7 @@ test "100 at an unusual hour ties with 85 at a usual one" {
   ]
 
   tab = open_tab("/")
-  tab.store(:unsent, "key", key_text(callers))
+  store_key(tab, callers)
   tap_out(tab, steady)
   expect tab.texts(css(".rank")) == ["No. 1", "No. 2"]
   tab.click("Dawn")

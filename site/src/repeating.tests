@@ -1,10 +1,9 @@
 // Calls that go on repeating, as a trainee and a guide meet them on the page.
 import test_tabs { BrowserTab, becomes_true, css, open_tab, wait }
 import ./caller { Caller }
-import ./fingers {
-  headline, joint_first, likely_names, listing, load, open_key, other_device, set_answer, tap_out,
-}
-import ./helpers { gibbon, key_text, older_samples, over_and_over, steady_four }
+import ./eyes { headline, joint_first, likely_names, listing }
+import ./fingers { add_this_call, load, open_key, other_device, set_answer, store_key, tap_out }
+import ./helpers { gibbon, older_samples, over_and_over, steady_four }
 
 with test_tabs
 
@@ -53,7 +52,7 @@ test "a phrase of four is found from its third note, and is drawn as far as she 
     and tab.count(css(".first .thread")) == 18
   expect tab.attribute(css(".first .pair svg"), "aria-label")
     == "Your 18 taps beside the repeating phrase of the Indian cuckoo"
-  expect not tab.is_visible("Add this call to the key")
+  expect not tab.is_visible(add_this_call)
 
   // The call is played from its first note, which is the third that's drawn.
   tab.click("Play Indian cuckoo")
@@ -124,7 +123,7 @@ test "in an older key, the untouched samples go on repeating, and one with a new
   })
 
   tab = open_tab("/")
-  tab.store(:unsent, "key", key_text(saved))
+  store_key(tab, saved)
   tab.reload()
   expect found_by(tab, List.filled(15, 1000)) == joint_first(steady_four, 100)[1..]
 }

@@ -1,23 +1,14 @@
 // Fingers on the pad, some of which tap and some of which swipe.
 import random
-import test_tabs { BrowserTab, css, open_blank_tab, wait }
-import ./fingers { headline, scroller }
+import test_tabs { BrowserTab, css, wait }
+import ./eyes { dots, headline, pad_words }
+import ./fingers { open_window, pad, scroller }
 import ./helpers { cuckoo, gibbon }
 import ./recording { Recording }
 
 with test_tabs
 
-const pad = "Tap the rhythm"
-
-fn open_phone() -> BrowserTab {
-  tab = open_blank_tab()
-  tab.add_touch_screen()
-  tab.resize(390, 664)
-  tab.visit("/")
-  tab
-}
-
-fn count(tab: BrowserTab) -> Text { tab.texts(css(".pad .words strong")).join("") }
+fn open_phone() -> BrowserTab { open_window(390, 664, has_touch_screen: true) }
 
 // Puts a finger on the pad, and slides it up by this much before it lifts.
 fn touch(tab: BrowserTab, slide: F64) {
@@ -45,7 +36,7 @@ test "taps that slide a little find the cuckoo, and swipes then scroll and leave
   }
 
   tab.tap("Done")
-  expect count(tab) == "8 taps" and headline(tab) == "Probably the Indian cuckoo"
+  expect pad_words(tab)[0] == "8 taps" and headline(tab) == "Probably the Indian cuckoo"
   before = tab.texts(css(".post, .findings"))
   for _ in 0..3 { swipe_and_return(tab) }
   expect tab.texts(css(".post, .findings")) == before
@@ -57,7 +48,7 @@ test "swipes in the editor leave a sample's pattern, and its mark" {
   for control in ["The key", "Edit Bornean gibbon"] { tab.click(control) }
   wait(1s)
   for _ in 0..4 { swipe_and_return(tab) }
-  expect count(tab) == "11 taps"
+  expect pad_words(tab)[0] == "11 taps"
   tab.click("Save")
   tab.type("Search the key", "gibbon")
   expect tab.count(css("circle.note")) == 11 and tab.has_text(css(".callers"), "Made-up sample")
@@ -66,11 +57,7 @@ test "swipes in the editor leave a sample's pattern, and its mark" {
 
 // The pad's words, and where it draws each tap.
 fn shown(tab: BrowserTab) -> (Text, Bool, List<Text>) {
-  places = List.filled_by(
-    tab.count(css(".pad circle")),
-    i => tab.attribute(css(".pad circle:nth-of-type({i + 1})"), "cx") else "",
-  )
-  (count(tab), tab.is_visible("Done"), places)
+  (pad_words(tab)[0], tab.is_visible("Done"), dots(tab, ".pad circle"))
 }
 
 fn shown_for(meant: Recording) -> (Text, Bool, List<Text>) {
@@ -145,7 +132,7 @@ test "a swipe doesn't put off the end of a take, and nor does holding a tap" {
   wait(10s)
   touch(tab, 120.0)
   wait(6900ms)
-  expect count(tab) == "1 tap" and tab.is_visible("Done")
+  expect pad_words(tab)[0] == "1 tap" and tab.is_visible("Done")
   wait(200ms)
   expect not tab.is_visible("Done")
 }
@@ -160,5 +147,5 @@ test "a finger that lands just before the pause is up is in the take, unless it 
   wait(300ms)
   if is_swipe { tab.finger_move(pad, 180, 60) }
   tab.finger_up()
-  expect count(tab) == if is_swipe { "Tap the call here" } else { "2 taps" }
+  expect pad_words(tab)[0] == if is_swipe { "Tap the call here" } else { "2 taps" }
 }

@@ -1,5 +1,5 @@
 import test_tabs { BrowserTab, css, open_tab, role }
-import ./fingers { open_key }
+import ./fingers { load, open_key }
 import ./helpers { key_text, steady_caller }
 
 with test_tabs
@@ -54,9 +54,7 @@ test "the warning and the text outlast changes to the key, and a reload" {
 test "it can be saved as a file before any change, and then mended and loaded" {
   tab = open_with(damaged("Bay owl"))
   expect not tab.is_visible("Discard it")
-  mended = saved_as_files(tab)[0] + "}"
-  tab.add_file("key.json", "application/json", mended)
-  tab.type(css("input[type=file]"), "key.json")
+  load(tab, saved_as_files(tab)[0] + "}")
   expect tab.is_visible("Bay owl") and warnings(tab) == [kept]
 }
 

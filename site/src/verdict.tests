@@ -1,8 +1,8 @@
 // How sure the verdict sounds, as a trainee meets it on the page.
 import test_tabs { BrowserTab, css, open_tab }
 import ./caller { Caller }
-import ./fingers { headline, listing, tap_out }
-import ./helpers { key_text }
+import ./eyes { caveats, headline, listing }
+import ./fingers { add_this_call, box, store_key, tap_out }
 import ./rhythm { Rhythm }
 
 with test_tabs
@@ -16,12 +16,12 @@ test "the barbet's first four notes are only perhaps the cicada, and she's told 
   tap_out(tab, [700, 700, 220])
   expect headline(tab) == "Perhaps the Empress cicada" and is_advised(tab)
   expect listing(tab) == ["No. 1: Empress cicada, 70"]
-  expect not tab.is_visible("Add this call to the key")
+  expect not tab.is_visible(add_this_call)
 
   tab.click("Done")
   tap_out(tab, [1980, 480, 1500])
   expect headline(tab) == "Nothing in the key has that rhythm" and is_advised(tab)
-  expect tab.is_visible("Add this call to the key")
+  expect tab.is_visible(add_this_call)
 
   tab.click("Done")
   tap_out(tab, [700, 700, 220, 220, 220])
@@ -29,22 +29,19 @@ test "the barbet's first four notes are only perhaps the cicada, and she's told 
   expect listing(tab)[..2] == ["No. 1: Empress cicada, 92", "No. 2: Red-crowned barbet, 90"]
 }
 
-const box = "I kept time with the call"
 const faster = "As drawn, it calls faster than you tapped"
 const slower = "As drawn, it calls slower than you tapped"
-
-fn caveats(tab: BrowserTab) -> List<Text> { tab.texts(css(".first .caveat")) }
 
 test "a lone caller that's drawn far off her pace is only a perhaps, while the box is ticked" {
   set_time_limit(120s)
   owl = Caller { id: "a", name: "Bay owl", pattern: Rhythm.from_gaps([400, 400, 800]) }
   tab = open_tab("/")
-  tab.store(:unsent, "key", key_text([owl]))
+  store_key(tab, [owl])
   tab.click(box)
   tap_out(tab, [100, 100, 200])
   expect headline(tab) == "Perhaps the Bay owl" and listing(tab) == ["No. 1: Bay owl, 100"]
   expect caveats(tab) == [slower] and tab.texts(css(".verdict p")) == ["{slower}.", advice]
-  expect not tab.is_visible("Add this call to the key")
+  expect not tab.is_visible(add_this_call)
 
   tab.click(box)
   expect headline(tab) == "Probably the Bay owl" and caveats(tab).is_empty() and is_advised(tab)
