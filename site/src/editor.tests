@@ -1,6 +1,6 @@
 import test_tabs { BrowserTab, css, open_tab, role, wait }
 import ./caller { Caller }
-import ./eyes { dots, headline, is_editing, likely_names, saved_callers }
+import ./eyes { dots, headline, is_editing, likely_names, pad_words, saved_callers }
 import ./fingers {
   add_this_call, load, open_key, other_device, pad, set_answer, store_key, tap_out,
 }
@@ -99,6 +99,24 @@ test "a call that isn't in the key can be added from where it was tapped" {
   tab.type("Name", "Bay owl")
   tab.click("Save")
   expect likely_names(tab) == ["Bay owl"]
+}
+
+test "a take of four taps or more is offered to the key, though one of 31 can't be saved" {
+  set_time_limit(120s)
+  tab = open_tab("/")
+  store_key(tab, [])
+  for taps in [3, 4, 31] {
+    tap_out(tab, List.filled(taps - 1, 400))
+    tab.click("Done")
+    expect pad_words(tab)[0] == "{taps} taps" and tab.is_visible(add_this_call) == (taps > 3)
+  }
+
+  tab.click(add_this_call)
+  tab.type("Name", "Bay owl")
+  tab.click("Save")
+  expect is_editing(tab) and saved_callers(tab).is_empty()
+  expect tab.texts(css(".problem"))
+    == ["Tap a rhythm of 4 to 30 notes. For a shorter call, tap it twice over."]
 }
 
 test "the form stays open if the browser can't save" {

@@ -156,16 +156,53 @@ test "Space doesn't scroll the pad when it's pressed with the focus elsewhere" {
   expect_pad_at(tab, before)
 }
 
-test "the pad doesn't drop under the second half of a double click on Done, but does afterward" {
-  set_time_limit(120s)
+// The page is scrolled further than it could be, but for the room that's kept for the pad.
+fn tap_cuckoo_while_scrolled() -> BrowserTab {
   tab = example_in(1280, 900)
   tab.scroll_by(pad, 0, 300)
   wait(1s)
   tap_in_place(tab, cuckoo, 75.0)
+  tab
+}
+
+test "the pad doesn't drop under the second half of a double click on Done, but does afterward" {
+  set_time_limit(120s)
+  tab = tap_cuckoo_while_scrolled()
   tab.double_click("Done")
   wait(1s)
   expect_cuckoo(tab)
   expect not tab.is_visible("Done") and tab.bounding_box(css(".verdict")).y > 0.0
+}
+
+test "the pad drops half a second after Done" {
+  set_time_limit(120s)
+  tab = tap_cuckoo_while_scrolled()
+  before = tab.bounding_box(pad)
+  tab.click("Done")
+  wait(300ms)
+  expect_pad_at(tab, before)
+  wait(500ms)
+  expect tab.bounding_box(pad).y > before.y + 50.0
+}
+
+test "the pad drops at once when the first screen comes back" {
+  set_time_limit(120s)
+  tab = tap_cuckoo_while_scrolled()
+  before = tab.bounding_box(pad)
+  tab.click(each("Tap again", "New call"))
+  wait(100ms)
+  expect tab.is_visible(css(".welcome")) and tab.bounding_box(pad).y > before.y + 50.0
+}
+
+test "playing a caller from the foot of the first screen scrolls the whole pad into sight" {
+  tab = open_window(390, 664)
+  tab.scroll_by(scroller(tab), 0, 9000)
+  wait(1s)
+  expect tab.bounding_box(pad).y < 0.0
+  tab.click("Play Great argus")
+  wait(1s)
+  shown = tab.bounding_box(pad)
+  expect 0.0 <= shown.y and shown.y + shown.height <= 664.0 and tab.is_focused(pad)
 }
 
 test "a finger taps once, and the pad stays under it as the callers come and go" {

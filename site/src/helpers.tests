@@ -39,8 +39,12 @@ pub const steady_four: List<Text> = [
   "Black-crowned pitta",
 ]
 
+pub fn caller_of(name: Text, gaps: [Int]) -> Caller {
+  Caller { id: name, name, pattern: Rhythm.from_gaps(gaps) }
+}
+
 pub fn steady_caller(name: Text, clues: List<Clue>) -> Caller {
-  Caller { id: name, name, clues, pattern: Rhythm.from_gaps([500, 500, 500, 500]) }
+  Caller { ..caller_of(name, [500, 500, 500, 500]), clues }
 }
 
 // A candidate with whatever shape score a test needs.

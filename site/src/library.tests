@@ -1,6 +1,6 @@
 import test_tabs { BrowserTab, css }
 import ./caller { Caller }
-import ./eyes { saved_names }
+import ./eyes { saved_callers, saved_names }
 import ./fingers { load, open_key, other_device, store_key }
 import ./helpers { key_text, older_samples, steady_caller }
 import ./samples
@@ -132,6 +132,16 @@ test "Undo brings back a guide's entry, even if the sample that she made it from
 
   tab.click("Undo")
   expect saved_names(tab) == ["Wak-wak"] + samples.all[1..].map(caller => Text(caller.name))
+}
+
+test "Undo leaves a guide's version that a file has brought in meanwhile, even an older one" {
+  owl = named("a", "Bay owl")
+  tab = open_key()
+  store_key(tab, [Caller { ..owl, tip: "Newer" }])
+  tab.click("Remove Bay owl")
+  load(tab, key_text([Caller { ..owl, tip: "Older" }]))
+  tab.click("Undo")
+  expect saved_callers(tab) == [Caller { ..owl, tip: "Older" }]
 }
 
 test "the question names the entry that she'd lose, when the file calls it something else" {

@@ -1,4 +1,5 @@
 import test_tabs { BrowserTab, css, open_tab, wait }
+import ./eyes { pad_words }
 import ./fingers { box, open_key, pad, set_answer, tap_out }
 import ./helpers { quick_gibbon }
 
@@ -68,4 +69,15 @@ test "New call leaves the mystery" {
   expect card(tab)[1] == "Play it again, and try tapping it back."
   tab.click("New call")
   expect card(tab).is_empty()
+}
+
+test "playing a mystery call again ends the take, and so does asking who it was" {
+  tab = open_tab("/")
+  tab.click("Play me a mystery call")
+  for control in ["Play it again", "Who was it?"] {
+    tap_out(tab, [400, 400, 400])
+    expect tab.is_visible("Done")
+    tab.click(control)
+    expect not tab.is_visible("Done") and pad_words(tab) == ["4 taps", "Tap here to try it again."]
+  }
 }

@@ -2,7 +2,7 @@ import test_tabs { BrowserTab, css, open_blank_tab, open_tab, wait }
 import ./caller { Caller }
 import ./eyes { answers, asked, headline, likely_names, listing }
 import ./fingers { set_answer, store_key, tap_out }
-import ./helpers { quick_gibbon }
+import ./helpers { caller_of, quick_gibbon }
 import ./rhythm { Rhythm }
 
 with test_tabs
@@ -195,4 +195,28 @@ test "the mark follows the clock through a whole day" {
   // These are at half past each hour, from 9:30.
   spells = [("Daytime", 8), ("Dusk", 2), ("Night", 10), ("Dawn", 3), ("Daytime", 1)]
   expect marks == spells.flat_map(((label, hours)) => List.filled(hours, some(Text(label))))
+}
+
+test "with nothing to ask, she's told why, until the key is empty and has nothing to play" {
+  set_time_limit(120s)
+  tab = open_tab("/")
+  store_key(tab, [caller_of("Bay owl", [400, 400, 400]), caller_of("Frogmouth", [400, 400, 400])])
+  expect tab.is_visible("Play me a mystery call") and tab.count(css(".shapes .play")) == 2
+  tap_out(tab, [400, 400, 400])
+  expect tab.texts(css(".ask > *"))
+    == ["No more questions", "Nothing else that you could answer would separate these callers."]
+
+  for control in ["The key", "Remove Frogmouth", "Identify"] { tab.click(control) }
+  expect tab.texts(css(".ask > *")) == [
+    "No more questions",
+    "One caller is left. You can check it against anything else that you noticed.",
+  ]
+
+  for control in ["The key", "Remove Bay owl", "Identify"] { tab.click(control) }
+  expect tab.texts(css(".ask > *"))
+    == ["No more questions", "There are no likely callers to tell apart."]
+
+  tab.click("New call")
+  expect tab.texts(css(".welcome button")) == ["Show me an example"]
+  expect tab.count(css(".shapes")) == 0
 }

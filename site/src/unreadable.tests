@@ -1,5 +1,5 @@
 import test_tabs { BrowserTab, css, open_tab, role }
-import ./fingers { load, open_key }
+import ./fingers { load, open_key, tap_out }
 import ./helpers { key_text, steady_caller }
 
 with test_tabs
@@ -40,6 +40,16 @@ test "a saved key that can't be read is reported" {
   tab.store(:unsent, "key", "not a key")
   tab.reload()
   expect tab.has_text(css(".alert"), "couldn't be read")
+}
+
+test "the warning waits for a take to end" {
+  tab = open_tab("/")
+  tap_out(tab, [400, 400, 400])
+  tab.store(:unsent, "key", "not a key")
+  expect warnings(tab).is_empty()
+  tab.click("Done")
+  expect warnings(tab)
+    == ["The key that was saved on this device couldn't be read, so these are the samples."]
 }
 
 test "the warning and the text outlast changes to the key, and a reload" {

@@ -1,9 +1,8 @@
 // How sure the verdict sounds, as a trainee meets it on the page.
 import test_tabs { BrowserTab, css, open_tab }
-import ./caller { Caller }
-import ./eyes { caveats, headline, listing }
+import ./eyes { caveats, headline, leaders, listing, ruled_out }
 import ./fingers { add_this_call, box, store_key, tap_out }
-import ./rhythm { Rhythm }
+import ./helpers { caller_of }
 
 with test_tabs
 
@@ -34,9 +33,8 @@ const slower = "As drawn, it calls slower than you tapped"
 
 test "a lone caller that's drawn far off her pace is only a perhaps, while the box is ticked" {
   set_time_limit(120s)
-  owl = Caller { id: "a", name: "Bay owl", pattern: Rhythm.from_gaps([400, 400, 800]) }
   tab = open_tab("/")
-  store_key(tab, [owl])
+  store_key(tab, [caller_of("Bay owl", [400, 400, 800])])
   tab.click(box)
   tap_out(tab, [100, 100, 200])
   expect headline(tab) == "Perhaps the Bay owl" and listing(tab) == ["No. 1: Bay owl, 100"]
@@ -66,4 +64,24 @@ test "a leader whose drawn notes are off her pace still leads, and its card says
   tab.click("Done")
   tap_out(tab, [1650, 1500, 1290, 1050, 840, 645, 495, 390, 315, 270])
   expect listing(tab)[0] == "No. 1: Bornean gibbon, 100" and caveats(tab).is_empty()
+}
+
+test "a lone caller with more notes than she tapped, and drawn off her pace, is doubted for both" {
+  tab = open_tab("/")
+  store_key(tab, [caller_of("Bay owl", [400, 400, 800, 400])])
+  tab.click(box)
+  tap_out(tab, [100, 100, 200])
+  expect headline(tab) == "Perhaps the Bay owl" and listing(tab) == ["No. 1: Bay owl, 92"]
+  expect tab.texts(css(".verdict p")) == ["It has 5 notes, and you tapped 4. {slower}.", advice]
+}
+
+test "a caller that stays only by a supposed slip is ruled out by a real one" {
+  tab = open_tab("/")
+  tab.click(box)
+  tap_out(tab, [399, 409, 1617, 408, 417])
+  expect leaders(tab) == ["No. 1: File-eared tree frog, 100"] and caveats(tab) == [faster]
+  tab.click("Done")
+  tap_out(tab, [808, 1617, 408, 417])
+  expect leaders(tab) == ["No. 1: Indian cuckoo, 90"]
+  expect ruled_out(tab).has("File-eared tree frog: It calls faster than you tapped.")
 }
