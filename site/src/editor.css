@@ -3,9 +3,9 @@
 .editor {
   width: 60rem;
   max-width: calc(100vw - 1.5rem);
-  --drop: clamp(0.75rem, 50vh - 24.75rem, 6rem);
-  margin-top: var(--drop);
-  max-height: calc(100dvh - var(--drop) - 0.75rem);
+  --room-above: clamp(0.75rem, 50vh - 24.75rem, 6rem);
+  margin-top: var(--room-above);
+  max-height: calc(100dvh - var(--room-above) - 0.75rem);
   background: var(--leaf);
   overflow-anchor: none;
   scrollbar-gutter: stable;

@@ -46,9 +46,8 @@ view Form(original: Draft, source: Caller?) {
   var entry = original
   var has_tried_saving = false
   var has_failed = false
-  var height_to_keep = 0.0
-  live grip = footing.grip(@entry.recording.is_under_way())
-  live least_height = if @grip.is_holding { @height_to_keep } else { 0.0 }
+  live keeper =
+    footing.keeper(@entry.recording, ".editor form", ".editor", on.tap: @entry.recording.tap(value))
   live title = if source is none { "Add a caller" } else { "Edit {original.name}" }
   live is_changed = source is none or original.finished() != @entry.finished()
 
@@ -60,11 +59,6 @@ view Form(original: Draft, source: Caller?) {
     run while @entry != original
 
     await router.ask_before_leaving("Leave without saving this caller?")
-  }
-
-  fn tap(now: Int) {
-    @height_to_keep = footing.of(".editor form", scrolling_in: ".editor")?.height else 0.0
-    @entry.recording.tap(now)
   }
 
   fn save() {
@@ -97,13 +91,13 @@ view Form(original: Draft, source: Caller?) {
 
   <dialog.Dialog class="editor" aria-label={@title} on.close={cancel()}>
     <form
-      style.min-height="{@least_height}px"
+      style.min-height="{@keeper.footing?.height else 0.0}px"
       on.submit={await save()}
       on.input={@entry.recording.finish()}
     >
       <h2>{@title}</h2>
       <div class="halves">
-        <Sound entry={edit @entry} on.tap={tap(value)}/>
+        <Sound entry={edit @entry} on.tap={@keeper.tap(value)}/>
         <Facts entry={edit @entry} mark={@mark}/>
       </div>
       <footer>

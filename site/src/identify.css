@@ -28,8 +28,8 @@
   .column { align-self: stretch }
 
   /* In a take it sticks where it was, and its column has room for it there, however they change. */
-  .post.held { top: min(1rem, var(--top)) }
-  .column::after { content: ""; display: block; height: var(--drop) }
+  .post.kept-still { top: min(1rem, var(--pad-in-window)) }
+  .column::after { content: ""; display: block; height: var(--pad-in-area) }
 }
 
 @media (width < 58rem) {

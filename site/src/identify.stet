@@ -9,24 +9,19 @@ import ./recording { Recording }
 import ./session
 import ./welcome { Shapes, Welcome }
 
-// How far the screen had to reach at the last tap, and where the post was in the window and in its
-// column.
-data Hold { height: F64, top: F64, drop: F64 }
+live keeper = footing.keeper(session.recording, ".identify", "html", on.tap: session.tap(value))
 
-var at_last_tap: Hold? = none
-live grip = footing.grip(session.recording.is_under_way())
-
-// Tap again and New call go back to the first screen at once.
-live hold = if @grip.is_holding and session.recording != Recording() { @at_last_tap } else { none }
+// Tap again and New call go back to the first screen, which needn't wait to be let go.
+live kept = if session.recording == Recording() { none } else { @keeper.footing }
 
 pub view Identify() {
   <div
     class="identify"
     tabindex="-1"
-    style.min-height="{@hold?.height else 0.0}px"
+    style.min-height="{@kept?.height else 0.0}px"
     on.keydown={catch_space(event)}
   >
-    <div class="column" style.--drop="{@hold?.drop else 0.0}px">
+    <div class="column" style.--pad-in-area="{@kept?.pad_in_area else 0.0}px">
       <Post/>
     </div>
     if session.tapped is some(tapped) { <Findings tapped={tapped}/> } else { <Welcome/> <Shapes/> }
@@ -37,15 +32,15 @@ view Post() {
   <section
     class="post"
     class.practicing={session.puzzle is not none}
-    class.held={@hold is not none}
-    style.--top="{@hold?.top else 0.0}px"
+    class.kept-still={@kept is not none}
+    style.--pad-in-window="{@kept?.pad_in_window else 0.0}px"
     aria-label="What you heard"
   >
     <Pad
       id="pad"
       recording={session.recording}
       hour={session.sky}
-      on.tap={tap(value)}
+      on.tap={@keeper.tap(value)}
       on.finish={session.finish_take()}
     >
       if session.has_begun { <PadButtons/> }
@@ -56,22 +51,11 @@ view Post() {
   </section>
 }
 
-fn tap(now: Int) {
-  @at_last_tap = measure()
-  session.tap(now)
-}
-
-fn measure() -> Hold? {
-  screen = try footing.of(".identify", scrolling_in: "html")
-  top = footing.box_of(".post").y
-  Hold { height: screen.height, top, drop: top - screen.top }
-}
-
 // Until there are callers to scroll through, Space is a tap unless a control has the focus.
 pub fn catch_space(event: KeyEvent) {
   if event.key != " " or not event.target_is_self or session.tapped is not none { return }
   event.prevent_default()
-  tap(pad.milliseconds(event.time_stamp))
+  @keeper.tap(pad.milliseconds(event.time_stamp))
   pad.focus_in_place("pad")
 }
 
