@@ -46,6 +46,7 @@ table Screen | label: Str | icon: icons.Drawing {
 var screen = Screen.identify
 
 view Page() {
+  // The outermost element hears a key when nothing has the focus, which Identify doesn't.
   <div class="page" on.keydown={if @screen == :identify { identify.catch_space(event) }}>
     <Masthead/>
     <main>

@@ -138,7 +138,7 @@ view Sound(edit entry: Draft, on.tap: Int) {
             type="button"
             on.click={
               @entry.recording = Recording()
-              Window.focus("pattern-pad")
+              pad.focus_and_scroll_to("pattern-pad")
             }
           >
             "Clear the taps"

@@ -51,7 +51,9 @@ view Post() {
   </section>
 }
 
-// Until there are callers to scroll through, Space is a tap unless a control has the focus.
+// Until there are callers to scroll through, Space is a tap unless a control has the focus. A click
+// on this screen's words gives the screen the focus, and one outside it leaves that to the page. So
+// both call this, and each takes only a key that was aimed at itself.
 pub fn catch_space(event: KeyEvent) {
   if event.key != " " or not event.target_is_self or session.tapped is not none { return }
   event.prevent_default()
@@ -87,7 +89,7 @@ view PadButtons() {
       class="ghost"
       on.click={
         session.clear_taps()
-        Window.focus("pad")
+        pad.focus_and_scroll_to("pad")
       }
     >
       <Icon name={icons.rotate_ccw}/>"Tap again"
@@ -95,7 +97,7 @@ view PadButtons() {
     <button
       on.click={
         session.start_over()
-        Window.focus("pad")
+        pad.focus_and_scroll_to("pad")
       }
     >
       <Icon name={icons.plus}/>"New call"

@@ -155,7 +155,11 @@ fn Finger.has_swiped(self, event: PointerEvent) -> Bool {
   (event.client_x - @x).hypot(event.client_y - @y) > longest_slide
 }
 
-// Window.focus would scroll a pad that's partly out of sight.
+// This is for a control that invites a new take, so she needs to see all of the pad.
+pub fn focus_and_scroll_to(id: HtmlName) { Window.focus(id) }
+
+// This is for when her finger or her eye is already on the pad, which mustn't move even if it's
+// partly out of sight.
 pub fn focus_in_place(id: HtmlName) {
   pad = document.get_element_by_id(id) else panic("the pad is drawn")
   pad.focus(prevent_scroll: true)

@@ -2,6 +2,7 @@
 import icons { Icon }
 import ./library
 import ./mystery { Mystery }
+import ./pad
 import ./session
 import ./speaker
 
@@ -16,7 +17,7 @@ pub fn begin() {
 fn play() {
   puzzle = session.puzzle else return
   speaker.play(puzzle.caller, source)
-  Window.focus("pad")
+  pad.focus_and_scroll_to("pad")
 }
 
 pub view Practice(puzzle: Mystery) {

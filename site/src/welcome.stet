@@ -2,6 +2,7 @@
 import icons { Icon }
 import ./library
 import ./name_tag { NameTag }
+import ./pad
 import ./play_button { PlayButton }
 import ./practice
 import ./session
@@ -36,7 +37,7 @@ pub view Welcome() {
       <button
         on.click={
           session.show_example()
-          Window.focus("pad")
+          pad.focus_and_scroll_to("pad")
         }
       >
         <Icon name={icons.eye}/>"Show me an example"
@@ -66,7 +67,7 @@ pub view Shapes() {
           caller={caller}
           on.play={
             session.finish_take()
-            Window.focus("pad")
+            pad.focus_and_scroll_to("pad")
           }
         />
       </div>
