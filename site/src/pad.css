@@ -61,18 +61,6 @@
   --leaf: #08211b;
 }
 
-.ripple {
-  position: absolute;
-  width: 20rem;
-  aspect-ratio: 1;
-  border: 3px solid #ffe2a8;
-  border-radius: 50%;
-  background: radial-gradient(transparent 35%, #ffe2a855);
-  opacity: 0;
-  translate: -50% -50%;
-  animation: spread 0.9s ease-out;
-}
-
 /* The fuse burns down to show how long a pause will end the take. */
 .fuse {
   position: absolute;
@@ -82,9 +70,8 @@
   animation: burn linear forwards;
 }
 
-@keyframes spread { from { opacity: 1; scale: 0.08 } }
 @keyframes burn { to { scale: 0 1 } }
 
 @media (prefers-reduced-motion: reduce) {
-  .ripple, .fuse { display: none }
+  .fuse { display: none }
 }

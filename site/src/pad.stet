@@ -3,20 +3,9 @@ import browser
 import ./clues { Clue }
 import ./recording { Recording, longest_gap }
 import ./rhythm { fewest_taps, most_taps }
+import ./ripples { Ripples }
 import ./strip { Strip }
-
-// A ring that spreads from a press. Its place is in percent of the pad.
-data Ripple { key id: Int, x: F64, y: F64 }
-
-const most_ripples = 6
-
-// A finger or a pen that's on the pad, and is a tap unless it swipes. It landed at this place in
-// the window.
-data Finger { id: Int, x: F64, y: F64, landed_at: F64 }
-
-// A finger that gets further than this many pixels from where it landed is swiping. That's also
-// where Chromium on a computer starts to scroll.
-const longest_slide = 15.0
+import ./swipe
 
 // The sky behind the forest is that of `hour`. `on.tap` is sent the time in milliseconds, which for
 // a finger is when it landed, though that's only sent as it lifts. `on.finish` hears of a long
@@ -30,72 +19,39 @@ pub view Pad(
   on.finish,
   asks_for_true_speed: Bool = false,
 ) {
-  var ripples: List<Ripple> = []
-  var presses = 0
-  var fingers: List<Finger> = []
-  var lifted_at = 0
+  live pool = ripples.pool()
+  live touches = swipe.touches(on.tap: tap(value))
+  live _timer = pause_timer(recording, @touches, on.elapse: time_out())
 
-  task wait_for_pause {
-    run while recording.is_under_way()
-    restart on recording.pressed_at
+  // An event's own time is used, since a slow phone may run the handler late.
+  fn tap(time_stamp: F64) { on.tap(milliseconds(time_stamp)) }
 
-    // The pause began as the last finger landed, and one that's down now may yet be a tap in time.
-    held_for = max(0, @lifted_at - recording.pressed_at)
-    await sleep(Duration.from_ms(longest_gap + 1 - held_for))
-    await until @fingers.is_empty()
-
-    // Done is about to go, and mustn't take the focus with it.
-    if document.active_element?.id == "{id}-done" { focus_in_place(id) }
-    await on.finish()
-  }
-
-  fn finish() {
-    focus_in_place(id)
-    on.finish()
-  }
-
-  fn ripple_from(x: F64, y: F64) {
-    @presses += 1
-    @ripples.push(Ripple { id: @presses, x, y })
-    if @ripples.size > most_ripples { _ = @ripples.remove(0) }
-  }
-
-  // The event's own time is used, since a slow phone may run the handler late.
-  fn press(time_stamp: F64) {
-    ripple_from(50.0, 40.0)
-    on.tap(milliseconds(time_stamp))
-  }
-
-  fn press_at(event: PointerEvent) {
+  fn press_with_pointer(event: PointerEvent) {
     if event.button != 0 { return }
-    ripple_from(percent(event.x, event.width), percent(event.y, event.height))
-    if not event.touch and not event.pen { return on.tap(milliseconds(event.time_stamp)) }
-    @fingers.push(Finger {
-      id: event.id,
-      x: event.client_x,
-      y: event.client_y,
-      landed_at: event.time_stamp,
-    })
+    @pool.start_under(event)
+    if event.touch or event.pen { @touches.land(event) } else { tap(event.time_stamp) }
   }
 
-  fn forget(event: PointerEvent) { @fingers.retain(finger => finger.id != event.id) }
-
-  fn slide(event: PointerEvent) {
-    if @fingers.any(finger => finger.id == event.id and finger.has_swiped(event)) { forget(event) }
-  }
-
-  fn lift(event: PointerEvent) {
-    finger = @fingers.first_where(it => it.id == event.id) else return
-    forget(event)
-    if finger.has_swiped(event) { return }
-    @lifted_at = milliseconds(event.time_stamp)
-    on.tap(milliseconds(finger.landed_at))
+  fn press_without_pointer(time_stamp: F64) {
+    @pool.start_in_middle()
+    tap(time_stamp)
   }
 
   fn press_key(event: KeyEvent) {
     if event.key != " " and event.key != "Enter" { return }
     event.prevent_default()
-    if not event.repeat { press(event.time_stamp) }
+    if not event.repeat { press_without_pointer(event.time_stamp) }
+  }
+
+  // Done goes as the take ends, and mustn't take the focus with it.
+  fn press_done() {
+    focus_in_place(id)
+    on.finish()
+  }
+
+  fn time_out() {
+    if document.active_element?.id == "{id}-done" { focus_in_place(id) }
+    on.finish()
   }
 
   <div class="pad-and-controls">
@@ -109,41 +65,23 @@ pub view Pad(
       aria-label="Tap the rhythm"
       aria-describedby="{id}-status"
       autofocus
-      on.pointerdown={press_at(event)}
-      on.pointermove={slide(event)}
-      on.pointerup={lift(event)}
-      on.pointercancel={forget(event)}
-      on.contextmenu={if not @fingers.is_empty() { event.prevent_default() }}
+      on.pointerdown={press_with_pointer(event)}
+      on.pointermove={@touches.slide(event)}
+      on.pointerup={@touches.lift(event)}
+      on.pointercancel={@touches.forget(event)}
+      on.contextmenu={if @touches.is_any_down { event.prevent_default() }}
       on.keydown={press_key(event)}
-      on.click={if event.click_count == 0 { press(event.time_stamp) }}
+      on.click={if event.click_count == 0 { press_without_pointer(event.time_stamp) }}
     >
-      for ripple in @ripples {
-        <span class="ripple" style.left="{ripple.x}%" style.top="{ripple.y}%"></span>
-      }
-      <span class="words" id="{id}-status">
-        (title, hint) = words(recording, asks_for_true_speed)
-        <strong>{title}</strong>
-        <span>{hint}</span>
-      </span>
-      <span class="taps">
-        if recording.is_under_way() {
-          <Strip times={recording.taps} label="Your taps so far"/>
-        } else if recording.rhythm is some(rhythm) {
-          <Strip times={rhythm.taps} label="Your taps"/>
-        }
-      </span>
-      if recording.is_under_way() {
-        <span
-          class="fuse"
-          key={recording.pressed_at}
-          style.animation-duration="{longest_gap}ms"
-        ></span>
-      }
+      <Ripples rings={@pool.rings}/>
+      <Face id={id} recording={recording} asks_for_true_speed={asks_for_true_speed}/>
     </button>
     <div class="below">
       <div class="done">
         if recording.is_under_way() {
-          <button type="button" id="{id}-done" class="primary" on.click={finish()}>"Done"</button>
+          <button type="button" id="{id}-done" class="primary" on.click={press_done()}>
+            "Done"
+          </button>
         }
       </div>
       children()
@@ -151,25 +89,39 @@ pub view Pad(
   </div>
 }
 
-fn Finger.has_swiped(self, event: PointerEvent) -> Bool {
-  (event.client_x - @x).hypot(event.client_y - @y) > longest_slide
+// Waits for the long pause that ends a take.
+helper pause_timer(recording: Recording, touches: swipe.touches, on.elapse) {
+  task wait_for_pause {
+    run while recording.is_under_way()
+    restart on recording.pressed_at
+
+    // The pause began as the last finger landed, and one that's down now may yet be a tap in time.
+    held_for = max(0, milliseconds(touches.lifted_at) - recording.pressed_at)
+    await sleep(Duration.from_ms(longest_gap + 1 - held_for))
+    await until not touches.is_any_down
+    await on.elapse()
+  }
 }
 
-// This is for a control that invites a new take, so she needs to see all of the pad.
-pub fn focus_and_scroll_to(id: HtmlName) { Window.focus(id) }
+// What the pad shows of the take: its words, its taps and how long a pause has left.
+view Face(id: HtmlName, recording: Recording, asks_for_true_speed: Bool) {
+  (title, hint) = words(recording, asks_for_true_speed)
 
-// This is for when her finger or her eye is already on the pad, which mustn't move even if it's
-// partly out of sight.
-pub fn focus_in_place(id: HtmlName) {
-  pad = document.get_element_by_id(id) else panic("the pad is drawn")
-  pad.focus(prevent_scroll: true)
+  <span class="words" id="{id}-status">
+    <strong>{title}</strong>
+    <span>{hint}</span>
+  </span>
+  <span class="taps">
+    if recording.is_under_way() {
+      <Strip times={recording.taps} label="Your taps so far"/>
+    } else if recording.rhythm is some(rhythm) {
+      <Strip times={rhythm.taps} label="Your taps"/>
+    }
+  </span>
+  if recording.is_under_way() {
+    <span class="fuse" key={recording.pressed_at} style.animation-duration="{longest_gap}ms"></span>
+  }
 }
-
-pub fn milliseconds(time_stamp: F64) -> Int {
-  time_stamp.round().to_int() else panic("an event has a time")
-}
-
-fn percent(part: F64, whole: F64) -> F64 { 100.0 * part / max(whole, 1.0) }
 
 fn words(recording: Recording, asks_for_true_speed: Bool) -> (Text, Text) {
   count = recording.taps.size
@@ -190,4 +142,18 @@ fn words(recording: Recording, asks_for_true_speed: Bool) -> (Text, Text) {
       ("Tap the call here", "It takes at least {fewest_taps} taps.")
     none => ("Tap the call here", "One tap for each note{speed}.")
   }
+}
+
+// This is for a control that invites a new take, so she needs to see all of the pad.
+pub fn focus_and_scroll_to(id: HtmlName) { Window.focus(id) }
+
+// This is for when her finger or her eye is already on the pad, which mustn't move even if it's
+// partly out of sight.
+pub fn focus_in_place(id: HtmlName) {
+  pad = document.get_element_by_id(id) else panic("the pad is drawn")
+  pad.focus(prevent_scroll: true)
+}
+
+pub fn milliseconds(time_stamp: F64) -> Int {
+  time_stamp.round().to_int() else panic("an event has a time")
 }

@@ -39,6 +39,24 @@ test "a press counts once, when it lands" {
   expect pad_words(tab)[0] == "1 tap"
 }
 
+test "the last six presses each leave a ring where they landed" {
+  tab = open_tab("/")
+  tap_out(tab, List.filled(6, 300))
+  expect tab.count(css(".ripple")) == 6
+  corner = tab.bounding_box(pad)
+  for _ in 0..6 {
+    tab.point_at(pad, 60, 90)
+    tab.pointer_down()
+    tab.pointer_up()
+    wait(100ms)
+  }
+
+  for ring in tab.bounding_boxes(css(".ripple")) {
+    (x, y) = (ring.x + ring.width / 2.0 - corner.x, ring.y + ring.height / 2.0 - corner.y)
+    expect (x - 60.0).hypot(y - 90.0) < 2.0
+  }
+}
+
 test "a pause ends the take, and the next tap starts another" {
   tab = open_tab("/")
   tap_out(tab, [400, 400, 400])
