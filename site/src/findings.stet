@@ -2,7 +2,6 @@
 import icons { Icon }
 import viewport
 import ./asking
-import ./caller { fewest_notes }
 import ./diagram
 import ./editor
 import ./made_up
@@ -14,42 +13,18 @@ import ./rhythm { Rhythm }
 import ./session
 import ./speaker
 import ./strip { Pair }
+import ./verdict { Verdict }
 import ./wording
 
 // More than these would run together.
 live taps_to_a_line = if viewport.width < 640 { 12 } else { 24 }
 
 pub view Findings(tapped: Rhythm) {
-  live verdict = wording.verdict(
-    session.candidates,
-    session.heard,
-    tapped.size(),
-    is_example: session.is_example,
-  )
   live ruled_out = session.shown.ruled_out
   live distant = session.shown.distant
 
-  // What fits only a part of a known call may well be the whole of a new one.
-  live may_be_new = session.likely.all(it => it.is_heard_in_part()) and not session.is_example
-
   <section class="findings" aria-label="Who it might be">
-    // A screen reader is told the verdict after the take, so that it doesn't talk over the call.
-    <hgroup class="verdict" role="status" aria-busy={session.recording.is_under_way()}>
-      <h2>{@verdict.headline}</h2>
-      <p>{@verdict.detail}</p>
-      if @verdict.advice is some(advice) { <p class="advice">{advice}</p> }
-    </hgroup>
-    if @may_be_new and tapped.size() >= fewest_notes {
-      <button
-        class="add"
-        on.click={
-          session.finish_take()
-          editor.add(rhythm: copy tapped, heard: session.heard)
-        }
-      >
-        <Icon name={icons.plus}/>"Add this call to the key"
-      </button>
-    }
+    if session.shown.verdict is some(found) { <Summary found={found} tapped={tapped}/> }
     <ol class="likely">
       for place in session.shown.places key place.candidate.caller.id {
         <Likely place={place} tapped={tapped}/>
@@ -68,6 +43,26 @@ pub view Findings(tapped: Rhythm) {
       </details>
     }
   </section>
+}
+
+view Summary(found: Verdict, tapped: Rhythm) {
+  // A screen reader is told the verdict after the take, so that it doesn't talk over the call.
+  <hgroup class="verdict" role="status" aria-busy={session.recording.is_under_way()}>
+    <h2>{wording.headline(found.conclusion)}</h2>
+    <p>{wording.detail(found.conclusion)}</p>
+    if wording.advice(found) is some(advice) { <p class="advice">{advice}</p> }
+  </hgroup>
+  if found.can_be_added {
+    <button
+      class="add"
+      on.click={
+        session.finish_take()
+        editor.add(rhythm: copy tapped, heard: session.heard)
+      }
+    >
+      <Icon name={icons.plus}/>"Add this call to the key"
+    </button>
+  }
 }
 
 view Likely(place: Place, tapped: Rhythm) {
@@ -123,7 +118,7 @@ view Workings(candidate: Candidate, tapped: Rhythm) {
     if made_up.mark(candidate.caller) is some(mark) { <li>{mark.label}</li> }
     if wording.slip_note(candidate.shape.slip) is some(note) { <li class="caveat">{note}</li> }
     if candidate.drawn_pace is some(found) {
-      <li class="caveat">{wording.drawn_pace_note(found)}</li>
+      <li class="caveat">{wording.doubt_note(:drawn_off_pace(found))}</li>
     }
     if candidate.is_out_of_hours(session.heard) {
       <li class="caveat">{wording.hour_note(candidate)}</li>

@@ -1,10 +1,12 @@
 // All that the page lists and asks about a call. Other files can't build these records, so the
-// lists and the question can't be about different taps, answers or callers.
+// lists, the question and the verdict can't be about different taps, answers or callers.
 import ./asking
 import ./clues { Answers, Question }
 import ./key { Key }
 import ./ranking { Candidate }
 import ./rhythm { Rhythm }
+import ./samples
+import ./verdict { Verdict }
 
 // A rhythm compared with the key. That's the slow part, so it's kept as she answers questions.
 pub type Matches {
@@ -35,6 +37,7 @@ pub type Outlook {
   pub readonly ruled_out: List<Candidate>,
   pub readonly distant: List<Candidate>,
   pub readonly question: Question?,
+  pub readonly verdict: Verdict?,
 }
   claim @matches.kept_time == @answers.kept_time
   claim @places.map(it => it.candidate) == ranking.likely(@matches.candidates, @answers.clues)
@@ -42,6 +45,8 @@ pub type Outlook {
   claim @distant == ranking.distant(@matches.candidates)
   claim @question
     == asking.next_question(ranking.likely(@matches.candidates, @answers.clues), @answers)
+  claim @verdict
+    == verdict_on(@matches, ranking.likely(@matches.candidates, @answers.clues), @answers)
   claim every place in @places {
     place.rank == place.candidate.rank(@matches.candidates, @answers.clues)
   }
@@ -70,5 +75,12 @@ pub fn Outlook.new(matches: Matches, answers: Answers) -> Outlook {
     ruled_out: ranking.ruled_out(all, heard),
     distant: ranking.distant(all),
     question: asking.next_question(likely, answers),
+    verdict: verdict_on(matches, likely, answers),
   }
+}
+
+// There's none until a rhythm has been tapped.
+fn verdict_on(matches: Matches, likely: [Candidate], answers: Answers) -> Verdict? {
+  tapped = try matches.tapped
+  verdict.of(likely, matches.candidates, answers.clues, tapped.size(), tapped == samples.example)
 }

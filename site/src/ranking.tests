@@ -1,6 +1,7 @@
 import random
 import ./helpers { gibbon, names, off_pace, scoring }
 import ./samples
+import ./verdict
 import ./wording
 
 const field: List<Candidate> = [
@@ -61,5 +62,6 @@ test "a whole call at over twice or under half her pace never passes without a w
 
   candidates = compare_all(tapped, [caller], kept_time: true)
   expect candidates[0].drawn_pace == if percent > 100 { Pace.faster } else { Pace.slower }
-  expect not wording.verdict(candidates, [], tapped.size()).headline.starts_with("Probably")
+  found = verdict.of(likely(candidates, []), candidates, [], tapped.size(), false)
+  expect not wording.headline(found.conclusion).starts_with("Probably")
 }

@@ -229,3 +229,7 @@ pub const all: List<Caller> = [
     is_sample: true,
   },
 ]
+
+// The first screen's example is someone's attempt at the gibbon. It's quick and uneven, and the
+// fifth note is missed.
+pub const example = Rhythm.from_gaps([560, 520, 410, 630, 205, 170, 125, 110, 90])

@@ -4,18 +4,14 @@ import ./library
 import ./mystery { Mystery }
 import ./outlook { Matches, Outlook }
 import ./recording { Recording }
-import ./rhythm { Rhythm }
+import ./samples
 import ./speaker
-
-// Someone's attempt at the gibbon. It's quick and uneven, and the fifth note is missed.
-const example = Rhythm.from_gaps([560, 520, 410, 630, 205, 170, 125, 110, 90])
 
 pub var recording = Recording()
 pub var answers = Answers()
 pub var puzzle: Mystery? = none
 
 pub live tapped = @recording.rhythm
-pub live is_example = @tapped == example
 pub live heard = @answers.clues
 pub live kept_time = @answers.kept_time
 pub live has_begun = @tapped is not none or @answers != Answers() or @puzzle is not none
@@ -80,7 +76,7 @@ pub fn start_over() {
 
 pub fn show_example() {
   start_over()
-  @recording = Recording(rhythm: example)
+  @recording = Recording(rhythm: samples.example)
 }
 
 pub fn set_mystery(chosen: Mystery?) {

@@ -1,109 +1,55 @@
 // The sentences in which the key explains itself.
 import ./asking { Contrast }
-import ./call { fewest_to_place }
 import ./caller { Caller }
 import ./clues { Clue }
 import ./pace { Pace }
 import ./ranking { Candidate }
 import ./slip { Slip }
+import ./verdict { Conclusion, Doubt, Verdict }
 
-pub data Verdict { headline: Text, detail: Text, advice: Text? = none }
+pub fn headline(conclusion: Conclusion) -> Text {
+  claim result.starts_with("Probably") == (conclusion is :probably(_))
+  claim if conclusion is :perhaps(name, _) { result == "Perhaps the {name}" }
 
-pub fn verdict(
-  candidates: [Candidate],
-  heard: [Clue],
-  taps: Int,
-  is_example: Bool = false,
-) -> Verdict {
-  spec in_the_running = ranking.likely(candidates, heard)
-  claim result.headline.starts_with("Probably")
-    == (in_the_running.size == 1 and is_convincing(in_the_running[0], taps))
-  claim if in_the_running.size == 1 and not is_convincing(in_the_running[0], taps) {
-    result.headline == "Perhaps the {in_the_running[0].caller.name}"
+  match conclusion {
+    :empty_key => "The key is empty"
+    :unknown_rhythm(_) => "Nothing in the key has that rhythm"
+    :all_ruled_out => "No caller fits all of that"
+    :probably(name) => "Probably the {name}"
+    :perhaps(name, _) => "Perhaps the {name}"
+    :leads(name, _) => "The {name} leads"
+    :tie(names) => "{names.size} callers tie for first"
   }
+}
 
-  claim if taps < 6 and not candidates.is_empty() {
-    result.advice == "If the call went on, tap at least six notes."
+pub fn detail(conclusion: Conclusion) -> Text {
+  match conclusion {
+    :empty_key => "A senior guide can add callers under The key."
+    :unknown_rhythm(true) => "The example is made up. Try tapping a call that you've heard."
+    :unknown_rhythm(false) => "Try tapping it again, or ask a senior guide to add it."
+    :all_ruled_out => "The rhythm is in the key. Change an answer that you're unsure of."
+    :probably(_) => "It's the only caller in the key that fits."
+    :perhaps(_, doubts) => sentences(doubts.map(doubt_note))
+    :leads(_, others) => "{others.with_noun("other caller fits", "other callers fit")} as well."
+    :tie(names) => "{listed(names, "and")}."
+  }
+}
+
+pub fn advice(found: Verdict) -> Text? {
+  claim if found.asks_for_six_notes {
+    result == "If the call went on, tap at least six notes."
   } else {
-    result.advice is none
+    result is none
   }
 
-  likely = ranking.likely(candidates, heard)
-  var found = match likely.size {
-    0 => no_match(candidates, is_example)
-    1 => only_match(likely[0], taps)
-    else => several(ranking.leaders(candidates, heard), likely.size)
-  }
-
-  if taps < fewest_to_place and not candidates.is_empty() {
-    found.advice = "If the call went on, tap at least six notes."
-  }
-
-  found
+  if found.asks_for_six_notes { "If the call went on, tap at least six notes." } else { none }
 }
 
-// What it takes for the only likely caller to be "Probably".
-spec fn is_convincing(only: Candidate, taps: Int) -> Bool {
-  only.shape.reading is not :part(_)
-    and only.drawn_pace is none
-    and (taps >= 6 or taps == only.caller.pattern.taps.size)
-}
-
-fn only_match(candidate: Candidate, taps: Int) -> Verdict {
-  (name, notes) = (candidate.caller.name, candidate.caller.pattern.size())
-  var doubts = List<Text>()
-  if candidate.is_heard_in_part() {
-    doubts.push("Your taps fit only a part of its call. Listen for the whole call.")
-  } else if taps < fewest_to_place and taps != notes {
-    doubts.push("It has {notes} notes, and you tapped {taps}.")
-  }
-
-  if candidate.drawn_pace is some(found) { doubts.push("{drawn_pace_note(found)}.") }
-
-  if not doubts.is_empty() {
-    return Verdict { headline: "Perhaps the {name}", detail: doubts.join(" ") }
-  }
-
-  Verdict { headline: "Probably the {name}", detail: "It's the only caller in the key that fits." }
-}
-
-fn several(leaders: [Candidate], likely: Int) -> Verdict {
-  names = leaders.map(it => it.caller.name)
-  if names.size > 1 {
-    return Verdict {
-      headline: "{names.size} callers tie for first",
-      detail: "{listed(names, "and")}.",
-    }
-  }
-
-  Verdict {
-    headline: "The {names[0]} leads",
-    detail: "{(likely - 1).with_noun("other caller fits", "other callers fit")} as well.",
-  }
-}
-
-fn no_match(candidates: [Candidate], is_example: Bool) -> Verdict {
-  if candidates.is_empty() {
-    return Verdict {
-      headline: "The key is empty",
-      detail: "A senior guide can add callers under The key.",
-    }
-  }
-
-  if candidates.any(it => it.is_close()) {
-    return Verdict {
-      headline: "No caller fits all of that",
-      detail: "The rhythm is in the key. Change an answer that you're unsure of.",
-    }
-  }
-
-  Verdict {
-    headline: "Nothing in the key has that rhythm",
-    detail: if is_example {
-      "The example is made up. Try tapping a call that you've heard."
-    } else {
-      "Try tapping it again, or ask a senior guide to add it."
-    },
+pub fn doubt_note(doubt: Doubt) -> Text {
+  match doubt {
+    :heard_in_part => "Your taps fit only a part of its call. Listen for the whole call"
+    :too_few_taps(notes, taps) => "It has {notes} notes, and you tapped {taps}"
+    :drawn_off_pace(found) => "As drawn, it {pace_phrase(found)}"
   }
 }
 
@@ -146,20 +92,15 @@ pub fn contrast_note(contrast: Contrast) -> Text {
 pub fn conflict_note(candidate: Candidate, heard: [Clue]) -> Text {
   instead =
     candidate.conflicts(heard).map(clue => phrases(candidate.caller.clues_for(clue.question), "or"))
-  var sentences = List<Text>()
-  if not instead.is_empty() { sentences.push("It {instead.join(", and ")}.") }
-  if candidate.off_pace is some(found) { sentences.push(pace_note(found)) }
-  sentences.join(" ")
+  var reasons = List<Text>()
+  if not instead.is_empty() { reasons.push("It {instead.join(", and ")}") }
+  if candidate.off_pace is some(found) { reasons.push("It {pace_phrase(found)}") }
+  sentences(reasons)
 }
 
-table pace_note(found: Pace) -> Str {
-  :faster => "It calls faster than you tapped."
-  :slower => "It calls slower than you tapped."
-}
-
-pub table drawn_pace_note(found: Pace) -> Str {
-  :faster => "As drawn, it calls faster than you tapped"
-  :slower => "As drawn, it calls slower than you tapped"
+table pace_phrase(found: Pace) -> Str {
+  :faster => "calls faster than you tapped"
+  :slower => "calls slower than you tapped"
 }
 
 pub fn hour_note(candidate: Candidate) -> Text {
@@ -174,6 +115,9 @@ pub fn both_names(ours: Caller, theirs: Caller?) -> Text {
 
   ours.name
 }
+
+// Gives each its full stop.
+fn sentences(notes: [Text]) -> Text { notes.map(note => Text("{note}.")).join(" ") }
 
 // Joins clues without saying their verb twice, as in "calls at dawn or by day".
 fn phrases(clues: [Clue], word: Str) -> Text {

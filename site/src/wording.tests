@@ -6,49 +6,60 @@ const field: List<Candidate> = [
   scoring(40, "gibbon", [:rising]),
 ]
 
+data Words { headline: Text, detail: Text, advice: Text? = none }
+
+fn verdict_in_words(candidates: [Candidate], heard: [Clue], taps: Int) -> Words {
+  found = verdict.of(ranking.likely(candidates, heard), candidates, heard, taps, false)
+  Words {
+    headline: headline(found.conclusion),
+    detail: detail(found.conclusion),
+    advice: advice(found),
+  }
+}
+
 test "the verdict names everyone who ties, and a lone leader otherwise" {
-  expect verdict(field, [], 6)
-    == Verdict { headline: "2 callers tie for first", detail: "frog and owl." }
-  expect verdict(field, [:dusk], 6)
-    == Verdict { headline: "The frog leads", detail: "1 other caller fits as well." }
-  expect verdict(field, [:falling], 6).headline == "Probably the owl"
+  expect verdict_in_words(field, [], 6)
+    == Words { headline: "2 callers tie for first", detail: "frog and owl." }
+  expect verdict_in_words(field, [:dusk], 6)
+    == Words { headline: "The frog leads", detail: "1 other caller fits as well." }
+  expect verdict_in_words(field, [:falling], 6).headline == "Probably the owl"
 }
 
 test "the verdict is only perhaps when the one likely caller matched in part" {
   mixed = [in_part(field[0]), field[1], in_part(field[2])]
-  expect verdict(mixed, [:level], 6).headline == "Perhaps the frog"
-  expect verdict(mixed, [:falling], 6).headline == "Probably the owl"
-  expect verdict(mixed, [:dusk], 6).headline == "The frog leads"
+  expect verdict_in_words(mixed, [:level], 6).headline == "Perhaps the frog"
+  expect verdict_in_words(mixed, [:falling], 6).headline == "Probably the owl"
+  expect verdict_in_words(mixed, [:dusk], 6).headline == "The frog leads"
 }
 
 test "under six taps, a lone caller is only perhaps unless it has as many notes" {
-  expect verdict(field, [:falling], 4) == Verdict {
+  expect verdict_in_words(field, [:falling], 4) == Words {
     headline: "Perhaps the owl",
     detail: "It has 5 notes, and you tapped 4.",
     advice: "If the call went on, tap at least six notes.",
   }
 
-  expect verdict(field, [:falling], each(5, 6, 7)).headline == "Probably the owl"
+  expect verdict_in_words(field, [:falling], each(5, 6, 7)).headline == "Probably the owl"
 }
 
 test "a lone caller that's in doubt twice over gives both reasons" {
   owl = Candidate { ..in_part(field[1]), drawn_pace: :faster }
-  expect verdict([owl], [], 6).detail
+  expect verdict_in_words([owl], [], 6).detail
     == "Your taps fit only a part of its call. Listen for the whole call. As drawn, it calls faster than you tapped."
 }
 
 test "every verdict on under six taps asks for six, unless the key is empty" {
   heard: List<Clue> = each([], [:dusk], [:falling], [:rising])
   candidates = each(field, field[2..].list())
-  expect [3, 5, 6].map(taps => verdict(candidates, heard, taps).advice is not none)
+  expect [3, 5, 6].map(taps => verdict_in_words(candidates, heard, taps).advice is not none)
     == [true, true, false]
-  expect verdict([], heard, 3).advice is none
+  expect verdict_in_words([], heard, 3).advice is none
 }
 
 test "the verdict says why there's no match" {
-  expect verdict(field, [:rising], 6).headline == "No caller fits all of that"
-  expect verdict(field[2..], [], 6).headline == "Nothing in the key has that rhythm"
-  expect verdict([], [], 6).headline == "The key is empty"
+  expect verdict_in_words(field, [:rising], 6).headline == "No caller fits all of that"
+  expect verdict_in_words(field[2..], [], 6).headline == "Nothing in the key has that rhythm"
+  expect verdict_in_words([], [], 6).headline == "The key is empty"
 }
 
 test "a caller that's ruled out says what it does instead, and leaves out the hour" {
