@@ -2,7 +2,6 @@
 import page
 import router
 import widgets/dialog
-import widgets/toasts
 import ./caller { Caller, Kind, Voice }
 import ./clues { Clue, Question }
 import ./draft { Draft }
@@ -17,68 +16,70 @@ import ./speaker
 import ./strip { Phrase }
 import ./wording
 
-// The draft as it was when the dialog opened, and the key's entry that it was made from, if any.
-data Opening { original: Draft, source: Caller? }
+// What the form starts from: the key's entry that was opened, if any, and the draft made of that.
+data Start { opened: Caller?, first_draft: Draft }
 
-var opening: Opening? = none
+var start: Start? = none
 
 pub fn add(rhythm: Rhythm? = none, heard: List<Clue> = []) {
-  original = Draft { id: page.uuid(), recording: Recording(rhythm: rhythm), clues: heard }
-  @opening = Opening { original, source: none }
+  first_draft = Draft { id: page.uuid(), recording: Recording(rhythm: rhythm), clues: heard }
+  @start = Start { opened: none, first_draft }
 }
 
-pub fn change(caller: Caller) {
-  @opening = Opening { original: draft.of(caller), source: caller }
-}
+pub fn change(opened: Caller) { @start = Start { opened, first_draft: draft.of(opened) } }
 
 fn close() {
   speaker.stop()
-  @opening = none
+  @start = none
 }
 
 pub view Editor() {
-  if @opening is some(opened) {
-    <Form key={opened.original.id} original={opened.original} source={opened.source}/>
+  if @start is some(start) {
+    <Form key={start.first_draft.id} opened={start.opened} first_draft={start.first_draft}/>
   }
 }
 
-view Form(original: Draft, source: Caller?) {
-  var entry = original
+view Form(opened: Caller?, first_draft: Draft) {
+  var draft = first_draft
   var has_tried_saving = false
   var has_failed = false
   live keeper =
-    footing.keeper(@entry.recording, ".editor form", ".editor", on.tap: @entry.recording.tap(value))
-  live title = if source is none { "Add a caller" } else { "Edit {original.name}" }
-  live is_changed = source is none or original.finished() != @entry.finished()
+    footing.keeper(@draft.recording, ".editor form", ".editor", on.tap: @draft.recording.tap(value))
+  live title = if opened is none { "Add a caller" } else { "Edit {first_draft.name}" }
 
-  // The caller as Save would leave it. An untouched sample stays a sample.
-  live outcome = if @is_changed { @entry.preview() } else { source }
-  live mark = if @outcome is some(caller) { made_up.mark(caller) } else { none }
+  // Leaving asks about anything that she has typed or tapped, even if it couldn't be saved.
+  live is_touched = @draft != first_draft
+
+  // Save goes only by the caller that the form makes, which stray taps and spaces don't change. So
+  // a form that's been touched may still stand for the very entry that was opened, and then a
+  // sample stays a sample.
+  live unchanged_entry = if @draft.finished() == first_draft.finished() { opened } else { none }
+
+  // It's the mark that Save would give.
+  live mark = if (@unchanged_entry else @draft.preview()) is some(caller) {
+    made_up.mark(caller)
+  } else {
+    none
+  }
 
   task guard_changes {
-    run while @entry != original
+    run while @is_touched
 
     await router.ask_before_leaving("Leave without saving this caller?")
   }
 
   fn save() {
     @has_tried_saving = true
-    caller = @entry.finished() else return
-    attempt = if source is some(opened) and not @is_changed {
-      library.put_back(opened)
-    } else {
-      await library.put(caller, source)
-    }
-
-    @has_failed = attempt == :failed
-    if attempt == :done { toasts.show("Saved {caller.name}", kind: :success) }
-    if attempt is :done | :needless { close() }
+    finished = @draft.finished() else return
+    outcome = await library.save(@unchanged_entry else finished, opened)
+    @has_failed = outcome == :failed
+    if outcome == :done { close() }
   }
 
   action cancel() {
     skip if running
 
-    if @entry == original
+    if not @is_touched
         or await dialog.confirm(
           "Discard your changes?",
           accept: "Discard",
@@ -93,15 +94,15 @@ view Form(original: Draft, source: Caller?) {
     <form
       style.min-height="{@keeper.footing?.height else 0.0}px"
       on.submit={await save()}
-      on.input={@entry.recording.finish()}
+      on.input={@draft.recording.finish()}
     >
       <h2>{@title}</h2>
       <div class="halves">
-        <Sound entry={edit @entry} on.tap={@keeper.tap(value)}/>
-        <Facts entry={edit @entry} mark={@mark}/>
+        <Sound draft={edit @draft} on.tap={@keeper.tap(value)}/>
+        <Facts draft={edit @draft} mark={@mark}/>
       </div>
       <footer>
-        if @has_tried_saving and @entry.problem() is some(problem) {
+        if @has_tried_saving and @draft.problem() is some(problem) {
           <p class="danger problem" role="alert">{problem}</p>
         } else if @has_failed {
           <p class="danger problem" role="alert">"It couldn't be saved. The device may be full."</p>
@@ -113,31 +114,31 @@ view Form(original: Draft, source: Caller?) {
   </dialog.Dialog>
 }
 
-view Sound(edit entry: Draft, on.tap: Int) {
+view Sound(edit draft: Draft, on.tap: Int) {
   <div class="half">
     <Pad
       id="pattern-pad"
-      recording={@entry.recording}
-      hour={@entry.clues.first_where(clue => clue.question == :hour) else :dawn}
+      recording={@draft.recording}
+      hour={@draft.clues.first_where(clue => clue.question == :hour) else :dawn}
       asks_for_true_speed={true}
       on.tap={on.tap(value)}
-      on.finish={@entry.recording.finish()}
+      on.finish={@draft.recording.finish()}
     >
       <div class="row playback">
         <label>
           "Played as"
-          <select value={edit @entry.voice}>
+          <select value={edit @draft.voice}>
             for voice in Voice.all { <option value={voice.name}>{voice.label}</option> }
           </select>
         </label>
-        if @entry.preview() is some(preview) {
-          <PlayButton caller={preview} on.play={@entry.recording.finish()}/>
+        if @draft.preview() is some(preview) {
+          <PlayButton caller={preview} on.play={@draft.recording.finish()}/>
         }
-        if @entry.recording.rhythm is not none {
+        if @draft.recording.rhythm is not none {
           <button
             type="button"
             on.click={
-              @entry.recording = Recording()
+              @draft.recording = Recording()
               pad.focus_and_scroll_to("pattern-pad")
             }
           >
@@ -146,16 +147,16 @@ view Sound(edit entry: Draft, on.tap: Int) {
         }
       </div>
     </Pad>
-    <Repeats entry={edit @entry}/>
+    <Repeats draft={edit @draft}/>
     <p class="muted">
       "Tick every answer that a trainee might give. If you tick none for a question, any answer fits."
     </p>
-    for question in Question.all { <Ticks question={question} entry={edit @entry}/> }
+    for question in Question.all { <Ticks question={question} draft={edit @draft}/> }
   </div>
 }
 
-view Repeats(edit entry: Draft) {
-  live phrase = if @entry.preview() is some(preview) { preview.call().phrase } else { [] }
+view Repeats(edit draft: Draft) {
+  live phrase = if @draft.preview() is some(preview) { preview.call().phrase } else { [] }
 
   <div class="repeats">
     <label for="repeats-every">"Goes on repeating every"</label>
@@ -164,7 +165,7 @@ view Repeats(edit entry: Draft) {
       inputmode="numeric"
       autocomplete="off"
       aria-describedby="repeats-unit"
-      value={edit @entry.repeats_every}
+      value={edit @draft.repeats_every}
     />
     <span id="repeats-unit">"notes"</span>
     <div class="phrase">
@@ -177,7 +178,7 @@ view Repeats(edit entry: Draft) {
   </div>
 }
 
-view Ticks(question: Question, edit entry: Draft) {
+view Ticks(question: Question, edit draft: Draft) {
   <div class="ticks" role="group" aria-label={question.label}>
     <b>{question.label}</b>
     <div>
@@ -185,8 +186,8 @@ view Ticks(question: Question, edit entry: Draft) {
         <label>
           <input
             type="checkbox"
-            checked={@entry.clues.has(clue)}
-            on.change={@entry.tick(clue, checked)}
+            checked={@draft.clues.has(clue)}
+            on.change={@draft.tick(clue, checked)}
           />
           {clue.label}
         </label>
@@ -195,9 +196,9 @@ view Ticks(question: Question, edit entry: Draft) {
   </div>
 }
 
-view Facts(edit entry: Draft, mark: Mark?) {
+view Facts(edit draft: Draft, mark: Mark?) {
   // Only the rhythm and the clues are read, so typing doesn't compare the whole key again.
-  live heard = Draft { id: @entry.id, recording: @entry.recording, clues: @entry.clues }
+  live heard = Draft { id: @draft.id, recording: @draft.recording, clues: @draft.clues }
   live lookalikes = @heard.lookalikes(library.callers)
 
   <div class="half">
@@ -206,16 +207,16 @@ view Facts(edit entry: Draft, mark: Mark?) {
         <span><b>{shown.label}</b>": the timing is invented. Retap it from the real call."</span>
       </p>
     }
-    <label>"Name" <input maxlength="80" value={edit @entry.name}/></label>
-    <label>"Scientific name" <input maxlength="80" value={edit @entry.species}/></label>
+    <label>"Name" <input maxlength="80" value={edit @draft.name}/></label>
+    <label>"Scientific name" <input maxlength="80" value={edit @draft.species}/></label>
     <label>
       "Kind of animal"
-      <select value={edit @entry.kind}>
+      <select value={edit @draft.kind}>
         for kind in Kind.all { <option value={kind.name}>{kind.label}</option> }
       </select>
     </label>
-    <label>"What to listen for next" <textarea rows="3" value={edit @entry.tip}></textarea></label>
-    <label>"Your name" <input maxlength="80" value={edit @entry.guide}/></label>
+    <label>"What to listen for next" <textarea rows="3" value={edit @draft.tip}></textarea></label>
+    <label>"Your name" <input maxlength="80" value={edit @draft.guide}/></label>
     if not @lookalikes.is_empty() {
       <p class="alert warning lookalikes">
         "A trainee could take this for the {wording.listed(@lookalikes, "or")}. Tick what sets it apart, or say what to listen for."

@@ -2,6 +2,7 @@
 import browser
 import json
 import storage
+import unicode
 import widgets/dialog
 import widgets/toasts
 import ./caller { Caller }
@@ -18,34 +19,41 @@ pub live callers = @whole_key.callers
 pub live is_unreadable = @saved.is_unreadable
 pub live missing_samples = @saved.value.missing(samples.all)
 
-pub type Attempt = done | needless | failed | blocked_by(Caller)
+// After `done` the key has the caller. `declined` means that she chose to keep a newer version.
+pub type Outcome = done | declined | failed
 
-// Saves a caller that was made from `opened`. Any other version blocks it, unless the guide agrees
-// to replace that.
-pub fn put(caller: Caller, opened: Caller?) -> Attempt {
+type Attempt = written | failed | blocked_by(Caller)
+
+// Saves a caller in place of the entry that was opened, if there was one. Any other version blocks
+// it, unless the guide agrees to replace that. A caller that's unchanged has nothing to replace
+// another version with, so it's only written if the key has lost it.
+pub fn save(caller: Caller, opened: Caller?) -> Outcome {
+  is_unchanged = caller == opened
+  if is_unchanged and is_in_key(caller.id) { return :done }
+
   var attempt = save_entry(caller, opened)
   while attempt is :blocked_by(newer) {
-    if not await wants_to_overwrite(newer) { break }
+    if is_unchanged { return :done }
+    if not await wants_to_overwrite(newer) { return :declined }
     attempt = save_entry(caller, newer)
   }
 
-  attempt
+  if attempt == :failed { return :failed }
+
+  // A name that came from a file may have spaces round it.
+  toasts.show("Saved {unicode.trim(caller.name)}", kind: :success)
+  :done
 }
 
-// Saves a caller that was opened and not changed, if the key no longer has it in any version.
-pub fn put_back(opened: Caller) -> Attempt {
+fn is_in_key(id: Str) -> Bool {
   @saved.read_again()
-  if @saved.value.find(opened.id) is not none { return :needless }
-
-  // Another tab may yet save a version of it first.
-  attempt = save_entry(opened, none)
-  if attempt is :blocked_by(_) { :needless } else { attempt }
+  @saved.value.find(id) is not none
 }
 
 fn save_entry(caller: Caller, given_up: Caller?) -> Attempt {
   (before, in_the_way) = @saved.change(it => (copy it, it.put(caller, given_up)))
   if in_the_way is some(newer) { return :blocked_by(newer) }
-  if not @saved.has_failed { return :done }
+  if not @saved.has_failed { return :written }
 
   // The slot would keep the change, and save it with the next, even if the guide discards it.
   @saved.set(before)
