@@ -57,7 +57,7 @@ pub fn Call.notes(self) -> Int { @gaps.size + 1 }
 pub fn Call.readings(self) -> List<Reading> {
   claim never panics
   claim every reading: Reading {
-    every taps in 0..=most_taps + 1 { not @can_match(reading, taps) or result.has(reading) }
+    every taps in 0..=most_taps + 1 { not @counts_for_pace(reading, taps) or result.has(reading) }
   }
 
   claim every later in 0..result.size {
@@ -69,19 +69,9 @@ pub fn Call.readings(self) -> List<Reading> {
   [Reading.whole] + turns + runs
 }
 
-// Whether this many taps, once any slip has been mended, can be read in that way.
-pub fn Call.admits(self, reading: Reading, taps: Int) -> Bool {
-  match reading {
-    :whole => true
-    :repeating(from) => taps >= fewest_to_place and 0 <= from < @phrase.size < taps
-    :part(from) => fewest_to_place <= taps < @notes() and 0 <= from <= @notes() - taps
-  }
-}
-
-// Whether it has the notes for that reading, even if the taps are too few to be scored by it.
-pub fn Call.can_match(self, reading: Reading, taps: Int) -> Bool {
-  claim if @admits(reading, taps) { result }
-
+// Whether this many taps, once any slip has been mended, can show her pace when they're read in
+// that way. The call only has to have the notes for it.
+pub fn Call.counts_for_pace(self, reading: Reading, taps: Int) -> Bool {
   match reading {
     :whole => true
     :repeating(from) => taps >= fewest_taps and 0 <= from < @phrase.size
@@ -89,9 +79,22 @@ pub fn Call.can_match(self, reading: Reading, taps: Int) -> Bool {
   }
 }
 
+// A score also takes enough taps to tell that reading from a chance likeness.
+pub fn Call.counts_for_score(self, reading: Reading, taps: Int) -> Bool {
+  claim if result { @counts_for_pace(reading, taps) }
+
+  fewest = match reading {
+    :whole => return true
+    :repeating(_) => max(fewest_to_place, @phrase.size + 1)
+    :part(_) => fewest_to_place
+  }
+
+  taps >= fewest and @counts_for_pace(reading, taps)
+}
+
 // The gaps that the taps are compared with.
 pub fn Call.expected(self, reading: Reading, taps: Int) -> List<Known> {
-  require 1 < taps <= most_taps + 1 and @can_match(reading, taps)
+  require 1 < taps <= most_taps + 1 and @counts_for_pace(reading, taps)
   claim never panics
 
   match reading {

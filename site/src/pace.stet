@@ -73,15 +73,10 @@ pub fn is_close_and_in_time(
   require 0 < heard.size <= most_taps
   claim never panics
 
-  if not call.can_match(reading, heard.size + 1) { return false }
+  if not call.counts_for_pace(reading, heard.size + 1) { return false }
   known = call.expected(reading, heard.size + 1)
   if difference(heard, known, alignment) is not none { return false }
-  found = if reading == :whole {
-    fit.fit(heard, known, alignment)
-  } else {
-    fit.note_for_note(heard, known)
-  }
-
+  found = shape.fit_as(heard, known, reading, alignment: alignment)
   shape.points(found, reading) >= close_score
 }
 

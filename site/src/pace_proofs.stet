@@ -37,7 +37,7 @@ proof fn reading_stays_in_time(
     is_close_and_in_time(wide, call, reading, alignment)
   }
 
-  if call.can_match(reading, wide.size + 1) {
+  if call.counts_for_pace(reading, wide.size + 1) {
     known = call.expected(reading, wide.size + 1)
     fit_grows(wide, 1, narrow, 1, known, alignment)
     if reading != :whole { note_for_note_grows(wide, 1, narrow, 1, known) }
@@ -119,7 +119,7 @@ pub proof fn own_notes_keep_time(tapped: Rhythm, p: Int, call: Call, from: Int, 
 }
 
 proof fn copy_keeps_time(tapped: Rhythm, p: Int, call: Call, reading: Reading, q: Int) {
-  require 0 < p <= 2 * q and 0 < q <= 2 * p and call.can_match(reading, tapped.size())
+  require 0 < p <= 2 * q and 0 < q <= 2 * p and call.counts_for_pace(reading, tapped.size())
 
   spec known = call.expected(reading, tapped.size())
 

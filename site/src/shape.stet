@@ -1,6 +1,6 @@
 // The shape score, which says how much a tapped rhythm is like a caller's.
 import ./call { Call, Reading }
-import ./fit { Fit, Gap, Percent }
+import ./fit { Alignment, Fit, Gap, Known, Percent }
 import ./rhythm { Rhythm, most_taps }
 import ./shape_proofs
 import ./slip { Mendings, Slip }
@@ -76,7 +76,9 @@ fn best_with_slip(
   }
 
   taps = mendings.tapped.size()
-  if not call.admits(reading, taps - 1) and not call.admits(reading, taps + 1) { return so_far }
+  if not call.counts_for_score(reading, taps - 1) and not call.counts_for_score(reading, taps + 1) {
+    return so_far
+  }
 
   // No slot of a gap does better than all of them together, so most gaps' slots needn't be tried.
   ceilings = mendings.blurred.map(gaps => ceiling(gaps, call, reading))
@@ -144,17 +146,27 @@ pub fn scored(heard: [Gap?], supposed: Slip, call: Call, reading: Reading) -> Co
   require 0 < heard.size <= most_taps
   claim never panics
 
-  if not call.admits(reading, heard.size + 1) { return none }
-  known = call.expected(reading, heard.size + 1)
-  found = if reading == :whole {
-    fit.best_fit(heard, known)
-  } else {
-    fit.note_for_note(heard, known)
-  }
-
+  if not call.counts_for_score(reading, heard.size + 1) { return none }
+  found = fit_as(heard, call.expected(reading, heard.size + 1), reading)
   earned = points(found, reading)
   score = if supposed == :clean { earned } else { less_slip_cost(earned) }
   Comparison { score, slip: supposed, reading, fit: found }
+}
+
+// A phrase or a run goes note for note. A whole call is lined up as it's told, or else in the way
+// that fits best.
+pub fn fit_as(
+  heard: [Gap?],
+  known: [Known],
+  reading: Reading,
+  alignment: Alignment? = none,
+) -> Fit {
+  require 0 < heard.size <= most_taps and 0 < known.size <= most_taps
+  require reading == :whole or heard.size == known.size
+  claim never panics
+
+  if reading != :whole { return fit.note_for_note(heard, known) }
+  if alignment is some(told) { fit.fit(heard, known, told) } else { fit.best_fit(heard, known) }
 }
 
 pub fn points(found: Fit, reading: Reading) -> Percent {

@@ -30,7 +30,7 @@ proof fn earned_grows(wide: [Gap?], p: Int, narrow: [Gap?], q: Int, call: Call, 
 
   if reading == :whole {
     best_fit_grows(wide, p, narrow, q, call.gaps)
-  } else if call.admits(reading, wide.size + 1) {
+  } else if call.counts_for_score(reading, wide.size + 1) {
     note_for_note_grows(wide, p, narrow, q, call.expected(reading, wide.size + 1))
   }
 }
@@ -171,8 +171,8 @@ pub proof fn own_rhythm_scores_100(
   best_reading_counts(tapped, :clean, call, :whole)
 }
 
-// The other readings only ever add to a score. It's never less than that of the whole pattern, with
-// any slip or none, which is all that there was before them.
+// Reading the taps as a phrase or a run only ever adds to a score. It's never less than that of the
+// whole pattern, with any slip or none.
 pub proof fn whole_call_still_counts(tapped: Rhythm, supposed: Slip, caller: Caller) {
   require supposed == :clean or is_possible(supposed, tapped.size())
 
