@@ -4,18 +4,10 @@ import ./caller { Caller }
 import ./clues { Clue }
 import ./pace { can_be_in_time }
 import ./pace_proofs { one_slip_keeps_time }
-import ./ranking { Candidate, compare_all, distant, leaders, likely, ruled_out }
+import ./ranking { Candidate, compare_all, leaders, likely, ruled_out }
 import ./rhythm { Rhythm }
 import ./shape_proofs { differs_by_one_tap, one_slip_is_forgiven, plain_score }
 import ./slip
-
-// Every caller is in exactly one of the page's three lists.
-pub proof fn nobody_is_lost(all: [Candidate], heard: [Clue], one: Candidate) {
-  require all.has(one)
-  claim [likely(all, heard).has(one), ruled_out(all, heard).has(one), distant(all).has(one)].count(
-    it => it
-  ) == 1
-}
 
 // A close caller that ties with a likely one, and that neither an answer nor its pace rules out, is
 // listed at the same rank. The tie may be between a higher score at an unusual hour and a lower one
