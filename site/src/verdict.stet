@@ -24,7 +24,7 @@ pub type Conclusion =
 // A reason not to be sure of the only likely caller.
 pub type Doubt = heard_in_part | too_few_taps(notes: Int, taps: Int) | drawn_off_pace(Pace)
 
-// `likely` are those of the candidates that are likely, given what was heard.
+// `likely` are those of the candidates that are likely, given what was heard, best first.
 pub fn of(
   likely: [Candidate],
   candidates: [Candidate],
@@ -79,7 +79,7 @@ fn only_match(only: Candidate, taps: Int) -> Conclusion {
 
 fn several(likely: [Candidate], heard: [Clue]) -> Conclusion {
   names: List<Text> = ranking.leaders(likely, heard).map(it => it.caller.name)
-  if names.size > 1 { :tie(names) } else { :leads(names[0], likely.size - 1) }
+  if names.size > 1 { :tie(names) } else { :leads(likely[0].caller.name, likely.size - 1) }
 }
 
 // What fits only a part of a known call may well be the whole of a new one.
