@@ -5,19 +5,16 @@ Run it from the project's top, on a quiet machine: slow/speed.py COMMIT
 It fails if, for any key, this page's slowest tap takes longer to show than that one's.
 It also times this page with "I kept time with the call" ticked, at her pace and at a third of it.
 """
-import functools
-import http.server
 import json
 import os
 import random
 import subprocess
 import sys
 import tempfile
-import threading
 
 sys.dont_write_bytecode = True
 sys.path.insert(0, "test")
-from offline import Browser, Host
+import chromium
 
 ROUNDS = 3
 
@@ -62,25 +59,18 @@ def key_and_taps(fewest, most, shortest, longest, is_own):
     return {"callers": callers}, own if is_own else [dice.randint(shortest, longest) for _ in own]
 
 
-def slowest_tap(chromium, site, key, taps, kept_time=False):
-    host = functools.partial(Host, directory=site)
-    with tempfile.TemporaryDirectory(ignore_cleanup_errors=True) as profile:
-        with http.server.ThreadingHTTPServer(("127.0.0.1", 0), host) as server:
-            address = f"http://127.0.0.1:{server.server_port}/"
-            threading.Thread(target=server.serve_forever, daemon=True).start()
-            with Browser(chromium, profile) as browser:
-                run = functools.partial(browser.call, "Runtime.evaluate", browser.tab, awaitPromise=True)
-                browser.visit(address)
-                browser.expect_text("Bornean gibbon")
-                run(expression=f"localStorage['stet-account/:unsent/key'] = {json.dumps(json.dumps(key))}")
-                browser.visit(address)
-                browser.expect_text("Caller 0")
-                if kept_time:
-                    run(expression="document.querySelector('.kept-time input').click()")
-                    browser.expect_text("New call")
-                slowest = run(expression=f"({TAP})({taps})")["result"]["value"]
-                browser.expect_text("40 taps")
-            server.shutdown()
+def slowest_tap(site, key, taps, kept_time=False):
+    with chromium.browser_for(site) as (browser, address):
+        browser.visit(address)
+        browser.expect_text("Bornean gibbon")
+        browser.value_of(f"localStorage['stet-account/:unsent/key'] = {json.dumps(json.dumps(key))}")
+        browser.visit(address)
+        browser.expect_text("Caller 0")
+        if kept_time:
+            browser.value_of("document.querySelector('.kept-time input').click()")
+            browser.expect_text("New call")
+        slowest = browser.value_of(f"({TAP})({taps})")
+        browser.expect_text("40 taps")
     return slowest
 
 
@@ -90,7 +80,6 @@ def build(project):
 
 
 def main(commit):
-    chromium = os.environ.get("CHROME_PATH", "chromium")
     is_slower = False
     with tempfile.TemporaryDirectory() as earlier:
         files = subprocess.run(["git", "archive", commit], check=True, stdout=subprocess.PIPE).stdout
@@ -98,12 +87,12 @@ def main(commit):
         sites = [build(earlier), build(".")]
         for name, recipe in KEYS.items():
             key, taps = key_and_taps(*recipe)
-            rounds = [[slowest_tap(chromium, site, key, taps) for site in sites] for _ in range(ROUNDS)]
+            rounds = [[slowest_tap(site, key, taps) for site in sites] for _ in range(ROUNDS)]
             then, now = (min(times) for times in zip(*rounds))
             print(f"{name}: {then:.0f} ms then, and {now:.0f} ms now", flush=True)
             for slowing in [1, 3]:
                 slowed = [gap * slowing for gap in taps]
-                ticked = min(slowest_tap(chromium, sites[1], key, slowed, True) for _ in range(ROUNDS))
+                ticked = min(slowest_tap(sites[1], key, slowed, True) for _ in range(ROUNDS))
                 print(f"  ticked, with gaps {slowing} times as long: {ticked:.0f} ms", flush=True)
             is_slower |= now > then
     sys.exit("it's slower" if is_slower else 0)

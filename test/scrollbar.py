@@ -3,16 +3,11 @@
 
 A page test has no scrollbars, so only this shows that one which comes or goes doesn't shift the pad.
 """
-import functools
-import http.server
 import os
-import signal
 import sys
-import tempfile
-import threading
 
 sys.dont_write_bytecode = True
-from offline import Browser, Host, find_chromium
+import chromium
 
 # It's true if the pad never moved, though the box that it scrolls in did and didn't overflow.
 STAYS = """(async (id, selector) => {
@@ -35,43 +30,27 @@ STAYS = """(async (id, selector) => {
 })"""
 
 
-def resize(browser, width, height):
-    browser.call("Emulation.setDeviceMetricsOverride", browser.tab,
-                 width=width, height=height, deviceScaleFactor=1, mobile=False)
-
-
-def value_of(browser, expression):
-    reply = browser.call("Runtime.evaluate", browser.tab, expression=expression, awaitPromise=True)
-    return reply["result"].get("value")
-
-
 def expect_pad_to_stay(browser, pad, box):
-    seen = value_of(browser, f"{STAYS}({pad!r}, {box!r})")
+    seen = browser.value_of(f"{STAYS}({pad!r}, {box!r})")
     if seen is not True:
         sys.exit(f"in {box}, the pad moved or no scrollbar came: {seen}")
 
 
 def main():
-    signal.signal(signal.SIGALRM, lambda *_: sys.exit("the test hung"))
-    signal.alarm(120)
-    host = functools.partial(Host, directory=os.environ["SITE"])
-    with tempfile.TemporaryDirectory(ignore_cleanup_errors=True) as profile:
-        with http.server.ThreadingHTTPServer(("127.0.0.1", 0), host) as server:
-            threading.Thread(target=server.serve_forever, daemon=True).start()
-            with Browser(find_chromium(), profile) as browser:
-                resize(browser, 1400, 1200)
-                browser.visit(f"http://127.0.0.1:{server.server_port}/")
-                browser.wait_for("the page to start", "navigator.serviceWorker.ready.then(() => true)")
-                expect_pad_to_stay(browser, "pad", "html")
+    chromium.limit_time(120)
+    with chromium.browser_for(os.environ["SITE"]) as (browser, address):
+        browser.resize(1400, 1200)
+        browser.visit(address)
+        browser.wait_for("the page to start", "navigator.serviceWorker.ready.then(() => true)")
+        expect_pad_to_stay(browser, "pad", "html")
 
-                # The form just fits, until it warns of lookalikes.
-                resize(browser, 700, 2000)
-                browser.click("The key")
-                browser.click("Add a caller")
-                browser.expect_text("Scientific name")
-                resize(browser, 700, value_of(browser, "document.querySelector('.editor').offsetHeight") + 120)
-                expect_pad_to_stay(browser, "pattern-pad", ".editor")
-            server.shutdown()
+        # The form just fits, until it warns of lookalikes.
+        browser.resize(700, 2000)
+        browser.click("The key")
+        browser.click("Add a caller")
+        browser.expect_text("Scientific name")
+        browser.resize(700, browser.value_of("document.querySelector('.editor').offsetHeight") + 120)
+        expect_pad_to_stay(browser, "pattern-pad", ".editor")
 
 
 main()
