@@ -2,8 +2,9 @@
 """Times each of forty taps against 300 callers, in this page and in an earlier commit's.
 
 Run it from the project's top, on a quiet machine: slow/speed.py COMMIT
-It fails if, for any key, this page's slowest tap takes longer to show than that one's.
-It also times this page with "I kept time with the call" ticked, at her pace and at a third of it.
+That takes some twenty-five minutes. Each key is also timed with "I kept time with the call"
+ticked, so the commit has to have that box. It fails if this page's slowest tap ever takes longer to
+show than that one's, by more than noise explains.
 """
 import json
 import os
@@ -16,7 +17,15 @@ sys.dont_write_bytecode = True
 sys.path.insert(0, "test")
 import chromium
 
-ROUNDS = 3
+# Noise only adds time, so each page's best round counts. While this page looks slower, both get
+# more rounds, in which bad luck would wear off.
+FEWEST_ROUNDS, MOST_ROUNDS = 3, 8
+
+# Best rounds that are within a tenth of each other, or within a frame's milliseconds, are a tie.
+NOISE, FRAME = 0.1, 17
+
+# Whether the box is ticked, and how many times as long her gaps are.
+WAYS = {"unticked": (False, 1), "ticked": (True, 1), "ticked, at a third of the pace": (True, 3)}
 
 # The fewest and most notes, the shortest and longest gap, and whether the taps are a caller's own.
 # If they aren't, nobody may be likely, and then the page unfolds the whole key.
@@ -59,7 +68,7 @@ def key_and_taps(fewest, most, shortest, longest, is_own):
     return {"callers": callers}, own if is_own else [dice.randint(shortest, longest) for _ in own]
 
 
-def slowest_tap(site, key, taps, kept_time=False):
+def slowest_tap(site, key, taps, kept_time):
     with chromium.browser_for(site) as (browser, address):
         browser.visit(address)
         browser.expect_text("Bornean gibbon")
@@ -74,28 +83,38 @@ def slowest_tap(site, key, taps, kept_time=False):
     return slowest
 
 
+def is_slower(then, now):
+    return now - then > max(NOISE * then, FRAME)
+
+
+def best_times(sites, key, taps, kept_time):
+    rounds = []
+    while True:
+        rounds.append([slowest_tap(site, key, taps, kept_time) for site in sites])
+        then, now = (min(times) for times in zip(*rounds))
+        if len(rounds) >= (MOST_ROUNDS if is_slower(then, now) else FEWEST_ROUNDS):
+            return then, now
+
+
 def build(project):
     subprocess.run(["stet", "build"], cwd=project, check=True, stdout=subprocess.DEVNULL)
     return os.path.join(project, "site/tmp/site")
 
 
 def main(commit):
-    is_slower = False
+    slower = []
     with tempfile.TemporaryDirectory() as earlier:
         files = subprocess.run(["git", "archive", commit], check=True, stdout=subprocess.PIPE).stdout
         subprocess.run(["tar", "-x", "-C", earlier], input=files, check=True)
         sites = [build(earlier), build(".")]
         for name, recipe in KEYS.items():
             key, taps = key_and_taps(*recipe)
-            rounds = [[slowest_tap(site, key, taps) for site in sites] for _ in range(ROUNDS)]
-            then, now = (min(times) for times in zip(*rounds))
-            print(f"{name}: {then:.0f} ms then, and {now:.0f} ms now", flush=True)
-            for slowing in [1, 3]:
-                slowed = [gap * slowing for gap in taps]
-                ticked = min(slowest_tap(sites[1], key, slowed, True) for _ in range(ROUNDS))
-                print(f"  ticked, with gaps {slowing} times as long: {ticked:.0f} ms", flush=True)
-            is_slower |= now > then
-    sys.exit("it's slower" if is_slower else 0)
+            for way, (kept_time, slowing) in WAYS.items():
+                then, now = best_times(sites, key, [gap * slowing for gap in taps], kept_time)
+                print(f"{name}, {way}: {then:.0f} ms then, and {now:.0f} ms now", flush=True)
+                if is_slower(then, now):
+                    slower.append(f"{name}, {way}")
+    sys.exit(f"it's slower for {'; '.join(slower)}" if slower else 0)
 
 
 main(*sys.argv[1:])
