@@ -144,7 +144,8 @@ fn words(recording: Recording, asks_for_true_speed: Bool) -> (Text, Text) {
   }
 }
 
-// This is for a control that invites a new take, so she needs to see all of the pad.
+// This is for a control that invites a new take, and may be far from the pad. The browser is meant
+// to scroll to the pad if it's out of sight.
 pub fn focus_and_scroll_to(id: HtmlName) { Window.focus(id) }
 
 // This is for when her finger or her eye is already on the pad, which mustn't move even if it's
